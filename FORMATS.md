@@ -1,0 +1,30 @@
+# File formats
+Numbers are unsigned and little-endian. A CRC is zlib's CRC-32, as a u32, of all the bytes before it in the same header, frame or record. A range includes its start and not its end.
+
+## The raw file
+| Offset | Contents |
+|-|-|
+| 0 | The header, and then zeros |
+| 4096, 8192 | Room for the reducer's checkpoint. The recorder writes zeros here |
+| 12288 | The frames, back to back, to the end of the file |
+
+The header:
+
+| Type | Field |
+|-|-|
+| 8 bytes | `NIBRAW01` |
+| u64 | An id that tells this recording from others, such as its starting time |
+| u32 | The number of frames, at least 1 |
+| u16 | The number of channels, at least 1 |
+| u16 | The calibration period, at least 2. Frames 0, period, 2 × period and so on measure the calibrator, and the others measure the sky |
+| u16 | The calibrator's temperature in millikelvin, at least 1 |
+| u32 | CRC |
+
+A frame:
+
+| Type | Field |
+|-|-|
+| 4 bytes | `FRAM` |
+| u32 | The frame's number, from 0 |
+| u16 for each channel | The power that was measured |
+| u32 | CRC |

@@ -1,0 +1,56 @@
+// These tests run the real main on a simulated machine.
+import server/scenarios { CommandResult, run_command, write_file }
+import ./fixtures { Night }
+
+with scenarios
+
+fn with_raw(night: Night, scene: fn()) {
+  scenarios.run(main, autostart: false, files: [("raw", night.raw_bytes())], scene)
+}
+
+fn refusal(message: Str) -> CommandResult {
+  CommandResult { exit_code: 1, stderr: "nibble: {message}\n" }
+}
+
+fn three_frames() -> Night { Night.of(2, [[10, 20], [0, 0], [11, 21]]) }
+
+test "frames prints measurements, even if they are all zeros" {
+  with_raw(three_frames(), () => {
+    expect run_command("frames raw 1 3").stdout == """
+      frame,kind,channel,power
+      1,sky,0,0
+      1,sky,1,0
+      2,calibration,0,11
+      2,calibration,1,21
+
+      """
+    expect run_command("frames raw 1 4") == refusal("expected START < END <= 3")
+    expect run_command("frames raw 1").exit_code == 2
+  })
+}
+
+test "frames refuses a hole" {
+  night = three_frames()
+  with_raw(night, () => {
+    var punched = night.raw_bytes()
+    punched[night.recording.offset_of(1)..].fill(0)
+    write_file("raw", punched)
+    expect run_command("frames raw 1 2") == CommandResult {
+      ..refusal("frame 1 is not measurements: it was freed or is damaged"),
+      stdout: "frame,kind,channel,power\n",
+    }
+  })
+}
+
+test "a file that isn't a whole recording is refused" {
+  night = three_frames()
+  with_raw(night, () => {
+    write_file("short", night.raw_bytes()[..12335])
+    expect run_command("frames short 0 1")
+      == refusal("the raw file has 12335 bytes, but its header calls for 12336")
+
+    write_file("notes", "These are last night's notes, and not its samples.")
+    expect run_command("frames notes 0 1") == refusal("the raw file has no valid header")
+    expect run_command("frames gone 0 1") == refusal(`"gone": no such file or folder`)
+  })
+}

@@ -1,0 +1,18 @@
+// Why a command refuses to go on. Failures of the disk are `io.Error`s instead.
+pub type Problem =
+  | not_a_recording
+  | wrong_size(expected: Int, actual: Int)
+  | unreadable_frame(Int)
+  | no_such_frames(frames: Int)
+
+pub Problem is Shown {
+  fn text(self) -> LogLine {
+    match self {
+      :not_a_recording => "the raw file has no valid header"
+      :wrong_size(expected, actual) =>
+        "the raw file has {actual} bytes, but its header calls for {expected}"
+      :unreadable_frame(frame) => "frame {frame} is not measurements: it was freed or is damaged"
+      :no_such_frames(frames) => "expected START < END <= {frames}"
+    }
+  }
+}

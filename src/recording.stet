@@ -1,0 +1,80 @@
+// The layout of a raw file, which FORMATS.md describes.
+import ./checksum
+
+pub type FrameCount = Int where 1 <= it <= 0xffff_ffff
+pub type ChannelCount = Int where 1 <= it <= 0xffff
+pub type Period = Int where 2 <= it <= 0xffff
+pub type Millikelvin = Int where 1 <= it <= 0xffff
+
+// What a raw file's header says.
+pub data Recording {
+  id: u64,
+  frames: FrameCount,
+  channels: ChannelCount,
+  period: Period,  // Every frame whose number is a multiple of this is a calibration.
+  calibrator: Millikelvin,
+}
+
+// A file system gives space back in whole blocks.
+pub const block_size = 4096
+
+// The header and the two copies of the checkpoint have a block each, so that a torn write of one
+// can't harm another.
+pub const frames_offset = 3 * block_size
+
+pub const header_size = 30
+const header_marker = "NIBRAW01"
+const frame_marker = "FRAM"
+const samples_offset = 8
+
+pub fn Recording.frame_size(self) -> Int { samples_offset + 2 * @channels + checksum.size }
+
+pub fn Recording.offset_of(self, frame: Int) -> Int { frames_offset + frame * @frame_size() }
+
+pub fn Recording.file_size(self) -> Int { @offset_of(@frames) }
+
+pub fn Recording.is_calibration(self, frame: Int) -> Bool { frame % @period == 0 }
+
+pub fn Recording.encode(self) -> List<u8> {
+  var header = copy header_marker.bytes
+  header.put_le64(@id)
+  header.put_le32(u32(@frames))
+  header.put_le16(u16(@channels))
+  header.put_le16(u16(@period))
+  header.put_le16(u16(@calibrator))
+  checksum.seal(header)
+}
+
+pub fn Recording.decode(stored: [u8]) -> Recording? {
+  header = try checksum.verified(stored)
+  fields = try header.strip_prefix(header_marker)
+  Recording {
+    id: try fields.le64(0),
+    frames: try FrameCount.of(try fields.le32(8)),
+    channels: try ChannelCount.of(try fields.le16(12)),
+    period: try Period.of(try fields.le16(14)),
+    calibrator: try Millikelvin.of(try fields.le16(16)),
+  }
+}
+
+pub fn encode_frame(frame: Int, spectrum: [u16]) -> List<u8> {
+  var stored = copy frame_marker.bytes
+  stored.put_le32(u32(frame))
+  for sample in spectrum { stored.put_le16(sample) }
+  checksum.seal(stored)
+}
+
+// Fills in the spectrum and returns true only if the bytes are this very frame, intact. A hole
+// reads as zeros, which spoil the marker or the checksum.
+pub fn decode_frame(frame: Int, stored: [u8], edit spectrum: [u16]) -> Bool {
+  require stored.size == samples_offset + 2 * spectrum.size + checksum.size
+
+  if not stored.starts_with(frame_marker) or Int(stored.load_le32(4)) != frame { return false }
+  if checksum.verified(stored) is none { return false }
+
+  for channel in 0..spectrum.size {
+    spectrum[channel] = stored.load_le16(samples_offset + 2 * channel)
+  }
+
+  true
+}
