@@ -1,18 +1,40 @@
 // The command line.
 import cli
 import io
+import ./recording { ChannelCount, FrameCount, Period, Recording }
 import ./reports
+import ./simulator
 import ./span { Span }
 
 // Averages a telescope's recording, and frees the raw file's space as it goes.
 type Command =
   | frames(raw: cli.File, start: u32, end: u32)  // print the raw frames from START to before END
+  | simulate(raw: cli.File, Simulation)          // make up a recording
+
+data Simulation {
+  frames: FrameCount = 10_000,
+  channels: ChannelCount = 1024,
+  period: Period = 500,  // frames from one calibration to the next
+  seed: u64 = 1,
+}
 
 Command is cli.Cli
+Simulation is cli.Cli
+
+fn Simulation.recording(self) -> Recording {
+  Recording {
+    id: @seed,
+    frames: @frames,
+    channels: @channels,
+    period: @period,
+    calibrator: simulator.calibrator_millikelvin,
+  }
+}
 
 fn run(command: Command) {
   match command {
     :frames(raw, start, end) => reports.print_frames(raw.path(), Span { start, end })
+    :simulate(raw, simulation) => simulator.save(raw.path(), simulation.recording())
   }
 }
 

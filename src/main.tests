@@ -1,5 +1,5 @@
 // These tests run the real main on a simulated machine.
-import server/scenarios { CommandResult, run_command, write_file }
+import server/scenarios { CommandResult, read_file_bytes, run_command, write_file }
 import ./fixtures { Night }
 
 with scenarios
@@ -52,5 +52,17 @@ test "a file that isn't a whole recording is refused" {
     write_file("notes", "These are last night's notes, and not its samples.")
     expect run_command("frames notes 0 1") == refusal("the raw file has no valid header")
     expect run_command("frames gone 0 1") == refusal(`"gone": no such file or folder`)
+  })
+}
+
+test "simulate writes a recording, but never over another file" {
+  night = three_frames()
+  with_raw(night, () => {
+    expect run_command("simulate new --frames 4 --channels 2 --period 3") == CommandResult {}
+    expect run_command("frames new 3 4").stdout
+      == "frame,kind,channel,power\n3,calibration,0,4600\n3,calibration,1,4646\n"
+
+    expect run_command("simulate raw --frames 4") == refusal(`"raw": it already exists`)
+    expect read_file_bytes("raw") == night.raw_bytes()
   })
 }

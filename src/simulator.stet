@@ -1,0 +1,54 @@
+// Makes up a night's recording, for trying the reducer without a telescope.
+import io
+import random
+import ./recording { Recording, encode_frame, frames_offset }
+
+pub const calibrator_millikelvin = 20_000
+const sky_millikelvin = 30_000
+
+const noise_percent = 5
+const samples_per_spike = 1000
+const burst_period = 5000
+const burst_frames = 3
+
+// The file is written whole or not at all, and never in place of another.
+pub fn save(path: Path, recording: Recording) {
+  if io.exists(path) { fail io.error(path, :exists) }
+
+  var rng = random.new(recording.id), header = recording.encode()
+  header.grow_to(frames_offset, 0)
+  io.save_with(path, add => {
+    add(header)
+    for frame in 0..recording.frames {
+      add(encode_frame(frame, spectrum(recording, frame, edit rng)))
+    }
+  })
+}
+
+fn spectrum(recording: Recording, frame: Int, edit rng: random.Rng) -> List<u16> {
+  // The receiver's gain differs from channel to channel, and rises by a fifth through the night.
+  drift_per_mille = 1000 + 200 * frame / recording.frames
+  is_calibration = recording.is_calibration(frame)
+  List.filled_by(recording.channels, channel => {
+    gain = (4000 + 40 * (channel % 64)) * drift_per_mille / 1000
+    millikelvin = if is_calibration { calibrator_millikelvin } else { sky(frame, edit rng) }
+    u16(gain * millikelvin / calibrator_millikelvin)
+  })
+}
+
+fn sky(frame: Int, edit rng: random.Rng) -> Int {
+  noise = sky_millikelvin * noise_percent / 100
+  level = sky_millikelvin - noise + rng.below(2 * noise + 1)
+  if rng.below(samples_per_spike) == 0 { return 4 * level }
+  if is_burst(frame) { 2 * level } else { level }
+}
+
+fn is_burst(frame: Int) -> Bool { (frame + burst_period / 2) % burst_period < burst_frames }
+
+test is_burst {
+  2499 => false
+  2500 => true
+  2502 => true
+  2503 => false
+  7500 => true
+}
