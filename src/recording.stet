@@ -1,5 +1,6 @@
 // The layout of a raw file, which FORMATS.md describes.
 import ./checksum
+import ./span { Span }
 
 pub type FrameCount = Int where 1 <= it <= 0xffff_ffff
 pub type ChannelCount = Int where 1 <= it <= 0xffff
@@ -34,6 +35,20 @@ pub fn Recording.offset_of(self, frame: Int) -> Int { frames_offset + frame * @f
 pub fn Recording.file_size(self) -> Int { @offset_of(@frames) }
 
 pub fn Recording.is_calibration(self, frame: Int) -> Bool { frame % @period == 0 }
+
+// The nearest calibration at or before the frame.
+pub fn Recording.calibration_before(self, frame: Int) -> Int { frame - frame % @period }
+
+// The nearest calibration at or after the frame, or the last one if the recording ends first.
+pub fn Recording.calibration_after(self, frame: Int) -> Int {
+  earlier = @calibration_before(frame)
+  if earlier < frame and earlier + @period < @frames { earlier + @period } else { earlier }
+}
+
+// These frames, and the recorded ones that are within `reach` of them.
+pub fn Recording.around(self, frames: Span, reach: Int) -> Span {
+  Span { start: max(frames.start - reach, 0), end: min(frames.end + reach, @frames) }
+}
 
 pub fn Recording.encode(self) -> List<u8> {
   var header = copy header_marker.bytes

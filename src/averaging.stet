@@ -1,0 +1,135 @@
+// Turns frames into averages and bursts. README.md gives the rules. It's all in integers, and no
+// window depends on another's results, so the answer is the same however the work is divided.
+import parallel
+import ./recipe { Recipe }
+import ./recording { Recording }
+import ./span { Span }
+import ./spectra { Spectra }
+
+// One channel of one window. If it has no samples, its temperature is 0 and means nothing.
+pub data Average { millikelvin: u32, samples: u16 }
+
+pub data Window { frames: Span, averages: List<Average>, bursts: List<Int> }
+
+// The raw frames that averaging some frames depends on.
+pub data Sources { nearby: Span, first_calibration: Int, last_calibration: Int }
+
+pub fn sources(recording: Recording, recipe: Recipe, frames: Span) -> Sources {
+  Sources {
+    nearby: recording.around(frames, recipe.neighbors),
+    first_calibration: recording.calibration_before(frames.start),
+    last_calibration: recording.calibration_after(frames.end - 1),
+  }
+}
+
+// The contents of the Sources.
+pub data Inputs { nearby: Spectra, first_calibration: Spectra, last_calibration: Spectra }
+
+fn Inputs.at(self, frame: Int) -> [u16] {
+  if frame < @nearby.frames.start { return @first_calibration.at(frame) }
+  if frame < @nearby.frames.end { @nearby.at(frame) } else { @last_calibration.at(frame) }
+}
+
+pub fn average(recording: Recording, recipe: Recipe, frames: Span, inputs: Inputs) -> List<Window> {
+  require frames.start % recipe.window == 0
+  require frames.end % recipe.window == 0 or frames.end == recording.frames
+
+  parallel.filled_by(frames.size().ceil_div(recipe.window), index => {
+    start = frames.start + index * recipe.window
+    window = Span { start, end: min(start + recipe.window, frames.end) }
+    average_window(recording, recipe, window, inputs)
+  })
+}
+
+// The sums over one channel's accepted samples. `gain` is scaled by the calibration period, which
+// keeps the interpolation exact.
+data Totals { samples: Int = 0, power: Int = 0, gain: Int = 0 }
+
+fn average_window(recording: Recording, recipe: Recipe, frames: Span, inputs: Inputs) -> Window {
+  var totals = List.filled(recording.channels, Totals {}), bursts = List<Int>()
+  for frame in frames.start..frames.end {
+    if recording.is_calibration(frame) { continue }
+
+    rejected = find_interference(recording, recipe, frame, inputs.nearby)
+    if is_burst(recipe, rejected) { bursts.push(frame) }
+    add_frame(edit totals, recording, frame, inputs, rejected)
+  }
+
+  Window { frames, averages: totals.map(total => total.average(recording)), bursts }
+}
+
+fn is_burst(recipe: Recipe, rejected: [Bool]) -> Bool {
+  100 * rejected.count(is_rejected => is_rejected) >= recipe.burst * rejected.size
+}
+
+// Returns, for each channel, whether the frame's sample stands out from at least half of its
+// neighbors.
+fn find_interference(
+  recording: Recording,
+  recipe: Recipe,
+  frame: Int,
+  nearby: Spectra,
+) -> List<Bool> {
+  limits = nearby.at(frame).map(sample => quiet_limit(sample, recipe))
+  var quieter = List.filled(limits.size, u16(0)), neighbors = 0
+  reach = recording.around(Span { start: frame, end: frame + 1 }, recipe.neighbors)
+  for other in reach.start..reach.end {
+    if other == frame or recording.is_calibration(other) { continue }
+
+    neighbors += 1
+    count_below(nearby.at(other), limits, edit quieter)
+  }
+
+  // A sample with no neighbors is accepted.
+  enough = max(neighbors.ceil_div(2), 1)
+  quieter.map(count => count >= enough)
+}
+
+// A sample stands out from the neighbors that are below this.
+fn quiet_limit(sample: u16, recipe: Recipe) -> u16 {
+  claim every neighbor: u16 {
+    (neighbor < result) == (100 * Int(sample) > (100 + recipe.threshold) * neighbor)
+  }
+
+  divisor = u32(100 + recipe.threshold)
+  u16((100 * u32(sample) + divisor - 1) / divisor)
+}
+
+// The counts never wrap, because of Reach's range. A guard would keep this from being vectorized.
+simd fn count_below(spectrum: [u16], limits: [u16], edit counts: [u16]) {
+  require limits.size == spectrum.size, counts.size == spectrum.size
+
+  for channel in 0..spectrum.size {
+    counts[channel] = counts[channel] +% u16(spectrum[channel] < limits[channel])
+  }
+}
+
+fn add_frame(
+  edit totals: [Totals],
+  recording: Recording,
+  frame: Int,
+  inputs: Inputs,
+  rejected: [Bool],
+) {
+  earlier = inputs.at(recording.calibration_before(frame))
+  later = inputs.at(recording.calibration_after(frame))
+  later_weight = frame % recording.period
+  earlier_weight = recording.period - later_weight
+  for channel, sample in inputs.at(frame) {
+    // A channel that didn't see the calibrator is dead.
+    if rejected[channel] or earlier[channel] == 0 or later[channel] == 0 { continue }
+
+    edit total = totals[channel]
+    total.samples += 1
+    total.power += sample
+    total.gain += earlier_weight * earlier[channel] + later_weight * later[channel]
+  }
+}
+
+fn Totals.average(self, recording: Recording) -> Average {
+  if @samples == 0 { return Average { millikelvin: 0, samples: 0 } }
+
+  millikelvin = @power.mul_div(recording.calibrator * recording.period, @gain, :half_even)
+    else panic("each accepted sample has a gain of at least 1")
+  Average { millikelvin: u32(millikelvin), samples: u16(@samples) }
+}

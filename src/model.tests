@@ -1,0 +1,67 @@
+// README.md's rules, written slowly and plainly. It uses the program's types but none of its code.
+import ./averaging { Average, Window }
+import ./fixtures { Night }
+import ./recipe { Recipe }
+import ./recording { Recording }
+import ./span { Span }
+
+fn all_frames(recording: Recording) -> List<Int> {
+  List.filled_by(recording.frames, frame => frame)
+}
+
+fn sky_frames(recording: Recording) -> List<Int> {
+  all_frames(recording).filter(frame => frame % recording.period != 0)
+}
+
+fn surrounding_calibrations(recording: Recording, frame: Int) -> (Int, Int) {
+  calibrations = all_frames(recording).filter(other => other % recording.period == 0)
+  earlier = calibrations.last_where(other => other <= frame) else panic("frame 0 is one")
+  (earlier, calibrations.first_where(other => other >= frame) else earlier)
+}
+
+fn is_rejected(night: Night, recipe: Recipe, frame: Int, channel: Int) -> Bool {
+  neighbors = sky_frames(night.recording)
+    .filter(other => 0 < (other - frame).abs() <= recipe.neighbors)
+    .map(other => Int(night.spectra[other][channel]))
+    .sorted()
+  if neighbors.is_empty() { return false }
+
+  lower_median = neighbors[(neighbors.size - 1) / 2]
+  100 * (Int(night.spectra[frame][channel]) - lower_median) > recipe.threshold * lower_median
+}
+
+fn average(night: Night, recipe: Recipe, frames: [Int], channel: Int) -> Average {
+  period = night.recording.period
+  var samples = 0, power = 0, gain = 0
+  for frame in frames {
+    (earlier, later) = surrounding_calibrations(night.recording, frame)
+    (from, to) = (Int(night.spectra[earlier][channel]), Int(night.spectra[later][channel]))
+    if from == 0 or to == 0 or is_rejected(night, recipe, frame, channel) { continue }
+
+    samples += 1
+    power += period * night.spectra[frame][channel]
+    gain += period * from + (to - from) * (frame - earlier)
+  }
+
+  millikelvin = power.mul_div(night.recording.calibrator, gain, :half_even) else 0
+  Average { millikelvin: u32(millikelvin), samples: u16(samples) }
+}
+
+pub fn windows(night: Night, recipe: Recipe) -> List<Window> {
+  channels = List.filled_by(night.recording.channels, channel => channel)
+  var found = List<Window>()
+  for start in 0..night.recording.frames by recipe.window {
+    end = min(start + recipe.window, night.recording.frames)
+    sky = sky_frames(night.recording).filter(frame => start <= frame < end)
+    found.push(Window {
+      frames: Span { start, end },
+      averages: channels.map(channel => average(night, recipe, sky, channel)),
+      bursts: sky.filter(frame => {
+        rejected = channels.count(channel => is_rejected(night, recipe, frame, channel))
+        100 * rejected / channels.size >= recipe.burst
+      }),
+    })
+  }
+
+  found
+}

@@ -1,0 +1,14 @@
+pub type WindowSize = Int where 1 <= it <= 0xffff
+pub type Reach = Int where 1 <= it <= 0x7fff  // Both sides' neighbors are counted in one u16.
+pub type Excess = Int where 1 <= it <= 0xffff
+pub type Share = Int where 1 <= it <= 100
+pub type Margin = Int where 0 <= it <= 0xffff_ffff
+
+// The operator's choices. With the raw file, they fix every byte of the reduced file.
+pub data Recipe {
+  window: WindowSize = 64,  // frames in each average
+  neighbors: Reach = 16,    // compare a sample with N frames on each side
+  threshold: Excess = 50,   // reject a sample over N percent above half its neighbors
+  burst: Share = 25,        // a frame is a burst if N percent of its samples are rejected
+  margin: Margin = 100,     // keep N raw frames on each side of a burst
+}
