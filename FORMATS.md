@@ -28,3 +28,21 @@ A frame:
 | u32 | The frame's number, from 0 |
 | u16 for each channel | The power that was measured |
 | u32 | CRC |
+
+## The reduced file
+It begins with a header:
+
+| Type | Field |
+|-|-|
+| 8 bytes | `NIBRED01` |
+| 30 bytes | The raw file's header |
+| 4 × u16 | `--window`, `--neighbors`, `--threshold` and `--burst` |
+| u32 | `--margin` |
+| u32 | CRC |
+
+Records follow. Each has a tag of 4 bytes, its body's size as a u32, the body and a CRC.
+
+| Tag | How many | Body |
+|-|-|-|
+| `AVGS` | One for each window, in order | Its start and end frames (2 × u32). For each channel, the average in millikelvin (u32) and the number of samples in it (u16). Then each burst's frame (u32) |
+| `DONE` | One, at the end of a finished file | Empty |

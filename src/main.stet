@@ -1,15 +1,20 @@
 // The command line.
 import cli
 import io
+import ./recipe { Recipe }
 import ./recording { ChannelCount, FrameCount, Period, Recording }
+import ./reducer
 import ./reports
 import ./simulator
 import ./span { Span }
 
 // Averages a telescope's recording, and frees the raw file's space as it goes.
 type Command =
+  | reduce(raw: cli.File, reduced: cli.File, Recipe)  // average RAW into REDUCED
+  | averages(reduced: cli.File)  // print the averages
+  | bursts(reduced: cli.File)  // print the frames that have bursts
   | frames(raw: cli.File, start: u32, end: u32)  // print the raw frames from START to before END
-  | simulate(raw: cli.File, Simulation)          // make up a recording
+  | simulate(raw: cli.File, Simulation)  // make up a recording
 
 data Simulation {
   frames: FrameCount = 10_000,
@@ -33,6 +38,9 @@ fn Simulation.recording(self) -> Recording {
 
 fn run(command: Command) {
   match command {
+    :reduce(raw, reduced, recipe) => reducer.reduce(raw.path(), reduced.path(), recipe)
+    :averages(reduced) => reports.print_averages(reduced.path())
+    :bursts(reduced) => reports.print_bursts(reduced.path())
     :frames(raw, start, end) => reports.print_frames(raw.path(), Span { start, end })
     :simulate(raw, simulation) => simulator.save(raw.path(), simulation.recording())
   }

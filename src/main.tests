@@ -66,3 +66,38 @@ test "simulate writes a recording, but never over another file" {
     expect read_file_bytes("raw") == night.raw_bytes()
   })
 }
+
+// Channel 0 has a spike in frame 3, and channel 1 is dead.
+fn six_frames() -> Night {
+  Night.of(9, [[100, 0], [200, 5], [210, 5], [900, 5], [220, 5], [200, 5]])
+}
+
+test "reduce writes averages and bursts" {
+  with_raw(six_frames(), () => {
+    expect run_command("reduce raw out --window 4").exit_code == 0
+    expect run_command("bursts out") == CommandResult { stdout: "frame\n3\n" }
+    expect run_command("averages out").stdout == """
+      start_frame,end_frame,channel,samples,millikelvin
+      0,4,0,2,2050
+      0,4,1,0,
+      4,6,0,2,2100
+      4,6,1,0,
+
+      """
+  })
+}
+
+test "a reduced file that is unfinished or damaged is reported" {
+  with_raw(six_frames(), () => {
+    expect run_command("reduce raw out").exit_code == 0
+    var stored = read_file_bytes("out") else panic("it was just written")
+
+    write_file("out", stored[..stored.size - 12])
+    expect run_command("bursts out").stderr.contains("is unfinished")
+
+    stored[70] ^= 1
+    write_file("out", stored)
+    expect run_command("bursts out").stderr.contains("damaged at byte 54")
+    expect run_command("bursts raw") == refusal("the reduced file has no valid header")
+  })
+}

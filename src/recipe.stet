@@ -1,3 +1,5 @@
+import cli
+
 pub type WindowSize = Int where 1 <= it <= 0xffff
 pub type Reach = Int where 1 <= it <= 0x7fff  // Both sides' neighbors are counted in one u16.
 pub type Excess = Int where 1 <= it <= 0xffff
@@ -12,3 +14,5 @@ pub data Recipe {
   burst: Share = 25,        // a frame is a burst if N percent of its samples are rejected
   margin: Margin = 100,     // keep N raw frames on each side of a burst
 }
+
+pub Recipe is cli.Cli

@@ -1,7 +1,31 @@
 // The commands that only read. Each prints CSV.
+import io
 import ./problem { Problem }
 import ./raw_file { RawFile }
+import ./reduced_file
 import ./span { Span }
+
+pub fn print_averages(reduced_path: Path) {
+  file = io.open(reduced_path)
+  header = reduced_file.read_header(file)
+  Console.print("start_frame,end_frame,channel,samples,millikelvin")
+  reduced_file.read_records(file, header, record => if record is :window(window) {
+    Span { start, end } = window.frames
+    for channel, average in window.averages {
+      temperature = if average.samples == 0 { "" } else { "{average.millikelvin}" }
+      Console.print("{start},{end},{channel},{average.samples},{temperature}")
+    }
+  })
+}
+
+pub fn print_bursts(reduced_path: Path) {
+  file = io.open(reduced_path)
+  header = reduced_file.read_header(file)
+  Console.print("frame")
+  reduced_file.read_records(file, header, record => if record is :window(window) {
+    for frame in window.bursts { Console.print("{frame}") }
+  })
+}
 
 pub fn print_frames(raw_path: Path, frames: Span) {
   raw = RawFile.open_to_read(raw_path)

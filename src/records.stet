@@ -1,0 +1,97 @@
+// The layout of a reduced file, which FORMATS.md describes.
+import cursor
+import ./averaging { Average, Window }
+import ./checksum
+import ./recipe { Excess, Reach, Recipe, Share, WindowSize }
+import ./recording { Recording }
+import ./span { Span }
+
+pub data Header { recording: Recording, recipe: Recipe }
+
+pub type Record = window(Window) | done
+
+pub const header_size = 54
+pub const prefix_size = 8  // A record's tag, and the size of its body.
+const header_marker = "NIBRED01"
+
+pub fn Header.encode(self) -> List<u8> {
+  var stored = concat([header_marker, @recording.encode()])
+  stored.put_le16(u16(@recipe.window))
+  stored.put_le16(u16(@recipe.neighbors))
+  stored.put_le16(u16(@recipe.threshold))
+  stored.put_le16(u16(@recipe.burst))
+  stored.put_le32(u32(@recipe.margin))
+  checksum.seal(stored)
+}
+
+pub fn Header.decode(stored: [u8]) -> Header? {
+  contents = try checksum.verified(stored)
+  fields = try contents.strip_prefix(header_marker)
+  options = try fields.slice(recording.header_size, fields.size)
+  Header {
+    recording: try Recording.decode(fields[..recording.header_size]),
+    recipe: Recipe {
+      window: try WindowSize.of(try options.le16(0)),
+      neighbors: try Reach.of(try options.le16(2)),
+      threshold: try Excess.of(try options.le16(4)),
+      burst: try Share.of(try options.le16(6)),
+      margin: try options.le32(8),
+    },
+  }
+}
+
+pub fn Record.encode(self) -> List<u8> {
+  match self {
+    :window(window) => tagged("AVGS", encode_window(window))
+    :done => tagged("DONE", [])
+  }
+}
+
+fn tagged(tag: Str, body: [u8]) -> List<u8> {
+  checksum.seal(concat([tag, u32(body.size).le_bytes(), body]))
+}
+
+fn encode_window(window: Window) -> List<u8> {
+  var body = List<u8>()
+  body.put_le32(u32(window.frames.start))
+  body.put_le32(u32(window.frames.end))
+  for average in window.averages {
+    body.put_le32(average.millikelvin)
+    body.put_le16(average.samples)
+  }
+
+  for burst in window.bursts { body.put_le32(u32(burst)) }
+  body
+}
+
+// The size of the whole record that begins with this prefix.
+pub fn record_size(prefix: [u8]) -> Int {
+  require prefix.size == prefix_size
+
+  prefix_size + Int(prefix.load_le32(4)) + checksum.size
+}
+
+pub fn Record.decode(stored: [u8], channels: Int) -> Record? {
+  contents = try checksum.verified(stored)
+  var body = cursor.new(try contents.slice(prefix_size, contents.size))
+  record: Record = match try contents[..4].utf8() {
+    "AVGS" => :window(decode_window(edit body, channels))
+    "DONE" => :done
+    else => return none
+  } catch cursor.Error(_) {
+    return none
+  }
+
+  if body.is_at_end() { record } else { none }
+}
+
+fn decode_window(edit body: cursor.Cursor, channels: Int) -> Window {
+  frames = Span { start: body.le32(), end: body.le32() }
+  var averages = List<Average>(), bursts = List<Int>()
+  for _ in 0..channels {
+    averages.push(Average { millikelvin: body.le32(), samples: body.le16() })
+  }
+
+  while not body.is_at_end() { bursts.push(body.le32()) }
+  Window { frames, averages, bursts }
+}

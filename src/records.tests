@@ -1,0 +1,22 @@
+test "a header reads back" (header: Header) {
+  expect header.encode().size == header_size
+  expect Header.decode(header.encode()) == header
+}
+
+fn check_reads_back(record: Record, channels: Int) {
+  stored = record.encode()
+  expect record_size(stored[..prefix_size]) == stored.size
+  expect Record.decode(stored, channels) == record
+  for size in 0..stored.size { expect Record.decode(stored[..size], channels) is none }
+}
+
+test "a record reads back, unless it's cut short" (
+  start: u32,
+  end: u32,
+  averages: List<Average>,
+  bursts: List<u32>,
+) {
+  window = Window { frames: Span { start, end }, averages, bursts: bursts.map(frame => Int(frame)) }
+  check_reads_back(:window(window), averages.size)
+  check_reads_back(:done, averages.size)
+}
