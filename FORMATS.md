@@ -5,7 +5,7 @@ Numbers are unsigned and little-endian. A CRC is zlib's CRC-32, as a u32, of all
 | Offset | Contents |
 |-|-|
 | 0 | The header, and then zeros |
-| 4096, 8192 | Room for the reducer's checkpoint. The recorder writes zeros here |
+| 4096, 8192 | Two copies of the reducer's checkpoint. The recorder writes zeros here |
 | 12288 | The frames, back to back, to the end of the file |
 
 The header:
@@ -27,6 +27,15 @@ A frame:
 | 4 bytes | `FRAM` |
 | u32 | The frame's number, from 0 |
 | u16 for each channel | The power that was measured |
+| u32 | CRC |
+
+A checkpoint:
+
+| Type | Field |
+|-|-|
+| 4 bytes | `CKPT` |
+| u64 | How many bytes of the reduced file have been synced |
+| u64 | The CRC-64 of those bytes, as xz computes it |
 | u32 | CRC |
 
 ## The reduced file

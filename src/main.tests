@@ -1,5 +1,7 @@
 // These tests run the real main on a simulated machine.
-import server/scenarios { CommandResult, read_file_bytes, run_command, write_file }
+import server/scenarios {
+  CommandResult, check_concurrent, power_loss, read_file_bytes, run_command, write_file,
+}
 import ./fixtures { Night }
 
 with scenarios
@@ -90,7 +92,7 @@ test "reduce writes averages and bursts" {
 test "a reduced file that is unfinished or damaged is reported" {
   with_raw(six_frames(), () => {
     expect run_command("reduce raw out").exit_code == 0
-    var stored = read_file_bytes("out") else panic("it was just written")
+    var stored = contents("out")
 
     write_file("out", stored[..stored.size - 12])
     expect run_command("bursts out").stderr.contains("is unfinished")
@@ -100,4 +102,81 @@ test "a reduced file that is unfinished or damaged is reported" {
     expect run_command("bursts out").stderr.contains("damaged at byte 54")
     expect run_command("bursts raw") == refusal("the reduced file has no valid header")
   })
+}
+
+fn contents(path: Str) -> List<u8> { read_file_bytes(path) else panic("the file should exist") }
+
+fn flip_bit(path: Str, offset: Int) {
+  var stored = contents(path)
+  stored[offset] ^= 1
+  write_file(path, stored)
+}
+
+test "a slip of the operator's changes nothing" {
+  (command, message) = each(
+    ("reduce raw raw", "the raw file and the reduced file are the same file"),
+    ("reduce out raw", "the raw file has no valid header"),
+    ("reduce gone new", `"gone": no such file or folder`),
+    ("reduce raw new", "this raw file already has a reduced file, so name that one"),
+    ("reduce raw fresh", "the reduced file isn't the one that this raw file has, or it's damaged"),
+    ("reduce fresh out", `"out": it already exists`),
+    ("reduce fresh raw", `"raw": it already exists`),
+    (
+      "reduce raw out --margin 0",
+      "this reduction was begun with --window 64 --neighbors 16 --threshold 50 --burst 25 --margin 100",
+    ),
+  )
+
+  with_raw(six_frames(), () => {
+    write_file("fresh", contents("raw"))
+    expect run_command("reduce raw out").exit_code == 0
+
+    names = ["raw", "out", "fresh", "new", "gone"]
+    before = names.map(name => read_file_bytes(name))
+    expect run_command(command) == refusal(message)
+    expect names.map(name => read_file_bytes(name)) == before
+  })
+}
+
+test "results that were damaged or cut short aren't built on" {
+  with_raw(six_frames(), () => {
+    expect run_command("reduce raw out").exit_code == 0
+    if each(true, false) { flip_bit("out", 70) } else { write_file("out", contents("out")[..54]) }
+    expect run_command("reduce raw out")
+      == refusal("the reduced file isn't the one that this raw file has, or it's damaged")
+  })
+}
+
+test "one damaged copy of the checkpoint is repaired, and two are refused" {
+  with_raw(six_frames(), () => {
+    expect run_command("reduce raw out").exit_code == 0
+    finished = (contents("raw"), contents("out"))
+
+    flip_bit("raw", each(4100, 8196))
+    expect run_command("reduce raw out").exit_code == 0
+    expect (contents("raw"), contents("out")) == finished
+
+    flip_bit("raw", 4100)
+    flip_bit("raw", 8196)
+    expect run_command("reduce raw out")
+      == refusal("both copies of the raw file's checkpoint are damaged")
+  })
+}
+
+test "after any kill, power cut or disk failure, a second run gives the same files" {
+  with_raw(six_frames(), () => {
+    write_file("calm.raw", contents("raw"))
+    calm = run_command("reduce calm.raw calm.out --window 2")
+
+    simulate(() => { _ = run_command("reduce raw out --window 2") })
+
+    expect run_command("reduce raw out --window 2") == calm and calm.exit_code == 0
+    power_loss()
+    expect contents("out") == contents("calm.out") and contents("raw") == contents("calm.raw")
+  })
+}
+
+test "two runs at once act as if one ran after the other" {
+  second = each("reduce raw out", "reduce raw other", "reduce raw out --window 2")
+  with_raw(six_frames(), () => check_concurrent("reduce raw out", second, busy: ["has locked"]))
 }

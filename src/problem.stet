@@ -1,3 +1,5 @@
+import ./recipe { Recipe }
+
 // Why a command refuses to go on. Failures of the disk are `io.Error`s instead.
 pub type Problem =
   | not_a_recording
@@ -7,6 +9,12 @@ pub type Problem =
   | not_a_reduced_file
   | damaged_record(offset: Int)
   | unfinished
+  | same_file
+  | in_use
+  | damaged_checkpoint
+  | results_missing
+  | results_differ
+  | other_recipe(Recipe)
 
 pub Problem is Shown {
   fn text(self) -> LogLine {
@@ -19,6 +27,12 @@ pub Problem is Shown {
       :not_a_reduced_file => "the reduced file has no valid header"
       :damaged_record(offset) => "the reduced file is cut short or damaged at byte {offset}"
       :unfinished => "the reduced file is unfinished, so run reduce again"
+      :same_file => "the raw file and the reduced file are the same file"
+      :in_use => "another program has locked the raw file or the reduced file"
+      :damaged_checkpoint => "both copies of the raw file's checkpoint are damaged"
+      :results_missing => "this raw file already has a reduced file, so name that one"
+      :results_differ => "the reduced file isn't the one that this raw file has, or it's damaged"
+      :other_recipe(recipe) => "this reduction was begun with {recipe}"
     }
   }
 }

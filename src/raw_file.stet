@@ -1,13 +1,22 @@
 // An open raw file.
 import io
+import ./checkpoint { Checkpoint, stored_size }
 import ./problem { Problem }
-import ./recording { Recording, header_size }
+import ./recording { Recording, block_size, header_size }
 import ./span { Span }
 import ./spectra { Spectra }
+
+const checkpoint_offsets = [block_size, 2 * block_size]
 
 pub type RawFile { file: io.File, pub readonly recording: Recording }
 
 pub fn RawFile.open_to_read(path: Path) -> RawFile { RawFile.of(io.open(path)) }
+
+pub fn RawFile.open_to_reduce(path: Path) -> RawFile {
+  file = io.open_to_write(path, create: false)
+  file.lock(0s) catch io.Error { reason: :busy, .. } { fail Problem.in_use }
+  RawFile.of(file)
+}
 
 fn RawFile.of(take file: io.File) -> RawFile {
   header = file.read_exact(0, header_size) else fail Problem.not_a_recording
@@ -27,6 +36,28 @@ pub fn RawFile.read_frames(self, frames: Span) -> Spectra {
 
 pub fn RawFile.read_frame(self, frame: Int) -> Spectra {
   @read_frames(Span { start: frame, end: frame + 1 })
+}
+
+// Returns the newer copy, or none if no reduction has begun.
+pub fn RawFile.read_checkpoint(self) -> Checkpoint? {
+  copies = checkpoint_offsets.map(offset => @read_bytes(offset, stored_size))
+  intact = copies.filter_map(stored => Checkpoint.decode(stored))
+  has_blank_copy = copies.any(stored => stored.all(byte => byte == 0))
+  if intact.is_empty() and not has_blank_copy { fail Problem.damaged_checkpoint }
+
+  intact.max_by(checkpoint => checkpoint.size)
+}
+
+// Writes one copy at a time, and a torn one first, so that a power cut always leaves one intact.
+// Both are written before anything is freed, so either one is safe to resume from.
+pub fn RawFile.save_checkpoint(self, checkpoint: Checkpoint) {
+  var offsets = checkpoint_offsets
+  if Checkpoint.decode(@read_bytes(offsets[0], stored_size)) is not none { offsets.reverse() }
+
+  for offset in offsets {
+    @file.write_at(offset, checkpoint.encode())
+    @file.sync()
+  }
 }
 
 // The size was checked on opening, so the file only ends early if another program has cut it.

@@ -16,3 +16,10 @@ pub data Recipe {
 }
 
 pub Recipe is cli.Cli
+
+pub Recipe is Shown {
+  fn text(self) -> LogLine {
+    rejection: LogLine = "--neighbors {@neighbors} --threshold {@threshold}"
+    "--window {@window} {rejection} --burst {@burst} --margin {@margin}"
+  }
+}

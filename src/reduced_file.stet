@@ -1,6 +1,9 @@
 // Reading and writing a reduced file.
 import io
+import ./averaging { Window }
+import ./checkpoint { Checkpoint }
 import ./problem { Problem }
+import ./progress { Progress }
 import ./records { Header, Record, header_size, prefix_size }
 
 pub fn read_header(file: io.File) -> Header {
@@ -33,16 +36,81 @@ pub fn read_records<E>(file: io.File, header: Header, visit: fn(Record) fails E)
   if not is_finished { fail Problem.unfinished }
 }
 
-// A reduced file that's being written.
-pub type Writer { file: io.File, pub readonly header: Header }
-
-pub fn Writer.create(path: Path, header: Header) -> Writer {
-  io.save_new(path, header.encode())
-  Writer { file: io.open_to_write(path, create: false), header }
+// A reduced file that's being written. The fields describe all of it, whether or not it's synced.
+pub type Writer {
+  file: io.File,
+  pub readonly header: Header,
+  pub readonly written: Checkpoint,
+  pub readonly progress: Progress,
+  pub readonly is_finished: Bool,
 }
 
-pub fn Writer.add(edit self, added: [Record]) {
-  @file.add(added.flat_map(record => record.encode()))
+// Never replaces a file. It does take over a bare header, which a killed run may have left.
+pub fn Writer.create(path: Path, header: Header) -> Writer {
+  var checkpoint = Checkpoint {}
+  checkpoint.extend(header.encode())
+  io.save_new(path, header.encode()) catch io.Error { reason: :exists, .. } {}
+
+  file = open_locked(path)
+  if file.size() != header_size or not begins_with(file, checkpoint) { fail file.error(:exists) }
+
+  Writer { file, header, written: checkpoint, progress: Progress.new(), is_finished: false }
+}
+
+// Drops whatever follows the checkpoint, even whole records. After a failed sync, those can read
+// back correctly without being on the disk.
+pub fn Writer.resume(path: Path, header: Header, checkpoint: Checkpoint) -> Writer {
+  file = open_locked(path) catch io.Error { reason: :missing, .. } { fail Problem.results_missing }
+  if not begins_with(file, checkpoint) { fail Problem.results_differ }
+
+  begun_with = read_header(file)
+  if begun_with.recording != header.recording { fail Problem.results_differ }
+  if begun_with.recipe != header.recipe { fail Problem.other_recipe(begun_with.recipe) }
+
+  var progress = Progress.new(), is_finished = false
+  each_record(file, header, checkpoint.size, record => match record {
+    :window(window) => {
+      if not progress.is_followed_by(window) or window.frames.end > header.recording.frames {
+        fail Problem.results_differ
+      }
+
+      progress.add(window)
+    }
+    :done => is_finished = true
+  })
+
+  if file.size() > checkpoint.size { file.resize(checkpoint.size) }
+  Writer { file, header, written: checkpoint, progress, is_finished }
+}
+
+fn open_locked(path: Path) -> io.File {
+  file = io.open_to_write(path, create: false)
+  file.lock(0s) catch io.Error { reason: :busy, .. } { fail Problem.in_use }
+
+  // Whoever gave the file this name may not have synced it.
+  io.sync_parent(path)
+  file
+}
+
+fn begins_with(file: io.File, checkpoint: Checkpoint) -> Bool {
+  var found = Checkpoint {}
+  file.read_with(max_bytes: checkpoint.size, piece => found.extend(piece))
+  found == checkpoint
+}
+
+pub fn Writer.add_windows(edit self, windows: [Window]) {
+  @append(windows.flat_map(window => Record.window(window).encode()))
+  for window in windows { @progress.add(window) }
+}
+
+pub fn Writer.finish(edit self) {
+  @append(Record.done.encode())
+  @is_finished = true
+}
+
+fn Writer.append(edit self, stored: [u8]) {
+  @file.write_at(@written.size, stored)
+  @written.extend(stored)
 }
 
 pub fn Writer.sync(self) { @file.sync() }

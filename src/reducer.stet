@@ -1,9 +1,12 @@
-// Works through a raw file in steps.
+// Works through a raw file in steps. Each step ends with a checkpoint that a later run can resume
+// from.
+import io
 import ./averaging { Inputs, Window }
+import ./problem { Problem }
 import ./raw_file { RawFile }
 import ./recipe { Recipe }
 import ./recording { Recording }
-import ./records { Header, Record }
+import ./records { Header }
 import ./reduced_file { Writer }
 import ./span { Span }
 
@@ -11,17 +14,34 @@ import ./span { Span }
 const step_bytes = 32 << 20
 
 pub fn reduce(raw_path: Path, reduced_path: Path, recipe: Recipe) {
-  raw = RawFile.open_to_read(raw_path)
+  if io.is_same_file(raw_path, reduced_path) { fail Problem.same_file }
+
+  raw = RawFile.open_to_reduce(raw_path)
   recording = raw.recording
-  var reduced = Writer.create(reduced_path, Header { recording, recipe })
-  step = largest_step(recording, recipe)
-  for start in 0..recording.frames by step {
-    frames = Span { start, end: min(start + step, recording.frames) }
-    reduced.add(average(raw, recipe, frames).map(window => Record.window(window)))
+  header = Header { recording, recipe }
+  var reduced = match raw.read_checkpoint() {
+    some(checkpoint) => Writer.resume(reduced_path, header, checkpoint)
+    none => Writer.create(reduced_path, header)
   }
 
-  reduced.add([:done])
+  commit(raw, reduced)
+  step = largest_step(recording, recipe)
+  while reduced.progress.averaged < recording.frames {
+    start = reduced.progress.averaged
+    frames = Span { start, end: min(start + step, recording.frames) }
+    reduced.add_windows(average(raw, recipe, frames))
+    commit(raw, reduced)
+  }
+
+  if not reduced.is_finished {
+    reduced.finish()
+    commit(raw, reduced)
+  }
+}
+
+fn commit(raw: RawFile, reduced: Writer) {
   reduced.sync()
+  raw.save_checkpoint(reduced.written)
 }
 
 // In frames, and always a whole number of windows.
