@@ -65,3 +65,32 @@ pub fn windows(night: Night, recipe: Recipe) -> List<Window> {
 
   found
 }
+
+// Returns, for each frame, whether anything depends on it once `averaged` frames are done.
+pub fn needed_frames(
+  recording: Recording,
+  recipe: Recipe,
+  averaged: Int,
+  bursts: [Int],
+) -> List<Bool> {
+  pending = all_frames(recording).filter(frame => frame >= averaged)
+  var needed = List.filled(recording.frames, false)
+  for frame in 0..recording.frames {
+    if bursts.any(burst => (frame - burst).abs() <= recipe.margin)
+        or pending.any(other => (frame - other).abs() <= max(recipe.neighbors, recipe.margin)) {
+      (earlier, later) = surrounding_calibrations(recording, frame)
+      for held in [earlier, frame, later] { needed[held] = true }
+    }
+  }
+
+  needed
+}
+
+// Returns, for each whole block of the raw file, whether it should be a hole.
+pub fn freed_blocks(recording: Recording, needed: [Bool]) -> List<Bool> {
+  frame_size = 12 + 2 * recording.channels
+  List.filled_by(3 + recording.frames * frame_size / 4096, block => {
+    offset = (block - 3) * 4096
+    offset >= 0 and not needed[offset / frame_size..(offset + 4095) / frame_size + 1].has(true)
+  })
+}

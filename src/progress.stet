@@ -1,17 +1,26 @@
 import ./averaging { Window }
+import ./recipe { Recipe }
+import ./recording { Recording }
 
-// What the windows so far have covered and found.
+// What a reduction's windows have covered and found so far.
 pub type Progress {
-  pub readonly averaged: Size,  // Every frame before this one is in a finished window.
-  pub readonly bursts: List<Int>,
+  pub readonly recording: Recording,
+  pub readonly recipe: Recipe,
+  pub readonly averaged: Size = 0,  // Every frame before this one is in a finished window.
+  pub readonly bursts: List<Int> = [],
 }
+  claim @averaged <= @recording.frames
   claim @bursts.is_sorted()
   claim every burst in @bursts { 0 <= burst < @averaged }
 
-pub fn Progress.new() -> Progress { Progress { averaged: 0, bursts: [] } }
+pub fn Progress.new(recording: Recording, recipe: Recipe) -> Progress {
+  Progress { recording, recipe }
+}
+
+pub fn Progress.is_complete(self) -> Bool { @averaged == @recording.frames }
 
 pub fn Progress.is_followed_by(self, window: Window) -> Bool {
-  @averaged == window.frames.start < window.frames.end
+  @averaged == window.frames.start < window.frames.end <= @recording.frames
     and window.bursts.is_sorted()
     and window.bursts.all(burst => window.frames.has(burst))
 }

@@ -39,7 +39,6 @@ pub fn read_records<E>(file: io.File, header: Header, visit: fn(Record) fails E)
 // A reduced file that's being written. The fields describe all of it, whether or not it's synced.
 pub type Writer {
   file: io.File,
-  pub readonly header: Header,
   pub readonly written: Checkpoint,
   pub readonly progress: Progress,
   pub readonly is_finished: Bool,
@@ -54,7 +53,8 @@ pub fn Writer.create(path: Path, header: Header) -> Writer {
   file = open_locked(path)
   if file.size() != header_size or not begins_with(file, checkpoint) { fail file.error(:exists) }
 
-  Writer { file, header, written: checkpoint, progress: Progress.new(), is_finished: false }
+  progress = Progress.new(header.recording, header.recipe)
+  Writer { file, written: checkpoint, progress, is_finished: false }
 }
 
 // Drops whatever follows the checkpoint, even whole records. After a failed sync, those can read
@@ -67,12 +67,10 @@ pub fn Writer.resume(path: Path, header: Header, checkpoint: Checkpoint) -> Writ
   if begun_with.recording != header.recording { fail Problem.results_differ }
   if begun_with.recipe != header.recipe { fail Problem.other_recipe(begun_with.recipe) }
 
-  var progress = Progress.new(), is_finished = false
+  var progress = Progress.new(header.recording, header.recipe), is_finished = false
   each_record(file, header, checkpoint.size, record => match record {
     :window(window) => {
-      if not progress.is_followed_by(window) or window.frames.end > header.recording.frames {
-        fail Problem.results_differ
-      }
+      if not progress.is_followed_by(window) { fail Problem.results_differ }
 
       progress.add(window)
     }
@@ -80,7 +78,7 @@ pub fn Writer.resume(path: Path, header: Header, checkpoint: Checkpoint) -> Writ
   })
 
   if file.size() > checkpoint.size { file.resize(checkpoint.size) }
-  Writer { file, header, written: checkpoint, progress, is_finished }
+  Writer { file, written: checkpoint, progress, is_finished }
 }
 
 fn open_locked(path: Path) -> io.File {

@@ -1,0 +1,46 @@
+import random
+import ./averaging { Window }
+import ./fixtures
+import ./model
+import ./recipe { Recipe }
+
+// With these, a frame is exactly one block.
+const block_channels = 2042
+
+fn freed_frames(averaged: Int, bursts: [Int]) -> List<(Int, Int)> {
+  recording = Recording { id: 1, frames: 100, channels: block_channels, period: 20, calibrator: 1 }
+  var progress = Progress.new(recording, Recipe { neighbors: 2, margin: 3 })
+  progress.add(Window { frames: Span { start: 0, end: averaged }, averages: [], bursts })
+  holes(progress).map(hole => (hole.start / 4096 - 3, hole.end / 4096 - 3))
+}
+
+test freed_frames {
+  3, []         => []
+  10, []        => [(1, 7)]  // Frame 10 may be a burst, and frame 0 calibrates it.
+  50, []        => [(0, 40), (41, 47)]
+  100, []       => [(0, 100)]
+  100, [50]     => [(0, 40), (41, 47), (54, 60), (61, 100)]
+  100, [43, 57] => [(0, 40), (47, 54), (61, 100)]  // The margins end on calibrations.
+  100, [1, 99]  => [(5, 20), (21, 80), (81, 96)]
+}
+
+test "after each window, exactly the blocks that nothing needs have been freed" (seed: Int) {
+  (night, recipe) = fixtures.random_case(seed)
+  recording = Recording { ..night.recording, channels: each(700, block_channels, 5000) }
+  var rng = random.stream(seed, 1), progress = Progress.new(recording, recipe), first_gap: Size = 0
+  var freed = List.filled(recording.file_size() / 4096, false)
+  for start in 0..recording.frames by recipe.window {
+    frames = Span { start, end: min(start + recipe.window, recording.frames) }
+    bursts = List.filled_by(frames.size(), index => start + index).filter(_ => rng.chance(0.06))
+    progress.add(Window { frames, averages: [], bursts })
+
+    for hole in holes(progress, first_gap) {
+      expect hole.start % 4096 == 0 and hole.end % 4096 == 0
+      freed[hole.start / 4096..hole.end / 4096].fill(true)
+    }
+
+    first_gap = first_open_gap(progress)
+    needed = model.needed_frames(recording, recipe, progress.averaged, progress.bursts)
+    expect freed == model.freed_blocks(recording, needed)
+  }
+}
