@@ -1,7 +1,10 @@
-// Recordings for the other tests.
+// Recordings and a fake for the other tests.
+import glue
 import random
+import system { Disk }
 import ./recipe { Recipe }
 import ./recording { Recording, encode_frame, frames_offset }
+import ./sparse { Sparse, Target }
 
 // A whole recording in memory, with a spectrum for each frame.
 pub data Night { recording: Recording, spectra: List<List<u16>> }
@@ -39,4 +42,33 @@ pub fn random_case(seed: Int) -> (Night, Recipe) {
   }
 
   (Night.of(rng.between(2, 20), spectra), recipe)
+}
+
+// Frame 13 is a burst. Each frame is about half a block, so there's room for holes on both sides.
+pub fn night_with_burst(frames: Size = 22) -> Night {
+  Night.of(
+    9,
+    List.filled_by(
+      frames,
+      frame => List.filled(1000, u16(if frame == 13 { 900 } else { 100 + frame })),
+    ),
+  )
+}
+
+// Makes a hole by writing zeros on the simulated disk. It syncs them at once, which is the worst
+// case for a power cut.
+pub shared type FakeSparse { pub is_supported: Bool = true }
+
+pub FakeSparse is Sparse {
+  fn punch(self, target: Target, start: Int, end: Int) fails glue.LibraryError {
+    if not @is_supported {
+      fail glue.LibraryError { message: "Operation not supported" }
+    }
+
+    failure = glue.LibraryError { message: "the disk failed" }
+    path = system.any_path(target.path.utf8_lossy())
+    :ok(file) = Disk.open(:path(path), :write, :default) else fail failure
+    if Disk.write_at(file, start, List.filled(end - start, u8(0))) is not :done { fail failure }
+    if Disk.sync(file, false) is not :done { fail failure }
+  }
 }

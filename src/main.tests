@@ -2,9 +2,10 @@
 import server/scenarios {
   CommandResult, check_concurrent, power_loss, read_file_bytes, run_command, write_file,
 }
-import ./fixtures { Night }
+import ./fixtures { FakeSparse, Night }
+import ./sparse { Sparse }
 
-with scenarios
+with scenarios, Sparse = FakeSparse {}
 
 fn with_raw(night: Night, scene: fn()) {
   scenarios.run(main, autostart: false, files: [("raw", night.raw_bytes())], scene)
@@ -163,20 +164,59 @@ test "one damaged copy of the checkpoint is repaired, and two are refused" {
   })
 }
 
+const small_steps = "--window 3 --neighbors 2 --margin 1"
+
 test "after any kill, power cut or disk failure, a second run gives the same files" {
-  with_raw(six_frames(), () => {
+  with_raw(fixtures.night_with_burst(), () => {
     write_file("calm.raw", contents("raw"))
-    calm = run_command("reduce calm.raw calm.out --window 2")
+    calm = run_command("reduce calm.raw calm.out {small_steps}")
 
-    simulate(() => { _ = run_command("reduce raw out --window 2") })
+    simulate(() => { _ = run_command("reduce raw out {small_steps}") })
 
-    expect run_command("reduce raw out --window 2") == calm and calm.exit_code == 0
+    expect run_command("reduce raw out {small_steps}") == calm and calm.exit_code == 0
     power_loss()
     expect contents("out") == contents("calm.out") and contents("raw") == contents("calm.raw")
+    expect run_command("frames raw 1 2").stderr.contains("was freed")
   })
 }
 
 test "two runs at once act as if one ran after the other" {
-  second = each("reduce raw out", "reduce raw other", "reduce raw out --window 2")
-  with_raw(six_frames(), () => check_concurrent("reduce raw out", second, busy: ["has locked"]))
+  first = "reduce raw out {small_steps}"
+  second = each(first, "reduce raw other {small_steps}", "reduce raw out")
+  with_raw(fixtures.night_with_burst(), () => check_concurrent(first, second, busy: ["has locked"]))
+}
+
+test "a disk that can't punch holes is reported, and a later run catches up" {
+  with_raw(fixtures.night_with_burst(), () => {
+    expect run_command("simulate quiet --frames 40").exit_code == 0
+    Sparse.is_supported = false
+    expect run_command("reduce quiet out")
+      == refusal(`can't punch a hole in the raw file: "Operation not supported"`)
+    expect run_command("frames quiet 20 21").exit_code == 0
+
+    Sparse.is_supported = true
+    expect run_command("reduce quiet out").exit_code == 0
+    expect run_command("frames quiet 20 21").stderr.contains("was freed")
+  })
+}
+
+test "someone else's hole stops the run, which goes on once it's repaired" {
+  night = fixtures.night_with_burst()
+  with_raw(night, () => {
+    write_file("calm.raw", contents("raw"))
+    expect run_command("reduce calm.raw calm.out {small_steps}").exit_code == 0
+
+    (start, end) = (night.recording.offset_of(20) + 100, night.recording.offset_of(20) + 200)
+    var stored = contents("raw")
+    stored[start..end].fill(0)
+    write_file("raw", stored)
+    expect run_command("reduce raw out {small_steps}")
+      == refusal("frame 20 is not measurements: it was freed or is damaged")
+
+    stored = contents("raw")
+    stored[start..end].copy_from(night.raw_bytes()[start..end])
+    write_file("raw", stored)
+    expect run_command("reduce raw out {small_steps}").exit_code == 0
+    expect contents("out") == contents("calm.out")
+  })
 }

@@ -15,6 +15,7 @@ pub type Problem =
   | results_missing
   | results_differ
   | other_recipe(Recipe)
+  | cannot_punch(reason: Text)
 
 pub Problem is Shown {
   fn text(self) -> LogLine {
@@ -33,6 +34,7 @@ pub Problem is Shown {
       :results_missing => "this raw file already has a reduced file, so name that one"
       :results_differ => "the reduced file isn't the one that this raw file has, or it's damaged"
       :other_recipe(recipe) => "this reduction was begun with {recipe}"
+      :cannot_punch(reason) => "can't punch a hole in the raw file: {reason}"
     }
   }
 }

@@ -1,9 +1,13 @@
 // An open raw file.
+import file_details
 import io
+import system
+import unix { FileInfo }
 import ./checkpoint { Checkpoint, stored_size }
 import ./problem { Problem }
 import ./recording { Recording, block_size, header_size }
 import ./span { Span }
+import ./sparse { Sparse, Target }
 import ./spectra { Spectra }
 
 const checkpoint_offsets = [block_size, 2 * block_size]
@@ -58,6 +62,25 @@ pub fn RawFile.save_checkpoint(self, checkpoint: Checkpoint) {
     @file.write_at(offset, checkpoint.encode())
     @file.sync()
   }
+}
+
+// Gives these bytes back to the disk for good, even if the file has been renamed since it was
+// opened.
+pub fn RawFile.punch(self, holes: [Span]) {
+  if holes.is_empty() { return }
+
+  path = match FileInfo.real_path_of(@file.handle) {
+    :ok(name) => system.raw_name_bytes(name)
+    :failed(reason) => fail @file.error(reason)
+  }
+
+  details = file_details.metadata_of(@file)
+  target = Target { path, device: details.device, inode: details.inode }
+  for hole in holes {
+    Sparse.punch(target, hole.start, hole.end) catch e { fail Problem.cannot_punch(e.message) }
+  }
+
+  @file.sync()
 }
 
 // The size was checked on opening, so the file only ends early if another program has cut it.

@@ -64,6 +64,11 @@ fn encode_window(window: Window) -> List<u8> {
   body
 }
 
+// The size of a window's record if every frame in it is a burst.
+pub fn largest_window_size(recording: Recording, recipe: Recipe) -> Int {
+  prefix_size + 8 + 6 * recording.channels + 4 * recipe.window + checksum.size
+}
+
 // The size of the whole record that begins with this prefix.
 pub fn record_size(prefix: [u8]) -> Int {
   require prefix.size == prefix_size

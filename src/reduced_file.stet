@@ -1,5 +1,6 @@
 // Reading and writing a reduced file.
 import io
+import system { Disk }
 import ./averaging { Window }
 import ./checkpoint { Checkpoint }
 import ./problem { Problem }
@@ -109,6 +110,15 @@ pub fn Writer.finish(edit self) {
 fn Writer.append(edit self, stored: [u8]) {
   @file.write_at(@written.size, stored)
   @written.extend(stored)
+}
+
+// Returns none if the file system doesn't say.
+pub fn Writer.free_space(self) -> Int? {
+  match Disk.free_space(@file.handle) {
+    :ok(bytes) => bytes
+    :failed(:unsupported) => none
+    :failed(reason) => fail @file.error(reason)
+  }
 }
 
 pub fn Writer.sync(self) { @file.sync() }

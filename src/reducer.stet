@@ -1,16 +1,17 @@
-// Works through a raw file in steps. Each step ends with a checkpoint that a later run can resume
-// from.
+// Works through a raw file in steps. Each step averages some windows, syncs them, saves a
+// checkpoint, and only then frees what they were made from.
 import io
 import ./averaging { Inputs, Window }
 import ./problem { Problem }
 import ./raw_file { RawFile }
 import ./recipe { Recipe }
-import ./recording { Recording }
 import ./records { Header }
 import ./reduced_file { Writer }
+import ./retention
 import ./span { Span }
 
-// About how much raw data a step reads. It trades memory for syncs, and never affects the results.
+// About how much raw data a full step reads. It trades memory for syncs, and never affects the
+// results.
 const step_bytes = 32 << 20
 
 pub fn reduce(raw_path: Path, reduced_path: Path, recipe: Recipe) {
@@ -24,13 +25,17 @@ pub fn reduce(raw_path: Path, reduced_path: Path, recipe: Recipe) {
     none => Writer.create(reduced_path, header)
   }
 
-  commit(raw, reduced)
-  step = largest_step(recording, recipe)
-  while reduced.progress.averaged < recording.frames {
+  // An earlier run may have stopped between its checkpoint and its holes.
+  commit_and_free(raw, reduced, 0)
+
+  var windows = 0
+  while not reduced.progress.is_complete() {
+    windows = next_step(windows, header, reduced.free_space())
     start = reduced.progress.averaged
-    frames = Span { start, end: min(start + step, recording.frames) }
+    frames = Span { start, end: min(start + windows * recipe.window, recording.frames) }
+    first_gap = retention.first_open_gap(reduced.progress)
     reduced.add_windows(average(raw, recipe, frames))
-    commit(raw, reduced)
+    commit_and_free(raw, reduced, first_gap)
   }
 
   if not reduced.is_finished {
@@ -44,9 +49,22 @@ fn commit(raw: RawFile, reduced: Writer) {
   raw.save_checkpoint(reduced.written)
 }
 
-// In frames, and always a whole number of windows.
-fn largest_step(recording: Recording, recipe: Recipe) -> Int {
-  step_bytes.ceil_div(recording.frame_size()).round_up(recipe.window)
+fn commit_and_free(raw: RawFile, reduced: Writer, first_gap: Size) {
+  commit(raw, reduced)
+  raw.punch(retention.holes(reduced.progress, first_gap))
+}
+
+// Returns how many windows the next step has. Steps start small and double, so that each one's
+// results fit in what the earlier ones freed, even under a quota that `free_space` doesn't show.
+fn next_step(previous: Int, header: Header, free_space: Int?) -> Int {
+  Header { recording, recipe } = header
+  var windows = min(2 * previous, step_bytes.ceil_div(recipe.window * recording.frame_size()))
+  if free_space is some(bytes) {
+    // Half is left for the file system, which may need room to punch a hole.
+    windows = min(windows, bytes / 2 / records.largest_window_size(recording, recipe))
+  }
+
+  max(windows, 1)
 }
 
 fn average(raw: RawFile, recipe: Recipe, frames: Span) -> List<Window> {

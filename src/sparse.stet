@@ -1,0 +1,10 @@
+// The one system call that the standard library lacks. sparse.c answers this port.
+import glue
+
+// An open file. The path finds it, and the numbers show that it's still the same one.
+pub data Target { path: List<u8>, device: Int, inode: Int } where not path.has(0)
+
+pub port Sparse {
+  // Frees the blocks in this range, which then read as zeros. The file keeps its size.
+  punch(target: Target, start: Int, end: Int) fails glue.LibraryError
+}
