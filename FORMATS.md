@@ -54,4 +54,5 @@ Records follow. Each has a tag of 4 bytes, its body's size as a u32, the body an
 | Tag | How many | Body |
 |-|-|-|
 | `AVGS` | One for each window, in order | Its start and end frames (2 × u32). For each channel, the average in millikelvin (u32) and the number of samples in it (u16). Then each burst's frame (u32) |
+| `KEPT` | One for each stretch of the raw file that survives, in order | Its start and end offsets (2 × u64), and the start and end of the whole frames in it (2 × u32), which are 0 if there are none |
 | `DONE` | One, at the end of a finished file | Empty |

@@ -45,14 +45,9 @@ pub fn random_case(seed: Int) -> (Night, Recipe) {
 }
 
 // Frame 13 is a burst. Each frame is about half a block, so there's room for holes on both sides.
-pub fn night_with_burst(frames: Size = 22) -> Night {
-  Night.of(
-    9,
-    List.filled_by(
-      frames,
-      frame => List.filled(1000, u16(if frame == 13 { 900 } else { 100 + frame })),
-    ),
-  )
+pub fn night_with_burst() -> Night {
+  levels = List.filled_by(23, frame => u16(if frame == 13 { 900 } else { 100 + frame }))
+  Night.of(9, levels.map(level => List.filled(1000, level)))
 }
 
 // Makes a hole by writing zeros on the simulated disk. It syncs them at once, which is the worst

@@ -3,18 +3,20 @@ import cli
 import io
 import ./recipe { Recipe }
 import ./recording { ChannelCount, FrameCount, Period, Recording }
-import ./reducer
+import ./reducer { Summary }
 import ./reports
 import ./simulator
 import ./span { Span }
 
 // Averages a telescope's recording, and frees the raw file's space as it goes.
 type Command =
-  | reduce(raw: cli.File, reduced: cli.File, Recipe)  // average RAW into REDUCED
-  | averages(reduced: cli.File)  // print the averages
-  | bursts(reduced: cli.File)  // print the frames that have bursts
+  // average RAW into REDUCED, destroying most of RAW
+  | reduce(raw: cli.File, reduced: cli.File, Recipe)
+  | averages(reduced: cli.File)                  // print the averages
+  | bursts(reduced: cli.File)                    // print the frames that have bursts
+  | map(reduced: cli.File)                       // print what survives of the raw file
   | frames(raw: cli.File, start: u32, end: u32)  // print the raw frames from START to before END
-  | simulate(raw: cli.File, Simulation)  // make up a recording
+  | simulate(raw: cli.File, Simulation)          // make up a recording
 
 data Simulation {
   frames: FrameCount = 10_000,
@@ -36,11 +38,20 @@ fn Simulation.recording(self) -> Recording {
   }
 }
 
+fn print_summary(summary: Summary) {
+  Summary { frames, bursts, raw_bytes, kept_bytes, reduced_bytes } = summary
+  Console.print("frames: {frames.with_commas()}, with a burst in {bursts.with_commas()}")
+  Console.print("raw bytes kept: {kept_bytes.with_commas()} of {raw_bytes.with_commas()}")
+  Console.print("reduced bytes: {reduced_bytes.with_commas()}")
+}
+
 fn run(command: Command) {
   match command {
-    :reduce(raw, reduced, recipe) => reducer.reduce(raw.path(), reduced.path(), recipe)
+    :reduce(raw, reduced, recipe) =>
+      print_summary(reducer.reduce(raw.path(), reduced.path(), recipe))
     :averages(reduced) => reports.print_averages(reduced.path())
     :bursts(reduced) => reports.print_bursts(reduced.path())
+    :map(reduced) => reports.print_map(reduced.path())
     :frames(raw, start, end) => reports.print_frames(raw.path(), Span { start, end })
     :simulate(raw, simulation) => simulator.save(raw.path(), simulation.recording())
   }

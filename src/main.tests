@@ -3,6 +3,7 @@ import server/scenarios {
   CommandResult, check_concurrent, power_loss, read_file_bytes, run_command, write_file,
 }
 import ./fixtures { FakeSparse, Night }
+import ./model
 import ./sparse { Sparse }
 
 with scenarios, Sparse = FakeSparse {}
@@ -218,5 +219,64 @@ test "someone else's hole stops the run, which goes on once it's repaired" {
     write_file("raw", stored)
     expect run_command("reduce raw out {small_steps}").exit_code == 0
     expect contents("out") == contents("calm.out")
+  })
+}
+
+test "the map lists a burst's surroundings and their calibrations" {
+  with_raw(fixtures.night_with_burst(), () => {
+    expect run_command("reduce raw out {small_steps}").stdout == """
+      frames: 23, with a burst in 1
+      raw bytes kept: 38,084 of 58,564
+      reduced bytes: 48,338
+
+      """
+    expect run_command("map out").stdout == """
+      start_byte,end_byte,start_frame,end_frame
+      0,12288,,
+      28672,53248,9,20
+      57344,58564,,
+
+      """
+  })
+}
+
+// The raw file that the model expects a finished run to leave, apart from its checkpoint.
+fn eaten(night: Night, freed_blocks: [Bool]) -> List<u8> {
+  var stored = night.raw_bytes()
+  for block, is_freed in freed_blocks {
+    if is_freed { stored[block * 4096..][..4096].fill(0) }
+  }
+
+  stored
+}
+
+fn rows(command: Str) -> List<Text> {
+  printed = run_command(command)
+  expect printed.exit_code == 0
+  printed.stdout.lines()[1..].map(line => "{line}")
+}
+
+test "a whole run matches the model" (seed: Int) {
+  // The channels are repeated, so that the frames are large enough to leave holes.
+  (narrow, recipe) = fixtures.random_case(seed)
+  channels = narrow.recording.channels
+  night = Night.of(narrow.recording.period, narrow.spectra.map(spectrum => {
+    List.filled_by(360, channel => spectrum[channel % channels])
+  }))
+
+  windows = model.windows(narrow, recipe)
+  bursts = windows.flat_map(window => window.bursts)
+  needed = model.needed_frames(night.recording, recipe, night.recording.frames, bursts)
+  freed = model.freed_blocks(night.recording, needed)
+  with_raw(night, () => {
+    expect run_command("reduce raw out {recipe}").exit_code == 0
+    expect contents("raw")[12288..] == eaten(night, freed)[12288..]
+    expect rows("bursts out") == bursts.map(frame => "{frame}")
+    expect rows("map out") == model.map_rows(night.recording, freed)
+    expect rows("averages out") == windows.flat_map(window => List.filled_by(360, channel => {
+      average = window.averages[channel % channels]
+      temperature = if average.samples > 0 { "{average.millikelvin}" } else { "" }
+      "{window.frames.start},{window.frames.end},{channel},{average.samples},{temperature}"
+    }))
   })
 }

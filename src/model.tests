@@ -94,3 +94,21 @@ pub fn freed_blocks(recording: Recording, needed: [Bool]) -> List<Bool> {
     offset >= 0 and not needed[offset / frame_size..(offset + 4095) / frame_size + 1].has(true)
   })
 }
+
+pub fn map_rows(recording: Recording, freed: [Bool]) -> List<Text> {
+  frame_size = 12 + 2 * recording.channels
+  file_size = 12288 + recording.frames * frame_size
+  blocks = List.filled_by(file_size.ceil_div(4096), block => block)
+  var rows = List<Text>()
+  for run in blocks.split_where(block => freed.get(block) == true) {
+    if run.is_empty() { continue }
+
+    (start, end) = (run[0] * 4096, min((run[0] + run.size) * 4096, file_size))
+    whole =
+      all_frames(recording).filter(frame => start <= 12288 + frame * frame_size <= end - frame_size)
+    frames = if whole.is_empty() { "," } else { "{whole[0]},{whole[0] + whole.size}" }
+    rows.push("{start},{end},{frames}")
+  }
+
+  rows
+}

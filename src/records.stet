@@ -5,10 +5,11 @@ import ./checksum
 import ./recipe { Excess, Reach, Recipe, Share, WindowSize }
 import ./recording { Recording }
 import ./span { Span }
+import ./survivors { Survivor }
 
 pub data Header { recording: Recording, recipe: Recipe }
 
-pub type Record = window(Window) | done
+pub type Record = window(Window) | survivor(Survivor) | done
 
 pub const header_size = 54
 pub const prefix_size = 8  // A record's tag, and the size of its body.
@@ -43,6 +44,7 @@ pub fn Header.decode(stored: [u8]) -> Header? {
 pub fn Record.encode(self) -> List<u8> {
   match self {
     :window(window) => tagged("AVGS", encode_window(window))
+    :survivor(survivor) => tagged("KEPT", encode_survivor(survivor))
     :done => tagged("DONE", [])
   }
 }
@@ -64,6 +66,15 @@ fn encode_window(window: Window) -> List<u8> {
   body
 }
 
+fn encode_survivor(survivor: Survivor) -> List<u8> {
+  var body = List<u8>()
+  body.put_le64(u64(survivor.bytes.start))
+  body.put_le64(u64(survivor.bytes.end))
+  body.put_le32(u32(survivor.frames.start))
+  body.put_le32(u32(survivor.frames.end))
+  body
+}
+
 // The size of a window's record if every frame in it is a burst.
 pub fn largest_window_size(recording: Recording, recipe: Recipe) -> Int {
   prefix_size + 8 + 6 * recording.channels + 4 * recipe.window + checksum.size
@@ -81,6 +92,7 @@ pub fn Record.decode(stored: [u8], channels: Int) -> Record? {
   var body = cursor.new(try contents.slice(prefix_size, contents.size))
   record: Record = match try contents[..4].utf8() {
     "AVGS" => :window(decode_window(edit body, channels))
+    "KEPT" => :survivor(decode_survivor(edit body))
     "DONE" => :done
     else => return none
   } catch cursor.Error(_) {
@@ -99,4 +111,16 @@ fn decode_window(edit body: cursor.Cursor, channels: Int) -> Window {
 
   while not body.is_at_end() { bursts.push(body.le32()) }
   Window { frames, averages, bursts }
+}
+
+fn decode_survivor(edit body: cursor.Cursor) -> Survivor {
+  Survivor {
+    bytes: Span { start: decode_offset(edit body), end: decode_offset(edit body) },
+    frames: Span { start: body.le32(), end: body.le32() },
+  }
+}
+
+fn decode_offset(edit body: cursor.Cursor) -> Int {
+  offset = body.position()
+  Int.of(body.le64()) else fail cursor.Error { offset, kind: :too_large }
 }

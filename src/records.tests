@@ -18,5 +18,7 @@ test "a record reads back, unless it's cut short" (
 ) {
   window = Window { frames: Span { start, end }, averages, bursts: bursts.map(frame => Int(frame)) }
   check_reads_back(:window(window), averages.size)
+  bytes = Span { start: Int(start) << 20, end: Int(end) << 20 }
+  check_reads_back(:survivor(Survivor { bytes, frames: window.frames }), averages.size)
   check_reads_back(:done, averages.size)
 }

@@ -6,6 +6,7 @@ import ./checkpoint { Checkpoint }
 import ./problem { Problem }
 import ./progress { Progress }
 import ./records { Header, Record, header_size, prefix_size }
+import ./survivors { Survivor }
 
 pub fn read_header(file: io.File) -> Header {
   stored = file.read_exact(0, header_size) else fail Problem.not_a_reduced_file
@@ -75,6 +76,7 @@ pub fn Writer.resume(path: Path, header: Header, checkpoint: Checkpoint) -> Writ
 
       progress.add(window)
     }
+    :survivor(_) => {}
     :done => is_finished = true
   })
 
@@ -99,10 +101,13 @@ fn begins_with(file: io.File, checkpoint: Checkpoint) -> Bool {
 
 pub fn Writer.add_windows(edit self, windows: [Window]) {
   @append(windows.flat_map(window => Record.window(window).encode()))
+
+  // allow(slow-guard): it only looks at the new window's bursts
   for window in windows { @progress.add(window) }
 }
 
-pub fn Writer.finish(edit self) {
+pub fn Writer.finish(edit self, map: [Survivor]) {
+  @append(map.flat_map(survivor => Record.survivor(survivor).encode()))
   @append(Record.done.encode())
   @is_finished = true
 }

@@ -9,12 +9,16 @@ import ./records { Header }
 import ./reduced_file { Writer }
 import ./retention
 import ./span { Span }
+import ./survivors
 
 // About how much raw data a full step reads. It trades memory for syncs, and never affects the
 // results.
 const step_bytes = 32 << 20
 
-pub fn reduce(raw_path: Path, reduced_path: Path, recipe: Recipe) {
+// The whole reduction, including what earlier runs did.
+pub data Summary { frames: Int, bursts: Int, raw_bytes: Int, kept_bytes: Int, reduced_bytes: Int }
+
+pub fn reduce(raw_path: Path, reduced_path: Path, recipe: Recipe) -> Summary {
   if io.is_same_file(raw_path, reduced_path) { fail Problem.same_file }
 
   raw = RawFile.open_to_reduce(raw_path)
@@ -38,9 +42,18 @@ pub fn reduce(raw_path: Path, reduced_path: Path, recipe: Recipe) {
     commit_and_free(raw, reduced, first_gap)
   }
 
+  map = survivors.between(recording, retention.holes(reduced.progress))
   if not reduced.is_finished {
-    reduced.finish()
+    reduced.finish(map)
     commit(raw, reduced)
+  }
+
+  Summary {
+    frames: recording.frames,
+    bursts: reduced.progress.bursts.size,
+    raw_bytes: recording.file_size(),
+    kept_bytes: map.sum(survivor => survivor.bytes.size()),
+    reduced_bytes: reduced.written.size,
   }
 }
 

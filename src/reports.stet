@@ -2,14 +2,20 @@
 import io
 import ./problem { Problem }
 import ./raw_file { RawFile }
+import ./records { Record }
 import ./reduced_file
 import ./span { Span }
 
-pub fn print_averages(reduced_path: Path) {
+fn print_table(reduced_path: Path, heading: Str, print_rows: fn(Record)) {
   file = io.open(reduced_path)
   header = reduced_file.read_header(file)
-  Console.print("start_frame,end_frame,channel,samples,millikelvin")
-  reduced_file.read_records(file, header, record => if record is :window(window) {
+  Console.print(heading)
+  reduced_file.read_records(file, header, print_rows)
+}
+
+pub fn print_averages(reduced_path: Path) {
+  heading = "start_frame,end_frame,channel,samples,millikelvin"
+  print_table(reduced_path, heading, record => if record is :window(window) {
     Span { start, end } = window.frames
     for channel, average in window.averages {
       temperature = if average.samples == 0 { "" } else { "{average.millikelvin}" }
@@ -19,11 +25,22 @@ pub fn print_averages(reduced_path: Path) {
 }
 
 pub fn print_bursts(reduced_path: Path) {
-  file = io.open(reduced_path)
-  header = reduced_file.read_header(file)
-  Console.print("frame")
-  reduced_file.read_records(file, header, record => if record is :window(window) {
+  heading = "frame"
+  print_table(reduced_path, heading, record => if record is :window(window) {
     for frame in window.bursts { Console.print("{frame}") }
+  })
+}
+
+pub fn print_map(reduced_path: Path) {
+  heading = "start_byte,end_byte,start_frame,end_frame"
+  print_table(reduced_path, heading, record => if record is :survivor(survivor) {
+    frames = if survivor.frames.is_empty() {
+      ","
+    } else {
+      "{survivor.frames.start},{survivor.frames.end}"
+    }
+
+    Console.print("{survivor.bytes.start},{survivor.bytes.end},{frames}")
   })
 }
 
