@@ -1,0 +1,115 @@
+#!/usr/bin/env python3
+"""Runs the built program on a real file system, with real holes and real kills."""
+import filecmp
+import os
+import random
+import shutil
+import signal
+import subprocess
+import time
+
+PROGRAM = os.environ["PROGRAM"]
+FRAMES_OFFSET = 12288
+
+
+def run(*arguments):
+    return subprocess.check_output([PROGRAM, *arguments], text=True)
+
+
+def table(*arguments):
+    return [line.split(",") for line in run(*arguments).splitlines()[1:]]
+
+
+def read(path, start, end):
+    with open(path, "rb") as file:
+        file.seek(start)
+        return file.read(end - start)
+
+
+def data_ranges(path):
+    """Asks the kernel which bytes aren't holes."""
+    ranges, end = [], 0
+    with open(path, "rb") as file:
+        while end < os.path.getsize(path):
+            start = os.lseek(file.fileno(), end, os.SEEK_DATA)
+            end = os.lseek(file.fileno(), start, os.SEEK_HOLE)
+            ranges.append((start, end))
+    return ranges
+
+
+def size_of(path):
+    return os.path.getsize(path) if os.path.exists(path) else 0
+
+
+def start_reducing(raw, reduced, until_size):
+    """Returns the process once its reduced file is this large, or it has ended."""
+    command = [PROGRAM, "reduce", raw, reduced]
+    process = subprocess.Popen(command, stdout=subprocess.DEVNULL, stderr=subprocess.PIPE)
+    while process.poll() is None and size_of(reduced) < until_size:
+        time.sleep(0.0002)
+    return process
+
+
+def assert_same_as_calm_run(raw, reduced):
+    assert filecmp.cmp(reduced, "calm.red", shallow=False)
+    assert filecmp.cmp(raw, "calm.raw", shallow=False)
+    assert data_ranges(raw) == data_ranges("calm.raw")
+
+
+def test_the_sky_and_its_bursts_are_recovered():
+    # The simulated sky is at 30 K. One spike left in a window would add 1.4 K.
+    assert all(abs(int(row[4]) - 30_000) < 750 for row in table("averages", "calm.red"))
+
+    # Each simulated burst lasts three frames, and at this period the first is a calibration.
+    expected = [first + offset for first in range(2500, 64_000, 5000) for offset in (1, 2)]
+    assert [int(row[0]) for row in table("bursts", "calm.red")] == expected
+
+
+def test_the_map_agrees_with_the_kernel():
+    kept = [(int(row[0]), int(row[1])) for row in table("map", "calm.red")]
+    assert kept == data_ranges("calm.raw")
+    assert os.stat("calm.raw").st_blocks * 512 < os.path.getsize("original") / 10
+    for start, end in kept:
+        start = max(start, FRAMES_OFFSET)
+        assert read("calm.raw", start, end) == read("original", start, end)
+
+
+def test_many_kills_change_nothing():
+    shutil.copyfile("original", "killed.raw")
+    chance, kills = random.Random(1), 0
+    for fortieth in range(40):
+        process = start_reducing("killed.raw", "killed.red", size_of("calm.red") * fortieth // 40)
+        time.sleep(chance.uniform(0, 0.002))
+        process.kill()
+        assert process.wait() in (0, -signal.SIGKILL)
+        kills += process.returncode != 0
+
+    assert kills > 0
+    run("reduce", "killed.raw", "killed.red")
+    assert_same_as_calm_run("killed.raw", "killed.red")
+
+
+def test_a_new_recording_under_the_same_name_is_left_alone():
+    moved = b"last night \xff.raw"
+    shutil.copyfile("original", "current.raw")
+    shutil.copyfile("original", "tonight.raw")
+    process = start_reducing("current.raw", "moved.red", 1)
+
+    # A rename in the instant before a punch stops the run instead, so it's run again below.
+    os.rename("current.raw", moved)
+    os.rename("tonight.raw", "current.raw")
+    assert process.wait() == 0 or b"can't punch a hole" in process.stderr.read()
+
+    assert filecmp.cmp("current.raw", "original", shallow=False)
+    run("reduce", moved, "moved.red")
+    assert_same_as_calm_run(moved, "moved.red")
+
+
+run("simulate", "original", "--frames", "64000", "--channels", "255")
+shutil.copyfile("original", "calm.raw")
+run("reduce", "calm.raw", "calm.red")
+
+test_the_sky_and_its_bursts_are_recovered()
+test_the_map_agrees_with_the_kernel()
+test_many_kills_change_nothing()
+test_a_new_recording_under_the_same_name_is_left_alone()
