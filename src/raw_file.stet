@@ -55,6 +55,12 @@ pub fn RawFile.read_checkpoint(self) -> Checkpoint? {
 // Writes one copy at a time, and a torn one first, so that a power cut always leaves one intact.
 // Both are written before anything is freed, so either one is safe to resume from.
 pub fn RawFile.save_checkpoint(self, checkpoint: Checkpoint) {
+  claim if succeeds {
+    after io.File.write_at(_, _, _) returned _ { io.File.sync returned _ }
+  }
+
+  claim if succeeds { io.File.write_at.calls.size == 2 }
+
   var offsets = checkpoint_offsets
   if Checkpoint.decode(@read_bytes(offsets[0], stored_size)) is not none { offsets.reverse() }
 

@@ -84,6 +84,8 @@ pub fn encode_frame(frame: Int, spectrum: [u16]) -> List<u8> {
 pub fn decode_frame(frame: Int, stored: [u8], edit spectrum: [u16]) -> Bool {
   require stored.size == samples_offset + 2 * spectrum.size + checksum.size
 
+  claim if stored.all(byte => byte == 0) { not result }
+
   if not stored.starts_with(frame_marker) or Int(stored.load_le32(4)) != frame { return false }
   if checksum.verified(stored) is none { return false }
 

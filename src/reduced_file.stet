@@ -126,4 +126,10 @@ pub fn Writer.free_space(self) -> Int? {
   }
 }
 
-pub fn Writer.sync(self) { @file.sync() }
+pub fn Writer.sync(self) {
+  claim if succeeds {
+    any io.File.sync(synced) returned _ { synced.name == @file.name }
+  }
+
+  @file.sync()
+}

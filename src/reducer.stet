@@ -3,12 +3,14 @@
 import io
 import ./averaging { Inputs, Window }
 import ./problem { Problem }
+import ./progress { Progress }
 import ./raw_file { RawFile }
 import ./recipe { Recipe }
 import ./records { Header }
 import ./reduced_file { Writer }
 import ./retention
 import ./span { Span }
+import ./sparse { Sparse }
 import ./survivors
 
 // About how much raw data a full step reads. It trades memory for syncs, and never affects the
@@ -19,6 +21,9 @@ const step_bytes = 32 << 20
 pub data Summary { frames: Int, bursts: Int, raw_bytes: Int, kept_bytes: Int, reduced_bytes: Int }
 
 pub fn reduce(raw_path: Path, reduced_path: Path, recipe: Recipe) -> Summary {
+  claim never uses Sparse except [commit_and_free]
+  claim never uses RawFile.save_checkpoint except [commit]
+
   if io.is_same_file(raw_path, reduced_path) { fail Problem.same_file }
 
   raw = RawFile.open_to_reduce(raw_path)
@@ -35,10 +40,8 @@ pub fn reduce(raw_path: Path, reduced_path: Path, recipe: Recipe) -> Summary {
   var windows = 0
   while not reduced.progress.is_complete() {
     windows = next_step(windows, header, reduced.free_space())
-    start = reduced.progress.averaged
-    frames = Span { start, end: min(start + windows * recipe.window, recording.frames) }
     first_gap = retention.first_open_gap(reduced.progress)
-    reduced.add_windows(average(raw, recipe, frames))
+    reduced.add_windows(average(raw, reduced.progress, windows))
     commit_and_free(raw, reduced, first_gap)
   }
 
@@ -58,11 +61,21 @@ pub fn reduce(raw_path: Path, reduced_path: Path, recipe: Recipe) -> Summary {
 }
 
 fn commit(raw: RawFile, reduced: Writer) {
+  claim before RawFile.save_checkpoint(_, checkpoint) {
+    checkpoint == reduced.written and Writer.sync returned _
+  }
+
   reduced.sync()
   raw.save_checkpoint(reduced.written)
 }
 
 fn commit_and_free(raw: RawFile, reduced: Writer, first_gap: Size) {
+  // Only spare bytes are freed, and only once the checkpoint has all the results that made them so.
+  claim before Sparse.punch(_, start, end) {
+    retention.may_free(reduced.progress, Span { start, end })
+      and RawFile.save_checkpoint(checkpoint: reduced.written) returned _
+  }
+
   commit(raw, reduced)
   raw.punch(retention.holes(reduced.progress, first_gap))
 }
@@ -80,13 +93,22 @@ fn next_step(previous: Int, header: Header, free_space: Int?) -> Int {
   max(windows, 1)
 }
 
-fn average(raw: RawFile, recipe: Recipe, frames: Span) -> List<Window> {
-  sources = averaging.sources(raw.recording, recipe, frames)
+fn average(raw: RawFile, progress: Progress, windows: Int) -> List<Window> {
+  require windows >= 1, not progress.is_complete()
+
+  // It never even tries to read a frame that could have been freed.
+  claim before RawFile.read_frames(_, wanted) {
+    every frame in wanted.start..wanted.end { not retention.is_spare(progress, frame) }
+  }
+
+  Progress { recording, recipe, averaged: start, .. } = progress
+  frames = Span { start, end: min(start + windows * recipe.window, recording.frames) }
+  sources = averaging.sources(recording, recipe, frames)
   inputs = Inputs {
     nearby: raw.read_frames(sources.nearby),
     first_calibration: raw.read_frame(sources.first_calibration),
     last_calibration: raw.read_frame(sources.last_calibration),
   }
 
-  averaging.average(raw.recording, recipe, frames, inputs)
+  averaging.average(recording, recipe, frames, inputs)
 }

@@ -26,11 +26,20 @@ spec fn burst_needs(progress: Progress, burst: Int, frame: Int) -> Bool {
 }
 
 // Any frame that isn't averaged yet may turn out to be a burst.
-spec fn is_spare(progress: Progress, frame: Int) -> Bool {
+pub spec fn is_spare(progress: Progress, frame: Int) -> Bool {
   every burst in progress.bursts { not burst_needs(progress, burst, frame) }
     and every pending in progress.averaged..progress.recording.frames {
       not average_needs(progress, pending, frame) and not burst_needs(progress, pending, frame)
     }
+}
+
+// A frame that's spare stays so, whatever the later windows find.
+pub proof fn stays_spare(earlier: Progress, later: Progress, frame: Int) {
+  require later.recording == earlier.recording, later.recipe == earlier.recipe
+  require later.averaged >= earlier.averaged
+  require every burst in later.bursts { earlier.bursts.has(burst) or burst >= earlier.averaged }
+
+  claim if is_spare(earlier, frame) { is_spare(later, frame) }
 }
 
 // Whether these bytes all belong to spare frames.
