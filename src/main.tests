@@ -114,6 +114,8 @@ fn flip_bit(path: Str, offset: Int) {
   write_file(path, stored)
 }
 
+const small_steps = "--window 3 --neighbors 2 --margin 1"
+
 test "a slip of the operator's changes nothing" {
   (command, message) = each(
     ("reduce raw raw", "the raw file and the reduced file are the same file"),
@@ -125,13 +127,13 @@ test "a slip of the operator's changes nothing" {
     ("reduce fresh raw", `"raw": it already exists`),
     (
       "reduce raw out --margin 0",
-      "this reduction was begun with --window 64 --neighbors 16 --threshold 50 --burst 25 --margin 100",
+      "this reduction was begun with --window 3 --neighbors 2 --threshold 50 --burst 25 --margin 1",
     ),
   )
 
-  with_raw(six_frames(), () => {
+  with_raw(fixtures.night_with_burst(), () => {
     write_file("fresh", contents("raw"))
-    expect run_command("reduce raw out").exit_code == 0
+    expect run_command("reduce raw out {small_steps}").exit_code == 0
 
     names = ["raw", "out", "fresh", "new", "gone"]
     before = names.map(name => read_file_bytes(name))
@@ -141,10 +143,10 @@ test "a slip of the operator's changes nothing" {
 }
 
 test "results that were damaged or cut short aren't built on" {
-  with_raw(six_frames(), () => {
-    expect run_command("reduce raw out").exit_code == 0
+  with_raw(fixtures.night_with_burst(), () => {
+    expect run_command("reduce raw out {small_steps}").exit_code == 0
     if each(true, false) { flip_bit("out", 70) } else { write_file("out", contents("out")[..54]) }
-    expect run_command("reduce raw out")
+    expect run_command("reduce raw out {small_steps}")
       == refusal("the reduced file isn't the one that this raw file has, or it's damaged")
   })
 }
@@ -165,8 +167,6 @@ test "one damaged copy of the checkpoint is repaired, and two are refused" {
   })
 }
 
-const small_steps = "--window 3 --neighbors 2 --margin 1"
-
 test "after any kill, power cut or disk failure, a second run gives the same files" {
   with_raw(fixtures.night_with_burst(), () => {
     write_file("calm.raw", contents("raw"))
@@ -178,6 +178,19 @@ test "after any kill, power cut or disk failure, a second run gives the same fil
     power_loss()
     expect contents("out") == contents("calm.out") and contents("raw") == contents("calm.raw")
     expect run_command("frames raw 1 2").stderr.contains("was freed")
+  })
+}
+
+test "a reduction that has freed nothing can be begun again with other options" {
+  with_raw(fixtures.night_with_burst(), () => {
+    write_file("calm.raw", contents("raw"))
+    expect run_command("reduce calm.raw calm.out {small_steps}").exit_code == 0
+    expect run_command("reduce raw abandoned --window 1 --margin 1000").exit_code == 0
+
+    simulate(() => { _ = run_command("reduce raw out {small_steps}") })
+
+    expect run_command("reduce raw out {small_steps}").exit_code == 0
+    expect contents("out") == contents("calm.out") and contents("raw") == contents("calm.raw")
   })
 }
 

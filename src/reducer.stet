@@ -29,10 +29,7 @@ pub fn reduce(raw_path: Path, reduced_path: Path, recipe: Recipe) -> Summary {
   raw = RawFile.open_to_reduce(raw_path)
   recording = raw.recording
   header = Header { recording, recipe }
-  var reduced = match raw.read_checkpoint() {
-    some(checkpoint) => Writer.resume(reduced_path, header, checkpoint)
-    none => Writer.create(reduced_path, header)
-  }
+  var reduced = begin_or_resume(raw, reduced_path, header)
 
   // An earlier run may have stopped between its checkpoint and its holes.
   commit_and_free(raw, reduced, 0)
@@ -58,6 +55,25 @@ pub fn reduce(raw_path: Path, reduced_path: Path, recipe: Recipe) -> Summary {
     kept_bytes: map.sum(survivor => survivor.bytes.size()),
     reduced_bytes: reduced.written.size,
   }
+}
+
+fn begin_or_resume(raw: RawFile, path: Path, header: Header) -> Writer {
+  checkpoint = raw.read_checkpoint() else return Writer.create(path, header)
+  Writer.resume(path, header, checkpoint) catch Problem(problem) {
+    // Until something is freed, the operator can give up on a bad choice of options.
+    can_start_over = problem is :results_missing | :results_differ and has_every_frame(raw)
+    if can_start_over { Writer.create(path, header) } else { fail problem }
+  }
+}
+
+fn has_every_frame(raw: RawFile) -> Bool {
+  step = step_bytes.ceil_div(raw.recording.frame_size())
+  for start in 0..raw.recording.frames by step {
+    frames = Span { start, end: min(start + step, raw.recording.frames) }
+    _ = raw.read_frames(frames) catch :unreadable_frame(_) { return false }
+  }
+
+  true
 }
 
 fn commit(raw: RawFile, reduced: Writer) {
