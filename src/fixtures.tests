@@ -60,10 +60,14 @@ pub FakeSparse is Sparse {
       fail glue.LibraryError { message: "Operation not supported" }
     }
 
-    failure = glue.LibraryError { message: "the disk failed" }
-    path = system.any_path(target.path.utf8_lossy())
-    :ok(file) = Disk.open(:path(path), :write, :default) else fail failure
-    if Disk.write_at(file, start, List.filled(end - start, u8(0))) is not :done { fail failure }
-    if Disk.sync(file, false) is not :done { fail failure }
+    write_zeros(target, start, end)
   }
+}
+
+pub fn write_zeros(target: Target, start: Int, end: Int) {
+  failure = glue.LibraryError { message: "the disk failed" }
+  path = system.any_path(target.path.utf8_lossy())
+  :ok(file) = Disk.open(:path(path), :write, :default) else fail failure
+  if Disk.write_at(file, start, List.filled(end - start, u8(0))) is not :done { fail failure }
+  if Disk.sync(file, false) is not :done { fail failure }
 }

@@ -70,7 +70,7 @@ fn has_every_frame(raw: RawFile) -> Bool {
   step = step_bytes.ceil_div(raw.recording.frame_size())
   for start in 0..raw.recording.frames by step {
     frames = Span { start, end: min(start + step, raw.recording.frames) }
-    _ = raw.read_frames(frames) catch :unreadable_frame(_) { return false }
+    _ = raw.read_frames(frames) catch Problem.unreadable_frame(_) { return false }
   }
 
   true

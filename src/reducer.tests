@@ -1,4 +1,9 @@
+import glue
+import system { Disk, FakeDisk, Fs }
+import unix { FileControl, FileInfo }
+import ./fixtures { Night }
 import ./recording { Recording }
+import ./sparse { Target }
 
 // A window is 64 frames of 4,096 bytes, and its record takes up to 12,528.
 fn step_after(previous: Int, free_space: Int?) -> Int {
@@ -12,4 +17,32 @@ test step_after {
   100, 1_000_000_000 => 128
   100, 100_000       => 3
   100, 0             => 1
+}
+
+const ballast_size = 1 << 20
+
+// The fake disk has no holes, so this gives their space back by shrinking another file.
+shared type Refunding { freed_blocks: Set<Int> = Set() }
+
+Refunding is Sparse {
+  fn punch(edit self, target: Target, start: Int, end: Int) fails glue.LibraryError {
+    fixtures.write_zeros(target, start, end)
+    for block in start / 4096..end / 4096 { @freed_blocks.add(block) }
+
+    :ok(ballast) = Disk.open(:path("ballast"), :write, :default) else panic("the test makes it")
+    expect Disk.resize(ballast, ballast_size - 4096 * @freed_blocks.size) == :done
+  }
+}
+
+test "a full disk stops the run, and room for a tenth of the results lets it finish"
+    with Fs, Disk, FileInfo, FileControl = FakeDisk.new(), Sparse = Refunding {} {
+  io.save("ballast", List.filled(ballast_size, u8(1)))
+  io.save("raw", Night.of(50, List.filled(2000, List.filled(100, u16(7)))).raw_bytes())
+  recipe = Recipe { window: 10, neighbors: 2, margin: 5 }
+
+  Fs.free_bytes = 1000
+  expect reduce("raw", "out", recipe) fails io.Error { reason: :full, .. }
+
+  Fs.free_bytes = 11_000
+  expect reduce("raw", "out", recipe).reduced_bytes == 54 + 200 * 620 + 2 * 36 + 12
 }
