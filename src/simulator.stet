@@ -11,9 +11,9 @@ const samples_per_spike = 1000
 const burst_period = 5000
 const burst_frames = 3
 
-// The file is written whole or not at all, and never in place of another.
 pub fn save(path: Path, recording: Recording) {
-  if io.exists(path) { fail io.error(path, :exists) }
+  // Taking the name first means that this can't replace a real recording.
+  io.save_new(path, [])
 
   var rng = random.new(recording.id), header = recording.encode()
   header.grow_to(frames_offset, 0)
