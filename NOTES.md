@@ -3,7 +3,7 @@
 ## Open questions
 SPEC.md is a brief, so these were decided here. Each needs the owner's word.
 - **What does the recorder write?** No format is given, so the program defines one: spectra of 16-bit powers, with a calibration at a fixed period.
-- **What is interference, and what is a burst?** A sample well above its neighbors in time is interference. A frame in which many channels are so at once is a burst.
+- **What is interference, and what is a burst?** A sample well above its neighbors in time is interference. A frame in which many channels are so at once is a burst. So a steady transmitter, or any event much longer than `--neighbors` frames, passes as sky, and a dispersed pulse is only kept if one frame has enough of it.
 - **What should a damaged frame do?** It stops the run, since skipping it would free data that someone might still repair.
 
 ## Rules that must always hold
@@ -14,3 +14,17 @@ SPEC.md is a brief, so these were decided here. Each needs the owner's word.
 5. However often a run is killed, running it again gives the same reduced file, byte for byte, as a run that nobody interrupted.
 6. The map tells the truth: what it lists is still there, and the rest has gone back to the disk.
 7. A slip of the operator's, such as a wrong file name, other options or a second run at once, destroys nothing.
+
+## Other rules
+- A sample with no neighbors is accepted. Calibration frames aren't screened for interference.
+- A sample is left out if either of its calibrations reads 0. An average of no samples prints as an empty field.
+- The last window may be short.
+- A raw file whose size isn't what its header says is refused, since it may still be being recorded.
+- `reduce` and `simulate` never replace a file. `reduce` writes its checkpoint into the raw file, at offsets 4096 and 8192.
+- A reduction resumes only with the same options and the same reduced file. Either file may be moved between runs, so if the disk fills, the reduced file can go to another one.
+- While every raw frame is still there, naming a new reduced file starts over, with any options.
+- A second run on either file is refused at once. Running a finished reduction again changes no bytes.
+- A failed punch stops the run. The next run punches what was missed.
+- An average takes 6 bytes and a sample 2, so a window of under 4 frames saves no space.
+- The map lists whole blocks, so it includes a little that no burst needs, such as the file's last partial block.
+- On an unfinished or damaged file, the printing commands print the rows up to that point, and then fail.

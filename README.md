@@ -1,2 +1,68 @@
 # nibble
-Averages a radio telescope's recording, and frees the raw file's space as it goes. FORMATS.md describes the files.
+Shrinks a radio telescope's recording on a disk that has no room for a second copy. It rejects interference, calibrates and averages the samples, and punches holes in the raw file behind it. Raw data survives only around bursts. If a run is killed or the power fails, run the same command again.
+
+**`reduce` destroys most of the raw file,** under all of its hard links. Try your options on a copy first.
+
+## Running it
+It needs Linux, and a file system that can punch holes, such as ext4 or XFS. `stet build`, with a C compiler installed, writes tmp/main and the folder tmp/main.foreign, which has to stay beside it.
+
+    $ tmp/main simulate tmp/night.raw        # a 30 K sky, with interference and bursts
+    $ tmp/main reduce tmp/night.raw tmp/night.red
+    frames: 10,000, with a burst in 4
+    raw bytes kept: 881,856 of 20,612,288
+    reduced bytes: 968,118
+    $ tmp/main averages tmp/night.red | head -3
+    start_frame,end_frame,channel,samples,millikelvin
+    0,64,0,63,29888
+    0,64,1,63,30022
+    $ tmp/main bursts tmp/night.red | head -3
+    frame
+    2501
+    2502
+    $ tmp/main map tmp/night.red | head -5   # the header, and a burst between its calibrations
+    start_byte,end_byte,start_frame,end_frame
+    0,12288,,
+    4128768,4136960,1999,2002
+    4956160,5378048,2400,2604
+    6189056,6197248,2999,3002
+    $ tmp/main frames tmp/night.raw 2501 2502 | head -3
+    frame,kind,channel,power
+    2501,sky,0,12329
+    2501,sky,1,12440
+
+It exits with 1 if it refuses or fails, and with 2 for a wrong command line. FORMATS.md describes both files.
+
+## What it computes
+A recording is a series of *frames*, each with a sample for every channel. At a fixed period, a frame measures a calibrator instead of the sky.
+
+| Option of `reduce` | Default | Rule |
+|-|-|-|
+| `--neighbors` | 16 | A sample's neighbors are its channel's other sky samples within this many frames |
+| `--threshold` | 50 | A sample is rejected if it's more than this many percent above at least half of its neighbors |
+| `--burst` | 25 | A frame is a burst if at least this many percent of its samples are rejected |
+| `--margin` | 100 | This many frames on each side of a burst are kept, with the calibrations that surround them |
+| `--window` | 64 | Each average covers this many frames of one channel |
+
+A sample's *gain* is interpolated linearly between the calibrations before and after it. After the last calibration, that one holds. An average is the calibrator's temperature, times the sum of the accepted samples, over the sum of their gains. It's computed exactly, and rounded once, to the nearest millikelvin, with ties to even.
+
+## How it frees space
+Each step appends some windows to the reduced file and syncs it, saves a checkpoint inside the raw file, and then punches out the whole 4 KiB blocks that nothing needs any more. Steps start at one window and grow to about 32 MiB of raw data, as free space allows. So at the start, the disk only needs room for a few windows' results.
+
+Memory is about twice a step's raw data, and a step is never less than one window with its neighbors. On four cores, with the default options, 2 GB of 4,096 channels took 3.5 s, and 2.6 GB of 65,535 channels took 7 s and 93 MB. The largest window of the widest frames takes 16 GB.
+
+## What's proved and what's tested
+Proved, for every recording and every choice of options:
+- No hole touches the header, a frame or a calibration that an unfinished average needs, or the margin and calibrations of a burst that has been found or that might yet be found. Finding bursts, and reloading them after a kill, is only tested.
+- A hole is only punched after the reduced file has been synced and a checkpoint has then been written and synced. That those files hold the right bytes is only tested.
+- Averaging never asks for a frame that could have been freed, and a frame that's all zeros is never decoded.
+
+Checked on every run:
+- Each frame's number and CRC-32, before it's used. That's what catches damage, or a hole that covers part of a frame.
+- The reduced file's digest and options, before a run resumes.
+- That the file being punched is the one that was read, even if its name has changed.
+
+Only tested:
+- The averages, the bursts, the map, and that every block that can be freed is, against a plain model.
+- That both files end up identical to an uninterrupted run's, after simulated kills, power cuts and disk failures, and after real kills.
+- A nearly full disk, two runs at once, and the operator's slips, all in simulation.
+- src/sparse.c, which calls `fallocate`, against the kernel's own list of holes. It runs in the program's process, so the proofs rely on it.
