@@ -54,7 +54,7 @@ Memory is about twice a step's raw data, and a step is never less than one windo
 Proved, for every recording and every choice of options:
 - No hole touches the header, a frame or a calibration that an unfinished average needs, or the margin and calibrations of a burst that has been found or that might yet be found. Finding bursts, and reloading them after a kill, is only tested.
 - A hole is only punched after the reduced file has been synced and a checkpoint has then been written and synced. That those files hold the right bytes is only tested.
-- Averaging never asks for a frame that could have been freed, and a frame that's all zeros is never decoded.
+- Averaging never asks for a frame that could have been freed, and the decoder refuses a frame that's all zeros. That a refusal stops the run is only tested.
 
 Checked on every run:
 - Each frame's number and CRC-32, before it's used. That's what catches damage, or a hole that covers part of a frame.
