@@ -58,6 +58,11 @@ pub fn reduce(raw_path: Path, reduced_path: Path, recipe: Recipe) -> Summary {
 }
 
 fn begin_or_resume(raw: RawFile, path: Path, header: Header) -> Writer {
+  // Once a reduction has begun, another only takes its place if nothing has been freed.
+  claim before Writer.create(_, _) {
+    RawFile.read_checkpoint returned none or has_every_frame returned true
+  }
+
   checkpoint = raw.read_checkpoint() else return Writer.create(path, header)
   Writer.resume(path, header, checkpoint) catch Problem(problem) {
     // Until something is freed, the operator can give up on a bad choice of options.
@@ -66,11 +71,27 @@ fn begin_or_resume(raw: RawFile, path: Path, header: Header) -> Writer {
   }
 }
 
-fn has_every_frame(raw: RawFile) -> Bool {
-  step = step_bytes.ceil_div(raw.recording.frame_size())
-  for start in 0..raw.recording.frames by step {
-    frames = Span { start, end: min(start + step, raw.recording.frames) }
-    _ = raw.read_frames(frames) catch Problem.unreadable_frame(_) { return false }
+spec fn was_read_intact(frame: Int) -> Bool {
+  any RawFile.read_frames(_, frames) returned _ { frames.has(frame) }
+}
+
+fn has_every_frame(raw: RawFile, bytes_per_read: Size = step_bytes) -> Bool {
+  require bytes_per_read > 0
+
+  claim if succeeds and result {
+    every frame in 0..raw.recording.frames { was_read_intact(frame) }
+  }
+
+  claim if succeeds and not result { RawFile.read_frames failed _ }
+
+  step = bytes_per_read.ceil_div(raw.recording.frame_size())
+  var start = 0
+  while start < raw.recording.frames {
+    invariant every frame in 0..start { was_read_intact(frame) }
+
+    end = min(start + step, raw.recording.frames)
+    _ = raw.read_frames(Span { start, end }) catch Problem.unreadable_frame(_) { return false }
+    start = end
   }
 
   true

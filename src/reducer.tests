@@ -46,3 +46,16 @@ test "a full disk stops the run, and room for a tenth of the results lets it fin
   Fs.free_bytes = 11_000
   expect reduce("raw", "out", recipe).reduced_bytes == 54 + 200 * 620 + 2 * 36 + 12
 }
+
+test "a missing frame is noticed in any step of the search"
+    with Fs, Disk, FileInfo, FileControl = FakeDisk.new() {
+  night = Night.of(2, List.filled(7, List.filled(1, u16(7))))
+  bytes_per_read = each(1, 2, 3, 7, 8) * night.recording.frame_size()
+  var stored = night.raw_bytes()
+  io.save("whole", stored)
+  expect has_every_frame(RawFile.open_to_read("whole"), bytes_per_read)
+
+  stored[night.recording.offset_of(each(0..7))..][..night.recording.frame_size()].fill(0)
+  io.save("punched", stored)
+  expect not has_every_frame(RawFile.open_to_read("punched"), bytes_per_read)
+}

@@ -105,6 +105,19 @@ def test_a_new_recording_under_the_same_name_is_left_alone():
     assert_same_as_calm_run(moved, "moved.red")
 
 
+def test_a_hole_far_into_the_file_rules_out_starting_over():
+    # These margins cover all but the end, which is in the third step of 32 MiB.
+    run("simulate", "long.raw", "--frames", "37400")
+    run("reduce", "long.raw", "long.red", "--margin", "2600")
+    kept = data_ranges("long.raw")
+    assert 64 << 20 < kept[0][1] < os.path.getsize("long.raw")
+
+    command = [PROGRAM, "reduce", "long.raw", "again.red", "--margin", "0"]
+    refused = subprocess.run(command, capture_output=True)
+    assert refused.returncode == 1 and b"already has a reduced file" in refused.stderr
+    assert data_ranges("long.raw") == kept and not os.path.exists("again.red")
+
+
 run("simulate", "original", "--frames", "64000", "--channels", "255")
 shutil.copyfile("original", "calm.raw")
 run("reduce", "calm.raw", "calm.red")
@@ -113,3 +126,4 @@ test_the_sky_and_its_bursts_are_recovered()
 test_the_map_agrees_with_the_kernel()
 test_many_kills_change_nothing()
 test_a_new_recording_under_the_same_name_is_left_alone()
+test_a_hole_far_into_the_file_rules_out_starting_over()
