@@ -142,6 +142,24 @@ test "a slip of the operator's changes nothing" {
   })
 }
 
+test "last night's results never let tonight's frames be freed" {
+  with_raw(fixtures.night_with_burst(), () => {
+    expect run_command("reduce raw out {small_steps}").exit_code == 0
+    results = contents("out")
+
+    // The recorder reuses the file, and leaves last night's checkpoint in it.
+    var tonight = fixtures.night_with_burst()
+    tonight.recording.id += 1
+    var stored = tonight.raw_bytes()
+    stored[4096..12288].copy_from(contents("raw")[4096..12288])
+    write_file("raw", stored)
+
+    expect run_command("reduce raw out {small_steps}") == refusal(`"out": it already exists`)
+    expect contents("raw") == stored and contents("out") == results
+    expect run_command("reduce raw new {small_steps}").exit_code == 0
+  })
+}
+
 test "results that were damaged or cut short aren't built on" {
   with_raw(fixtures.night_with_burst(), () => {
     expect run_command("reduce raw out {small_steps}").exit_code == 0

@@ -59,9 +59,22 @@ pub fn Writer.create(path: Path, header: Header) -> Writer {
   Writer { file, written: checkpoint, progress, is_finished: false }
 }
 
+spec fn was_matched(header: Header, checkpoint: Checkpoint) -> Bool {
+  begins_with(_, checkpoint) returned true and any read_header(_) returned found { found == header }
+}
+
 // Drops whatever follows the checkpoint, even whole records. After a failed sync, those can read
 // back correctly without being on the disk.
 pub fn Writer.resume(path: Path, header: Header, checkpoint: Checkpoint) -> Writer {
+  // It only cuts or takes over the checkpoint's own file, of this recording and with these options.
+  claim before io.File.resize(_, size) {
+    size == checkpoint.size and was_matched(header, checkpoint)
+  }
+
+  claim if succeeds {
+    result.written == checkpoint and was_matched(header, checkpoint)
+  }
+
   file = open_locked(path) catch io.Error { reason: :missing, .. } { fail Problem.results_missing }
   if not begins_with(file, checkpoint) { fail Problem.results_differ }
 

@@ -59,3 +59,13 @@ test "a missing frame is noticed in any step of the search"
   io.save("punched", stored)
   expect not has_every_frame(RawFile.open_to_read("punched"), bytes_per_read)
 }
+
+test "a reduced file that another run has open is left alone"
+    with Fs, Disk, FileInfo, FileControl = FakeDisk.new(), Sparse = fixtures.FakeSparse {} {
+  night = fixtures.night_with_burst()
+  io.save("raw", night.raw_bytes())
+  other_run = Writer.create("out", Header { recording: night.recording, recipe: Recipe {} })
+
+  expect reduce("raw", "out", Recipe {}) fails Problem.in_use
+  expect io.read("raw") == night.raw_bytes() and io.read("out").size == other_run.written.size
+}
