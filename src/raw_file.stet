@@ -52,14 +52,46 @@ pub fn RawFile.read_checkpoint(self) -> Checkpoint? {
   intact.max_by(checkpoint => checkpoint.size)
 }
 
+spec fn has_intact_copy(contents: [u8], offset: Int) -> Bool {
+  contents.slice(offset, offset + stored_size) is some(stored)
+    and Checkpoint.decode(stored) is not none
+}
+
+spec fn is_all_synced(file: io.File) -> Bool {
+  was_synced(file) and after io.File.write_at(_, _, _) returned _ { was_synced(file) }
+}
+
+spec fn was_synced(file: io.File) -> Bool {
+  any io.File.sync(synced) returned _ { synced.name == file.name }
+}
+
 // Writes one copy at a time, and a torn one first, so that a power cut always leaves one intact.
 // Both are written before anything is freed, so either one is safe to resume from.
 pub fn RawFile.save_checkpoint(self, checkpoint: Checkpoint) {
-  claim if succeeds {
-    after io.File.write_at(_, _, _) returned _ { io.File.sync returned _ }
+  // Only one write is ever at risk.
+  claim before io.File.write_at(_, _, _) { is_all_synced(@file) }
+
+  // The first write never lands on the only intact copy.
+  claim before io.File.write_at(_, offset, _) {
+    io.File.write_at called or every contents: List<u8> {
+      if io.holds(@file.name, contents) and has_intact_copy(contents, offset) {
+        every other in checkpoint_offsets { has_intact_copy(contents, other) }
+      }
+    }
   }
 
-  claim if succeeds { io.File.write_at.calls.size == 2 }
+  // Each copy is written once, and reaches the disk.
+  claim io.File.write_at.calls.size <= 2
+  claim if succeeds {
+    is_all_synced(@file) and every offset in checkpoint_offsets {
+      any io.File.write_at(file, at, data) returned _ {
+        file.name == @file.name and at == offset and data == checkpoint.encode()
+      }
+    }
+  }
+
+  // A killed run may have left a copy that reads back intact but isn't on the disk yet.
+  @file.sync()
 
   var offsets = checkpoint_offsets
   if Checkpoint.decode(@read_bytes(offsets[0], stored_size)) is not none { offsets.reverse() }

@@ -1,0 +1,33 @@
+import system { Disk, FakeDisk, Fs }
+import unix { FileControl, FileInfo }
+import ./fixtures { Night }
+
+with Fs, Disk, FileInfo, FileControl = FakeDisk.new()
+
+// What the last run left in the copy that it was writing.
+type Leftover = synced | torn | unsynced
+
+fn checkpoint_of(size: Size) -> Checkpoint { Checkpoint { size, digest: 7 } }
+
+fn leave(leftover: Leftover, offset: Int) {
+  file = io.open_to_write("raw", create: false)
+  file.write_at(
+    offset,
+    if leftover is :torn { copy "torn".bytes } else { checkpoint_of(2).encode() },
+  )
+  if leftover is not :unsynced { file.sync() }
+}
+
+test "a power cut leaves a checkpoint, however the run before it ended" {
+  io.save("raw", Night.of(2, [[1]]).raw_bytes())
+  RawFile.open_to_reduce("raw").save_checkpoint(checkpoint_of(1))
+  leave(each(Leftover.all), each(4096, 8192))
+
+  // Few of the ways to lose power garble a write this small, so this tries many.
+  Disk.garbles_torn_writes = true
+  Disk.power_loss_after = each(0..6)
+  RawFile.open_to_reduce("raw").save_checkpoint(checkpoint_of(3)) catch io.Error(_) {}
+  Disk.restart(each(0..200))
+
+  expect RawFile.open_to_read("raw").read_checkpoint() is some(found) and 1 <= found.size <= 3
+}
