@@ -15,6 +15,8 @@ pub fn Checkpoint.extend(edit self, written: [u8]) {
 }
 
 pub fn Checkpoint.encode(self) -> List<u8> {
+  claim result.size == stored_size
+
   checksum.seal(concat([marker, u64(@size).le_bytes(), @digest.le_bytes()]))
 }
 

@@ -7,6 +7,11 @@ import ./reducer { Summary }
 import ./reports
 import ./simulator
 import ./span { Span }
+import ./sparse { Sparse }
+
+// The other commands only read.
+claim never uses files except [files.read, reducer.reduce, simulator.save]
+claim never uses Sparse except [reducer.reduce]
 
 // Averages a telescope's recording, and frees the raw file's space as it goes.
 type Command =

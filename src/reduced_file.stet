@@ -46,8 +46,12 @@ pub type Writer {
   pub readonly is_finished: Bool,
 }
 
+pub spec fn Writer.name(self) -> Str { @file.name }
+
 // Never replaces a file. It does take over a bare header, which a killed run may have left.
 pub fn Writer.create(path: Path, header: Header) -> Writer {
+  claim if succeeds { result.name() == path.display() }
+
   var checkpoint = Checkpoint {}
   checkpoint.extend(header.encode())
   io.save_new(path, header.encode()) catch io.Error { reason: :exists, .. } {}
@@ -74,6 +78,8 @@ pub fn Writer.resume(path: Path, header: Header, checkpoint: Checkpoint) -> Writ
   claim if succeeds {
     result.written == checkpoint and was_matched(header, checkpoint)
   }
+
+  claim if succeeds { result.name() == path.display() }
 
   file = open_locked(path) catch io.Error { reason: :missing, .. } { fail Problem.results_missing }
   if not begins_with(file, checkpoint) { fail Problem.results_differ }
@@ -113,6 +119,8 @@ fn begins_with(file: io.File, checkpoint: Checkpoint) -> Bool {
 }
 
 pub fn Writer.add_windows(edit self, windows: [Window]) {
+  claim @name() == old @name()
+
   @append(windows.flat_map(window => Record.window(window).encode()))
 
   // allow(slow-guard): it only looks at the new window's bursts
@@ -120,12 +128,21 @@ pub fn Writer.add_windows(edit self, windows: [Window]) {
 }
 
 pub fn Writer.finish(edit self, map: [Survivor]) {
+  claim @name() == old @name()
+
   @append(map.flat_map(survivor => Record.survivor(survivor).encode()))
   @append(Record.done.encode())
   @is_finished = true
 }
 
 fn Writer.append(edit self, stored: [u8]) {
+  claim @name() == old @name()
+
+  // Nothing that has been written is written over.
+  claim before io.File.write_at(file, offset, _) {
+    file.name == old @name() and offset == old @written.size
+  }
+
   @file.write_at(@written.size, stored)
   @written.extend(stored)
 }

@@ -20,9 +20,34 @@ const step_bytes = 32 << 20
 // The whole reduction, including what earlier runs did.
 pub data Summary { frames: Int, bursts: Int, raw_bytes: Int, kept_bytes: Int, reduced_bytes: Int }
 
+spec fn is_reduced_file(file: io.File, raw_path: Path, reduced_path: Path) -> Bool {
+  file.name == reduced_path.display() and io.is_same_file(raw_path, reduced_path) returned false
+}
+
 pub fn reduce(raw_path: Path, reduced_path: Path, recipe: Recipe) -> Summary {
   claim never uses Sparse except [commit_and_free]
   claim never uses RawFile.save_checkpoint except [commit]
+
+  // Apart from holes, only `write_at` and `resize` can change a file that exists.
+  claim never uses files except [
+    Sparse.punch,
+    files.read,
+    io.open_to_write,
+    io.save_new,
+    io.sync_parent,
+    io.File.lock,
+    io.File.sync,
+    io.File.write_at,
+    io.File.resize,
+  ]
+
+  // In the raw file, they only reach the checkpoint's two places.
+  claim before io.File.write_at(file, offset, data) {
+    is_reduced_file(file, raw_path, reduced_path)
+      or (file.name == raw_path.display() and offset is 4096 | 8192 and data.size == 24)
+  }
+
+  claim before io.File.resize(file, _) { is_reduced_file(file, raw_path, reduced_path) }
 
   if io.is_same_file(raw_path, reduced_path) { fail Problem.same_file }
 
@@ -36,6 +61,8 @@ pub fn reduce(raw_path: Path, reduced_path: Path, recipe: Recipe) -> Summary {
 
   var windows = 0
   while not reduced.progress.is_complete() {
+    invariant reduced.name() == reduced_path.display()
+
     windows = next_step(windows, header, reduced.free_space())
     first_gap = retention.first_open_gap(reduced.progress)
     reduced.add_windows(average(raw, reduced.progress, windows))

@@ -12,6 +12,9 @@ const burst_period = 5000
 const burst_frames = 3
 
 pub fn save(path: Path, recording: Recording) {
+  claim never uses files except [io.save_new, io.save_with]
+  claim before io.save_with(saved) { io.save_new(saved) returned _ }
+
   // Taking the name first means that this can't replace a real recording.
   io.save_new(path, [])
 
