@@ -48,9 +48,15 @@ pub type Writer {
 
 pub spec fn Writer.name(self) -> Str { @file.name }
 
+pub spec fn Writer.header(self) -> Header {
+  Header { recording: @progress.recording, recipe: @progress.recipe }
+}
+
 // Never replaces a file. It does take over a bare header, which a killed run may have left.
 pub fn Writer.create(path: Path, header: Header) -> Writer {
-  claim if succeeds { result.name() == path.display() }
+  claim if succeeds {
+    result.name() == path.display() and result.header() == header
+  }
 
   var checkpoint = Checkpoint {}
   checkpoint.extend(header.encode())
@@ -79,7 +85,9 @@ pub fn Writer.resume(path: Path, header: Header, checkpoint: Checkpoint) -> Writ
     result.written == checkpoint and was_matched(header, checkpoint)
   }
 
-  claim if succeeds { result.name() == path.display() }
+  claim if succeeds {
+    result.name() == path.display() and result.header() == header
+  }
 
   file = open_locked(path) catch io.Error { reason: :missing, .. } { fail Problem.results_missing }
   if not begins_with(file, checkpoint) { fail Problem.results_differ }
@@ -119,7 +127,7 @@ fn begins_with(file: io.File, checkpoint: Checkpoint) -> Bool {
 }
 
 pub fn Writer.add_windows(edit self, windows: [Window]) {
-  claim @name() == old @name()
+  claim @name() == old @name() and @header() == old @header()
 
   @append(windows.flat_map(window => Record.window(window).encode()))
 
@@ -128,7 +136,7 @@ pub fn Writer.add_windows(edit self, windows: [Window]) {
 }
 
 pub fn Writer.finish(edit self, map: [Survivor]) {
-  claim @name() == old @name()
+  claim @name() == old @name() and @header() == old @header()
 
   @append(map.flat_map(survivor => Record.survivor(survivor).encode()))
   @append(Record.done.encode())
@@ -136,7 +144,7 @@ pub fn Writer.finish(edit self, map: [Survivor]) {
 }
 
 fn Writer.append(edit self, stored: [u8]) {
-  claim @name() == old @name()
+  claim @name() == old @name() and @header() == old @header()
 
   // Nothing that has been written is written over.
   claim before io.File.write_at(file, offset, _) {

@@ -61,7 +61,7 @@ pub fn reduce(raw_path: Path, reduced_path: Path, recipe: Recipe) -> Summary {
 
   var windows = 0
   while not reduced.progress.is_complete() {
-    invariant reduced.name() == reduced_path.display()
+    invariant reduced.name() == reduced_path.display() and reduced.header() == header
 
     windows = next_step(windows, header, reduced.free_space())
     first_gap = retention.first_open_gap(reduced.progress)
@@ -134,6 +134,8 @@ fn commit(raw: RawFile, reduced: Writer) {
 }
 
 fn commit_and_free(raw: RawFile, reduced: Writer, first_gap: Size) {
+  proved require reduced.progress.recording == raw.recording
+
   // Only spare bytes are freed, and only once the checkpoint has all the results that made them so.
   claim before Sparse.punch(_, start, end) {
     retention.may_free(reduced.progress, Span { start, end })

@@ -6,7 +6,7 @@
 // use.
 import ./progress { Progress }
 import ./recording { Recording, block_size, frames_offset }
-import ./span { Span }
+import ./span { Span, are_apart }
 
 spec fn is_near(frame: Int, other: Int, reach: Int) -> Bool { -reach <= frame - other <= reach }
 
@@ -56,16 +56,39 @@ pub spec fn may_free(progress: Progress, bytes: Span) -> Bool {
 // Returns the byte ranges to free, in order, from `first_gap` on.
 pub fn holes(progress: Progress, first_gap: Size = 0) -> List<Span> {
   claim every hole in result { may_free(progress, hole) }
+  claim are_apart(result)
 
   var found = List<Span>()
   for index in first_gap..progress.bursts.size + 1 {
-    for run in spare_runs(progress, index) {
+    invariant are_apart(found)
+    invariant every hole in found {
+      index > 0 and hole.end <= progress.recording.offset_of(gap_end(progress, index - 1))
+    }
+
+    runs = spare_runs(progress, index)
+    for at, run in runs {
+      invariant are_apart(found)
+      invariant every hole in found {
+        hole.end <= progress.recording.offset_of(gap_end(progress, index))
+          and every later in runs[at..] { hole.end < progress.recording.offset_of(later.start) }
+      }
+
       hole = whole_blocks(progress.recording, run)
       if not hole.is_empty() { found.push(hole) }
     }
   }
 
   found
+}
+
+spec fn gap_end(progress: Progress, index: Int) -> Int {
+  progress.bursts.get(index) else progress.recording.frames
+}
+
+spec fn are_in_order(runs: [Span]) -> Bool {
+  every j in 0..runs.size {
+    every i in 0..j { runs[i].end < runs[j].start }
+  }
 }
 
 // Later windows can't change the gaps before this one.
@@ -104,6 +127,11 @@ fn spare_runs(progress: Progress, index: Size) -> List<Span> {
       and every frame in run.start..run.end { is_spare(progress, frame) }
   }
 
+  claim are_in_order(result)
+  claim every run in result {
+    (index == 0 or gap_end(progress, index - 1) < run.start) and run.end <= gap_end(progress, index)
+  }
+
   gap = gap_at(progress, index)
   if gap.is_empty() { [] } else { split_at_calibrations(progress.recording, gap) }
 }
@@ -119,6 +147,8 @@ fn split_at_calibrations(recording: Recording, gap: Span) -> List<Span> {
       }
     }
   }
+
+  claim are_in_order(result)
 
   var runs = List<Span>(), rest = gap
   if gap.start > 0 {
