@@ -25,6 +25,15 @@ pub fn Progress.is_followed_by(self, window: Window) -> Bool {
     and window.bursts.all(burst => window.frames.has(burst))
 }
 
+// Whether `later` can come of adding windows to this.
+pub spec fn Progress.leads_to(self, later: Progress) -> Bool {
+  later.recording == @recording
+    and later.recipe == @recipe
+    and later.averaged >= @averaged
+    and @bursts.is_prefix_of(later.bursts)
+    and every index in @bursts.size..later.bursts.size { later.bursts[index] >= @averaged }
+}
+
 pub fn Progress.add(edit self, window: Window) {
   require @is_followed_by(window)
 

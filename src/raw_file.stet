@@ -6,7 +6,7 @@ import unix { FileInfo }
 import ./checkpoint { Checkpoint, stored_size }
 import ./problem { Problem }
 import ./recording { Recording, block_size, header_size }
-import ./span { Span }
+import ./span { Span, covers }
 import ./sparse { Sparse, Target }
 import ./spectra { Spectra }
 
@@ -102,9 +102,21 @@ pub fn RawFile.save_checkpoint(self, checkpoint: Checkpoint) {
   }
 }
 
+pub spec fn was_punched(offset: Int) -> Bool {
+  any Sparse.punch(_, start, end) returned _ { start <= offset < end }
+}
+
 // Gives these bytes back to the disk for good, even if the file has been renamed since it was
 // opened.
 pub fn RawFile.punch(self, holes: [Span]) {
+  claim if succeeds {
+    every offset: Size { was_punched(offset) == covers(holes, offset) }
+  }
+
+  claim if succeeds {
+    after Sparse.punch returned _ { was_synced(@file) }
+  }
+
   if holes.is_empty() { return }
 
   path = match FileInfo.real_path_of(@file.handle) {
@@ -114,7 +126,9 @@ pub fn RawFile.punch(self, holes: [Span]) {
 
   details = file_details.metadata_of(@file)
   target = Target { path, device: details.device, inode: details.inode }
-  for hole in holes {
+  for done, hole in holes {
+    invariant every offset: Size { was_punched(offset) == covers(holes[..done], offset) }
+
     Sparse.punch(target, hole.start, hole.end) catch e { fail Problem.cannot_punch(e.message) }
   }
 

@@ -128,11 +128,16 @@ fn begins_with(file: io.File, checkpoint: Checkpoint) -> Bool {
 
 pub fn Writer.add_windows(edit self, windows: [Window]) {
   claim @name() == old @name() and @header() == old @header()
+  claim (old @progress).leads_to(@progress)
 
   @append(windows.flat_map(window => Record.window(window).encode()))
 
   // allow(slow-guard): it only looks at the new window's bursts
-  for window in windows { @progress.add(window) }
+  for window in windows {
+    invariant (old @progress).leads_to(@progress)
+
+    @progress.add(window)
+  }
 }
 
 pub fn Writer.finish(edit self, map: [Survivor]) {

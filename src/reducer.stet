@@ -4,12 +4,12 @@ import io
 import ./averaging { Inputs, Window }
 import ./problem { Problem }
 import ./progress { Progress }
-import ./raw_file { RawFile }
+import ./raw_file { RawFile, was_punched }
 import ./recipe { Recipe }
 import ./records { Header }
 import ./reduced_file { Writer }
 import ./retention
-import ./span { Span }
+import ./span { Span, covers }
 import ./sparse { Sparse }
 import ./survivors
 
@@ -49,6 +49,16 @@ pub fn reduce(raw_path: Path, reduced_path: Path, recipe: Recipe) -> Summary {
 
   claim before io.File.resize(file, _) { is_reduced_file(file, raw_path, reduced_path) }
 
+  // The map lists just the bytes that weren't punched, and nothing is punched after it's written.
+  claim before Writer.finish(reduced, map) {
+    every offset: Size {
+      survivors.is_listed(map, offset)
+        == (offset < reduced.progress.recording.file_size() and not was_punched(offset))
+    }
+  }
+
+  claim before Sparse.punch(_, _, _) { Writer.finish never called }
+
   if io.is_same_file(raw_path, reduced_path) { fail Problem.same_file }
 
   raw = RawFile.open_to_reduce(raw_path)
@@ -62,10 +72,15 @@ pub fn reduce(raw_path: Path, reduced_path: Path, recipe: Recipe) -> Summary {
   var windows = 0
   while not reduced.progress.is_complete() {
     invariant reduced.name() == reduced_path.display() and reduced.header() == header
+    invariant every offset: Size {
+      was_punched(offset) == retention.is_freed(reduced.progress, offset)
+    }
 
     windows = next_step(windows, header, reduced.free_space())
     first_gap = retention.first_open_gap(reduced.progress)
+    spec earlier = reduced.progress
     reduced.add_windows(average(raw, reduced.progress, windows))
+    proof retention.step_is_enough(earlier, reduced.progress)
     commit_and_free(raw, reduced, first_gap)
   }
 
@@ -140,6 +155,12 @@ fn commit_and_free(raw: RawFile, reduced: Writer, first_gap: Size) {
   claim before Sparse.punch(_, start, end) {
     retention.may_free(reduced.progress, Span { start, end })
       and RawFile.save_checkpoint(checkpoint: reduced.written) returned _
+  }
+
+  claim if succeeds {
+    every offset: Size {
+      was_punched(offset) == covers(retention.holes(reduced.progress, first_gap), offset)
+    }
   }
 
   commit(raw, reduced)

@@ -6,7 +6,7 @@
 // use.
 import ./progress { Progress }
 import ./recording { Recording, block_size, frames_offset }
-import ./span { Span, are_apart }
+import ./span { Span, are_apart, covers }
 
 spec fn is_near(frame: Int, other: Int, reach: Int) -> Bool { -reach <= frame - other <= reach }
 
@@ -53,36 +53,155 @@ pub spec fn may_free(progress: Progress, bytes: Span) -> Bool {
     }
 }
 
+// Exactly which frames are let go of. Until the end, it's a little stricter than `is_spare`, since
+// it also holds the calibration before the first neighbor.
+spec fn is_released(progress: Progress, frame: Int) -> Bool {
+  period = progress.recording.period
+  0 <= frame < frontier(progress)
+    and (progress.is_complete() or frame % period != 0 or frame + period <= frontier(progress))
+    and every burst in progress.bursts { not burst_needs(progress, burst, frame) }
+}
+
+spec fn are_released(progress: Progress, frames: Span) -> Bool {
+  frames.start < frames.end
+    and every frame in frames.start..frames.end { is_released(progress, frame) }
+}
+
+// The frames that have any part in the same block as this byte.
+spec fn block_frames(recording: Recording, offset: Size) -> Span {
+  opaque
+
+  claim offset < frames_offset or 0 <= result.start < result.end
+
+  start = offset - offset % block_size - frames_offset
+  Span {
+    start: start / recording.frame_size(),
+    end: (start + block_size - 1) / recording.frame_size() + 1,
+  }
+}
+
+// Whether this byte is in a hole, once a run has got this far.
+pub spec fn is_freed(progress: Progress, offset: Size) -> Bool {
+  offset >= frames_offset and are_released(progress, block_frames(progress.recording, offset))
+}
+
+// Whether this byte is in this gap or a later one, if it's in any.
+spec fn is_from_gap(progress: Progress, index: Int, offset: Size) -> Bool {
+  block_frames(progress.recording, offset).start > burst_before(progress, index)
+}
+
+// No later window takes back a hole, so the map never lists what an earlier step or run freed. And
+// a step misses nothing by skipping the gaps that were closed before it.
+pub proof fn step_is_enough(earlier: Progress, later: Progress) {
+  require earlier.leads_to(later)
+
+  claim every offset: Size {
+    is_freed(later, offset)
+      == (is_freed(earlier, offset) or covers(holes(later, first_open_gap(earlier)), offset))
+  } by {
+    stays_freed(earlier, later, offset)
+    closed_gaps_are_final(earlier, later, offset)
+  }
+}
+
+proof fn stays_freed(earlier: Progress, later: Progress, offset: Size) {
+  require earlier.leads_to(later)
+
+  claim if is_freed(earlier, offset) { is_freed(later, offset) }
+}
+
+proof fn closed_gaps_are_final(earlier: Progress, later: Progress, offset: Size) {
+  require earlier.leads_to(later)
+
+  claim if is_freed(later, offset) {
+    is_freed(earlier, offset) or is_from_gap(later, first_open_gap(earlier), offset)
+  }
+
+  frames = block_frames(later.recording, offset)
+  index = first_open_gap(earlier)
+  if is_freed(later, offset) and not is_from_gap(later, index, offset) {
+    burst = earlier.bursts[index - 1]
+    prove burst == later.bursts[index - 1]
+    prove not is_released(later, max(frames.start, burst - later.recipe.margin))
+    prove frames.end <= burst - later.recipe.margin <= frontier(earlier)
+    prove every frame in frames.start..frames.end {
+      is_released(later, frame)
+        and not burst_needs(later, burst, frame)
+        and is_released(earlier, frame)
+    }
+  }
+}
+
 // Returns the byte ranges to free, in order, from `first_gap` on.
 pub fn holes(progress: Progress, first_gap: Size = 0) -> List<Span> {
   claim every hole in result { may_free(progress, hole) }
   claim are_apart(result)
+  claim every offset: Size {
+    if covers(result, offset) { is_freed(progress, offset) }
+  }
+
+  claim every offset: Size {
+    if is_freed(progress, offset) and is_from_gap(progress, first_gap, offset) {
+      covers(result, offset)
+    }
+  }
 
   var found = List<Span>()
   for index in first_gap..progress.bursts.size + 1 {
     invariant are_apart(found)
     invariant every hole in found {
-      index > 0 and hole.end <= progress.recording.offset_of(gap_end(progress, index - 1))
+      may_free(progress, hole)
+        and hole.end <= progress.recording.offset_of(burst_before(progress, index))
     }
 
-    runs = spare_runs(progress, index)
-    for at, run in runs {
-      invariant are_apart(found)
-      invariant every hole in found {
-        hole.end <= progress.recording.offset_of(gap_end(progress, index))
-          and every later in runs[at..] { hole.end < progress.recording.offset_of(later.start) }
+    invariant every offset: Size {
+      if covers(found, offset) { is_freed(progress, offset) }
+    }
+
+    invariant every offset: Size {
+      if is_freed(progress, offset) and is_from_gap(progress, first_gap, offset) {
+        covers(found, offset) or is_from_gap(progress, index, offset)
       }
-
-      hole = whole_blocks(progress.recording, run)
-      if not hole.is_empty() { found.push(hole) }
     }
+
+    found.append(holes_in_gap(progress, index))
   }
 
   found
 }
 
-spec fn gap_end(progress: Progress, index: Int) -> Int {
-  progress.bursts.get(index) else progress.recording.frames
+fn holes_in_gap(progress: Progress, index: Size) -> List<Span> {
+  require index <= progress.bursts.size
+
+  claim are_apart(result)
+  claim every hole in result {
+    may_free(progress, hole)
+      and progress.recording.offset_of(burst_before(progress, index)) < hole.start
+      and hole.end <= progress.recording.offset_of(burst_before(progress, index + 1))
+  }
+
+  claim every offset: Size {
+    if covers(result, offset) { is_freed(progress, offset) }
+  }
+
+  claim every offset: Size {
+    if is_freed(progress, offset) and is_from_gap(progress, index, offset) {
+      covers(result, offset) or is_from_gap(progress, index + 1, offset)
+    }
+  }
+
+  spare_runs(progress, index)
+    .map(run => whole_blocks(progress.recording, run))
+    .filter(hole => not hole.is_empty())
+}
+
+// The first gap follows no burst, and no gap follows the last.
+spec fn burst_before(progress: Progress, index: Int) -> Int {
+  if index == 0 {
+    -1
+  } else {
+    progress.bursts.get(index - 1) else progress.recording.frames
+  }
 }
 
 spec fn are_in_order(runs: [Span]) -> Bool {
@@ -91,8 +210,15 @@ spec fn are_in_order(runs: [Span]) -> Bool {
   }
 }
 
+spec fn any_contains(runs: [Span], frames: Span) -> Bool {
+  any run in runs { run.start <= frames.start and frames.end <= run.end }
+}
+
 // Later windows can't change the gaps before this one.
 pub fn first_open_gap(progress: Progress) -> Size {
+  claim result <= progress.bursts.size
+  claim result == 0 or progress.bursts[result - 1] - progress.recipe.margin <= frontier(progress)
+
   held_from = frontier(progress)
   progress.bursts.partition_point(burst => burst - progress.recipe.margin <= held_from)
 }
@@ -129,40 +255,75 @@ fn spare_runs(progress: Progress, index: Size) -> List<Span> {
 
   claim are_in_order(result)
   claim every run in result {
-    (index == 0 or gap_end(progress, index - 1) < run.start) and run.end <= gap_end(progress, index)
+    burst_before(progress, index) < run.start
+      and run.end <= burst_before(progress, index + 1)
+      and every frame in run.start..run.end { is_released(progress, frame) }
+  }
+
+  claim every frames: Span {
+    if are_released(progress, frames)
+        and burst_before(progress, index) < frames.start <= burst_before(progress, index + 1) {
+      any_contains(result, frames)
+    }
   }
 
   gap = gap_at(progress, index)
   if gap.is_empty() { [] } else { split_at_calibrations(progress.recording, gap) }
 }
 
+// Whether the frame is a calibration that some frame outside the gap uses.
+spec fn is_used_outside(recording: Recording, gap: Span, frame: Int) -> Bool {
+  frame % recording.period == 0
+    and ((gap.start > 0 and frame - recording.period < gap.start - 1)
+      or (gap.end < recording.frames and frame + recording.period > gap.end))
+}
+
+spec fn keeps_all_unused(recording: Recording, gap: Span, runs: [Span]) -> Bool {
+  every frames: Span {
+    if gap.start <= frames.start < frames.end <= gap.end
+        and every frame in frames.start..frames.end { not is_used_outside(recording, gap, frame) } {
+      any_contains(runs, frames)
+    }
+  }
+}
+
 // Leaves out the calibrations that frames outside the gap use.
 fn split_at_calibrations(recording: Recording, gap: Span) -> List<Span> {
   require 0 <= gap.start < gap.end <= recording.frames
-  claim every run in result {
-    gap.start <= run.start <= run.end <= gap.end and every frame in run.start..run.end {
-      if frame % recording.period == 0 {
-        (gap.start == 0 or frame - recording.period >= gap.start - 1)
-          and (gap.end == recording.frames or frame + recording.period <= gap.end)
-      }
-    }
-  }
 
   claim are_in_order(result)
-
-  var runs = List<Span>(), rest = gap
-  if gap.start > 0 {
-    split_off(edit runs, edit rest, recording.calibration_after(gap.start - 1))
+  claim every run in result {
+    gap.start <= run.start <= run.end <= gap.end
+      and every frame in run.start..run.end { not is_used_outside(recording, gap, frame) }
   }
 
+  claim keeps_all_unused(recording, gap, result)
+
+  var runs = List<Span>(), rest = gap
+  prove keeps_all_unused(recording, gap, runs + [rest])
+  if gap.start > 0 {
+    held = recording.calibration_after(gap.start - 1)
+    prove not gap.has(held) or is_used_outside(recording, gap, held)
+    split_off(edit runs, edit rest, held)
+  }
+
+  prove keeps_all_unused(recording, gap, runs + [rest])
   if gap.end < recording.frames {
-    split_off(edit runs, edit rest, recording.calibration_before(gap.end))
+    held = recording.calibration_before(gap.end)
+    prove is_used_outside(recording, gap, held)
+    split_off(edit runs, edit rest, held)
   }
 
   runs + [rest]
 }
 
 fn split_off(edit runs: List<Span>, edit rest: Span, held: Int) {
+  claim every frames: Span {
+    if any_contains(old runs + [old rest], frames) and not frames.has(held) {
+      any_contains(runs + [rest], frames)
+    }
+  }
+
   if rest.has(held) {
     runs.push(Span { start: rest.start, end: held })
     rest.start = held + 1
@@ -171,6 +332,16 @@ fn split_off(edit runs: List<Span>, edit rest: Span, held: Int) {
 
 // Returns the bytes of the blocks that lie wholly inside these frames.
 fn whole_blocks(recording: Recording, frames: Span) -> Span {
+  proved require 0 <= frames.start <= frames.end <= recording.frames
+
+  claim recording.offset_of(frames.start) <= result.start
+    and result.end <= recording.offset_of(frames.end)
+  claim every offset: Size {
+    touched = block_frames(recording, offset)
+    result.has(offset)
+      == (offset >= frames_offset and frames.start <= touched.start and touched.end <= frames.end)
+  }
+
   end = recording.offset_of(frames.end)
   Span {
     start: recording.offset_of(frames.start).round_up(block_size),
