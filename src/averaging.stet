@@ -1,6 +1,7 @@
 // Turns frames into averages and bursts. README.md gives the rules. It's all in integers, and no
 // window depends on another's results, so the answer is the same however the work is divided.
 import parallel
+import ./definition { is_neighbor, power, stands_out }
 import ./recipe { Recipe }
 import ./recording { Recording }
 import ./span { Span }
@@ -33,6 +34,9 @@ fn Inputs.at(self, frame: Int) -> [u16] {
 pub fn average(recording: Recording, recipe: Recipe, frames: Span, inputs: Inputs) -> List<Window> {
   require frames.start % recipe.window == 0
   require frames.end % recipe.window == 0 or frames.end == recording.frames
+  proved require inputs.nearby.channels == recording.channels
+    and 0 <= frames.start
+    and frames.end <= recording.frames
 
   parallel.filled_by(frames.size().ceil_div(recipe.window), index => {
     start = frames.start + index * recipe.window
@@ -46,6 +50,10 @@ pub fn average(recording: Recording, recipe: Recipe, frames: Span, inputs: Input
 data Totals { samples: Int = 0, power: Int = 0, gain: Int = 0 }
 
 fn average_window(recording: Recording, recipe: Recipe, frames: Span, inputs: Inputs) -> Window {
+  proved require inputs.nearby.channels == recording.channels
+    and 0 <= frames.start
+    and frames.end <= recording.frames
+
   var totals = List.filled(recording.channels, Totals {}), bursts = List<Int>()
   for frame in frames.start..frames.end {
     if recording.is_calibration(frame) { continue }
@@ -70,10 +78,41 @@ fn find_interference(
   frame: Int,
   nearby: Spectra,
 ) -> List<Bool> {
+  proved require nearby.channels == recording.channels and 0 <= frame < recording.frames
+
+  claim result.size == recording.channels
+  claim every raw: List<u8> {
+    if nearby.is_from(recording, raw) {
+      every channel, is_rejected in result {
+        is_rejected == definition.is_rejected(recording, recipe, raw, frame, channel)
+      }
+    }
+  }
+
   limits = nearby.at(frame).map(sample => quiet_limit(sample, recipe))
   var quieter = List.filled(limits.size, u16(0)), neighbors = 0
   reach = recording.around(Span { start: frame, end: frame + 1 }, recipe.neighbors)
   for other in reach.start..reach.end {
+    invariant quieter.size == limits.size
+      and 0 <= neighbors <= other - reach.start - Int(other > frame)
+    invariant every count in quieter { count <= neighbors }
+    invariant neighbors
+      == range_list(reach.start, other).count(seen => is_neighbor(recording, frame, seen))
+    invariant every raw: List<u8> {
+      if nearby.is_from(recording, raw) {
+        every channel, count in quieter {
+          count == range_list(reach.start, other).count(
+            seen => is_neighbor(recording, frame, seen)
+              and stands_out(
+                recipe,
+                power(recording, raw, frame, channel),
+                power(recording, raw, seen, channel),
+              )
+          )
+        }
+      }
+    }
+
     if other == frame or recording.is_calibration(other) { continue }
 
     neighbors += 1
@@ -95,9 +134,14 @@ fn quiet_limit(sample: u16, recipe: Recipe) -> u16 {
   u16((100 * u32(sample) + divisor - 1) / divisor)
 }
 
-// The counts never wrap, because of Reach's range. A guard would keep this from being vectorized.
+// The add is a wrapping one only because a guard would keep this from being vectorized.
 simd fn count_below(spectrum: [u16], limits: [u16], edit counts: [u16]) {
   require limits.size == spectrum.size, counts.size == spectrum.size
+  proved require every count in counts { count < 0xffff }
+
+  claim every channel, count in counts {
+    count == (old counts)[channel] + Int(spectrum[channel] < limits[channel])
+  }
 
   for channel in 0..spectrum.size {
     counts[channel] = counts[channel] +% u16(spectrum[channel] < limits[channel])

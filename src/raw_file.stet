@@ -34,6 +34,15 @@ fn RawFile.of(take file: io.File) -> RawFile {
 pub fn RawFile.read_frames(self, frames: Span) -> Spectra {
   require 0 <= frames.start < frames.end <= @recording.frames
 
+  claim never uses files except [files.read]
+  claim if succeeds {
+    result.frames == frames and result.channels == @recording.channels
+  }
+
+  claim every contents: List<u8> {
+    if succeeds and io.holds(@file.name, contents) { result.is_from(@recording, contents) }
+  }
+
   stored = @read_bytes(@recording.offset_of(frames.start), frames.size() * @recording.frame_size())
   Spectra.decode(@recording, frames, stored)
 }

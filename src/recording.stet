@@ -79,12 +79,29 @@ pub fn encode_frame(frame: Int, spectrum: [u16]) -> List<u8> {
   checksum.seal(stored)
 }
 
+pub spec fn is_frame(frame: Int, stored: [u8]) -> Bool {
+  opaque
+
+  stored.starts_with(frame_marker)
+    and stored.size >= 12
+    and little_endian(stored[4..8]) == frame
+    and checksum.is_sealed(stored)
+}
+
+pub spec fn is_spectrum_of(stored: [u8], spectrum: [u16]) -> Bool {
+  stored.size == 12 + 2 * spectrum.size and every channel, sample in spectrum {
+    sample == Int(stored[8 + 2 * channel]) + 256 * Int(stored[9 + 2 * channel])
+  }
+}
+
 // Fills in the spectrum and returns true only if the bytes are this very frame, intact. A hole
 // reads as zeros, which spoil the marker or the checksum.
 pub fn decode_frame(frame: Int, stored: [u8], edit spectrum: [u16]) -> Bool {
   require stored.size == samples_offset + 2 * spectrum.size + checksum.size
 
   claim if stored.all(byte => byte == 0) { not result }
+  claim result == is_frame(frame, stored)
+  claim if result { is_spectrum_of(stored, spectrum) }
 
   if not stored.starts_with(frame_marker) or Int(stored.load_le32(4)) != frame { return false }
   if checksum.verified(stored) is none { return false }

@@ -182,6 +182,7 @@ fn next_step(previous: Int, header: Header, free_space: Int?) -> Int {
 
 fn average(raw: RawFile, progress: Progress, windows: Int) -> List<Window> {
   require windows >= 1, not progress.is_complete()
+  proved require progress.recording == raw.recording
 
   // It never even tries to read a frame that could have been freed.
   claim before RawFile.read_frames(_, wanted) {

@@ -1,31 +1,132 @@
 // Measurements reach the rest of the program only as Spectra, which only verified frames can make.
+import parallel
+import ./definition { frame_offset, power }
 import ./problem { Problem }
-import ./recording { Recording, decode_frame }
+import ./recording { ChannelCount, Recording, decode_frame, is_frame, is_spectrum_of }
 import ./span { Span }
 
 // Consecutive frames.
-pub type Spectra { pub readonly frames: Span, channels: Int, samples: List<u16> }
+pub type Spectra {
+  pub readonly frames: Span,
+  pub readonly channels: ChannelCount,
+  samples: List<u16>,
+}
+  claim @samples.size == (@frames.end - @frames.start) * @channels
+
+pub spec fn Spectra.sample(self, frame: Int, channel: Int) -> u16 {
+  opaque
+
+  index = (frame - @frames.start) * @channels + channel
+  if 0 <= index < @samples.size { @samples[index] } else { 0 }
+}
+
+// Whether these are the samples that a raw file has in these frames.
+pub spec fn Spectra.is_from(self, recording: Recording, raw: [u8]) -> Bool {
+  @channels == recording.channels and every frame in @frames.start..@frames.end {
+    every channel in 0..@channels {
+      @sample(frame, channel) == power(recording, raw, frame, channel)
+    }
+  }
+}
 
 pub fn Spectra.decode(recording: Recording, frames: Span, stored: [u8]) -> Spectra {
   require stored.size == frames.size() * recording.frame_size()
 
+  // One bad frame refuses them all, and nothing else does.
+  claim succeeds == every index in 0..frames.size() {
+    is_frame(
+      frames.start + index,
+      stored[index * recording.frame_size()..][..recording.frame_size()],
+    )
+  }
+
+  claim if succeeds {
+    result.frames == frames and result.channels == recording.channels
+  }
+
+  claim every raw: List<u8> {
+    if succeeds and appears_at(raw, stored, frame_offset(recording, frames.start)) {
+      result.is_from(recording, raw)
+    }
+  }
+
   channels = recording.channels
   frame_size = recording.frame_size()
   var samples = List.filled(frames.size() * channels, u16(0))
-  samples.parallel_chunks(channels, (first_sample, edit spectrum) => {
-    index = first_sample / channels
-    frame = frames.start + index
-    if not decode_frame(frame, stored[index * frame_size..][..frame_size], edit spectrum) {
-      fail Problem.unreadable_frame(frame)
+  var is_intact = List.filled(frames.size(), false)
+  parallel.each_index(frames.size(), index => {
+    invariant every done in 0..index {
+      if is_intact[done] { is_decoded(stored, samples, channels, done) }
     }
+
+    invariant every done in 0..index {
+      is_intact[done] == is_frame(frames.start + done, stored[done * frame_size..][..frame_size])
+    }
+
+    frame = stored[index * frame_size..][..frame_size]
+    is_intact[index] =
+      decode_frame(frames.start + index, frame, edit samples.chunk(index, channels))
   })
 
-  Spectra { frames, channels, samples }
+  if is_intact.find(false) is some(index) { fail Problem.unreadable_frame(frames.start + index) }
+
+  spectra = Spectra { frames, channels, samples }
+  prove every index in 0..frames.size() {
+    is_intact[index] and is_decoded(stored, spectra.samples, channels, index)
+  }
+
+  prove every raw: List<u8> {
+    if appears_at(raw, stored, frame_offset(recording, frames.start)) {
+      spectra.is_from(recording, raw)
+    }
+  } by {
+    decoded_is_from(spectra, recording, raw, stored)
+  }
+
+  spectra
 }
 
 // Returns the frame's sample for each channel.
 pub fn Spectra.at(self, frame: Int) -> [u16] {
   require @frames.has(frame)
 
+  claim result.size == @channels
+    and every channel, sample in result { sample == @sample(frame, channel) }
+
   @samples[(frame - @frames.start) * @channels..][..@channels]
+}
+
+spec fn is_decoded(stored: [u8], samples: [u16], channels: Int, index: Int) -> Bool {
+  frame_size = 12 + 2 * channels
+  index >= 0
+    and channels > 0
+    and (index + 1) * frame_size <= stored.size
+    and (index + 1) * channels <= samples.size
+    and is_spectrum_of(
+      stored[index * frame_size..][..frame_size],
+      samples[index * channels..][..channels],
+    )
+}
+
+proof fn decoded_is_from(spectra: Spectra, recording: Recording, raw: [u8], stored: [u8]) {
+  require spectra.channels == recording.channels
+  require appears_at(raw, stored, frame_offset(recording, spectra.frames.start))
+  require every index in 0..spectra.frames.end - spectra.frames.start {
+    is_decoded(stored, spectra.samples, spectra.channels, index)
+  }
+
+  claim spectra.is_from(recording, raw)
+
+  prove every frame in spectra.frames.start..spectra.frames.end {
+    every channel in 0..spectra.channels {
+      spectra.sample(frame, channel) == power(recording, raw, frame, channel)
+    }
+  } by {
+    index = frame - spectra.frames.start
+    prove is_decoded(stored, spectra.samples, spectra.channels, index)
+    spectrum = spectra.samples[index * spectra.channels..][..spectra.channels]
+    bytes = stored[index * recording.frame_size()..][..recording.frame_size()]
+    prove spectra.sample(frame, channel) == spectrum[channel]
+    prove spectrum[channel] == Int(bytes[8 + 2 * channel]) + 256 * Int(bytes[9 + 2 * channel])
+  }
 }
