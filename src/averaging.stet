@@ -1,7 +1,7 @@
 // Turns frames into averages and bursts. README.md gives the rules. It's all in integers, and no
 // window depends on another's results, so the answer is the same however the work is divided.
 import parallel
-import ./definition { is_neighbor, power, stands_out }
+import ./definition { Sums, is_neighbor, is_window, power, stands_out }
 import ./recipe { Recipe }
 import ./recording { Recording }
 import ./span { Span }
@@ -26,7 +26,42 @@ pub fn sources(recording: Recording, recipe: Recipe, frames: Span) -> Sources {
 // The contents of the Sources.
 pub data Inputs { nearby: Spectra, first_calibration: Spectra, last_calibration: Spectra }
 
+pub spec fn Inputs.are_from(self, recording: Recording, raw: [u8]) -> Bool {
+  @nearby.is_from(recording, raw)
+    and @first_calibration.is_from(recording, raw)
+    and @last_calibration.is_from(recording, raw)
+}
+
+spec fn Inputs.has(self, frame: Int) -> Bool {
+  if frame < @nearby.frames.start { return @first_calibration.frames.has(frame) }
+  frame < @nearby.frames.end or @last_calibration.frames.has(frame)
+}
+
+// Whether these are all that averaging those frames needs.
+pub spec fn Inputs.are_enough(self, recording: Recording, recipe: Recipe, frames: Span) -> Bool {
+  0 <= frames.start < frames.end <= recording.frames
+    and @nearby.channels == recording.channels
+    and @first_calibration.channels == recording.channels
+    and @last_calibration.channels == recording.channels
+    and 0 <= @nearby.frames.start <= max(frames.start - recipe.neighbors, 0)
+    and min(frames.end + recipe.neighbors, recording.frames)
+      <= @nearby.frames.end
+      <= recording.frames
+    and every frame in frames.start..frames.end {
+      @has(recording.calibration_before(frame)) and @has(recording.calibration_after(frame))
+    }
+}
+
 fn Inputs.at(self, frame: Int) -> [u16] {
+  claim every recording: Recording {
+    every raw: List<u8> {
+      if @are_from(recording, raw) {
+        result.size == recording.channels
+          and every channel, sample in result { sample == power(recording, raw, frame, channel) }
+      }
+    }
+  }
+
   if frame < @nearby.frames.start { return @first_calibration.at(frame) }
   if frame < @nearby.frames.end { @nearby.at(frame) } else { @last_calibration.at(frame) }
 }
@@ -34,9 +69,22 @@ fn Inputs.at(self, frame: Int) -> [u16] {
 pub fn average(recording: Recording, recipe: Recipe, frames: Span, inputs: Inputs) -> List<Window> {
   require frames.start % recipe.window == 0
   require frames.end % recipe.window == 0 or frames.end == recording.frames
-  proved require inputs.nearby.channels == recording.channels
-    and 0 <= frames.start
-    and frames.end <= recording.frames
+  proved require inputs.are_enough(recording, recipe, frames)
+
+  claim never panics
+
+  // The windows begin at each multiple of their size, whichever frames are asked for.
+  claim result.size > 0 and result[result.size - 1].frames.end == frames.end
+  claim every index, window in result {
+    window.frames.start == frames.start + index * recipe.window
+      and window.frames.end == min(window.frames.start + recipe.window, recording.frames)
+  }
+
+  claim every raw: List<u8> {
+    if inputs.are_from(recording, raw) {
+      every window in result { is_window(recording, recipe, raw, window) }
+    }
+  }
 
   parallel.filled_by(frames.size().ceil_div(recipe.window), index => {
     start = frames.start + index * recipe.window
@@ -49,16 +97,51 @@ pub fn average(recording: Recording, recipe: Recipe, frames: Span, inputs: Input
 // keeps the interpolation exact.
 data Totals { samples: Int = 0, power: Int = 0, gain: Int = 0 }
 
+spec fn Totals.sums(self) -> Sums { Sums { samples: @samples, power: @power, gain: @gain } }
+
+// Whether these could be the totals of at most this many samples.
+spec fn Totals.is_within(self, recording: Recording, frames: Int) -> Bool {
+  0 <= @samples <= frames
+    and 0 <= @power <= 0xffff * @samples
+    and recording.period * @samples <= @gain <= 0xffff * 0xffff * @samples
+}
+
 fn average_window(recording: Recording, recipe: Recipe, frames: Span, inputs: Inputs) -> Window {
-  proved require inputs.nearby.channels == recording.channels
-    and 0 <= frames.start
-    and frames.end <= recording.frames
+  proved require inputs.are_enough(recording, recipe, frames) and frames.size() <= recipe.window
+
+  claim result.frames == frames
+  claim every raw: List<u8> {
+    if inputs.are_from(recording, raw) { is_window(recording, recipe, raw, result) }
+  }
 
   var totals = List.filled(recording.channels, Totals {}), bursts = List<Int>()
   for frame in frames.start..frames.end {
+    invariant totals.size == recording.channels
+    invariant every total in totals { total.is_within(recording, frame - frames.start) }
+    invariant every raw: List<u8> {
+      if inputs.are_from(recording, raw) {
+        bursts == range_list(frames.start, frame)
+          .filter(seen => definition.is_burst(recording, recipe, raw, seen))
+      }
+    }
+
+    invariant every raw: List<u8> {
+      if inputs.are_from(recording, raw) {
+        every channel, total in totals {
+          total.sums() == definition.sums(recording, recipe, raw, frames.start, frame, channel)
+        }
+      }
+    }
+
     if recording.is_calibration(frame) { continue }
 
     rejected = find_interference(recording, recipe, frame, inputs.nearby)
+    prove every raw: List<u8> {
+      if inputs.are_from(recording, raw) {
+        is_burst(recipe, rejected) == definition.is_burst(recording, recipe, raw, frame)
+      }
+    }
+
     if is_burst(recipe, rejected) { bursts.push(frame) }
     add_frame(edit totals, recording, frame, inputs, rejected)
   }
@@ -155,11 +238,41 @@ fn add_frame(
   inputs: Inputs,
   rejected: [Bool],
 ) {
+  proved require 0 <= frame < recording.frames and not recording.is_calibration(frame)
+  proved require totals.size == recording.channels and rejected.size == recording.channels
+
+  claim every channel, total in totals { total.follows((old totals)[channel], recording) }
+  claim every recipe: Recipe {
+    every raw: List<u8> {
+      if inputs.are_from(recording, raw) {
+        every channel, total in totals {
+          if rejected[channel] == definition.is_rejected(recording, recipe, raw, frame, channel) {
+            total.sums() == (old totals)[channel].sums()
+              .plus(definition.share(recording, recipe, raw, frame, channel))
+          }
+        }
+      }
+    }
+  }
+
   earlier = inputs.at(recording.calibration_before(frame))
   later = inputs.at(recording.calibration_after(frame))
   later_weight = frame % recording.period
   earlier_weight = recording.period - later_weight
-  for channel, sample in inputs.at(frame) {
+  spectrum = inputs.at(frame)
+  for channel, sample in spectrum {
+    invariant every other, total in totals {
+      before = (old totals)[other]
+      if other >= channel or rejected[other] or earlier[other] == 0 or later[other] == 0 {
+        total == before
+      } else {
+        total.samples == before.samples + 1
+          and total.power == before.power + spectrum[other]
+          and total.gain
+            == before.gain + earlier_weight * earlier[other] + later_weight * later[other]
+      }
+    }
+
     // A channel that didn't see the calibrator is dead.
     if rejected[channel] or earlier[channel] == 0 or later[channel] == 0 { continue }
 
@@ -170,7 +283,20 @@ fn add_frame(
   }
 }
 
+// Whether these can come of adding at most one sample to those.
+spec fn Totals.follows(self, before: Totals, recording: Recording) -> Bool {
+  self == before
+    or (@samples == before.samples + 1
+      and 0 <= @power - before.power <= 0xffff
+      and recording.period <= @gain - before.gain <= 0xffff * 0xffff)
+}
+
 fn Totals.average(self, recording: Recording) -> Average {
+  proved require @is_within(recording, 0xffff)
+
+  claim never panics
+  claim definition.is_average(recording, @sums(), result)
+
   if @samples == 0 { return Average { millikelvin: 0, samples: 0 } }
 
   millikelvin = @power.mul_div(recording.calibrator * recording.period, @gain, :half_even)

@@ -1,7 +1,9 @@
 // What README.md says is computed, for the claims. It's all in terms of the raw file's bytes as
 // they were recorded, and calls none of the code that it judges.
+import ./averaging { Average, Window }
 import ./recipe { Recipe }
 import ./recording { Recording }
+import ./span { Span }
 
 pub spec fn frame_offset(recording: Recording, frame: Int) -> Int {
   12288 + frame * (12 + 2 * recording.channels)
@@ -53,4 +55,148 @@ pub spec fn is_burst(recording: Recording, recipe: Recipe, raw: [u8], frame: Int
   rejected = range_list(0, recording.channels)
     .count(channel => is_rejected(recording, recipe, raw, frame, channel))
   frame % recording.period != 0 and 100 * rejected >= recipe.burst * recording.channels
+}
+
+// A sky sample's two calibrations. After the last one, that one holds.
+spec fn calibrations(recording: Recording, raw: [u8], frame: Int, channel: Int) -> (u16, u16) {
+  earlier = frame - frame % recording.period
+  later = if earlier + recording.period < recording.frames {
+    earlier + recording.period
+  } else {
+    earlier
+  }
+
+  (power(recording, raw, earlier, channel), power(recording, raw, later, channel))
+}
+
+// The sums over one channel's accepted samples. The gains are multiplied by the calibration period,
+// which makes them whole numbers.
+pub spec data Sums { samples: Int, power: Int, gain: Int }
+
+pub spec fn Sums.plus(self, other: Sums) -> Sums {
+  Sums { samples: @samples + other.samples, power: @power + other.power, gain: @gain + other.gain }
+}
+
+// What one sample adds to its channel's sums.
+pub spec fn share(
+  recording: Recording,
+  recipe: Recipe,
+  raw: [u8],
+  frame: Int,
+  channel: Int,
+) -> Sums {
+  opaque
+
+  (from, to) = calibrations(recording, raw, frame, channel)
+  elapsed = frame % recording.period
+  if elapsed == 0 or from == 0 or to == 0 or is_rejected(recording, recipe, raw, frame, channel) {
+    return Sums { samples: 0, power: 0, gain: 0 }
+  }
+
+  Sums {
+    samples: 1,
+    power: power(recording, raw, frame, channel),
+    gain: recording.period * Int(from) + elapsed * (Int(to) - Int(from)),
+  }
+}
+
+pub spec fn sums(
+  recording: Recording,
+  recipe: Recipe,
+  raw: [u8],
+  start: Int,
+  end: Int,
+  channel: Int,
+) -> Sums {
+  frames = range_list(start, end)
+  Sums {
+    samples: frames.sum(frame => share(recording, recipe, raw, frame, channel).samples),
+    power: frames.sum(frame => share(recording, recipe, raw, frame, channel).power),
+    gain: frames.sum(frame => share(recording, recipe, raw, frame, channel).gain),
+  }
+}
+
+// Whether it's the whole number that's nearest to the fraction, with ties to even.
+pub spec fn is_nearest(rounded: Int, numerator: Int, denominator: Int) -> Bool {
+  twice_the_error = 2 * (rounded * denominator - numerator)
+  -denominator < twice_the_error < denominator
+    or (rounded % 2 == 0
+      and (twice_the_error == denominator or twice_the_error == -denominator)
+      and denominator > 0)
+}
+
+pub spec fn is_average(recording: Recording, total: Sums, average: Average) -> Bool {
+  opaque
+
+  average.samples == total.samples
+    and if total.samples == 0 {
+      average.millikelvin == 0
+    } else {
+      is_nearest(
+        average.millikelvin,
+        recording.calibrator * recording.period * total.power,
+        total.gain,
+      )
+    }
+}
+
+pub spec fn is_window(recording: Recording, recipe: Recipe, raw: [u8], window: Window) -> Bool {
+  opaque
+
+  Span { start, end } = window.frames
+  window.bursts == range_list(start, end).filter(frame => is_burst(recording, recipe, raw, frame))
+    and window.averages.size == recording.channels
+    and every channel, average in window.averages {
+      is_average(recording, sums(recording, recipe, raw, start, end, channel), average)
+    }
+}
+
+// The definition leaves no choice, so any two runs agree on a window.
+pub proof fn has_one_answer(
+  recording: Recording,
+  recipe: Recipe,
+  raw: [u8],
+  one: Window,
+  other: Window,
+) {
+  require is_window(recording, recipe, raw, one), is_window(recording, recipe, raw, other)
+  require one.frames == other.frames
+
+  claim one == other
+
+  prove every channel in 0..recording.channels {
+    one.averages[channel] == other.averages[channel]
+  } by {
+    total = sums(recording, recipe, raw, one.frames.start, one.frames.end, channel)
+    prove is_average(recording, total, one.averages[channel])
+    prove is_average(recording, total, other.averages[channel])
+    rounds_one_way(
+      one.averages[channel].millikelvin,
+      other.averages[channel].millikelvin,
+      recording.calibrator * recording.period * total.power,
+      total.gain,
+    )
+  }
+}
+
+proof fn rounds_one_way(one: Int, other: Int, numerator: Int, denominator: Int) {
+  claim if is_nearest(one, numerator, denominator) and is_nearest(other, numerator, denominator) {
+    one == other
+  }
+}
+
+// The quietest sample in a channel is never taken for interference, so a steady sky loses nothing.
+pub proof fn quietest_is_accepted(
+  recording: Recording,
+  recipe: Recipe,
+  raw: [u8],
+  frame: Int,
+  channel: Int,
+) {
+  require every other in 0..recording.frames {
+    other % recording.period == 0
+      or power(recording, raw, frame, channel) <= power(recording, raw, other, channel)
+  }
+
+  claim not is_rejected(recording, recipe, raw, frame, channel)
 }

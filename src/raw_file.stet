@@ -14,6 +14,8 @@ const checkpoint_offsets = [block_size, 2 * block_size]
 
 pub type RawFile { file: io.File, pub readonly recording: Recording }
 
+pub spec fn RawFile.name(self) -> Str { @file.name }
+
 pub fn RawFile.open_to_read(path: Path) -> RawFile { RawFile.of(io.open(path)) }
 
 pub fn RawFile.open_to_reduce(path: Path) -> RawFile {

@@ -2,6 +2,7 @@
 // checkpoint, and only then frees what they were made from.
 import io
 import ./averaging { Inputs, Window }
+import ./definition
 import ./problem { Problem }
 import ./progress { Progress }
 import ./raw_file { RawFile, was_punched }
@@ -48,6 +49,8 @@ pub fn reduce(raw_path: Path, reduced_path: Path, recipe: Recipe) -> Summary {
   }
 
   claim before io.File.resize(file, _) { is_reduced_file(file, raw_path, reduced_path) }
+
+  claim before Writer.add_windows(_, windows) { last average returned windows }
 
   // The map lists just the bytes that weren't punched, and nothing is punched after it's written.
   claim before Writer.finish(reduced, map) {
@@ -187,6 +190,25 @@ fn average(raw: RawFile, progress: Progress, windows: Int) -> List<Window> {
   // It never even tries to read a frame that could have been freed.
   claim before RawFile.read_frames(_, wanted) {
     every frame in wanted.start..wanted.end { not retention.is_spare(progress, frame) }
+  }
+
+  // Each window depends on the recording and the options alone, and not on where this step falls.
+  claim never uses files except [files.read]
+  claim every contents: List<u8> {
+    if succeeds and io.holds(raw.name(), contents) {
+      every window in result {
+        definition.is_window(raw.recording, progress.recipe, contents, window)
+      }
+    }
+  }
+
+  claim if succeeds {
+    result.size > 0 and every index, window in result {
+      window.frames.start == progress.averaged + index * progress.recipe.window
+        and window.frames.start % progress.recipe.window == 0
+        and window.frames.end
+          == min(window.frames.start + progress.recipe.window, raw.recording.frames)
+    }
   }
 
   Progress { recording, recipe, averaged: start, .. } = progress
