@@ -9,6 +9,8 @@ pub spec fn is_sealed(stored: [u8]) -> Bool {
 }
 
 pub fn seal(take contents: List<u8>) -> List<u8> {
+  claim is_sealed(result) and result[..result.size - size] == old contents
+
   sum = crc.crc32(0, contents)
   contents.put_le32(sum)
   contents

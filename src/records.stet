@@ -2,6 +2,9 @@
 import cursor
 import ./averaging { Average, Window }
 import ./checksum
+import ./layout {
+  has_averages, has_bursts, is_one_record, spells, spells_survivor, spells_window, u32_at,
+}
 import ./recipe { Excess, Reach, Recipe, Share, WindowSize }
 import ./recording { Recording }
 import ./span { Span }
@@ -41,7 +44,13 @@ pub fn Header.decode(stored: [u8]) -> Header? {
   }
 }
 
+pub proof fn header_reads_back(header: Header) {
+  claim header.encode().size == header_size and Header.decode(header.encode()) == header
+}
+
 pub fn Record.encode(self) -> List<u8> {
+  claim spells(result, self)
+
   match self {
     :window(window) => tagged("AVGS", encode_window(window))
     :survivor(survivor) => tagged("KEPT", encode_survivor(survivor))
@@ -50,23 +59,40 @@ pub fn Record.encode(self) -> List<u8> {
 }
 
 fn tagged(tag: Str, body: [u8]) -> List<u8> {
+  proved require tag.size == 4
+
+  claim is_one_record(result) and checksum.is_sealed(result)
+  claim result[..4] == tag and result[8..result.size - 4] == body
+
   checksum.seal(concat([tag, u32(body.size).le_bytes(), body]))
 }
 
 fn encode_window(window: Window) -> List<u8> {
+  claim spells_window(result, window)
+
   var body = List<u8>()
   body.put_le32(u32(window.frames.start))
   body.put_le32(u32(window.frames.end))
-  for average in window.averages {
+  for done, average in window.averages {
+    invariant body.size == 8 + 6 * done and has_averages(body, window.averages[..done])
+    invariant u32_at(body, 0) == window.frames.start and u32_at(body, 4) == window.frames.end
+
     body.put_le32(average.millikelvin)
     body.put_le16(average.samples)
   }
 
-  for burst in window.bursts { body.put_le32(u32(burst)) }
+  for done, burst in window.bursts {
+    invariant spells_window(body, Window { ..window, bursts: window.bursts[..done] })
+
+    body.put_le32(u32(burst))
+  }
+
   body
 }
 
 fn encode_survivor(survivor: Survivor) -> List<u8> {
+  claim spells_survivor(result, survivor)
+
   var body = List<u8>()
   body.put_le64(u64(survivor.bytes.start))
   body.put_le64(u64(survivor.bytes.end))
@@ -84,10 +110,15 @@ pub fn largest_window_size(recording: Recording, recipe: Recipe) -> Int {
 pub fn record_size(prefix: [u8]) -> Int {
   require prefix.size == prefix_size
 
+  claim result == 12 + u32_at(prefix, 4)
+
   prefix_size + Int(prefix.load_le32(4)) + checksum.size
 }
 
-pub fn Record.decode(stored: [u8], channels: Int) -> Record? {
+pub fn Record.decode(stored: [u8], channels: Size) -> Record? {
+  claim if result is some(record) and is_one_record(stored) { spells(stored, record) }
+  claim if result is some(:window(window)) { window.averages.size == channels }
+
   contents = try checksum.verified(stored)
   var body = cursor.new(try contents.slice(prefix_size, contents.size))
   record: Record = match try contents[..4].utf8() {
@@ -102,18 +133,35 @@ pub fn Record.decode(stored: [u8], channels: Int) -> Record? {
   if body.is_at_end() { record } else { none }
 }
 
-fn decode_window(edit body: cursor.Cursor, channels: Int) -> Window {
+fn decode_window(edit body: cursor.Cursor, channels: Size) -> Window {
+  claim if succeeds {
+    spells_window(old body.rest, result) and result.averages.size == channels and body.is_at_end()
+  }
+
+  spec whole = body.rest
   frames = Span { start: body.le32(), end: body.le32() }
   var averages = List<Average>(), bursts = List<Int>()
-  for _ in 0..channels {
+  for done in 0..channels {
+    invariant averages.size == done and has_averages(whole, averages)
+    invariant 8 + 6 * done <= whole.size and body.rest == whole[8 + 6 * done..]
+
     averages.push(Average { millikelvin: body.le32(), samples: body.le16() })
   }
 
-  while not body.is_at_end() { bursts.push(body.le32()) }
+  while not body.is_at_end() {
+    invariant has_bursts(whole, channels, bursts)
+    invariant 8 + 6 * channels + 4 * bursts.size <= whole.size
+      and body.rest == whole[8 + 6 * channels + 4 * bursts.size..]
+
+    bursts.push(body.le32())
+  }
+
   Window { frames, averages, bursts }
 }
 
 fn decode_survivor(edit body: cursor.Cursor) -> Survivor {
+  claim if succeeds and body.is_at_end() { spells_survivor(old body.rest, result) }
+
   Survivor {
     bytes: Span { start: decode_offset(edit body), end: decode_offset(edit body) },
     frames: Span { start: body.le32(), end: body.le32() },

@@ -22,3 +22,10 @@ test "a record reads back, unless it's cut short" (
   check_reads_back(:survivor(Survivor { bytes, frames: window.frames }), averages.size)
   check_reads_back(:done, averages.size)
 }
+
+test "a record with a good checksum is still refused if its contents are wrong" {
+  (tag, size) =
+    each(("NEWS", 0), ("DONE", 1), ("KEPT", 23), ("KEPT", 25), ("AVGS", 13), ("AVGS", 15))
+  expect Record.decode(tagged(tag, List.filled(size, u8(0))), 1) is none
+  expect Record.decode(tagged("KEPT", List.filled(24, u8(0xff))), 1) is none
+}

@@ -1,0 +1,64 @@
+// What FORMATS.md says a reduced file's records are, for the claims.
+import ./averaging { Average, Window }
+import ./checksum
+import ./records { Record }
+import ./survivors { Survivor }
+
+pub spec fn u16_at(stored: [u8], offset: Int) -> Int {
+  if 0 <= offset <= stored.size - 2 {
+    Int(stored[offset]) + 256 * Int(stored[offset + 1])
+  } else {
+    0
+  }
+}
+
+pub spec fn u32_at(stored: [u8], offset: Int) -> Int {
+  u16_at(stored, offset) + 0x1_0000 * u16_at(stored, offset + 2)
+}
+
+spec fn u64_at(stored: [u8], offset: Int) -> Int {
+  u32_at(stored, offset) + 0x1_0000_0000 * u32_at(stored, offset + 4)
+}
+
+pub spec fn has_averages(body: [u8], averages: [Average]) -> Bool {
+  every channel, average in averages {
+    u32_at(body, 8 + 6 * channel) == average.millikelvin
+      and u16_at(body, 12 + 6 * channel) == average.samples
+  }
+}
+
+pub spec fn has_bursts(body: [u8], channels: Int, bursts: [Int]) -> Bool {
+  every index, burst in bursts { u32_at(body, 8 + 6 * channels + 4 * index) == burst }
+}
+
+pub spec fn spells_window(body: [u8], window: Window) -> Bool {
+  body.size == 8 + 6 * window.averages.size + 4 * window.bursts.size
+    and u32_at(body, 0) == window.frames.start
+    and u32_at(body, 4) == window.frames.end
+    and has_averages(body, window.averages)
+    and has_bursts(body, window.averages.size, window.bursts)
+}
+
+pub spec fn spells_survivor(body: [u8], survivor: Survivor) -> Bool {
+  body.size == 24
+    and u64_at(body, 0) == survivor.bytes.start
+    and u64_at(body, 8) == survivor.bytes.end
+    and u32_at(body, 16) == survivor.frames.start
+    and u32_at(body, 20) == survivor.frames.end
+}
+
+// Whether these bytes are one record, by the size that they give.
+pub spec fn is_one_record(stored: [u8]) -> Bool { stored.size == 12 + u32_at(stored, 4) }
+
+pub spec fn spells(stored: [u8], record: Record) -> Bool {
+  opaque
+
+  if not is_one_record(stored) or not checksum.is_sealed(stored) { return false }
+
+  body = stored[8..stored.size - 4]
+  match record {
+    :window(window) => stored[..4] == "AVGS" and spells_window(body, window)
+    :survivor(survivor) => stored[..4] == "KEPT" and spells_survivor(body, survivor)
+    :done => stored[..4] == "DONE" and body.size == 0
+  }
+}
