@@ -76,7 +76,8 @@ pub fn average(recording: Recording, recipe: Recipe, frames: Span, inputs: Input
   // The windows begin at each multiple of their size, whichever frames are asked for.
   claim result.size > 0 and result[result.size - 1].frames.end == frames.end
   claim every index, window in result {
-    window.frames.start == frames.start + index * recipe.window
+    window.averages.size == recording.channels
+      and window.frames.start == frames.start + index * recipe.window
       and window.frames.end == min(window.frames.start + recipe.window, recording.frames)
   }
 
@@ -109,7 +110,7 @@ spec fn Totals.is_within(self, recording: Recording, frames: Int) -> Bool {
 fn average_window(recording: Recording, recipe: Recipe, frames: Span, inputs: Inputs) -> Window {
   proved require inputs.are_enough(recording, recipe, frames) and frames.size() <= recipe.window
 
-  claim result.frames == frames
+  claim result.frames == frames and result.averages.size == recording.channels
   claim every raw: List<u8> {
     if inputs.are_from(recording, raw) { is_window(recording, recipe, raw, result) }
   }

@@ -62,3 +62,73 @@ pub spec fn spells(stored: [u8], record: Record) -> Bool {
     :done => stored[..4] == "DONE" and body.size == 0
   }
 }
+
+// What a run needs to know of the records that have been written.
+pub spec data Findings { averaged: Int = 0, bursts: List<Int> = [], is_finished: Bool = false }
+
+spec fn after_record(found: Findings, stored: [u8], channels: Int) -> Findings {
+  if stored.size < 12 { return found }
+  if stored[..4] == "DONE" { return Findings { ..found, is_finished: true } }
+  if stored[..4] != "AVGS" { return found }
+
+  body = stored[8..stored.size - 4]
+  first = 8 + 6 * channels
+  bursts = range_list(0, (body.size - first) / 4).map(index => u32_at(body, first + 4 * index))
+  Findings { ..found, averaged: u32_at(body, 4), bursts: found.bursts + bursts }
+}
+
+// Reads records from their bytes alone. Returns none if the last one is cut short.
+pub spec fn after_records(found: Findings, stored: [u8], channels: Int) -> Findings? {
+  decreases stored.size
+
+  if stored.size == 0 { return found }
+
+  size = 12 + u32_at(stored, 4)
+  if size > stored.size { return none }
+  after_records(after_record(found, stored[..size], channels), stored[size..], channels)
+}
+
+pub spec fn Findings.and_then(self, record: Record) -> Findings {
+  match record {
+    :window(window) => Findings {
+      ..self,
+      averaged: window.frames.end,
+      bursts: @bursts + window.bursts,
+    }
+    :survivor(_) => self
+    :done => Findings { ..self, is_finished: true }
+  }
+}
+
+pub proof fn one_more_record(
+  first: Findings,
+  earlier: [u8],
+  stored: [u8],
+  record: Record,
+  channels: Int,
+) {
+  require spells(stored, record)
+  require if record is :window(window) { window.averages.size == channels }
+  decreases earlier.size
+
+  claim if after_records(first, earlier, channels) is some(found) {
+    after_records(first, earlier + stored, channels) == found.and_then(record)
+  }
+
+  size = 12 + u32_at(earlier, 4)
+  if earlier.size == 0 {
+    prove is_one_record(stored) and earlier + stored == stored
+    prove after_record(first, stored, channels) == first.and_then(record)
+  } else if size <= earlier.size {
+    prove u32_at(earlier + stored, 4) == u32_at(earlier, 4)
+    prove (earlier + stored)[..size] == earlier[..size]
+    prove (earlier + stored)[size..] == earlier[size..] + stored
+    one_more_record(
+      after_record(first, earlier[..size], channels),
+      earlier[size..],
+      stored,
+      record,
+      channels,
+    )
+  }
+}

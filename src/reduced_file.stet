@@ -2,38 +2,55 @@
 import io
 import system { Disk }
 import ./averaging { Window }
-import ./checkpoint { Checkpoint }
+import ./checkpoint { Checkpoint, digest_continues }
+import ./layout { Findings, after_records, spells }
 import ./problem { Problem }
 import ./progress { Progress }
 import ./records { Header, Record, header_size, prefix_size }
 import ./survivors { Survivor }
 
-pub fn read_header(file: io.File) -> Header {
-  stored = file.read_exact(0, header_size) else fail Problem.not_a_reduced_file
+pub fn read_header(file: io.File) -> Header { decode_header(read_stored_header(file)) }
+
+fn read_stored_header(file: io.File) -> List<u8> {
+  file.read_exact(0, header_size) else fail Problem.not_a_reduced_file
+}
+
+fn decode_header(stored: [u8]) -> Header {
   Header.decode(stored) else fail Problem.not_a_reduced_file
 }
 
-// Visits the records in the file's first `size` bytes.
-fn each_record<E>(file: io.File, header: Header, size: Int, visit: fn(Record) fails E) {
-  var offset = header_size
-  while offset < size {
-    prefix = file.read_exact(offset, prefix_size) else fail Problem.damaged_record(offset)
-    record_size = records.record_size(prefix)
-    if record_size > size - offset { fail Problem.damaged_record(offset) }
+spec fn fits(header: Header, record: Record) -> Bool {
+  if record is :window(window) { window.averages.size == header.recording.channels } else { true }
+}
 
-    stored = file.read_exact(offset, record_size) else fail file.error(:changed)
-    visit(Record.decode(stored, header.recording.channels) else fail Problem.damaged_record(offset))
-    offset += record_size
+// Returns the record at this offset and its bytes, which have to be in the file's first `size`.
+fn read_record(file: io.File, header: Header, offset: Size, size: Size) -> (Record, List<u8>) {
+  claim if succeeds { spells(result.1, result.0) and fits(header, result.0) }
+  claim every contents: List<u8> {
+    if succeeds and io.holds(file.name, contents) { appears_at(contents, result.1, offset) }
   }
+
+  prefix = file.read_exact(offset, prefix_size) else fail Problem.damaged_record(offset)
+  record_size = records.record_size(prefix)
+  if record_size > size - offset { fail Problem.damaged_record(offset) }
+
+  stored = file.read_exact(offset, record_size) else fail file.error(:changed)
+  if stored[..prefix_size] != prefix { fail file.error(:changed) }
+
+  record = Record.decode(stored, header.recording.channels) else fail Problem.damaged_record(offset)
+  (record, stored)
 }
 
 // Visits every record, and then fails if the file is unfinished.
 pub fn read_records<E>(file: io.File, header: Header, visit: fn(Record) fails E) {
-  var is_finished = false
-  each_record(file, header, file.size(), record => {
+  size = file.size()
+  var offset: Size = header_size, is_finished = false
+  while offset < size {
+    (record, stored) = read_record(file, header, offset, size)
     is_finished = record is :done
     visit(record)
-  })
+    offset += stored.size
+  }
 
   if not is_finished { fail Problem.unfinished }
 }
@@ -41,15 +58,51 @@ pub fn read_records<E>(file: io.File, header: Header, visit: fn(Record) fails E)
 // A reduced file that's being written. The fields describe all of it, whether or not it's synced.
 pub type Writer {
   file: io.File,
+  pub readonly contents: ProofOnly<List<u8>>,
   pub readonly written: Checkpoint,
   pub readonly progress: Progress,
   pub readonly is_finished: Bool,
 }
+  // The bytes fix all the rest, so a run that reloads them knows all that their writer knew.
+  claim @written.describes(@contents) and @contents.size >= header_size
+  claim @contents.size >= header_size
+    and Header.decode(@contents[..header_size])
+      == Header { recording: @progress.recording, recipe: @progress.recipe }
+  claim @contents.size >= header_size
+    and after_records(Findings {}, @contents[header_size..], @progress.recording.channels)
+      == Findings {
+        averaged: @progress.averaged,
+        bursts: @progress.bursts,
+        is_finished: @is_finished,
+      }
 
 pub spec fn Writer.name(self) -> Str { @file.name }
 
 pub spec fn Writer.header(self) -> Header {
   Header { recording: @progress.recording, recipe: @progress.recipe }
+}
+
+// A run that has reloaded a checkpoint's bytes has every burst that the run which saved it had.
+pub proof fn bytes_fix_progress(saver: Writer, resumed: Writer) {
+  require resumed.contents == saver.contents
+
+  claim resumed.progress == saver.progress and resumed.is_finished == saver.is_finished
+}
+
+fn Writer.after_header(take file: io.File, stored: [u8]) -> Writer {
+  proved require stored.size == header_size
+
+  claim if succeeds {
+    result.name() == old file.name
+      and result.contents == stored
+      and Header.decode(stored) == result.header()
+  }
+
+  header = decode_header(stored)
+  var written = Checkpoint {}
+  written.extend(stored)
+  progress = Progress.new(header.recording, header.recipe)
+  Writer { file, contents: proof_only(stored), written, progress, is_finished: false }
 }
 
 // Never replaces a file. It does take over a bare header, which a killed run may have left.
@@ -58,57 +111,85 @@ pub fn Writer.create(path: Path, header: Header) -> Writer {
     result.name() == path.display() and result.header() == header
   }
 
-  var checkpoint = Checkpoint {}
-  checkpoint.extend(header.encode())
-  io.save_new(path, header.encode()) catch io.Error { reason: :exists, .. } {}
+  claim every contents: List<u8> {
+    if succeeds and io.holds(path.display(), contents) { result.contents == contents }
+  }
+
+  stored = header.encode()
+  io.save_new(path, stored) catch io.Error { reason: :exists, .. } {}
 
   file = open_locked(path)
-  if file.size() != header_size or not begins_with(file, checkpoint) { fail file.error(:exists) }
+  if file.size() != header_size or file.read_exact(0, header_size) != stored {
+    fail file.error(:exists)
+  }
 
-  progress = Progress.new(header.recording, header.recipe)
-  Writer { file, written: checkpoint, progress, is_finished: false }
-}
-
-spec fn was_matched(header: Header, checkpoint: Checkpoint) -> Bool {
-  begins_with(_, checkpoint) returned true and any read_header(_) returned found { found == header }
+  proof records.header_reads_back(header)
+  Writer.after_header(file, stored)
 }
 
 // Drops whatever follows the checkpoint, even whole records. After a failed sync, those can read
 // back correctly without being on the disk.
 pub fn Writer.resume(path: Path, header: Header, checkpoint: Checkpoint) -> Writer {
   // It only cuts or takes over the checkpoint's own file, of this recording and with these options.
-  claim before io.File.resize(_, size) {
-    size == checkpoint.size and was_matched(header, checkpoint)
+  claim before io.File.resize(file, size) {
+    file.name == path.display()
+      and size == checkpoint.size
+      and any Writer.reload returned found {
+        found.written == checkpoint and found.header() == header
+      }
   }
 
   claim if succeeds {
-    result.written == checkpoint and was_matched(header, checkpoint)
+    result.name() == path.display() and result.header() == header and result.written == checkpoint
   }
 
-  claim if succeeds {
-    result.name() == path.display() and result.header() == header
+  // What it knows comes from the file's own bytes, which are all read before it's cut.
+  claim before io.File.read_exact(_, _, _) { io.File.resize never called }
+  claim before io.File.size(_) { io.File.resize never called }
+  claim every contents: List<u8> {
+    if succeeds and io.holds(path.display(), contents) { result.contents.is_prefix_of(contents) }
   }
 
   file = open_locked(path) catch io.Error { reason: :missing, .. } { fail Problem.results_missing }
   if not begins_with(file, checkpoint) { fail Problem.results_differ }
 
-  begun_with = read_header(file)
-  if begun_with.recording != header.recording { fail Problem.results_differ }
-  if begun_with.recipe != header.recipe { fail Problem.other_recipe(begun_with.recipe) }
+  writer = Writer.reload(file, header, checkpoint)
+  if writer.file.size() > checkpoint.size { writer.file.resize(checkpoint.size) }
+  writer
+}
 
-  var progress = Progress.new(header.recording, header.recipe), is_finished = false
-  each_record(file, header, checkpoint.size, record => match record {
-    :window(window) => {
-      if not progress.is_followed_by(window) { fail Problem.results_differ }
+fn Writer.reload(take file: io.File, header: Header, checkpoint: Checkpoint) -> Writer {
+  claim never uses files except [files.read]
+  claim if succeeds {
+    result.name() == old file.name and result.header() == header and result.written == checkpoint
+  }
 
-      progress.add(window)
+  claim every contents: List<u8> {
+    if succeeds and io.holds(old file.name, contents) { result.contents.is_prefix_of(contents) }
+  }
+
+  stored_header = read_stored_header(file)
+  var writer = Writer.after_header(file, stored_header)
+  Progress { recording, recipe, .. } = writer.progress
+  if recording != header.recording { fail Problem.results_differ }
+  if recipe != header.recipe { fail Problem.other_recipe(recipe) }
+
+  while writer.written.size < checkpoint.size {
+    invariant writer.name() == old file.name and writer.header() == header
+    invariant every contents: List<u8> {
+      if io.holds(old file.name, contents) { writer.contents.is_prefix_of(contents) }
     }
-    :survivor(_) => {}
-    :done => is_finished = true
-  })
 
-  if file.size() > checkpoint.size { file.resize(checkpoint.size) }
-  Writer { file, written: checkpoint, progress, is_finished }
+    (record, stored) = read_record(writer.file, header, writer.written.size, checkpoint.size)
+    if record is :window(window) and not writer.progress.is_followed_by(window) {
+      fail Problem.results_differ
+    }
+
+    writer.note(record, stored)
+  }
+
+  if writer.written != checkpoint { fail Problem.results_differ }
+  writer
 }
 
 fn open_locked(path: Path) -> io.File {
@@ -126,38 +207,94 @@ fn begins_with(file: io.File, checkpoint: Checkpoint) -> Bool {
   found == checkpoint
 }
 
-pub fn Writer.add_windows(edit self, windows: [Window]) {
+spec fn encoded(added: [Record]) -> [u8] { added.flat_map(record => record.encode()) }
+
+pub fn Writer.add_windows(edit self, take windows: List<Window>) {
+  proved require every window in windows { window.averages.size == @progress.recording.channels }
+
   claim @name() == old @name() and @header() == old @header()
   claim (old @progress).leads_to(@progress)
+  claim @contents == old @contents + encoded((old windows).map(window => Record.window(window)))
+  claim if succeeds { io.File.write_at never failed }
 
-  @append(windows.flat_map(window => Record.window(window).encode()))
+  var added = List<Record>()
+  for done, window in take windows {
+    invariant added == (old windows)[..done].map(earlier => Record.window(earlier))
 
-  // allow(slow-guard): it only looks at the new window's bursts
-  for window in windows {
-    invariant (old @progress).leads_to(@progress)
-
-    @progress.add(window)
+    added.push(:window(window))
   }
+
+  @append(added)
 }
 
 pub fn Writer.finish(edit self, map: [Survivor]) {
   claim @name() == old @name() and @header() == old @header()
+  claim @contents
+    == old @contents + encoded(map.map(survivor => Record.survivor(survivor)) + [:done])
 
-  @append(map.flat_map(survivor => Record.survivor(survivor).encode()))
-  @append(Record.done.encode())
-  @is_finished = true
+  @append(map.map(survivor => Record.survivor(survivor)) + [:done])
 }
 
-fn Writer.append(edit self, stored: [u8]) {
-  claim @name() == old @name() and @header() == old @header()
+// If this fails, the fields are ahead of the file, so no checkpoint may be made of them.
+fn Writer.append(edit self, added: [Record]) {
+  proved require every record in added { fits(@header(), record) }
 
-  // Nothing that has been written is written over.
+  claim @name() == old @name() and @header() == old @header()
+  claim (old @progress).leads_to(@progress)
+  claim @contents == old @contents + encoded(added)
+
+  // It writes just what it adds to `contents`, and never over what has been written.
+  claim io.File.write_at.calls.size <= 1
   claim before io.File.write_at(file, offset, _) {
     file.name == old @name() and offset == old @written.size
   }
 
-  @file.write_at(@written.size, stored)
+  claim if succeeds { io.File.write_at never failed }
+  claim if succeeds {
+    any io.File.write_at(_, _, data) returned _ { @contents == old @contents + data }
+  }
+
+  offset = @written.size
+  var batch = List<u8>()
+  for done, record in added {
+    invariant @name() == old @name() and @header() == old @header()
+    invariant (old @progress).leads_to(@progress)
+    invariant @contents == old @contents + batch
+    invariant batch == encoded(added[..done])
+
+    stored = record.encode()
+    @note(record, stored)
+    batch.extend(stored)
+  }
+
+  @file.write_at(offset, batch)
+}
+
+// Takes account of the file's next record, whether it's being written or reloaded.
+fn Writer.note(edit self, record: Record, stored: [u8]) {
+  proved require spells(stored, record) and fits(@header(), record)
+
+  claim @name() == old @name() and @header() == old @header()
+  claim (old @progress).leads_to(@progress) and @contents == old @contents + stored
+
+  proof digest_continues(@contents, stored)
+  proof layout.one_more_record(
+    Findings {},
+    @contents[header_size..],
+    stored,
+    record,
+    @progress.recording.channels,
+  )
+  prove (@contents + stored)[header_size..] == @contents[header_size..] + stored
+  prove (@contents + stored)[..header_size] == @contents[..header_size]
+
+  @contents = proof_only(@contents + stored)
   @written.extend(stored)
+  match record {
+    :window(window) => @progress.add(window)
+    :survivor(_) => {}
+    :done => @is_finished = true
+  }
 }
 
 // Returns none if the file system doesn't say.

@@ -52,6 +52,11 @@ pub fn reduce(raw_path: Path, reduced_path: Path, recipe: Recipe) -> Summary {
 
   claim before Writer.add_windows(_, windows) { last average returned windows }
 
+  // No checkpoint is saved once a write or a sync has failed.
+  claim before RawFile.save_checkpoint(_, _) {
+    io.File.write_at never failed and io.File.sync never failed
+  }
+
   // The map lists just the bytes that weren't punched, and nothing is punched after it's written.
   claim before Writer.finish(reduced, map) {
     every offset: Size {
@@ -75,6 +80,7 @@ pub fn reduce(raw_path: Path, reduced_path: Path, recipe: Recipe) -> Summary {
   var windows = 0
   while not reduced.progress.is_complete() {
     invariant reduced.name() == reduced_path.display() and reduced.header() == header
+    invariant io.File.write_at never failed and io.File.sync never failed
     invariant every offset: Size {
       was_punched(offset) == retention.is_freed(reduced.progress, offset)
     }
@@ -204,7 +210,8 @@ fn average(raw: RawFile, progress: Progress, windows: Int) -> List<Window> {
 
   claim if succeeds {
     result.size > 0 and every index, window in result {
-      window.frames.start == progress.averaged + index * progress.recipe.window
+      window.averages.size == raw.recording.channels
+        and window.frames.start == progress.averaged + index * progress.recipe.window
         and window.frames.start % progress.recipe.window == 0
         and window.frames.end
           == min(window.frames.start + progress.recipe.window, raw.recording.frames)
