@@ -160,6 +160,23 @@ test "last night's results never let tonight's frames be freed" {
   })
 }
 
+test "a damaged copy of the recording can't cut the results of a good copy" {
+  night = fixtures.night_with_burst()
+  with_raw(night, () => {
+    write_file("bad", contents("raw"))
+    frame = each(0, 9, 17, 22)
+    flip_bit("bad", night.recording.offset_of(frame) + 100)
+    stopped = refusal("frame {frame} is not measurements: it was freed or is damaged")
+    expect run_command("reduce bad bad.out {small_steps}") == stopped
+    expect run_command("reduce raw out {small_steps}").exit_code == 0
+
+    // The good results begin with the very bytes that the bad copy's checkpoint describes.
+    results = contents("out")
+    expect run_command("reduce bad out {small_steps}") == stopped
+    expect contents("out") == results
+  })
+}
+
 test "results that were damaged or cut short aren't built on" {
   with_raw(fixtures.night_with_burst(), () => {
     expect run_command("reduce raw out {small_steps}").exit_code == 0

@@ -1,6 +1,7 @@
 import ./averaging { Window }
 import ./recipe { Recipe }
 import ./recording { Recording }
+import ./span { Span }
 
 // What a reduction's windows have covered and found so far.
 pub type Progress {
@@ -18,6 +19,11 @@ pub fn Progress.new(recording: Recording, recipe: Recipe) -> Progress {
 }
 
 pub fn Progress.is_complete(self) -> Bool { @averaged == @recording.frames }
+
+// The frames of the next windows, as far as the recording goes.
+pub fn Progress.next_frames(self, windows: Int) -> Span {
+  Span { start: @averaged, end: min(@averaged + windows * @recipe.window, @recording.frames) }
+}
 
 pub fn Progress.is_followed_by(self, window: Window) -> Bool {
   @averaged == window.frames.start < window.frames.end <= @recording.frames

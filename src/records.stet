@@ -101,9 +101,13 @@ fn encode_survivor(survivor: Survivor) -> List<u8> {
   body
 }
 
+pub fn smallest_window_size(recording: Recording) -> Int {
+  prefix_size + 8 + 6 * recording.channels + checksum.size
+}
+
 // The size of a window's record if every frame in it is a burst.
 pub fn largest_window_size(recording: Recording, recipe: Recipe) -> Int {
-  prefix_size + 8 + 6 * recording.channels + 4 * recipe.window + checksum.size
+  smallest_window_size(recording) + 4 * recipe.window
 }
 
 // The size of the whole record that begins with this prefix.

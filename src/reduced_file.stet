@@ -127,46 +127,19 @@ pub fn Writer.create(path: Path, header: Header) -> Writer {
   Writer.after_header(file, stored)
 }
 
-// Drops whatever follows the checkpoint, even whole records. After a failed sync, those can read
-// back correctly without being on the disk.
+// Only reads. The file has to be the checkpoint's own, of this recording and with these options.
 pub fn Writer.resume(path: Path, header: Header, checkpoint: Checkpoint) -> Writer {
-  // It only cuts or takes over the checkpoint's own file, of this recording and with these options.
-  claim before io.File.resize(file, size) {
-    file.name == path.display()
-      and size == checkpoint.size
-      and any Writer.reload returned found {
-        found.written == checkpoint and found.header() == header
-      }
-  }
-
+  claim never uses files except [files.read, open_locked]
   claim if succeeds {
     result.name() == path.display() and result.header() == header and result.written == checkpoint
   }
 
-  // What it knows comes from the file's own bytes, which are all read before it's cut.
-  claim before io.File.read_exact(_, _, _) { io.File.resize never called }
-  claim before io.File.size(_) { io.File.resize never called }
   claim every contents: List<u8> {
     if succeeds and io.holds(path.display(), contents) { result.contents.is_prefix_of(contents) }
   }
 
   file = open_locked(path) catch io.Error { reason: :missing, .. } { fail Problem.results_missing }
   if not begins_with(file, checkpoint) { fail Problem.results_differ }
-
-  writer = Writer.reload(file, header, checkpoint)
-  if writer.file.size() > checkpoint.size { writer.file.resize(checkpoint.size) }
-  writer
-}
-
-fn Writer.reload(take file: io.File, header: Header, checkpoint: Checkpoint) -> Writer {
-  claim never uses files except [files.read]
-  claim if succeeds {
-    result.name() == old file.name and result.header() == header and result.written == checkpoint
-  }
-
-  claim every contents: List<u8> {
-    if succeeds and io.holds(old file.name, contents) { result.contents.is_prefix_of(contents) }
-  }
 
   stored_header = read_stored_header(file)
   var writer = Writer.after_header(file, stored_header)
@@ -175,9 +148,9 @@ fn Writer.reload(take file: io.File, header: Header, checkpoint: Checkpoint) -> 
   if recipe != header.recipe { fail Problem.other_recipe(recipe) }
 
   while writer.written.size < checkpoint.size {
-    invariant writer.name() == old file.name and writer.header() == header
+    invariant writer.name() == path.display() and writer.header() == header
     invariant every contents: List<u8> {
-      if io.holds(old file.name, contents) { writer.contents.is_prefix_of(contents) }
+      if io.holds(path.display(), contents) { writer.contents.is_prefix_of(contents) }
     }
 
     (record, stored) = read_record(writer.file, header, writer.written.size, checkpoint.size)
@@ -190,6 +163,17 @@ fn Writer.reload(take file: io.File, header: Header, checkpoint: Checkpoint) -> 
 
   if writer.written != checkpoint { fail Problem.results_differ }
   writer
+}
+
+// The size of what follows the checkpoint that this was resumed from.
+pub fn Writer.tail_size(self) -> Int { @file.size() - @written.size }
+
+// Drops even whole records. After a failed sync, those can read back correctly without being on the
+// disk.
+pub fn Writer.drop_tail(self) {
+  claim before io.File.resize(file, size) { file.name == @name() and size == @written.size }
+
+  @file.resize(@written.size)
 }
 
 fn open_locked(path: Path) -> io.File {

@@ -109,17 +109,37 @@ pub fn reduce(raw_path: Path, reduced_path: Path, recipe: Recipe) -> Summary {
 }
 
 fn begin_or_resume(raw: RawFile, path: Path, header: Header) -> Writer {
+  proved require header.recording == raw.recording
+
   // Once a reduction has begun, another only takes its place if nothing has been freed.
   claim before Writer.create(_, _) {
     RawFile.read_checkpoint returned none or has_every_frame returned true
   }
 
+  // What follows the checkpoint is never built on, and only dropped after a check of its sources.
+  claim before Writer.drop_tail(_) { check_sources returned _ }
+  claim if succeeds {
+    Writer.create returned _
+      or Writer.drop_tail returned _
+      or any Writer.tail_size returned size { size <= 0 }
+  }
+
   checkpoint = raw.read_checkpoint() else return Writer.create(path, header)
-  Writer.resume(path, header, checkpoint) catch Problem(problem) {
+  reduced = Writer.resume(path, header, checkpoint) catch Problem(problem) {
     // Until something is freed, the operator can give up on a bad choice of options.
     can_start_over = problem is :results_missing | :results_differ and has_every_frame(raw)
-    if can_start_over { Writer.create(path, header) } else { fail problem }
+    if can_start_over { return Writer.create(path, header) } else { fail problem }
   }
+
+  // The tail may be the results of another copy of this recording, whose frames are gone. So it's
+  // only dropped if this copy can make it again.
+  tail_size = reduced.tail_size()
+  if tail_size > 0 {
+    check_sources(raw, reduced.progress, tail_size / records.smallest_window_size(raw.recording))
+    reduced.drop_tail()
+  }
+
+  reduced
 }
 
 spec fn was_read_intact(frame: Int) -> Bool {
@@ -127,25 +147,65 @@ spec fn was_read_intact(frame: Int) -> Bool {
 }
 
 fn has_every_frame(raw: RawFile, bytes_per_read: Size = step_bytes) -> Bool {
-  require bytes_per_read > 0
-
   claim if succeeds and result {
     every frame in 0..raw.recording.frames { was_read_intact(frame) }
   }
 
-  claim if succeeds and not result { RawFile.read_frames failed _ }
+  claim if succeeds and not result { check_frames failed _ }
 
-  step = bytes_per_read.ceil_div(raw.recording.frame_size())
-  var start = 0
-  while start < raw.recording.frames {
-    invariant every frame in 0..start { was_read_intact(frame) }
+  frames = Span { start: 0, end: raw.recording.frames }
+  check_frames(raw, frames, bytes_per_read) catch Problem.unreadable_frame(_) { return false }
+  true
+}
 
-    end = min(start + step, raw.recording.frames)
-    _ = raw.read_frames(Span { start, end }) catch Problem.unreadable_frame(_) { return false }
-    start = end
+// Fails unless the next windows' frames and calibrations are all intact.
+fn check_sources(raw: RawFile, progress: Progress, windows: Int) {
+  proved require progress.recording == raw.recording
+
+  claim before RawFile.read_frames(_, wanted) { are_all_needed(progress, wanted) }
+
+  spec next = progress.next_frames(windows)
+  claim if succeeds and not next.is_empty() {
+    needed = averaging.sources(progress.recording, progress.recipe, next)
+    was_read_intact(needed.first_calibration)
+      and was_read_intact(needed.last_calibration)
+      and every frame in needed.nearby.start..needed.nearby.end { was_read_intact(frame) }
   }
 
-  true
+  frames = progress.next_frames(windows)
+  if frames.is_empty() { return }
+
+  sources = averaging.sources(progress.recording, progress.recipe, frames)
+  check_frames(raw, sources.nearby)
+  _ = raw.read_frame(sources.first_calibration)
+  _ = raw.read_frame(sources.last_calibration)
+}
+
+fn check_frames(raw: RawFile, frames: Span, bytes_per_read: Size = step_bytes) {
+  require bytes_per_read > 0
+
+  claim if succeeds {
+    every frame in frames.start..frames.end { was_read_intact(frame) }
+  }
+
+  claim before RawFile.read_frames(_, part) {
+    frames.start <= part.start and part.end <= frames.end
+  }
+
+  step = bytes_per_read.ceil_div(raw.recording.frame_size())
+  var start = frames.start
+  while start < frames.end {
+    invariant start >= frames.start
+      and every frame in frames.start..start { was_read_intact(frame) }
+
+    end = min(start + step, frames.end)
+    _ = raw.read_frames(Span { start, end })
+    start = end
+  }
+}
+
+spec fn are_all_needed(progress: Progress, frames: Span) -> Bool {
+  every frame in frames.start..frames.end { not retention.is_spare(progress, frame) }
 }
 
 fn commit(raw: RawFile, reduced: Writer) {
@@ -194,9 +254,7 @@ fn average(raw: RawFile, progress: Progress, windows: Int) -> List<Window> {
   proved require progress.recording == raw.recording
 
   // It never even tries to read a frame that could have been freed.
-  claim before RawFile.read_frames(_, wanted) {
-    every frame in wanted.start..wanted.end { not retention.is_spare(progress, frame) }
-  }
+  claim before RawFile.read_frames(_, wanted) { are_all_needed(progress, wanted) }
 
   // Each window depends on the recording and the options alone, and not on where this step falls.
   claim never uses files except [files.read]
@@ -218,8 +276,8 @@ fn average(raw: RawFile, progress: Progress, windows: Int) -> List<Window> {
     }
   }
 
-  Progress { recording, recipe, averaged: start, .. } = progress
-  frames = Span { start, end: min(start + windows * recipe.window, recording.frames) }
+  Progress { recording, recipe, .. } = progress
+  frames = progress.next_frames(windows)
   sources = averaging.sources(recording, recipe, frames)
   inputs = Inputs {
     nearby: raw.read_frames(sources.nearby),
