@@ -19,6 +19,8 @@ pub spec fn RawFile.name(self) -> Str { @file.name }
 pub fn RawFile.open_to_read(path: Path) -> RawFile { RawFile.of(io.open(path)) }
 
 pub fn RawFile.open_to_reduce(path: Path) -> RawFile {
+  claim if succeeds { result.name() == path.display() and io.File.lock returned _ }
+
   file = io.open_to_write(path, create: false)
   file.lock(0s) catch io.Error { reason: :busy, .. } { fail Problem.in_use }
   RawFile.of(file)
@@ -53,19 +55,41 @@ pub fn RawFile.read_frame(self, frame: Int) -> Spectra {
   @read_frames(Span { start: frame, end: frame + 1 })
 }
 
+spec fn copy_at(contents: [u8], offset: Int) -> Checkpoint? {
+  if 0 <= offset <= contents.size - stored_size {
+    Checkpoint.decode(contents[offset..offset + stored_size])
+  } else {
+    none
+  }
+}
+
+spec fn has_intact_copy(contents: [u8], offset: Int) -> Bool {
+  copy_at(contents, offset) is not none
+}
+
 // Returns the newer copy, or none if no reduction has begun.
 pub fn RawFile.read_checkpoint(self) -> Checkpoint? {
-  copies = checkpoint_offsets.map(offset => @read_bytes(offset, stored_size))
+  // One intact copy is enough, and is never taken for a reduction that hasn't begun.
+  claim never uses files except [files.read]
+  claim every contents: List<u8> {
+    if io.holds(@file.name, contents)
+        and any offset in checkpoint_offsets { has_intact_copy(contents, offset) } {
+      fails io.Error
+        or (succeeds
+          and result is some(found)
+          and any offset in checkpoint_offsets { copy_at(contents, offset) == found })
+    }
+  }
+
+  copies = [
+    @read_bytes(checkpoint_offsets[0], stored_size),
+    @read_bytes(checkpoint_offsets[1], stored_size),
+  ]
   intact = copies.filter_map(stored => Checkpoint.decode(stored))
   has_blank_copy = copies.any(stored => stored.all(byte => byte == 0))
   if intact.is_empty() and not has_blank_copy { fail Problem.damaged_checkpoint }
 
   intact.max_by(checkpoint => checkpoint.size)
-}
-
-spec fn has_intact_copy(contents: [u8], offset: Int) -> Bool {
-  contents.slice(offset, offset + stored_size) is some(stored)
-    and Checkpoint.decode(stored) is not none
 }
 
 spec fn is_all_synced(file: io.File) -> Bool {

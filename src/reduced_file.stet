@@ -215,6 +215,7 @@ pub fn Writer.finish(edit self, map: [Survivor]) {
   claim @name() == old @name() and @header() == old @header()
   claim @contents
     == old @contents + encoded(map.map(survivor => Record.survivor(survivor)) + [:done])
+  claim @is_finished
 
   @append(map.map(survivor => Record.survivor(survivor)) + [:done])
 }
@@ -226,6 +227,7 @@ fn Writer.append(edit self, added: [Record]) {
   claim @name() == old @name() and @header() == old @header()
   claim (old @progress).leads_to(@progress)
   claim @contents == old @contents + encoded(added)
+  claim if added.last() is some(:done) { @is_finished }
 
   // It writes just what it adds to `contents`, and never over what has been written.
   claim io.File.write_at.calls.size <= 1
@@ -244,6 +246,7 @@ fn Writer.append(edit self, added: [Record]) {
     invariant @name() == old @name() and @header() == old @header()
     invariant (old @progress).leads_to(@progress)
     invariant @contents == old @contents + batch
+    invariant if done > 0 and added[done - 1] is :done { @is_finished }
     invariant batch == encoded(added[..done])
 
     stored = record.encode()
@@ -260,6 +263,7 @@ fn Writer.note(edit self, record: Record, stored: [u8]) {
 
   claim @name() == old @name() and @header() == old @header()
   claim (old @progress).leads_to(@progress) and @contents == old @contents + stored
+  claim if record is :done { @is_finished }
 
   proof digest_continues(@contents, stored)
   proof layout.one_more_record(

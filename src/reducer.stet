@@ -25,6 +25,8 @@ spec fn is_reduced_file(file: io.File, raw_path: Path, reduced_path: Path) -> Bo
   file.name == reduced_path.display() and io.is_same_file(raw_path, reduced_path) returned false
 }
 
+spec fn no_write_failed() -> Bool { io.File.write_at never failed and io.File.sync never failed }
+
 pub fn reduce(raw_path: Path, reduced_path: Path, recipe: Recipe) -> Summary {
   claim never uses Sparse except [commit_and_free]
   claim never uses RawFile.save_checkpoint except [commit]
@@ -53,9 +55,7 @@ pub fn reduce(raw_path: Path, reduced_path: Path, recipe: Recipe) -> Summary {
   claim before Writer.add_windows(_, windows) { last average returned windows }
 
   // No checkpoint is saved once a write or a sync has failed.
-  claim before RawFile.save_checkpoint(_, _) {
-    io.File.write_at never failed and io.File.sync never failed
-  }
+  claim before RawFile.save_checkpoint(_, _) { no_write_failed() }
 
   // The map lists just the bytes that weren't punched, and nothing is punched after it's written.
   claim before Writer.finish(reduced, map) {
@@ -66,6 +66,12 @@ pub fn reduce(raw_path: Path, reduced_path: Path, recipe: Recipe) -> Summary {
   }
 
   claim before Sparse.punch(_, _, _) { Writer.finish never called }
+
+  // Only a whole reduction is marked as finished, and success means that one has been committed.
+  claim before Writer.finish(reduced, _) { reduced.progress.is_complete() }
+  claim if succeeds {
+    any commit(_, reduced) returned _ { reduced.is_finished }
+  }
 
   if io.is_same_file(raw_path, reduced_path) { fail Problem.same_file }
 
@@ -80,7 +86,8 @@ pub fn reduce(raw_path: Path, reduced_path: Path, recipe: Recipe) -> Summary {
   var windows = 0
   while not reduced.progress.is_complete() {
     invariant reduced.name() == reduced_path.display() and reduced.header() == header
-    invariant io.File.write_at never failed and io.File.sync never failed
+    invariant any commit(_, committed) returned _ { committed.is_finished == reduced.is_finished }
+    invariant no_write_failed()
     invariant every offset: Size {
       was_punched(offset) == retention.is_freed(reduced.progress, offset)
     }
@@ -110,6 +117,12 @@ pub fn reduce(raw_path: Path, reduced_path: Path, recipe: Recipe) -> Summary {
 
 fn begin_or_resume(raw: RawFile, path: Path, header: Header) -> Writer {
   proved require header.recording == raw.recording
+
+  claim if succeeds {
+    result.name() == path.display() and result.header() == header
+  }
+
+  claim if succeeds { no_write_failed() }
 
   // Once a reduction has begun, another only takes its place if nothing has been freed.
   claim before Writer.create(_, _) {
@@ -227,10 +240,16 @@ fn commit_and_free(raw: RawFile, reduced: Writer, first_gap: Size) {
   }
 
   claim if succeeds {
+    any commit(_, committed) returned _ { committed.is_finished == reduced.is_finished }
+  }
+
+  claim if succeeds {
     every offset: Size {
       was_punched(offset) == covers(retention.holes(reduced.progress, first_gap), offset)
     }
   }
+
+  claim if succeeds { no_write_failed() }
 
   commit(raw, reduced)
   raw.punch(retention.holes(reduced.progress, first_gap))
