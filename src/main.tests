@@ -99,6 +99,9 @@ test "a reduced file that is unfinished or damaged is reported" {
     write_file("out", stored[..stored.size - 12])
     expect run_command("bursts out").stderr.contains("is unfinished")
 
+    write_file("out", stored[..each(55, 70)])
+    expect run_command("bursts out").stderr.contains("damaged at byte 54")
+
     stored[70] ^= 1
     write_file("out", stored)
     expect run_command("bursts out").stderr.contains("damaged at byte 54")
