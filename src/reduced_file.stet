@@ -279,6 +279,7 @@ fn Writer.note(edit self, record: Record, stored: [u8]) {
   @contents = proof_only(@contents + stored)
   @written.extend(stored)
   match record {
+    // allow(slow-guard): it only looks at the new window's bursts
     :window(window) => @progress.add(window)
     :survivor(_) => {}
     :done => @is_finished = true
