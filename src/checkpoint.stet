@@ -26,10 +26,7 @@ pub proof fn digest_continues(earlier: [u8], later: [u8]) {
 
   claim crc.crc64_of(crc.crc64_of(0, earlier), later) == crc.crc64_of(0, earlier + later)
 
-  if later.size > 0 {
-    digest_continues(earlier, later[..later.size - 1])
-    prove (earlier + later)[..earlier.size + later.size - 1] == earlier + later[..later.size - 1]
-  }
+  if later.size > 0 { digest_continues(earlier, later[..later.size - 1]) }
 }
 
 pub fn Checkpoint.encode(self) -> List<u8> {

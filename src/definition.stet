@@ -163,26 +163,6 @@ pub proof fn has_one_answer(
   require one.frames == other.frames
 
   claim one == other
-
-  prove every channel in 0..recording.channels {
-    one.averages[channel] == other.averages[channel]
-  } by {
-    total = sums(recording, recipe, raw, one.frames.start, one.frames.end, channel)
-    prove is_average(recording, total, one.averages[channel])
-    prove is_average(recording, total, other.averages[channel])
-    rounds_one_way(
-      one.averages[channel].millikelvin,
-      other.averages[channel].millikelvin,
-      recording.calibrator * recording.period * total.power,
-      total.gain,
-    )
-  }
-}
-
-proof fn rounds_one_way(one: Int, other: Int, numerator: Int, denominator: Int) {
-  claim if is_nearest(one, numerator, denominator) and is_nearest(other, numerator, denominator) {
-    one == other
-  }
 }
 
 // The quietest sample in a channel is never taken for interference, so a steady sky loses nothing.

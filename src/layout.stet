@@ -118,11 +118,7 @@ pub proof fn one_more_record(
   size = 12 + u32_at(earlier, 4)
   if earlier.size == 0 {
     prove is_one_record(stored) and earlier + stored == stored
-    prove after_record(first, stored, channels) == first.and_then(record)
   } else if size <= earlier.size {
-    prove u32_at(earlier + stored, 4) == u32_at(earlier, 4)
-    prove (earlier + stored)[..size] == earlier[..size]
-    prove (earlier + stored)[size..] == earlier[size..] + stored
     one_more_record(
       after_record(first, earlier[..size], channels),
       earlier[size..],

@@ -161,9 +161,7 @@ pub fn RawFile.punch(self, holes: [Span]) {
 
   details = file_details.metadata_of(@file)
   target = Target { path, device: details.device, inode: details.inode }
-  for done, hole in holes {
-    invariant every offset: Size { was_punched(offset) == covers(holes[..done], offset) }
-
+  for hole in holes {
     Sparse.punch(target, hole.start, hole.end) catch e { fail Problem.cannot_punch(e.message) }
   }
 

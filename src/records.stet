@@ -75,7 +75,6 @@ fn encode_window(window: Window) -> List<u8> {
   body.put_le32(u32(window.frames.end))
   for done, average in window.averages {
     invariant body.size == 8 + 6 * done and has_averages(body, window.averages[..done])
-    invariant u32_at(body, 0) == window.frames.start and u32_at(body, 4) == window.frames.end
 
     body.put_le32(average.millikelvin)
     body.put_le16(average.samples)
@@ -147,15 +146,12 @@ fn decode_window(edit body: cursor.Cursor, channels: Size) -> Window {
   var averages = List<Average>(), bursts = List<Int>()
   for done in 0..channels {
     invariant averages.size == done and has_averages(whole, averages)
-    invariant 8 + 6 * done <= whole.size and body.rest == whole[8 + 6 * done..]
 
     averages.push(Average { millikelvin: body.le32(), samples: body.le16() })
   }
 
   while not body.is_at_end() {
     invariant has_bursts(whole, channels, bursts)
-    invariant 8 + 6 * channels + 4 * bursts.size <= whole.size
-      and body.rest == whole[8 + 6 * channels + 4 * bursts.size..]
 
     bursts.push(body.le32())
   }

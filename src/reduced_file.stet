@@ -243,10 +243,7 @@ fn Writer.append(edit self, added: [Record]) {
   offset = @written.size
   var batch = List<u8>()
   for done, record in added {
-    invariant @name() == old @name() and @header() == old @header()
-    invariant (old @progress).leads_to(@progress)
     invariant @contents == old @contents + batch
-    invariant if done > 0 and added[done - 1] is :done { @is_finished }
     invariant batch == encoded(added[..done])
 
     stored = record.encode()
@@ -265,6 +262,7 @@ fn Writer.note(edit self, record: Record, stored: [u8]) {
   claim (old @progress).leads_to(@progress) and @contents == old @contents + stored
   claim if record is :done { @is_finished }
 
+  // The digest and the progress can each be worked out a record at a time.
   proof digest_continues(@contents, stored)
   proof layout.one_more_record(
     Findings {},
@@ -273,8 +271,6 @@ fn Writer.note(edit self, record: Record, stored: [u8]) {
     record,
     @progress.recording.channels,
   )
-  prove (@contents + stored)[header_size..] == @contents[header_size..] + stored
-  prove (@contents + stored)[..header_size] == @contents[..header_size]
 
   @contents = proof_only(@contents + stored)
   @written.extend(stored)

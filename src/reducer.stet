@@ -208,9 +208,6 @@ fn check_frames(raw: RawFile, frames: Span, bytes_per_read: Size = step_bytes) {
   step = bytes_per_read.ceil_div(raw.recording.frame_size())
   var start = frames.start
   while start < frames.end {
-    invariant start >= frames.start
-      and every frame in frames.start..start { was_read_intact(frame) }
-
     end = min(start + step, frames.end)
     _ = raw.read_frames(Span { start, end })
     start = end

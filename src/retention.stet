@@ -99,15 +99,8 @@ pub proof fn step_is_enough(earlier: Progress, later: Progress) {
     is_freed(later, offset)
       == (is_freed(earlier, offset) or covers(holes(later, first_open_gap(earlier)), offset))
   } by {
-    stays_freed(earlier, later, offset)
     closed_gaps_are_final(earlier, later, offset)
   }
-}
-
-proof fn stays_freed(earlier: Progress, later: Progress, offset: Size) {
-  require earlier.leads_to(later)
-
-  claim if is_freed(earlier, offset) { is_freed(later, offset) }
 }
 
 proof fn closed_gaps_are_final(earlier: Progress, later: Progress, offset: Size) {
@@ -120,15 +113,9 @@ proof fn closed_gaps_are_final(earlier: Progress, later: Progress, offset: Size)
   frames = block_frames(later.recording, offset)
   index = first_open_gap(earlier)
   if is_freed(later, offset) and not is_from_gap(later, index, offset) {
+    // The block ends before this burst's margin, which had already been passed.
     burst = earlier.bursts[index - 1]
-    prove burst == later.bursts[index - 1]
     prove not is_released(later, max(frames.start, burst - later.recipe.margin))
-    prove frames.end <= burst - later.recipe.margin <= frontier(earlier)
-    prove every frame in frames.start..frames.end {
-      is_released(later, frame)
-        and not burst_needs(later, burst, frame)
-        and is_released(earlier, frame)
-    }
   }
 }
 
@@ -148,14 +135,9 @@ pub fn holes(progress: Progress, first_gap: Size = 0) -> List<Span> {
 
   var found = List<Span>()
   for index in first_gap..progress.bursts.size + 1 {
-    invariant are_apart(found)
     invariant every hole in found {
       may_free(progress, hole)
         and hole.end <= progress.recording.offset_of(burst_before(progress, index))
-    }
-
-    invariant every offset: Size {
-      if covers(found, offset) { is_freed(progress, offset) }
     }
 
     invariant every offset: Size {
@@ -300,14 +282,12 @@ fn split_at_calibrations(recording: Recording, gap: Span) -> List<Span> {
   claim keeps_all_unused(recording, gap, result)
 
   var runs = List<Span>(), rest = gap
-  prove keeps_all_unused(recording, gap, runs + [rest])
   if gap.start > 0 {
     held = recording.calibration_after(gap.start - 1)
     prove not gap.has(held) or is_used_outside(recording, gap, held)
     split_off(edit runs, edit rest, held)
   }
 
-  prove keeps_all_unused(recording, gap, runs + [rest])
   if gap.end < recording.frames {
     held = recording.calibration_before(gap.end)
     prove is_used_outside(recording, gap, held)

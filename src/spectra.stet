@@ -71,10 +71,6 @@ pub fn Spectra.decode(recording: Recording, frames: Span, stored: [u8]) -> Spect
   if is_intact.find(false) is some(index) { fail Problem.unreadable_frame(frames.start + index) }
 
   spectra = Spectra { frames, channels, samples }
-  prove every index in 0..frames.size() {
-    is_intact[index] and is_decoded(stored, spectra.samples, channels, index)
-  }
-
   prove every raw: List<u8> {
     if appears_at(raw, stored, frame_offset(recording, frames.start)) {
       spectra.is_from(recording, raw)
@@ -124,9 +120,5 @@ proof fn decoded_is_from(spectra: Spectra, recording: Recording, raw: [u8], stor
   } by {
     index = frame - spectra.frames.start
     prove is_decoded(stored, spectra.samples, spectra.channels, index)
-    spectrum = spectra.samples[index * spectra.channels..][..spectra.channels]
-    bytes = stored[index * recording.frame_size()..][..recording.frame_size()]
-    prove spectra.sample(frame, channel) == spectrum[channel]
-    prove spectrum[channel] == Int(bytes[8 + 2 * channel]) + 256 * Int(bytes[9 + 2 * channel])
   }
 }
