@@ -22,7 +22,7 @@ SPEC.md is a brief, so these were decided here. Each needs the owner's word.
 - A raw file whose size isn't what its header says is refused, since it may still be being recorded.
 - `reduce` and `simulate` never replace a file. `reduce` writes its checkpoint into the raw file, at offsets 4096 and 8192.
 - A reduction resumes only with the same options and the same reduced file. Either file may be moved between runs, so if the disk fills, the reduced file can go to another one.
-- A resumed run drops whatever follows its checkpoint in the reduced file, but first checks the frames that it needs to make that again. If one is damaged, it stops and drops nothing.
+- A resumed run drops whatever follows its checkpoint in the reduced file, but first checks the frames that it needs to make that again. If one is damaged, it stops and drops nothing. So an unfinished, intact copy of a recording that's given another copy's reduced file cuts it and makes it again, and has to be run to its end.
 - While every raw frame is still there, naming a new reduced file starts over, with any options.
 - A second run on either file is refused at once. Running a finished reduction again changes no bytes.
 - A failed punch stops the run. The next run punches what was missed.
