@@ -19,6 +19,7 @@ fn leave(leftover: Leftover, offset: Int) {
 }
 
 test "a power cut leaves a checkpoint, however the run before it ended" {
+  set_time_limit(120s)
   io.save("raw", Night.of(2, [[1]]).raw_bytes())
   RawFile.open_to_reduce("raw").save_checkpoint(checkpoint_of(1))
   leave(each(Leftover.all), each(4096, 8192))

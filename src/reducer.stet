@@ -10,7 +10,7 @@ import ./recipe { Recipe }
 import ./records { Header }
 import ./reduced_file { Writer }
 import ./retention
-import ./span { Span, covers }
+import ./span { Span, are_apart, covers }
 import ./sparse { Sparse }
 import ./survivors
 
@@ -62,6 +62,12 @@ pub fn reduce(raw_path: Path, reduced_path: Path, recipe: Recipe) -> Summary {
     every offset: Size {
       survivors.is_listed(map, offset)
         == (offset < reduced.progress.recording.file_size() and not was_punched(offset))
+    }
+  }
+
+  claim before Writer.finish(reduced, map) {
+    are_apart(map.map(survivor => survivor.bytes)) and every survivor in map {
+      survivors.names_its_frames(reduced.progress.recording, survivor)
     }
   }
 
