@@ -18,11 +18,10 @@ fn leave(leftover: Leftover, offset: Int) {
   if leftover is not :unsynced { file.sync() }
 }
 
-test "a power cut leaves a checkpoint, however the run before it ended" {
-  set_time_limit(120s)
+fn check_power_cut_after(leftover: Leftover) {
   io.save("raw", Night.of(2, [[1]]).raw_bytes())
   RawFile.open_to_reduce("raw").save_checkpoint(checkpoint_of(1))
-  leave(each(Leftover.all), each(4096, 8192))
+  leave(leftover, each(4096, 8192))
 
   // Few of the ways to lose power garble a write this small, so this tries many.
   Disk.garbles_torn_writes = true
@@ -31,4 +30,19 @@ test "a power cut leaves a checkpoint, however the run before it ended" {
   Disk.restart(each(0..200))
 
   expect RawFile.open_to_read("raw").read_checkpoint() is some(found) and 1 <= found.size <= 3
+}
+
+test "a power cut leaves a checkpoint, after a clean stop" {
+  set_time_limit(120s)
+  check_power_cut_after(:synced)
+}
+
+test "a power cut leaves a checkpoint, after another power cut" {
+  set_time_limit(120s)
+  check_power_cut_after(:torn)
+}
+
+test "a power cut leaves a checkpoint, after a kill" {
+  set_time_limit(120s)
+  check_power_cut_after(:unsynced)
 }
