@@ -2,6 +2,7 @@
 import server/scenarios {
   CommandResult, check_concurrent, power_loss, read_file_bytes, run_command, write_file,
 }
+import sim
 import ./fixtures { FakeSparse, Night }
 import ./model
 import ./sparse { Sparse }
@@ -160,6 +161,27 @@ test "last night's results never let tonight's frames be freed" {
     expect run_command("reduce raw out {small_steps}") == refusal(`"out": it already exists`)
     expect contents("raw") == stored and contents("out") == results
     expect run_command("reduce raw new {small_steps}").exit_code == 0
+  })
+}
+
+// Reduces raw into out, and pauses before one of its file operations for another program to act.
+fn reduce_beside(operation: Int, other_program: concurrent fn()) -> CommandResult {
+  reduce = "reduce raw out {small_steps}"
+  sim.pause_at_file_operation(operation, 1m, () => run_command(reduce), _ => other_program()).0
+}
+
+fn next_night() -> Night {
+  var night = Night.of(9, List.filled(23, List.filled(1000, u16(500))))
+  night.recording.id += 1
+  night
+}
+
+test "tonight's recording isn't eaten if it's written over last night's during a run" {
+  tonight = next_night().raw_bytes()
+  with_raw(fixtures.night_with_burst(), () => {
+    stopped = reduce_beside(50, () => write_file("raw", tonight))
+    expect contents("raw")[12288..] == tonight[12288..]
+    expect stopped.exit_code == 1
   })
 }
 
