@@ -164,10 +164,29 @@ test "last night's results never let tonight's frames be freed" {
   })
 }
 
-// Reduces raw into out, and pauses before one of its file operations for another program to act.
-fn reduce_beside(operation: Int, other_program: concurrent fn()) -> CommandResult {
+// More file operations than a reduction of `night_with_burst` makes.
+const operation_limit = 200
+
+// Reduces raw into out, and changes a file just before one of the run's file operations. After
+// that, the run mustn't begin another hole. Returns none if it hadn't yet made out, or had ended.
+fn reduce_beside(operation: Int, change: concurrent fn()) -> CommandResult? {
   reduce = "reduce raw out {small_steps}"
-  sim.pause_at_file_operation(operation, 1m, () => run_command(reduce), _ => other_program()).0
+  (ending, paused) = sim.pause_at_file_operation(
+    operation,
+    1m,
+    () => run_command(reduce),
+    _ => {
+      if read_file_bytes("out") is none { return none }
+
+      change()
+      Sparse.punch.calls.size
+    },
+  )
+
+  punches = try (try paused)
+  expect operation < operation_limit
+  expect Sparse.punch.calls.size == punches
+  ending
 }
 
 fn next_night() -> Night {
@@ -176,12 +195,15 @@ fn next_night() -> Night {
   night
 }
 
-test "tonight's recording isn't eaten if it's written over last night's during a run" {
+test "whenever tonight's recording is written over last night's, it isn't eaten or averaged" {
   tonight = next_night().raw_bytes()
+  written = tonight[..each(0, 30_000, tonight.size)]
   with_raw(fixtures.night_with_burst(), () => {
-    stopped = reduce_beside(50, () => write_file("raw", tonight))
-    expect contents("raw")[12288..] == tonight[12288..]
-    expect stopped.exit_code == 1
+    write_file("calm.raw", contents("raw"))
+    expect run_command("reduce calm.raw calm.out {small_steps}").exit_code == 0
+
+    _ = reduce_beside(each(1..=operation_limit), () => write_file("raw", written))
+    expect contents("calm.out").starts_with(contents("out"))
   })
 }
 
