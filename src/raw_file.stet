@@ -47,7 +47,15 @@ pub fn RawFile.read_frames(self, frames: Span) -> Spectra {
     if succeeds and io.holds(@file.name, contents) { result.is_from(@recording, contents) }
   }
 
+  // The header is read last, since a recorder writes it first.
+  claim if succeeds {
+    RawFile.check_header returned _
+      and last io.File.read_exact(_, offset, _) returned _
+      and offset == 0
+  }
+
   stored = @read_bytes(@recording.offset_of(frames.start), frames.size() * @recording.frame_size())
+  @check_header()
   Spectra.decode(@recording, frames, stored)
 }
 
@@ -152,6 +160,12 @@ pub fn RawFile.punch(self, holes: [Span]) {
     after Sparse.punch returned _ { was_synced(@file) }
   }
 
+  // The header is read again before every hole.
+  claim before Sparse.punch(_, _, _) {
+    RawFile.check_header returned _
+      and after Sparse.punch returned _ { RawFile.check_header returned _ }
+  }
+
   if holes.is_empty() { return }
 
   path = match FileInfo.real_path_of(@file.handle) {
@@ -162,10 +176,23 @@ pub fn RawFile.punch(self, holes: [Span]) {
   details = file_details.metadata_of(@file)
   target = Target { path, device: details.device, inode: details.inode }
   for hole in holes {
+    @check_header()
     Sparse.punch(target, hole.start, hole.end) catch e { fail Problem.cannot_punch(e.message) }
   }
 
   @file.sync()
+}
+
+// A recorder may ignore the lock and reuse the file. Only the header tells its frames from ours.
+fn RawFile.check_header(self) {
+  claim never uses files except [files.read]
+  claim every contents: List<u8> {
+    if succeeds and io.holds(@file.name, contents) {
+      contents.size >= header_size and Recording.decode(contents[..header_size]) == @recording
+    }
+  }
+
+  if Recording.decode(@read_bytes(0, header_size)) != @recording { fail @file.error(:changed) }
 }
 
 // The size was checked on opening, so the file only ends early if another program has cut it.
