@@ -207,6 +207,16 @@ test "whenever tonight's recording is written over last night's, it isn't eaten 
   })
 }
 
+test "a run stops if its reduced file is emptied" {
+  with_raw(fixtures.night_with_burst(), () => {
+    reduce = "reduce raw out {small_steps}"
+    (ending, _) =
+      sim.pause_at_file_operation(50, 1m, () => run_command(reduce), _ => write_file("out", []))
+    expect ending == refusal(`"out": it has changed since it was read`)
+    expect run_command("frames raw 21 22").exit_code == 0
+  })
+}
+
 test "a damaged copy of the recording can't cut the results of a good copy" {
   night = fixtures.night_with_burst()
   with_raw(night, () => {
