@@ -3,6 +3,7 @@ import server/scenarios {
   CommandResult, check_concurrent, power_loss, read_file_bytes, run_command, write_file,
 }
 import sim
+import ./checkpoint { Checkpoint }
 import ./fixtures { FakeSparse, Night }
 import ./model
 import ./sparse { Sparse }
@@ -167,26 +168,21 @@ test "last night's results never let tonight's frames be freed" {
 // More file operations than a reduction of `night_with_burst` makes.
 const operation_limit = 200
 
-// Reduces raw into out, and changes a file just before one of the run's file operations. After
-// that, the run mustn't begin another hole. Returns none if it hadn't yet made out, or had ended.
-fn reduce_beside(operation: Int, change: concurrent fn()) -> CommandResult? {
+// Reduces raw into out, and calls `change` just before one of the run's file operations. Returns
+// none if the run hadn't made out by then, or had ended.
+fn reduce_beside(operation: Int, change: concurrent fn() -> Int) -> Int? {
   reduce = "reduce raw out {small_steps}"
-  (ending, paused) = sim.pause_at_file_operation(
+  (_, paused) = sim.pause_at_file_operation(
     operation,
     1m,
     () => run_command(reduce),
     _ => {
-      if read_file_bytes("out") is none { return none }
-
-      change()
-      Sparse.punch.calls.size
+      if read_file_bytes("out") is none { none } else { change() }
     },
   )
 
-  punches = try (try paused)
-  expect operation < operation_limit
-  expect Sparse.punch.calls.size == punches
-  ending
+  expect operation < operation_limit or paused is none
+  try paused
 }
 
 fn next_night() -> Night {
@@ -202,7 +198,12 @@ test "whenever tonight's recording is written over last night's, it isn't eaten 
     write_file("calm.raw", contents("raw"))
     expect run_command("reduce calm.raw calm.out {small_steps}").exit_code == 0
 
-    _ = reduce_beside(each(1..=operation_limit), () => write_file("raw", written))
+    earlier_punches = reduce_beside(each(1..=operation_limit), () => {
+      write_file("raw", written)
+      Sparse.punch.calls.size
+    }) else return
+
+    expect Sparse.punch.calls.size == earlier_punches
     expect contents("calm.out").starts_with(contents("out"))
   })
 }
@@ -214,6 +215,26 @@ test "a run stops if its reduced file is emptied" {
       sim.pause_at_file_operation(50, 1m, () => run_command(reduce), _ => write_file("out", []))
     expect ending == refusal(`"out": it has changed since it was read`)
     expect run_command("frames raw 21 22").exit_code == 0
+  })
+}
+
+// Holes are proved to wait for their checkpoint, so this only has to look at that.
+test "whenever the reduced file is cut or written over, no later results are counted as saved" {
+  with_raw(fixtures.night_with_burst(), () => {
+    write_file("other.raw", next_night().raw_bytes())
+    expect run_command("reduce other.raw other.out {small_steps}").exit_code == 0
+
+    (name, percent) = each(("out", 0), ("out", 90), ("other.out", 100))
+    earlier_size = reduce_beside(each(1..=operation_limit), () => {
+      size = contents("out").size
+      write_file("out", contents(name)[..size * percent / 100])
+      size
+    }) else return
+
+    for offset in [4096, 8192] {
+      saved = Checkpoint.decode(contents("raw")[offset..][..24]) else Checkpoint {}
+      expect saved.size <= earlier_size
+    }
   })
 }
 
