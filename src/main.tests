@@ -227,7 +227,7 @@ test "whenever the reduced file is cut or written over, no later results are cou
     (name, percent) = each(("out", 0), ("out", 90), ("other.out", 100))
     earlier_size = reduce_beside(each(1..=operation_limit), () => {
       size = contents("out").size
-      write_file("out", contents(name)[..size * percent / 100])
+      write_file("out", contents(name).first_items(size * percent / 100))
       size
     }) else return
 

@@ -3,6 +3,7 @@ import io
 import system { Disk }
 import ./averaging { Window }
 import ./checkpoint { Checkpoint, digest_continues }
+import ./checksum
 import ./layout { Findings, after_records, spells }
 import ./problem { Problem }
 import ./progress { Progress }
@@ -251,7 +252,15 @@ fn Writer.append(edit self, added: [Record]) {
     batch.extend(stored)
   }
 
+  // If another program has cut the file, writing here fills the gap with zeros, which no size
+  // shows.
+  last_sum = @sum_before(offset)
   @file.write_at(offset, batch)
+  if @sum_before(offset) != last_sum { fail @file.error(:changed) }
+}
+
+fn Writer.sum_before(self, offset: Size) -> List<u8> {
+  @file.read_exact(offset - checksum.size, checksum.size) else fail @file.error(:changed)
 }
 
 // Takes account of the file's next record, whether it's being written or reloaded.
@@ -291,10 +300,16 @@ pub fn Writer.free_space(self) -> Int? {
   }
 }
 
+// Fails if the file has been cut or written over, since the lock doesn't stop a shell's `>`.
 pub fn Writer.sync(self) {
   claim if succeeds {
     any io.File.sync(synced) returned _ { synced.name == @file.name }
   }
 
   @file.sync()
+
+  header = Header { recording: @progress.recording, recipe: @progress.recipe }
+  if @file.size() != @written.size or @file.read_exact(0, header_size) != header.encode() {
+    fail @file.error(:changed)
+  }
 }
