@@ -255,6 +255,23 @@ test "a damaged copy of the recording can't cut the results of a good copy" {
   })
 }
 
+const ahead_of_copy = "the reduced file is ahead of this raw file, so it may be another copy's"
+
+test "a copy on a disk that can't punch holes can't cut the results of the original" {
+  with_raw(fixtures.night_with_burst(), () => {
+    write_file("copy", contents("raw"))
+    expect run_command("reduce raw out {small_steps}").exit_code == 0
+    if each(true, false) { write_file("out", contents("out")[..54 + 8 * 6020 + 4]) }  // Unfinished.
+    results = contents("out")
+
+    Sparse.is_supported = false
+    expect run_command("reduce copy copy.out {small_steps}").exit_code == 1
+    slip = run_command("reduce copy out {small_steps}")
+    expect contents("out") == results
+    expect slip == refusal(ahead_of_copy)
+  })
+}
+
 test "results that were damaged or cut short aren't built on" {
   with_raw(fixtures.night_with_burst(), () => {
     expect run_command("reduce raw out {small_steps}").exit_code == 0
