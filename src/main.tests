@@ -255,13 +255,16 @@ test "a damaged copy of the recording can't cut the results of a good copy" {
   })
 }
 
+// The header, eight windows and one burst of `night_with_burst`.
+const window_records_end = 54 + 8 * 6020 + 4
 const ahead_of_copy = "the reduced file is ahead of this raw file, so it may be another copy's"
 
 test "a copy on a disk that can't punch holes can't cut the results of the original" {
   with_raw(fixtures.night_with_burst(), () => {
     write_file("copy", contents("raw"))
     expect run_command("reduce raw out {small_steps}").exit_code == 0
-    if each(true, false) { write_file("out", contents("out")[..54 + 8 * 6020 + 4]) }  // Unfinished.
+    is_finished = each(true, false)
+    if not is_finished { write_file("out", contents("out")[..window_records_end]) }
     results = contents("out")
 
     Sparse.is_supported = false
@@ -269,6 +272,23 @@ test "a copy on a disk that can't punch holes can't cut the results of the origi
     slip = run_command("reduce copy out {small_steps}")
     expect contents("out") == results
     expect slip == refusal(ahead_of_copy)
+  })
+}
+
+test "wherever a copy was killed, it can't take an average from a finished file" {
+  with_raw(fixtures.night_with_burst(), () => {
+    write_file("copy", contents("raw"))
+    expect run_command("reduce raw out {small_steps}").exit_code == 0
+    averages = contents("out")[..window_records_end]
+
+    reduce = "reduce copy copy.out {small_steps}"
+    operation = each(1..=operation_limit)
+    _ = sim.pause_at_file_operation(operation, 1m, () => run_command(reduce), run => sim.kill(run))
+
+    // This stops the next run before it can make good any harm.
+    Sparse.is_supported = false
+    expect run_command("reduce copy out {small_steps}").exit_code == 1
+    expect contents("out").starts_with(averages)
   })
 }
 
