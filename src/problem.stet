@@ -14,6 +14,7 @@ pub type Problem =
   | damaged_checkpoint
   | results_missing
   | results_differ
+  | results_ahead
   | other_recipe(Recipe)
   | cannot_punch(reason: Text)
 
@@ -33,6 +34,7 @@ pub Problem is Shown {
       :damaged_checkpoint => "both copies of the raw file's checkpoint are damaged"
       :results_missing => "this raw file already has a reduced file, so name that one"
       :results_differ => "the reduced file isn't the one that this raw file has, or it's damaged"
+      :results_ahead => "the reduced file is ahead of this raw file, so it may be another copy's"
       :other_recipe(recipe) => "this reduction was begun with {recipe}"
       :cannot_punch(reason) => "can't punch a hole in the raw file: {reason}"
     }

@@ -79,7 +79,7 @@ pub type Writer {
 
 pub spec fn Writer.name(self) -> Str { @file.name }
 
-pub spec fn Writer.header(self) -> Header {
+pub fn Writer.header(self) -> Header {
   Header { recording: @progress.recording, recipe: @progress.recipe }
 }
 
@@ -168,6 +168,22 @@ pub fn Writer.resume(path: Path, header: Header, checkpoint: Checkpoint) -> Writ
 
 // The size of what follows the checkpoint that this was resumed from.
 pub fn Writer.tail_size(self) -> Int { @file.size() - @written.size }
+
+// Whether the tail's intact records go further than a step of this many windows. The map is a step
+// of its own, which waits for the last window's checkpoint.
+pub fn Writer.is_tail_beyond(self, windows: Int) -> Bool {
+  size = @file.size()
+  var offset = @written.size, found = 0
+  while offset < size {
+    (record, stored) = read_record(@file, @header(), offset, size) catch Problem(_) { return false }
+    if record is :window(_) { found += 1 } else { return not @progress.is_complete() }
+    if found > windows { return true }
+
+    offset += stored.size
+  }
+
+  false
+}
 
 // Drops even whole records. After a failed sync, those can read back correctly without being on the
 // disk.
@@ -307,9 +323,7 @@ pub fn Writer.sync(self) {
   }
 
   @file.sync()
-
-  header = Header { recording: @progress.recording, recipe: @progress.recipe }
-  if @file.size() != @written.size or @file.read_exact(0, header_size) != header.encode() {
+  if @file.size() != @written.size or @file.read_exact(0, header_size) != @header().encode() {
     fail @file.error(:changed)
   }
 }

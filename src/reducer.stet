@@ -15,7 +15,7 @@ import ./sparse { Sparse }
 import ./survivors
 
 // About how much raw data a full step reads. It trades memory for syncs, and never affects the
-// results.
+// results. But if it's lowered, `longest_step` may refuse what an older build left behind.
 const step_bytes = 32 << 20
 
 // The whole reduction, including what earlier runs did.
@@ -53,6 +53,9 @@ pub fn reduce(raw_path: Path, reduced_path: Path, recipe: Recipe) -> Summary {
   claim before io.File.resize(file, _) { is_reduced_file(file, raw_path, reduced_path) }
 
   claim before Writer.add_windows(_, windows) { last average returned windows }
+
+  // A step never adds so much that the next run would take it for another copy's.
+  claim before average(_, progress, windows) { windows <= longest_step(progress) }
 
   // No checkpoint is saved once a write or a sync has failed.
   claim before RawFile.save_checkpoint(_, _) { no_write_failed() }
@@ -98,7 +101,7 @@ pub fn reduce(raw_path: Path, reduced_path: Path, recipe: Recipe) -> Summary {
       was_punched(offset) == retention.is_freed(reduced.progress, offset)
     }
 
-    windows = next_step(windows, header, reduced.free_space())
+    windows = next_step(windows, reduced.progress, reduced.free_space())
     first_gap = retention.first_open_gap(reduced.progress)
     spec earlier = reduced.progress
     reduced.add_windows(average(raw, reduced.progress, windows))
@@ -135,8 +138,12 @@ fn begin_or_resume(raw: RawFile, path: Path, header: Header) -> Writer {
     RawFile.read_checkpoint returned none or has_every_frame returned true
   }
 
-  // What follows the checkpoint is never built on, and only dropped after a check of its sources.
-  claim before Writer.drop_tail(_) { check_sources returned _ }
+  // What follows the checkpoint is never built on, and only dropped after both checks.
+  claim before Writer.drop_tail(reduced) {
+    check_sources returned _
+      and Writer.is_tail_beyond(windows: longest_step(reduced.progress)) returned false
+  }
+
   claim if succeeds {
     Writer.create returned _
       or Writer.drop_tail returned _
@@ -151,10 +158,12 @@ fn begin_or_resume(raw: RawFile, path: Path, header: Header) -> Writer {
   }
 
   // The tail may be the results of another copy of this recording, whose frames are gone. So it's
-  // only dropped if this copy can make it again.
+  // only dropped if this copy can make it again, and could have left it.
   tail_size = reduced.tail_size()
   if tail_size > 0 {
     check_sources(raw, reduced.progress, tail_size / records.smallest_window_size(raw.recording))
+    if reduced.is_tail_beyond(longest_step(reduced.progress)) { fail Problem.results_ahead }
+
     reduced.drop_tail()
   }
 
@@ -260,15 +269,23 @@ fn commit_and_free(raw: RawFile, reduced: Writer, first_gap: Size) {
 
 // Returns how many windows the next step has. Steps start small and double, so that each one's
 // results fit in what the earlier ones freed, even under a quota that `free_space` doesn't show.
-fn next_step(previous: Int, header: Header, free_space: Int?) -> Int {
-  Header { recording, recipe } = header
-  var windows = min(2 * previous, step_bytes.ceil_div(recipe.window * recording.frame_size()))
+fn next_step(previous: Int, progress: Progress, free_space: Int?) -> Int {
+  claim 1 <= result <= longest_step(progress)
+
+  Progress { recording, recipe, .. } = progress
+  var windows = min(2 * previous, longest_step(progress))
   if free_space is some(bytes) {
     // Half is left for the file system, which may need room to punch a hole.
     windows = min(windows, bytes / 2 / records.largest_window_size(recording, recipe))
   }
 
   max(windows, 1)
+}
+
+// The most windows that any run adds in one step from here.
+fn longest_step(progress: Progress) -> Int {
+  Progress { recording, recipe, averaged, .. } = progress
+  min(averaged / recipe.window + 1, step_bytes.ceil_div(recipe.window * recording.frame_size()))
 }
 
 fn average(raw: RawFile, progress: Progress, windows: Int) -> List<Window> {

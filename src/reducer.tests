@@ -8,7 +8,9 @@ import ./sparse { Target }
 // A window is 64 frames of 4,096 bytes, and its record takes up to 12,528.
 fn step_after(previous: Int, free_space: Int?) -> Int {
   recording = Recording { id: 1, frames: 1_000_000, channels: 2042, period: 2, calibrator: 1 }
-  next_step(previous, Header { recording, recipe: Recipe {} }, free_space)
+  var progress = Progress.new(recording, Recipe {})
+  progress.add(Window { frames: Span { start: 0, end: 64_000 }, averages: [], bursts: [] })
+  next_step(previous, progress, free_space)
 }
 
 test step_after {
