@@ -5,6 +5,7 @@ limits src/main.stet
   may edit args
   only src/raw_file may use src/sparse.Sparse
 
-// This is our own few lines of C. A sandbox would need the raw file as a grant, and a grant makes a
+// These are our own few lines of C. A sandbox would need the raw file as a grant, and a grant makes a
 // folder at any name that's missing, which could be where tonight's recording is about to go.
 foreign src/sparse trusted
+foreign src/medium trusted

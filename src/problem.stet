@@ -16,6 +16,7 @@ pub type Problem =
   | results_differ
   | results_ahead
   | other_recipe(Recipe)
+  | unknown_medium(reason: Text)
   | cannot_punch(reason: Text)
 
 pub Problem is Shown {
@@ -36,6 +37,7 @@ pub Problem is Shown {
       :results_differ => "the reduced file isn't the one that this raw file has, or it's damaged"
       :results_ahead => "the reduced file is ahead of this raw file, so it may be another copy's"
       :other_recipe(recipe) => "this reduction was begun with {recipe}"
+      :unknown_medium(reason) => "can't tell what kind of disk a file is on: {reason}"
       :cannot_punch(reason) => "can't punch a hole in the raw file: {reason}"
     }
   }

@@ -1,9 +1,8 @@
 // An open raw file.
 import file_details
 import io
-import system
-import unix { FileInfo }
 import ./checkpoint { Checkpoint, stored_size }
+import ./medium
 import ./problem { Problem }
 import ./recording { Recording, block_size, header_size }
 import ./span { Span, covers }
@@ -34,6 +33,8 @@ fn RawFile.of(take file: io.File) -> RawFile {
 
   RawFile { file, recording }
 }
+
+pub fn RawFile.is_in_memory(self) -> Bool { medium.is_in_memory(@file) }
 
 pub fn RawFile.read_frames(self, frames: Span) -> Spectra {
   require 0 <= frames.start < frames.end <= @recording.frames
@@ -168,11 +169,7 @@ pub fn RawFile.punch(self, holes: [Span]) {
 
   if holes.is_empty() { return }
 
-  path = match FileInfo.real_path_of(@file.handle) {
-    :ok(name) => system.raw_name_bytes(name)
-    :failed(reason) => fail @file.error(reason)
-  }
-
+  path = medium.current_path(@file)
   details = file_details.metadata_of(@file)
   target = Target { path, device: details.device, inode: details.inode }
   for hole in holes {

@@ -5,6 +5,7 @@ import ./averaging { Window }
 import ./checkpoint { Checkpoint, digest_continues }
 import ./checksum
 import ./layout { Findings, after_records, spells }
+import ./medium
 import ./problem { Problem }
 import ./progress { Progress }
 import ./records { Header, Record, header_size, prefix_size }
@@ -306,6 +307,8 @@ fn Writer.note(edit self, record: Record, stored: [u8]) {
     :done => @is_finished = true
   }
 }
+
+pub fn Writer.is_in_memory(self) -> Bool { medium.is_in_memory(@file) }
 
 // Returns none if the file system doesn't say.
 pub fn Writer.free_space(self) -> Int? {

@@ -60,6 +60,11 @@ pub fn reduce(raw_path: Path, reduced_path: Path, recipe: Recipe) -> Summary {
   // No checkpoint is saved once a write or a sync has failed.
   claim before RawFile.save_checkpoint(_, _) { no_write_failed() }
 
+  // Nothing that would survive a power cut is given up for results that wouldn't.
+  claim before Sparse.punch(_, _, _) {
+    Writer.is_in_memory returned false or RawFile.is_in_memory returned true
+  }
+
   // The map lists just the bytes that weren't punched, and nothing is punched after it's written.
   claim before Writer.finish(reduced, map) {
     every offset: Size {
