@@ -1,7 +1,8 @@
-// Recordings and a fake for the other tests.
+// Recordings and fakes for the other tests.
 import glue
 import random
 import system { Disk }
+import ./medium { Medium }
 import ./recipe { Recipe }
 import ./recording { Recording, encode_frame, frames_offset }
 import ./sparse { Sparse, Target }
@@ -48,6 +49,13 @@ pub fn random_case(seed: Int) -> (Night, Recipe) {
 pub fn night_with_burst() -> Night {
   levels = List.filled_by(23, frame => u16(if frame == 13 { 900 } else { 100 + frame }))
   Night.of(9, levels.map(level => List.filled(1000, level)))
+}
+
+// Everything is on a disk.
+pub data FakeMedium {}
+
+pub FakeMedium is Medium {
+  fn is_memory(self, _path: [u8]) -> Bool fails glue.LibraryError { false }
 }
 
 // Makes a hole by writing zeros on the simulated disk. It syncs them at once, which is the worst

@@ -4,11 +4,12 @@ import server/scenarios {
 }
 import sim
 import ./checkpoint { Checkpoint }
-import ./fixtures { FakeSparse, Night }
+import ./fixtures { FakeMedium, FakeSparse, Night }
+import ./medium { Medium }
 import ./model
 import ./sparse { Sparse }
 
-with scenarios, Sparse = FakeSparse {}
+with scenarios, Sparse = FakeSparse {}, Medium = FakeMedium {}
 
 fn with_raw(night: Night, scene: fn()) {
   scenarios.run(main, autostart: false, files: [("raw", night.raw_bytes())], scene)
@@ -341,6 +342,19 @@ test "a reduction that has freed nothing can be begun again with other options" 
 
     expect run_command("reduce raw out {small_steps}").exit_code == 0
     expect contents("out") == contents("calm.out") and contents("raw") == contents("calm.raw")
+  })
+}
+
+test "results that are only in memory are refused, unless the recording is too" {
+  night = fixtures.night_with_burst()
+  with_raw(night, () => {
+    Medium.is_memory.answer_next(true)
+    expect run_command("reduce raw out")
+      == refusal("the reduced file is in memory, as on a tmpfs, so put it on a disk")
+    expect contents("raw") == night.raw_bytes()
+
+    for _ in 0..2 { Medium.is_memory.answer_next(true) }
+    expect run_command("reduce raw out").exit_code == 0
   })
 }
 

@@ -3,6 +3,7 @@
 import io
 import ./averaging { Inputs, Window }
 import ./definition
+import ./medium { Medium }
 import ./problem { Problem }
 import ./progress { Progress }
 import ./raw_file { RawFile, was_punched }
@@ -34,6 +35,7 @@ pub fn reduce(raw_path: Path, reduced_path: Path, recipe: Recipe) -> Summary {
   // Apart from holes, only `write_at` and `resize` can change a file that exists.
   claim never uses files except [
     Sparse.punch,
+    Medium.is_memory,
     files.read,
     io.open_to_write,
     io.save_new,
@@ -93,6 +95,7 @@ pub fn reduce(raw_path: Path, reduced_path: Path, recipe: Recipe) -> Summary {
   recording = raw.recording
   header = Header { recording, recipe }
   var reduced = begin_or_resume(raw, reduced_path, header)
+  if reduced.is_in_memory() and not raw.is_in_memory() { fail Problem.results_in_memory }
 
   // An earlier run may have stopped between its checkpoint and its holes.
   commit_and_free(raw, reduced, 0)

@@ -5,6 +5,8 @@ import ./fixtures { Night }
 import ./recording { Recording }
 import ./sparse { Target }
 
+with Medium = fixtures.FakeMedium {}
+
 // A window is 64 frames of 4,096 bytes, and its record takes up to 12,528.
 fn step_after(previous: Int, free_space: Int?) -> Int {
   recording = Recording { id: 1, frames: 1_000_000, channels: 2042, period: 2, calibrator: 1 }
