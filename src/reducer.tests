@@ -1,3 +1,4 @@
+import file_details
 import glue
 import system { Disk, FakeDisk, Fs }
 import unix { FileControl, FileInfo }
@@ -72,4 +73,23 @@ test "a reduced file that another run has open is left alone"
 
   expect reduce("raw", "out", Recipe {}) fails Problem.in_use
   expect io.read("raw") == night.raw_bytes() and io.read("out").size == other_run.written.size
+}
+
+test "results that were moved and left a link behind survive a power cut"
+    with Fs, Disk, FileInfo, FileControl = FakeDisk.new(), Sparse = fixtures.FakeSparse {} {
+  io.save("raw", fixtures.night_with_burst().raw_bytes())
+  recipe = Recipe { window: 3, neighbors: 2, margin: 1 }
+  Sparse.is_supported = false
+  expect reduce("raw", "out", recipe) fails Problem.cannot_punch(_)
+
+  // As with `mv` to another disk, nothing is synced.
+  io.make_folders("far")
+  io.create_new("far/out", none).add(io.read("out"))
+  io.remove("out")
+  file_details.make_symlink("far/out", "out")
+
+  Sparse.is_supported = true
+  summary = reduce("raw", "out", recipe)
+  Disk.restart(0)
+  expect io.read("far/out").size == summary.reduced_bytes
 }
