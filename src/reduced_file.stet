@@ -1,4 +1,5 @@
 // Reading and writing a reduced file.
+import file_details
 import io
 import system { Disk }
 import ./averaging { Window }
@@ -110,7 +111,7 @@ fn Writer.after_header(take file: io.File, stored: [u8]) -> Writer {
 // Never replaces a file. It does take over a bare header, which a killed run may have left.
 pub fn Writer.create(path: Path, header: Header) -> Writer {
   claim if succeeds {
-    result.name() == path.display() and result.header() == header
+    result.name() == path.display() and result.header() == header and is_name_synced(path)
   }
 
   claim every contents: List<u8> {
@@ -135,6 +136,8 @@ pub fn Writer.resume(path: Path, header: Header, checkpoint: Checkpoint) -> Writ
   claim if succeeds {
     result.name() == path.display() and result.header() == header and result.written == checkpoint
   }
+
+  claim if succeeds { is_name_synced(path) }
 
   claim every contents: List<u8> {
     if succeeds and io.holds(path.display(), contents) { result.contents.is_prefix_of(contents) }
@@ -194,12 +197,21 @@ pub fn Writer.drop_tail(self) {
   @file.resize(@written.size)
 }
 
+pub spec fn is_name_synced(path: Path) -> Bool {
+  io.sync_parent(path) returned _ and any file_details.resolve_link(link) returned target {
+    link == path and io.sync_parent(target) returned _
+  }
+}
+
 fn open_locked(path: Path) -> io.File {
+  claim if succeeds { result.name == path.display() and is_name_synced(path) }
+
   file = io.open_to_write(path, create: false)
   file.lock(0s) catch io.Error { reason: :busy, .. } { fail Problem.in_use }
 
-  // Whoever gave the file this name may not have synced it.
+  // Whoever gave the file its name may not have synced it, and the path may only be a link to it.
   io.sync_parent(path)
+  io.sync_parent(file_details.resolve_link(path))
   file
 }
 

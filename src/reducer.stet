@@ -67,6 +67,9 @@ pub fn reduce(raw_path: Path, reduced_path: Path, recipe: Recipe) -> Summary {
     Writer.is_in_memory returned false or RawFile.is_in_memory returned true
   }
 
+  // Nor is it for results whose name could still be lost.
+  claim before Sparse.punch(_, _, _) { reduced_file.is_name_synced(reduced_path) }
+
   // The map lists just the bytes that weren't punched, and nothing is punched after it's written.
   claim before Writer.finish(reduced, map) {
     every offset: Size {
@@ -139,7 +142,7 @@ fn begin_or_resume(raw: RawFile, path: Path, header: Header) -> Writer {
     result.name() == path.display() and result.header() == header
   }
 
-  claim if succeeds { no_write_failed() }
+  claim if succeeds { no_write_failed() and reduced_file.is_name_synced(path) }
 
   // Once a reduction has begun, another only takes its place if nothing has been freed.
   claim before Writer.create(_, _) {
