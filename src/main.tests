@@ -318,6 +318,25 @@ test "one damaged copy of the checkpoint is repaired, and two are refused" {
   })
 }
 
+test "a checkpoint that's damaged and blank doesn't let a burst's surroundings be freed" {
+  var night = fixtures.night_with_burst()
+  night.spectra.swap(2, 13)
+  with_raw(night, () => {
+    expect run_command("reduce raw out --margin 14").exit_code == 0
+
+    (blank, damaged) = each((4096, 8196), (8192, 4100))
+    var stored = contents("raw")
+    stored[blank..][..4096].fill(0)
+    stored[damaged] ^= 1
+    write_file("raw", stored)
+
+    slip = run_command("reduce raw new --window 1 --neighbors 1 --margin 0")
+    expect run_command("frames raw 5 6").exit_code == 0
+    expect slip == refusal("both copies of the raw file's checkpoint are damaged")
+    expect contents("raw") == stored
+  })
+}
+
 test "after any kill, power cut or disk failure, a second run gives the same files" {
   with_raw(fixtures.night_with_burst(), () => {
     write_file("calm.raw", contents("raw"))
