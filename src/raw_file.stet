@@ -76,6 +76,11 @@ spec fn has_intact_copy(contents: [u8], offset: Int) -> Bool {
   copy_at(contents, offset) is not none
 }
 
+spec fn has_blank_copy(contents: [u8], offset: Int) -> Bool {
+  0 <= offset <= contents.size - stored_size
+    and contents[offset..offset + stored_size].all(byte => byte == 0)
+}
+
 // Returns the newer copy, or none if no reduction has begun.
 pub fn RawFile.read_checkpoint(self) -> Checkpoint? {
   // One intact copy is enough, and is never taken for a reduction that hasn't begun.
@@ -90,13 +95,20 @@ pub fn RawFile.read_checkpoint(self) -> Checkpoint? {
     }
   }
 
+  // Nor is any other trace of one.
+  claim every contents: List<u8> {
+    if succeeds and result is none and io.holds(@file.name, contents) {
+      every offset in checkpoint_offsets { has_blank_copy(contents, offset) }
+    }
+  }
+
   copies = [
     @read_bytes(checkpoint_offsets[0], stored_size),
     @read_bytes(checkpoint_offsets[1], stored_size),
   ]
   intact = copies.filter_map(stored => Checkpoint.decode(stored))
-  has_blank_copy = copies.any(stored => stored.all(byte => byte == 0))
-  if intact.is_empty() and not has_blank_copy { fail Problem.damaged_checkpoint }
+  is_either_blank = copies.any(stored => stored.all(byte => byte == 0))
+  if intact.is_empty() and not is_either_blank { fail Problem.damaged_checkpoint }
 
   intact.max_by(checkpoint => checkpoint.size)
 }
