@@ -303,18 +303,26 @@ test "results that were damaged or cut short aren't built on" {
 }
 
 test "one damaged copy of the checkpoint is repaired, and two are refused" {
-  with_raw(six_frames(), () => {
-    expect run_command("reduce raw out").exit_code == 0
+  with_raw(fixtures.night_with_burst(), () => {
+    expect run_command("reduce raw out {small_steps}").exit_code == 0
     finished = (contents("raw"), contents("out"))
 
     flip_bit("raw", each(4100, 8196))
-    expect run_command("reduce raw out").exit_code == 0
+    expect run_command("reduce raw out {small_steps}").exit_code == 0
     expect (contents("raw"), contents("out")) == finished
 
     flip_bit("raw", 4100)
     flip_bit("raw", 8196)
-    expect run_command("reduce raw out")
+    expect run_command("reduce raw out {small_steps}")
       == refusal("both copies of the raw file's checkpoint are damaged")
+  })
+}
+
+test "a damaged checkpoint doesn't stop a reduction from beginning, if nothing has been freed" {
+  with_raw(six_frames(), () => {
+    flip_bit("raw", 4100)
+    if each(true, false) { flip_bit("raw", 8196) }
+    expect run_command("reduce raw out").exit_code == 0
   })
 }
 

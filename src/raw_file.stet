@@ -107,8 +107,8 @@ pub fn RawFile.read_checkpoint(self) -> Checkpoint? {
     @read_bytes(checkpoint_offsets[1], stored_size),
   ]
   intact = copies.filter_map(stored => Checkpoint.decode(stored))
-  is_either_blank = copies.any(stored => stored.all(byte => byte == 0))
-  if intact.is_empty() and not is_either_blank { fail Problem.damaged_checkpoint }
+  are_blank = copies.all(stored => stored.all(byte => byte == 0))
+  if intact.is_empty() and not are_blank { fail Problem.damaged_checkpoint }
 
   intact.max_by(checkpoint => checkpoint.size)
 }

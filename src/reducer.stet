@@ -161,7 +161,12 @@ fn begin_or_resume(raw: RawFile, path: Path, header: Header) -> Writer {
       or any Writer.tail_size returned size { size <= 0 }
   }
 
-  checkpoint = raw.read_checkpoint() else return Writer.create(path, header)
+  found = raw.read_checkpoint() catch Problem.damaged_checkpoint {
+    // A power cut may have torn the very first copy.
+    if has_every_frame(raw) { none } else { fail Problem.damaged_checkpoint }
+  }
+
+  checkpoint = found else return Writer.create(path, header)
   reduced = Writer.resume(path, header, checkpoint) catch Problem(problem) {
     // Until something is freed, the operator can give up on a bad choice of options.
     can_start_over = problem is :results_missing | :results_differ and has_every_frame(raw)
