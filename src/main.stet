@@ -51,6 +51,9 @@ fn print_summary(summary: Summary) {
 }
 
 fn run(command: Command) {
+  claim before reducer.reduce(_, _, _) { command is :reduce(_, _, _) }
+  claim before simulator.save(_, _) { command is :simulate(_, _) }
+
   match command {
     :reduce(raw, reduced, recipe) =>
       print_summary(reducer.reduce(raw.path(), reduced.path(), recipe))

@@ -149,6 +149,10 @@ fn begin_or_resume(raw: RawFile, path: Path, header: Header) -> Writer {
     RawFile.read_checkpoint returned none or has_every_frame returned true
   }
 
+  claim before Writer.resume(_, _, checkpoint) {
+    any RawFile.read_checkpoint(_) returned saved { saved == checkpoint }
+  }
+
   // What follows the checkpoint is never built on, and only dropped after both checks.
   claim before Writer.drop_tail(reduced) {
     check_sources returned _
