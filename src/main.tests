@@ -112,6 +112,17 @@ test "a reduced file that is unfinished or damaged is reported" {
   })
 }
 
+test "a reduced file that has lost a whole window is reported" {
+  with_raw(six_frames(), () => {
+    expect run_command("reduce raw out --window 4").exit_code == 0
+    write_file("out", contents("out")[..54] + contents("out")[90..])
+    expect run_command("bursts out") == CommandResult {
+      ..refusal("the reduced file is cut short or damaged at byte 54"),
+      stdout: "frame\n",
+    }
+  })
+}
+
 fn contents(path: Str) -> List<u8> { read_file_bytes(path) else panic("the file should exist") }
 
 fn flip_bit(path: Str, offset: Int) {
