@@ -123,6 +123,19 @@ test "a reduced file that has lost a whole window is reported" {
   })
 }
 
+test "printing only succeeds if each window is there once, in order" {
+  with_raw(six_frames(), () => {
+    expect run_command("reduce raw out --window 2").exit_code == 0
+    stored = contents("out")
+    bounds = [54, 86, 122, 154]  // The second window has a burst.
+
+    order = List.filled_by(each(0..=4), _ => each(0..3))
+    windows = order.flat_map(index => copy stored[bounds[index]..bounds[index + 1]])
+    write_file("out", concat([stored[..54], windows, stored[154..]]))
+    expect run_command("averages out").exit_code == if order == [0, 1, 2] { 0 } else { 1 }
+  })
+}
+
 fn contents(path: Str) -> List<u8> { read_file_bytes(path) else panic("the file should exist") }
 
 fn flip_bit(path: Str, offset: Int) {
