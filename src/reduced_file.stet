@@ -48,8 +48,15 @@ fn read_record(file: io.File, header: Header, offset: Size, size: Size) -> (Reco
 pub fn read_records<E>(file: io.File, header: Header, visit: fn(Record) fails E) {
   size = file.size()
   var offset: Size = header_size, is_finished = false
+  var progress = Progress.new(header.recording, header.recipe)
   while offset < size {
     (record, stored) = read_record(file, header, offset, size)
+    match record {
+      :window(window) if progress.is_followed_by(window) => progress.add(window)
+      :survivor(_) | :done if progress.is_complete() => {}
+      else => fail Problem.damaged_record(offset)
+    }
+
     is_finished = record is :done
     visit(record)
     offset += stored.size
