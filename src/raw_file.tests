@@ -46,3 +46,13 @@ test "a power cut leaves a checkpoint, after a kill" {
   set_time_limit(120s)
   check_power_cut_after(:unsynced)
 }
+
+test "last night's checkpoint isn't saved in tonight's recording" {
+  io.save("raw", Night.of(2, [[1]]).raw_bytes())
+  raw = RawFile.open_to_reduce("raw")
+  tonight = Night.of(3, [[1]]).raw_bytes()
+  io.open_to_write("raw").write_at(0, tonight)
+
+  expect raw.save_checkpoint(checkpoint_of(1)) fails io.Error { reason: :changed, .. }
+  expect io.read("raw") == tonight
+}
