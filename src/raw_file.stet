@@ -124,6 +124,12 @@ spec fn was_synced(file: io.File) -> Bool {
 // Writes one copy at a time, and a torn one first, so that a power cut always leaves one intact.
 // Both are written before anything is freed, so either one is safe to resume from.
 pub fn RawFile.save_checkpoint(self, checkpoint: Checkpoint) {
+  // The header is read again before every write.
+  claim before io.File.write_at(_, _, _) {
+    RawFile.check_header returned _
+      and after io.File.write_at(_, _, _) returned _ { RawFile.check_header returned _ }
+  }
+
   // Only one write is ever at risk.
   claim before io.File.write_at(_, _, _) { is_all_synced(@file) }
 
@@ -153,6 +159,7 @@ pub fn RawFile.save_checkpoint(self, checkpoint: Checkpoint) {
   if Checkpoint.decode(@read_bytes(offsets[0], stored_size)) is not none { offsets.reverse() }
 
   for offset in offsets {
+    @check_header()
     @file.write_at(offset, checkpoint.encode())
     @file.sync()
   }
