@@ -1,6 +1,7 @@
 // Recordings and fakes for the other tests.
 import glue
 import random
+import sim
 import system { Disk }
 import ./medium { Medium }
 import ./recipe { Recipe }
@@ -55,7 +56,11 @@ pub fn night_with_burst() -> Night {
 pub data FakeMedium {}
 
 pub FakeMedium is Medium {
-  fn is_memory(self, _path: [u8]) -> Bool fails glue.LibraryError { false }
+  fn is_memory(self, _path: [u8]) -> Bool fails glue.LibraryError {
+    if sim.should_fail("statfs") { fail glue.LibraryError { message: "the disk failed" } }
+
+    false
+  }
 }
 
 // Makes a hole by writing zeros on the simulated disk. It syncs them at once, which is the worst

@@ -1,4 +1,4 @@
-// The one system call that the standard library lacks. sparse.c answers this port.
+// Punching a hole, which the standard library can't do. sparse.c answers this port.
 import glue
 
 // An open file. The path finds it, and the numbers show that it's still the same one.
