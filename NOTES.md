@@ -6,6 +6,14 @@ SPEC.md is a brief, so these were decided here. Each needs the owner's word.
 - **What is interference, and what is a burst?** A sample well above its neighbors in time is interference. A frame in which many channels are so at once is a burst. So a steady transmitter, or any event much longer than `--neighbors` frames, passes as sky, and a dispersed pulse is only kept if one frame has enough of it.
 - **What should a damaged frame do?** It stops the run, since skipping it would free data that someone might still repair.
 
+Each of these has been tried, and breaks one of the rules below.
+- **May a finished reduction be started over?** It may, if it freed nothing. A new name and a smaller `--margin` then free data that the first map still lists (rules 2, 6 and 7). Refusing would leave no way out of a margin that was too large, unless there were an option to force it.
+- **Should a new reduction first read every frame?** It doesn't, since that doubles the reading. So if something zeroes both copies of the checkpoint, an eaten file looks new, and a smaller `--margin` frees what was kept before the first hole (rule 2).
+- **Should there be a way to salvage a half-eaten recording?** If its reduced file is lost, or both copies of its checkpoint are damaged, `reduce` refuses for good, though `frames` still prints what's left. A torn copy, a failed sync while it's repaired and then a power cut can damage both (rule 5). A salvage would have to take the operator's word for the options.
+- **Will two copies of a recording ever be reduced side by side?** A run can't tell another copy's results from its own unfinished step, if they're at most one step ahead or only add the map. It cuts them and makes them again, so it has to be run to its end (rule 7). Telling them apart would take a new format and another sync in each step.
+- **Can the recorder take the raw file's `flock`, or always write a new file?** A run stops when the header changes, but a hole that it had just begun can still land in the new recording (rule 7).
+- **May a run sync the whole disk that the reduced file is on?** It syncs only the file and its name. On the simulated disk, a power cut then loses a folder that was made just before the run, with the results in it (rule 3). Syncing it all would wait for every other writer. Until then, run `sync` after `mkdir`.
+
 ## Rules that must always hold
 1. No raw byte is freed while an unfinished average or its calibration still needs it.
 2. The raw data around a burst, and the calibrations around that data, are never freed or changed.
@@ -22,10 +30,13 @@ SPEC.md is a brief, so these were decided here. Each needs the owner's word.
 - A raw file whose size isn't what its header says is refused, since it may still be being recorded.
 - `reduce` and `simulate` never replace a file. `reduce` writes its checkpoint into the raw file, at offsets 4096 and 8192.
 - A reduction resumes only with the same options and the same reduced file. Either file may be moved between runs, so if the disk fills, the reduced file can go to another one.
-- A resumed run drops whatever follows its checkpoint in the reduced file, but first checks the frames that it needs to make that again. If one is damaged, it stops and drops nothing. So an unfinished, intact copy of a recording that's given another copy's reduced file cuts it and makes it again, and has to be run to its end.
-- While every raw frame is still there, naming a new reduced file starts over, with any options.
+- A resumed run drops whatever follows its checkpoint in the reduced file, but first checks the frames that it needs to make that again. If one is damaged, or there's more than one step could have left, it stops and drops nothing.
+- While every raw frame is still there, naming a new reduced file starts over, with any options, even if the checkpoint is damaged.
+- A reduced file on a tmpfs or a ramfs is refused, unless the raw file is on one too. If it was new, its bare header is left there.
+- A run stops if the reduced file is cut or removed, or if either file's header changes.
 - A second run on either file is refused at once. Running a finished reduction again changes no bytes.
 - A failed punch stops the run. The next run punches what was missed.
+- A `simulate` that's killed leaves an empty file and a hidden draft beside it, to be removed by hand.
 - An average takes 6 bytes and a sample 2, so a window of under 4 frames saves no space.
 - The map lists whole blocks, so it includes a little that no burst needs, such as the file's last partial block.
 - On an unfinished or damaged file, the printing commands print the rows up to that point, and then fail.

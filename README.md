@@ -30,7 +30,7 @@ It needs Linux, and a file system that can punch holes, such as ext4 or XFS. `st
     2501,sky,0,12329
     2501,sky,1,12440
 
-It exits with 1 if it refuses or fails, and with 2 for a wrong command line. FORMATS.md describes both files.
+It exits with 1 if it refuses or fails, with 2 for a wrong command line, with 101 if its output can't be written, and with 141 if that's a closed pipe. FORMATS.md describes both files.
 
 ## What it computes
 A recording is a series of *frames*, each with a sample for every channel. At a fixed period, a frame measures a calibrator instead of the sky.
@@ -46,9 +46,9 @@ A recording is a series of *frames*, each with a sample for every channel. At a 
 A sample's *gain* is interpolated linearly between the calibrations before and after it. After the last calibration, that one holds. An average is the calibrator's temperature, times the sum of the accepted samples, over the sum of their gains. It's computed exactly, and rounded once, to the nearest millikelvin, with ties to even.
 
 ## How it frees space
-Each step appends some windows to the reduced file and syncs it, saves a checkpoint inside the raw file, and then punches out the whole 4 KiB blocks that nothing needs any more. Steps start at one window and grow to about 32 MiB of raw data, as free space allows. So at the start, the disk only needs room for a few windows' results.
+Each step appends some windows to the reduced file and syncs it, saves a checkpoint inside the raw file, and then punches out the whole 4 KiB blocks that nothing needs any more. Steps start at one window and grow to about 32 MiB of raw data, as free space allows. So at the start, the disk only needs room for the results that come before the first hole. That's a few windows, unless `--margin` or `--neighbors` is large or the night begins with bursts.
 
-Memory is about twice a step's raw data, and a step is never less than one window with its neighbors. On four cores, with the default options, 2 GB of 4,096 channels took 3.5 s, and 2.6 GB of 65,535 channels took 7 s and 93 MB. The largest window of the widest frames takes 16 GB.
+Memory is about twice a step's raw data, and more if the windows are tiny: 340 MB for one channel with `--window 1`. A step is never less than one window with its neighbors. On four cores, with the default options, 2 GB of 4,096 channels took 3.5 s, and 2.6 GB of 65,535 channels took 7 s and 93 MB. The largest window of the widest frames takes 16 GB, and twice that with the most neighbors.
 
 ## What's proved and what's tested
 The numbers are those of the rules in NOTES.md. src/definition.stet restates "What it computes" for the proofs, and src/layout.stet restates FORMATS.md's records.
@@ -56,18 +56,18 @@ The numbers are those of the rules in NOTES.md. src/definition.stet restates "Wh
 Proved, for every recording and every choice of options:
 - **Holes (1, 2).** No hole touches the header, a frame or a calibration that an unfinished average needs, or the margin and calibrations of a burst that has been found or that might yet be found.
 - **Other writes (2).** Apart from holes, `reduce` changes the raw file only in the 24 bytes of each copy of the checkpoint. The printing commands change no file, and `simulate` only writes under a name that it has just created.
-- **Order (3).** A hole is only punched after the reduced file has been synced, and both copies of its checkpoint have then been written and synced. No checkpoint is saved after a write or a sync has failed.
+- **Order (3).** A hole is only punched after the reduced file and its name have been synced, and both copies of its checkpoint have then been written and synced. No checkpoint is saved after a write or a sync has failed. Nothing is punched if the reduced file is found to be in memory and the raw file isn't. Finding that out is only tested.
 - **Checkpoints (3, 5).** Only one copy is being written or unsynced at a time, and the first write never lands on the only intact copy. A checkpoint reads back, and one intact copy is enough to find one.
 - **Progress (2, 3, 5).** The frames and bursts that permit a hole, and the checkpoint's size and digest, are just what the reduced file's bytes say. So a run that reloads those bytes has every burst that their writer had.
 - **Reading (4).** Averaging never asks for a frame that could have been freed. Frames are accepted exactly when each has the right marker, number and CRC-32, so never if one is all zeros.
 - **Results (5).** Each window's averages and bursts are exactly what "What it computes" gives for the frames' bytes, wherever the steps fall. That arithmetic never wraps or overflows. Each record is appended as FORMATS.md says, and `reduce` only succeeds once the file is finished and has its checkpoint.
 - **The map (6).** It lists exactly the bytes that the run hasn't punched, in order, with the whole frames in each stretch. Nothing is punched after it's written. More windows never take a hole back, so a resumed run punches the earlier runs' holes too.
-- **Slips (7).** A run only resumes from a file that has its checkpoint's digest, its recording and its options. If it finds a checkpoint, it only starts over after reading every frame intact.
+- **Slips (7).** A run only resumes from a file that has its checkpoint's digest, its recording and its options. Unless both copies of the checkpoint are blank, it only starts over after reading every frame intact.
 
 Where the proofs stop:
 - Each is about one run. That the pieces add up across kills and power cuts is only tested.
-- They assume that a sync is honest, that no other program changes either file during a run, and that a file reads back as it was written. They tell the two files apart by name, after checking that the names lead to different files.
-- They end at the call to src/sparse.c. That runs in the program's process, so they all rely on it.
+- They assume that a sync is honest, that the reduced file's folder is itself on the disk, that no other program changes either file during a run, and that a file reads back as it was written. They tell the two files apart by name, after checking that the names lead to different files.
+- They end at the calls to src/sparse.c and src/medium.c. Those run in the program's process, so every proof relies on them.
 - They don't say that a run succeeds on good input, or that it frees all that it could.
 
 Checked on every run:
@@ -75,14 +75,17 @@ Checked on every run:
 - The reduced file's digest, recording and options, before a run resumes.
 - That each window begins where the last one ended, and that its bursts are in order and inside it.
 - That the file being punched is the one that was read, even if its name has changed.
+- That the raw file still has its header, after frames are read and before each checkpoint and each hole. A program that writes over it just after a check can still lose that one hole's bytes.
+- That the reduced file still has its size and its header, before each checkpoint. A change to the bytes in between isn't seen until the file is next read.
 
 Only tested:
 - That both files end up identical to an uninterrupted run's, after simulated kills, power cuts and disk failures, and after real kills.
 - That a checkpoint survives a power cut in the run after a kill or another power cut.
 - That every block that can be freed is, and what the commands print, against a plain model.
 - The layout of the headers and the checkpoint, against files built from FORMATS.md.
-- That a damaged copy of a recording can't cut a good copy's results. The frames are proved to be checked before a cut, but how many windows to check is only tested.
+- That a damaged or unfinished copy of a recording can't cut another copy's results, beyond what NOTES.md allows. The checks are proved to come before a cut, but that they're enough is only tested.
+- That a run stops if another program cuts or writes over either file.
 - A nearly full disk, two runs at once, and the operator's other slips, all in simulation.
-- src/sparse.c, which calls `fallocate`, against the kernel's own list of holes.
+- src/sparse.c, which calls `fallocate`, against the kernel's own list of holes, and src/medium.c, on a real tmpfs.
 
-Not covered: if a failed sync leaves one copy of the checkpoint damaged on the disk though it still reads back, a power cut in the next run can tear the other. The run after that then refuses, and frees nothing more.
+NOTES.md's open questions list the known ways in which a rule can still be broken.
