@@ -229,6 +229,7 @@ test "whenever tonight's recording is written over last night's, it isn't eaten 
     }) else return
 
     expect Sparse.punch.calls.size == earlier_punches
+    expect written.is_empty() or contents("raw")[12288..] == written[12288..]
     expect contents("calm.out").starts_with(contents("out"))
   })
 }
