@@ -384,6 +384,18 @@ test "after any kill, power cut or disk failure, a second run gives the same fil
   })
 }
 
+test "a second name doesn't eat what a finished map lists" {
+  with_raw(fixtures.night_with_burst(), () => {
+    expect run_command("reduce raw first --margin 100000").exit_code == 0
+    stored = contents("raw")
+
+    slip = run_command("reduce raw second {small_steps}")
+    expect run_command("frames raw 0 23").exit_code == 0
+    expect slip.exit_code == 1 and slip.stderr.contains("--start-over")
+    expect contents("raw") == stored and read_file_bytes("second") is none
+  })
+}
+
 test "a reduction that has freed nothing can be begun again with other options" {
   with_raw(fixtures.night_with_burst(), () => {
     write_file("calm.raw", contents("raw"))
