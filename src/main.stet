@@ -16,12 +16,16 @@ claim never uses Sparse except [reducer.reduce]
 // Averages a telescope's recording, and frees the raw file's space as it goes.
 type Command =
   // average RAW into REDUCED, destroying most of RAW
-  | reduce(raw: cli.File, reduced: cli.File, Recipe)
+  | reduce(raw: cli.File, reduced: cli.File, Recipe, Consent)
   | averages(reduced: cli.File)                  // print the averages
   | bursts(reduced: cli.File)                    // print the frames that have bursts
   | map(reduced: cli.File)                       // print what survives of the raw file
   | frames(raw: cli.File, start: u32, end: u32)  // print the raw frames from START to before END
   | simulate(raw: cli.File, Simulation)          // make up a recording
+
+data Consent {
+  start_over: Bool,  // replace a reduction that has freed nothing, voiding its map
+}
 
 data Simulation {
   frames: FrameCount = 10_000,
@@ -31,6 +35,7 @@ data Simulation {
 }
 
 Command is cli.Cli
+Consent is cli.Cli
 Simulation is cli.Cli
 
 fn Simulation.recording(self) -> Recording {
@@ -51,12 +56,15 @@ fn print_summary(summary: Summary) {
 }
 
 fn run(command: Command) {
-  claim before reducer.reduce(_, _, _) { command is :reduce(_, _, _) }
+  claim before reducer.reduce(_, _, _, may_start_over) {
+    command is :reduce(_, _, _, consent) and may_start_over == consent.start_over
+  }
+
   claim before simulator.save(_, _) { command is :simulate(_, _) }
 
   match command {
-    :reduce(raw, reduced, recipe) =>
-      print_summary(reducer.reduce(raw.path(), reduced.path(), recipe))
+    :reduce(raw, reduced, recipe, consent) =>
+      print_summary(reducer.reduce(raw.path(), reduced.path(), recipe, consent.start_over))
     :averages(reduced) => reports.print_averages(reduced.path())
     :bursts(reduced) => reports.print_bursts(reduced.path())
     :map(reduced) => reports.print_map(reduced.path())

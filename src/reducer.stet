@@ -28,7 +28,20 @@ spec fn is_reduced_file(file: io.File, raw_path: Path, reduced_path: Path) -> Bo
 
 spec fn no_write_failed() -> Bool { io.File.write_at never failed and io.File.sync never failed }
 
-pub fn reduce(raw_path: Path, reduced_path: Path, recipe: Recipe) -> Summary {
+// Whether each intact checkpoint that the run found is one that it has gone on from.
+spec fn keeps_earlier_reduction() -> Bool {
+  RawFile.read_checkpoint called
+    and every RawFile.read_checkpoint(_) returned found {
+      found is none or any Writer.resume(_, _, checkpoint) returned _ { found == checkpoint }
+    }
+}
+
+pub fn reduce(
+  raw_path: Path,
+  reduced_path: Path,
+  recipe: Recipe,
+  may_start_over: Bool = false,
+) -> Summary {
   claim never uses Sparse except [commit_and_free]
   claim never uses RawFile.save_checkpoint except [commit]
 
@@ -53,6 +66,11 @@ pub fn reduce(raw_path: Path, reduced_path: Path, recipe: Recipe) -> Summary {
   }
 
   claim before io.File.resize(file, _) { is_reduced_file(file, raw_path, reduced_path) }
+
+  // Unless the operator asks, no reduction makes a file or a checkpoint in place of another. Holes
+  // wait for a checkpoint, so an earlier map stays true.
+  claim before io.save_new(_, _) { may_start_over or keeps_earlier_reduction() }
+  claim before RawFile.save_checkpoint(_, _) { may_start_over or keeps_earlier_reduction() }
 
   claim before Writer.add_windows(_, windows) { last average returned windows }
 
