@@ -7,7 +7,6 @@ SPEC.md is a brief, so these were decided here. Each needs the owner's word.
 - **What should a damaged frame do?** It stops the run, since skipping it would free data that someone might still repair.
 
 Each of these has been tried, and breaks one of the rules below.
-- **May a finished reduction be started over?** It may, if it freed nothing. A new name and a smaller `--margin` then free data that the first map still lists (rules 2, 6 and 7). Refusing would leave no way out of a margin that was too large, unless there were an option to force it.
 - **Should a new reduction first read every frame?** It doesn't, since that doubles the reading. So if something zeroes both copies of the checkpoint, an eaten file looks new, and a smaller `--margin` frees what was kept before the first hole (rule 2).
 - **Should there be a way to salvage a half-eaten recording?** If its reduced file is lost, or both copies of its checkpoint are damaged, `reduce` refuses for good, though `frames` still prints what's left. A torn copy, a failed sync while it's repaired and then a power cut can damage both (rule 5). A salvage would have to take the operator's word for the options.
 - **Will two copies of a recording ever be reduced side by side?** A run can't tell another copy's results from its own unfinished step, if they're at most one step ahead or only add the map. It cuts them and makes them again, so it has to be run to its end (rule 7). Telling them apart would take a new format and another sync in each step.
@@ -22,6 +21,7 @@ Each of these has been tried, and breaks one of the rules below.
 5. However often a run is killed, running it again gives the same reduced file, byte for byte, as a run that nobody interrupted.
 6. The map tells the truth: what it lists is still there, and the rest has gone back to the disk.
 7. A slip of the operator's, such as a wrong file name, other options or a second run at once, destroys nothing.
+8. What a reduction's map lists is never freed, unless the operator asks to start over.
 
 ## Other rules
 - A sample with no neighbors is accepted. Calibration frames aren't screened for interference.
@@ -31,7 +31,7 @@ Each of these has been tried, and breaks one of the rules below.
 - `reduce` and `simulate` never replace a file. `reduce` writes its checkpoint into the raw file, at offsets 4096 and 8192.
 - A reduction resumes only with the same options and the same reduced file. Either file may be moved between runs, so if the disk fills, the reduced file can go to another one.
 - A resumed run drops whatever follows its checkpoint in the reduced file, but first checks the frames that it needs to make that again. If one is damaged, or there's more than one step could have left, it stops and drops nothing.
-- While every raw frame is still there, naming a new reduced file starts over, with any options, even if the checkpoint is damaged.
+- If the name for a fresh start is taken by another file, the refusal says so, and doesn't suggest `--start-over`.
 - A reduced file on a tmpfs or a ramfs is refused, unless the raw file is on one too. If it was new, its bare header is left there.
 - A run stops if the reduced file is cut or removed, or if either file's header changes.
 - A second run on either file is refused at once. Running a finished reduction again changes no bytes.

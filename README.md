@@ -32,6 +32,11 @@ It needs Linux, and a file system that can punch holes, such as ext4 or XFS. `st
 
 It exits with 1 if it refuses or fails, with 2 for a wrong command line, with 101 if its output can't be written, and with 141 if that's a closed pipe. FORMATS.md describes both files.
 
+### Starting over
+A raw file remembers its reduction in a checkpoint, and `reduce` only goes on with the same reduced file and options. While every frame is still there, as after a `--margin` that was too large, you can name a new reduced file and add `--start-over`. **That voids the earlier map:** the old reduced file is left alone, but what it lists may be freed.
+
+Without the flag, that run exits with 1 and changes nothing. The flag never replaces a file or lifts any other refusal. It makes no difference to a run that would begin or resume anyway, so repeat a killed command as it was. A checkpoint with no intact copy needs no flag, so it no longer protects a map that lists every frame.
+
 ## What it computes
 A recording is a series of *frames*, each with a sample for every channel. At a fixed period, a frame measures a calibrator instead of the sky.
 
@@ -63,6 +68,7 @@ Proved, for every recording and every choice of options:
 - **Results (5).** Each window's averages and bursts are exactly what "What it computes" gives for the frames' bytes, wherever the steps fall. That arithmetic never wraps or overflows. Each record is appended as FORMATS.md says, and `reduce` only succeeds once the file is finished and has its checkpoint.
 - **The map (6).** It lists exactly the bytes that the run hasn't punched, in order, with the whole frames in each stretch. Nothing is punched after it's written. More windows never take a hole back, so a resumed run punches the earlier runs' holes too.
 - **Slips (7).** A run only resumes from a file that has its checkpoint's digest, its recording and its options. Unless both copies of the checkpoint are blank, it only starts over after reading every frame intact.
+- **Starting over (8).** Without `--start-over`, a run that finds an intact checkpoint creates no file, and saves no checkpoint unless it has resumed from that one.
 
 Where the proofs stop:
 - Each is about one run. That the pieces add up across kills and power cuts is only tested.

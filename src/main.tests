@@ -146,6 +146,9 @@ fn flip_bit(path: Str, offset: Int) {
 
 const small_steps = "--window 3 --neighbors 2 --margin 1"
 
+const needs_flag =
+  "this raw file already has a reduced file, so name that one, or void it with --start-over"
+
 test "a slip of the operator's changes nothing" {
   (command, message) = each(
     ("reduce raw raw", "the raw file and the reduced file are the same file"),
@@ -167,7 +170,7 @@ test "a slip of the operator's changes nothing" {
 
     names = ["raw", "out", "fresh", "new", "gone"]
     before = names.map(name => read_file_bytes(name))
-    expect run_command(command) == refusal(message)
+    expect run_command(command + each("", " --start-over")) == refusal(message)
     expect names.map(name => read_file_bytes(name)) == before
   })
 }
@@ -186,7 +189,8 @@ test "last night's results never let tonight's frames be freed" {
 
     expect run_command("reduce raw out {small_steps}") == refusal(`"out": it already exists`)
     expect contents("raw") == stored and contents("out") == results
-    expect run_command("reduce raw new {small_steps}").exit_code == 0
+    expect run_command("reduce raw new {small_steps}") == refusal(needs_flag)
+    expect run_command("reduce raw new {small_steps} --start-over").exit_code == 0
   })
 }
 
@@ -391,7 +395,7 @@ test "a second name doesn't eat what a finished map lists" {
 
     slip = run_command("reduce raw second {small_steps}")
     expect run_command("frames raw 0 23").exit_code == 0
-    expect slip.exit_code == 1 and slip.stderr.contains("--start-over")
+    expect slip == refusal(needs_flag)
     expect contents("raw") == stored and read_file_bytes("second") is none
   })
 }
@@ -402,10 +406,91 @@ test "a reduction that has freed nothing can be begun again with other options" 
     expect run_command("reduce calm.raw calm.out {small_steps}").exit_code == 0
     expect run_command("reduce raw abandoned --window 1 --margin 1000").exit_code == 0
 
-    simulate(() => { _ = run_command("reduce raw out {small_steps}") })
+    simulate(() => { _ = run_command("reduce raw out {small_steps} --start-over") })
 
-    expect run_command("reduce raw out {small_steps}").exit_code == 0
+    expect run_command("reduce raw out {small_steps} --start-over").exit_code == 0
     expect contents("out") == contents("calm.out") and contents("raw") == contents("calm.raw")
+  })
+}
+
+test "wherever a run was killed, the same command finishes it, with the flag or without" {
+  (is_starting_over, flag) = each((false, ""), (false, "--start-over"), (true, "--start-over"))
+  with_raw(fixtures.night_with_burst(), () => {
+    write_file("calm.raw", contents("raw"))
+    calm = run_command("reduce calm.raw calm.out {small_steps}")
+    if is_starting_over {
+      expect run_command("reduce raw first --margin 1000").exit_code == 0
+    }
+
+    reduce = "reduce raw out {small_steps} {flag}"
+    operation = each(1..=operation_limit)
+    _ = sim.pause_at_file_operation(operation, 1m, () => run_command(reduce), run => sim.kill(run))
+
+    expect run_command(reduce) == calm and calm.exit_code == 0
+    expect contents("out") == contents("calm.out") and contents("raw") == contents("calm.raw")
+  })
+}
+
+test "starting over never replaces a file, and isn't suggested where it would have to" {
+  (name, message) = each(
+    ("notes", `"notes": it already exists`),
+    (
+      "first",
+      "this reduction was begun with --window 3 --neighbors 2 --threshold 50 --burst 25 --margin 99",
+    ),
+  )
+
+  with_raw(fixtures.night_with_burst(), () => {
+    write_file("notes", "clear sky\n")
+    expect run_command("reduce raw first --window 3 --neighbors 2 --margin 99").exit_code == 0
+
+    before = (contents("raw"), contents(name))
+    expect run_command("reduce raw {name}" + each("", " --start-over")) == refusal(message)
+    expect (contents("raw"), contents(name)) == before
+  })
+}
+
+test "a bare header, as a killed start leaves, doesn't stand in for the flag" {
+  with_raw(fixtures.night_with_burst(), () => {
+    write_file("calm.raw", contents("raw"))
+    expect run_command("reduce calm.raw calm.out").exit_code == 0
+    expect run_command("reduce raw first --margin 1000").exit_code == 0
+    write_file("out", contents("calm.out")[..54])
+
+    before = (contents("raw"), contents("out"))
+    expect run_command("reduce raw out") == refusal(needs_flag)
+    expect (contents("raw"), contents("out")) == before
+  })
+}
+
+test "a margin that was too large is given up once, and only when asked" {
+  with_raw(three_frames(), () => {
+    write_file("results/friday/note.txt", "clear sky\n")
+    expect run_command("simulate night.raw --frames 3000 --channels 8") == CommandResult {}
+    expect run_command("reduce night.raw results/friday/all.red --margin 3000").stdout == """
+      frames: 3,000, with a burst in 2
+      raw bytes kept: 96,288 of 96,288
+      reduced bytes: 3,306
+
+      """
+    expect run_command("reduce night.raw small.red") == refusal(needs_flag)
+    powers = [4264, 4306, 4349, 4391, 4434, 4477, 4519, 4562]
+    expect rows("frames night.raw 1000 1001")
+      == List.filled_by(8, channel => "1000,calibration,{channel},{powers[channel]}")
+
+    for _ in 0..2 {
+      expect run_command("reduce night.raw small.red --start-over").stdout == """
+        frames: 3,000, with a burst in 2
+        raw bytes kept: 26,656 of 96,288
+        reduced bytes: 3,414
+
+        """
+    }
+
+    expect run_command("reduce night.raw third.red --start-over --margin 0")
+      == refusal("this raw file already has a reduced file, so name that one")
+    expect rows("map small.red")
+      == ["0,12288,,", "65536,69632,1902,2048", "77824,86016,2341,2633", "94208,96288,2926,3000"]
   })
 }
 

@@ -12,6 +12,7 @@ pub type Problem =
   | same_file
   | in_use
   | damaged_checkpoint
+  | already_begun
   | results_missing
   | results_differ
   | results_ahead
@@ -34,6 +35,8 @@ pub Problem is Shown {
       :same_file => "the raw file and the reduced file are the same file"
       :in_use => "another program has locked the raw file or the reduced file"
       :damaged_checkpoint => "both copies of the raw file's checkpoint are damaged"
+      :already_begun =>
+        "this raw file already has a reduced file, so name that one, or void it with --start-over"
       :results_missing => "this raw file already has a reduced file, so name that one"
       :results_differ => "the reduced file isn't the one that this raw file has, or it's damaged"
       :results_ahead => "the reduced file is ahead of this raw file, so it may be another copy's"

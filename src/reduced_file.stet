@@ -129,12 +129,17 @@ pub fn Writer.create(path: Path, header: Header) -> Writer {
   io.save_new(path, stored) catch io.Error { reason: :exists, .. } {}
 
   file = open_locked(path)
-  if file.size() != header_size or file.read_exact(0, header_size) != stored {
-    fail file.error(:exists)
-  }
+  check_is_bare(file, header)
 
   proof records.header_reads_back(header)
   Writer.after_header(file, stored)
+}
+
+// Fails unless the file has this header and nothing else.
+pub fn check_is_bare(file: io.File, header: Header) {
+  if file.size() != header_size or file.read_exact(0, header_size) != header.encode() {
+    fail file.error(:exists)
+  }
 }
 
 // Only reads. The file has to be the checkpoint's own, of this recording and with these options.

@@ -115,7 +115,7 @@ pub fn reduce(
   raw = RawFile.open_to_reduce(raw_path)
   recording = raw.recording
   header = Header { recording, recipe }
-  var reduced = begin_or_resume(raw, reduced_path, header)
+  var reduced = begin_or_resume(raw, reduced_path, header, may_start_over)
   if reduced.is_in_memory() and not raw.is_in_memory() { fail Problem.results_in_memory }
 
   // An earlier run may have stopped between its checkpoint and its holes.
@@ -153,7 +153,7 @@ pub fn reduce(
   }
 }
 
-fn begin_or_resume(raw: RawFile, path: Path, header: Header) -> Writer {
+fn begin_or_resume(raw: RawFile, path: Path, header: Header, may_start_over: Bool) -> Writer {
   proved require header.recording == raw.recording
 
   claim if succeeds {
@@ -192,7 +192,12 @@ fn begin_or_resume(raw: RawFile, path: Path, header: Header) -> Writer {
   reduced = Writer.resume(path, header, checkpoint) catch Problem(problem) {
     // Until something is freed, the operator can give up on a bad choice of options.
     can_start_over = problem is :results_missing | :results_differ and has_every_frame(raw)
-    if can_start_over { return Writer.create(path, header) } else { fail problem }
+    if not can_start_over { fail problem }
+    if may_start_over { return Writer.create(path, header) }
+
+    // The flag is no use if the name is taken.
+    if problem is :results_differ { reduced_file.check_is_bare(io.open(path), header) }
+    fail Problem.already_begun
   }
 
   // The tail may be the results of another copy of this recording, whose frames are gone. So it's

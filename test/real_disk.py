@@ -112,7 +112,7 @@ def test_a_hole_far_into_the_file_rules_out_starting_over():
     kept = data_ranges("long.raw")
     assert 64 << 20 < kept[0][1] < os.path.getsize("long.raw")
 
-    command = [PROGRAM, "reduce", "long.raw", "again.red", "--margin", "0"]
+    command = [PROGRAM, "reduce", "long.raw", "again.red", "--margin", "0", "--start-over"]
     refused = subprocess.run(command, capture_output=True)
     assert refused.returncode == 1 and b"already has a reduced file" in refused.stderr
     assert data_ranges("long.raw") == kept and not os.path.exists("again.red")
