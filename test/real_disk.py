@@ -118,6 +118,21 @@ def test_a_hole_far_into_the_file_rules_out_starting_over():
     assert data_ranges("long.raw") == kept and not os.path.exists("again.red")
 
 
+def test_an_eaten_file_with_no_checkpoint_does_not_pass_for_new():
+    run("simulate", "wiped.raw", "--frames", "6000")
+    run("reduce", "wiped.raw", "wiped.red", "--margin", "2600")
+    with open("wiped.raw", "r+b") as file:
+        file.seek(4096)
+        file.write(bytes(8192))
+    kept = data_ranges("wiped.raw")
+    shutil.copyfile("wiped.raw", "wiped.copy")
+
+    refused = subprocess.run([PROGRAM, "reduce", "wiped.raw", "anew.red"], capture_output=True)
+    assert data_ranges("wiped.raw") == kept
+    assert filecmp.cmp("wiped.raw", "wiped.copy", shallow=False)
+    assert refused.returncode == 1 and not os.path.exists("anew.red")
+
+
 run("simulate", "original", "--frames", "64000", "--channels", "255")
 shutil.copyfile("original", "calm.raw")
 run("reduce", "calm.raw", "calm.red")
@@ -127,3 +142,4 @@ test_the_map_agrees_with_the_kernel()
 test_many_kills_change_nothing()
 test_a_new_recording_under_the_same_name_is_left_alone()
 test_a_hole_far_into_the_file_rules_out_starting_over()
+test_an_eaten_file_with_no_checkpoint_does_not_pass_for_new()
