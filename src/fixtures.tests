@@ -75,6 +75,24 @@ pub FakeSparse is Sparse {
 
     write_zeros(target, start, end)
   }
+
+  fn next_hole(self, target: Target, start: Int) -> Int fails glue.LibraryError {
+    next_zeros(target, start)
+  }
+}
+
+// Takes any whole block of zeros for a hole, as a sparse copy would.
+pub fn next_zeros(target: Target, start: Int) -> Int {
+  failure = glue.LibraryError { message: "the disk failed" }
+  path = system.any_path(target.path.utf8_lossy())
+  :ok(file) = Disk.open(:path(path), :read, :default) else fail failure
+  size = file.size() catch _ { fail failure }
+  stored = (file.read_exact(0, size) catch _ { fail failure }) else fail failure
+  for offset in start.round_up(4096)..stored.size - 4095 by 4096 {
+    if stored[offset..][..4096].all(byte => byte == 0) { return offset }
+  }
+
+  stored.size
 }
 
 pub fn write_zeros(target: Target, start: Int, end: Int) {

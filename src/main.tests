@@ -374,6 +374,19 @@ test "a checkpoint that's damaged and blank doesn't let a burst's surroundings b
   })
 }
 
+test "wherever its hole is, a file with no checkpoint is refused and left alone" {
+  night = fixtures.night_with_burst()
+  with_raw(night, () => {
+    var stored = night.raw_bytes()
+    stored[4096 * each(3..stored.size / 4096)..][..4096].fill(0)
+    write_file("raw", stored)
+
+    slip = run_command("reduce raw out {small_steps}" + each("", " --start-over"))
+    expect contents("raw") == stored and read_file_bytes("out") is none
+    expect slip.exit_code == 1
+  })
+}
+
 test "after any kill, power cut or disk failure, a second run gives the same files" {
   with_raw(fixtures.night_with_burst(), () => {
     write_file("calm.raw", contents("raw"))

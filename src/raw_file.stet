@@ -4,7 +4,7 @@ import io
 import ./checkpoint { Checkpoint, stored_size }
 import ./medium
 import ./problem { Problem }
-import ./recording { Recording, block_size, header_size }
+import ./recording { Recording, block_size, frames_offset, header_size }
 import ./span { Span, covers }
 import ./sparse { Sparse, Target }
 import ./spectra { Spectra }
@@ -188,15 +188,32 @@ pub fn RawFile.punch(self, holes: [Span]) {
 
   if holes.is_empty() { return }
 
-  path = medium.current_path(@file)
-  details = file_details.metadata_of(@file)
-  target = Target { path, device: details.device, inode: details.inode }
+  target = @target()
   for hole in holes {
     @check_header()
     Sparse.punch(target, hole.start, hole.end) catch e { fail Problem.cannot_punch(e.message) }
   }
 
   @file.sync()
+}
+
+// Whether there's a hole among the frames. It asks the file system, and reads none of them.
+pub fn RawFile.has_holes(self) -> Bool {
+  claim if succeeds {
+    any Sparse.next_hole(_, start) returned found {
+      start == 12288 and result == (found < @recording.file_size())
+    }
+  }
+
+  target = @target()
+  found = Sparse.next_hole(target, frames_offset) catch e { fail Problem.unknown_holes(e.message) }
+  found < @recording.file_size()
+}
+
+fn RawFile.target(self) -> Target {
+  path = medium.current_path(@file)
+  details = file_details.metadata_of(@file)
+  Target { path, device: details.device, inode: details.inode }
 }
 
 // A recorder may ignore the lock and reuse the file. Only the header tells its frames from ours.

@@ -162,9 +162,15 @@ fn begin_or_resume(raw: RawFile, path: Path, header: Header, may_start_over: Boo
 
   claim if succeeds { no_write_failed() and reduced_file.is_name_synced(path) }
 
-  // Once a reduction has begun, another only takes its place if nothing has been freed.
+  // A reduction only begins on a file that shows no trace of another, or that has lost nothing.
   claim before Writer.create(_, _) {
-    RawFile.read_checkpoint returned none or has_every_frame returned true
+    (RawFile.read_checkpoint returned none and RawFile.has_holes returned false)
+      or has_every_frame returned true
+  }
+
+  // An ordinary night isn't read twice.
+  claim before has_every_frame(_, _) {
+    not (RawFile.read_checkpoint returned none) or RawFile.has_holes returned true
   }
 
   claim before Writer.resume(_, _, checkpoint) {

@@ -37,6 +37,10 @@ Refunding is Sparse {
     :ok(ballast) = Disk.open(:path("ballast"), :write, :default) else panic("the test makes it")
     expect Disk.resize(ballast, ballast_size - 4096 * @freed_blocks.size) == :done
   }
+
+  fn next_hole(self, target: Target, start: Int) -> Int fails glue.LibraryError {
+    fixtures.next_zeros(target, start)
+  }
 }
 
 test "a full disk stops the run, and room for a tenth of the results lets it finish"

@@ -7,28 +7,46 @@
 #include <sys/stat.h>
 #include <unistd.h>
 
-// Returns why it failed, or NULL.
-static const char *punch_open_file(int fd, Target target, int64_t start, int64_t end) {
+// Returns why it failed, or NULL if `fd` is now open.
+static const char *open_target(Target target, int mode, int *fd) {
+  char *path = stet_allocate(target.path.size + 1);
+  memcpy(path, target.path.data, target.path.size);
+  *fd = open(path, mode | O_CLOEXEC | O_NOFOLLOW | O_NONBLOCK);
+  if (*fd < 0) return strerror(errno);
+
+  const char *problem = NULL;
   struct stat found;
-  if (fstat(fd, &found) != 0) return strerror(errno);
-  if ((int64_t)found.st_dev != target.device || (int64_t)found.st_ino != target.inode) {
-    return "another file has taken its name";
+  if (fstat(*fd, &found) != 0) {
+    problem = strerror(errno);
+  } else if ((int64_t)found.st_dev != target.device || (int64_t)found.st_ino != target.inode) {
+    problem = "another file has taken its name";
   }
 
-  while (fallocate(fd, FALLOC_FL_PUNCH_HOLE | FALLOC_FL_KEEP_SIZE, start, end - start) != 0) {
-    if (errno != EINTR) return strerror(errno);
-  }
-
-  return NULL;
+  if (problem) close(*fd);
+  return problem;
 }
 
 static StetOutcome sparse_punch(Target target, int64_t start, int64_t end, StetOutcome ok(void)) {
-  char *path = stet_allocate(target.path.size + 1);
-  memcpy(path, target.path.data, target.path.size);
-  int fd = open(path, O_WRONLY | O_CLOEXEC | O_NOFOLLOW | O_NONBLOCK);
-  if (fd < 0) return stet_fail("%s", strerror(errno));
+  int fd;
+  const char *problem = open_target(target, O_WRONLY, &fd);
+  if (problem) return stet_fail("%s", problem);
 
-  const char *problem = punch_open_file(fd, target, start, end);
+  while (!problem && fallocate(fd, FALLOC_FL_PUNCH_HOLE | FALLOC_FL_KEEP_SIZE, start, end - start)) {
+    if (errno != EINTR) problem = strerror(errno);
+  }
+
   close(fd);
   return problem ? stet_fail("%s", problem) : ok();
+}
+
+static StetOutcome sparse_next_hole(Target target, int64_t start, StetOutcome ok(int64_t result)) {
+  int fd;
+  const char *problem = open_target(target, O_RDONLY, &fd);
+  if (problem) return stet_fail("%s", problem);
+
+  off_t found = lseek(fd, start, SEEK_HOLE);
+  if (found < 0) problem = strerror(errno);
+
+  close(fd);
+  return problem ? stet_fail("%s", problem) : ok(found);
 }
