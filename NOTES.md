@@ -7,7 +7,6 @@ SPEC.md is a brief, so these were decided here. Each needs the owner's word.
 - **What should a damaged frame do?** It stops the run, since skipping it would free data that someone might still repair.
 
 Each of these has been tried, and breaks one of the rules below.
-- **Should a new reduction first read every frame?** It doesn't, since that doubles the reading. So if something zeroes both copies of the checkpoint, an eaten file looks new, and a smaller `--margin` frees what was kept before the first hole (rule 2).
 - **Should there be a way to salvage a half-eaten recording?** If its reduced file is lost, or both copies of its checkpoint are damaged, `reduce` refuses for good, though `frames` still prints what's left. A torn copy, a failed sync while it's repaired and then a power cut can damage both (rule 5). A salvage would have to take the operator's word for the options.
 - **Will two copies of a recording ever be reduced side by side?** A run can't tell another copy's results from its own unfinished step, if they're at most one step ahead or only add the map. It cuts them and makes them again, so it has to be run to its end (rule 7). Telling them apart would take a new format and another sync in each step.
 - **Can the recorder take the raw file's `flock`, or always write a new file?** A run stops when the header changes, but a hole that it had just begun can still land in the new recording (rule 7).

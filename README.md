@@ -37,6 +37,8 @@ A raw file remembers its reduction in a checkpoint, and `reduce` only goes on wi
 
 Without the flag, that run exits with 1 and changes nothing. The flag never replaces a file or lifts any other refusal. It makes no difference to a run that would begin or resume anyway, so repeat a killed command as it was. A checkpoint with no intact copy needs no flag, so it no longer protects a map that lists every frame.
 
+If the raw file has holes among its frames, no new reduction begins until every frame has been read intact, even with no checkpoint at all. A night with no holes is read just once. So an eaten file whose checkpoint has been zeroed can still pass for new if it's a copy whose holes were filled in, or if its file system doesn't report them. The run then frees data up to the first lost frame.
+
 ## What it computes
 A recording is a series of *frames*, each with a sample for every channel. At a fixed period, a frame measures a calibrator instead of the sky.
 
@@ -67,7 +69,7 @@ Proved, for every recording and every choice of options:
 - **Reading (4).** Averaging never asks for a frame that could have been freed. Frames are accepted exactly when each has the right marker, number and CRC-32, so never if one is all zeros.
 - **Results (5).** Each window's averages and bursts are exactly what "What it computes" gives for the frames' bytes, wherever the steps fall. That arithmetic never wraps or overflows. Each record is appended as FORMATS.md says, and `reduce` only succeeds once the file is finished and has its checkpoint.
 - **The map (6).** It lists exactly the bytes that the run hasn't punched, in order, with the whole frames in each stretch. Nothing is punched after it's written. More windows never take a hole back, so a resumed run punches the earlier runs' holes too.
-- **Slips (7).** A run only resumes from a file that has its checkpoint's digest, its recording and its options. Unless both copies of the checkpoint are blank, it only starts over after reading every frame intact.
+- **Slips (7).** A run only resumes from a file that has its checkpoint's digest, its recording and its options. Unless both copies of the checkpoint are blank and no hole is reported among the frames, it only begins afresh after reading every frame intact.
 - **Starting over (8).** Without `--start-over`, a run that finds an intact checkpoint creates no file, and saves no checkpoint unless it has resumed from that one.
 
 Where the proofs stop:
@@ -92,6 +94,6 @@ Only tested:
 - That a damaged or unfinished copy of a recording can't cut another copy's results, beyond what NOTES.md allows. The checks are proved to come before a cut, but that they're enough is only tested.
 - That a run stops if another program cuts or writes over either file.
 - A nearly full disk, two runs at once, and the operator's other slips, all in simulation.
-- src/sparse.c, which calls `fallocate`, against the kernel's own list of holes, and src/medium.c, on a real tmpfs.
+- src/sparse.c, which punches and finds holes, against the kernel's own list of holes, and src/medium.c, on a real tmpfs.
 
 NOTES.md's open questions list the known ways in which a rule can still be broken.

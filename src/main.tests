@@ -1,4 +1,5 @@
 // These tests run the real main on a simulated machine.
+import glue
 import server/scenarios {
   CommandResult, check_concurrent, power_loss, read_file_bytes, run_command, write_file,
 }
@@ -383,7 +384,17 @@ test "wherever its hole is, a file with no checkpoint is refused and left alone"
 
     slip = run_command("reduce raw out {small_steps}" + each("", " --start-over"))
     expect contents("raw") == stored and read_file_bytes("out") is none
-    expect slip.exit_code == 1
+    expect slip
+      == refusal("the raw file has holes and has lost frames, so it may have been reduced")
+  })
+}
+
+test "nothing begins if the file system can't be asked about holes" {
+  night = fixtures.night_with_burst()
+  with_raw(night, () => {
+    Sparse.next_hole.answer_next(glue.LibraryError { message: "no" })
+    expect run_command("reduce raw out") == refusal("can't tell whether the raw file has holes: no")
+    expect contents("raw") == night.raw_bytes() and read_file_bytes("out") is none
   })
 }
 

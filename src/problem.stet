@@ -12,6 +12,7 @@ pub type Problem =
   | same_file
   | in_use
   | damaged_checkpoint
+  | frames_missing
   | already_begun
   | results_missing
   | results_differ
@@ -36,6 +37,7 @@ pub Problem is Shown {
       :same_file => "the raw file and the reduced file are the same file"
       :in_use => "another program has locked the raw file or the reduced file"
       :damaged_checkpoint => "both copies of the raw file's checkpoint are damaged"
+      :frames_missing => "the raw file has holes and has lost frames, so it may have been reduced"
       :already_begun =>
         "this raw file already has a reduced file, so name that one, or void it with --start-over"
       :results_missing => "this raw file already has a reduced file, so name that one"

@@ -42,12 +42,13 @@ pub fn reduce(
   recipe: Recipe,
   may_start_over: Bool = false,
 ) -> Summary {
-  claim never uses Sparse except [commit_and_free]
+  claim never uses Sparse except [commit_and_free, Sparse.next_hole]
   claim never uses RawFile.save_checkpoint except [commit]
 
   // Apart from holes, only `write_at` and `resize` can change a file that exists.
   claim never uses files except [
     Sparse.punch,
+    Sparse.next_hole,
     Medium.is_memory,
     files.read,
     io.open_to_write,
@@ -191,10 +192,16 @@ fn begin_or_resume(raw: RawFile, path: Path, header: Header, may_start_over: Boo
 
   found = raw.read_checkpoint() catch Problem.damaged_checkpoint {
     // A power cut may have torn the very first copy.
-    if has_every_frame(raw) { none } else { fail Problem.damaged_checkpoint }
+    if not has_every_frame(raw) { fail Problem.damaged_checkpoint }
+    return Writer.create(path, header)
   }
 
-  checkpoint = found else return Writer.create(path, header)
+  checkpoint = found else {
+    // An eaten file's checkpoint may have been wiped. But a sparse copy's holes may just be zeros.
+    if raw.has_holes() and not has_every_frame(raw) { fail Problem.frames_missing }
+    return Writer.create(path, header)
+  }
+
   reduced = Writer.resume(path, header, checkpoint) catch Problem(problem) {
     // Until something is freed, the operator can give up on a bad choice of options.
     can_start_over = problem is :results_missing | :results_differ and has_every_frame(raw)

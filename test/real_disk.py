@@ -7,6 +7,7 @@ import shutil
 import signal
 import subprocess
 import time
+import zlib
 
 PROGRAM = os.environ["PROGRAM"]
 FRAMES_OFFSET = 12288
@@ -133,6 +134,39 @@ def test_an_eaten_file_with_no_checkpoint_does_not_pass_for_new():
     assert refused.returncode == 1 and not os.path.exists("anew.red")
 
 
+def copy_sparsely(original, copy):
+    with open(original, "rb") as source, open(copy, "wb") as target:
+        target.truncate(os.path.getsize(original))
+        while block := source.read(4096):
+            if any(block):
+                os.pwrite(target.fileno(), block, source.tell() - len(block))
+
+
+def test_holes_that_are_only_zeros_do_not_stop_a_reduction():
+    run("simulate", "dead.raw", "--frames", "10", "--channels", "8192")
+    frame = b"FRAM" + (5).to_bytes(4, "little") + bytes(2 * 8192)
+    frame += zlib.crc32(frame).to_bytes(4, "little")
+    with open("dead.raw", "r+b") as file:
+        os.pwrite(file.fileno(), frame, FRAMES_OFFSET + 5 * len(frame))
+    copy_sparsely("dead.raw", "dead.copy")
+    assert len(data_ranges("dead.copy")) == 3
+
+    assert run("reduce", "dead.copy", "dead.copy.red") == run("reduce", "dead.raw", "dead.red")
+    assert filecmp.cmp("dead.copy.red", "dead.red", shallow=False)
+
+
+def test_a_night_is_not_read_ahead_for_a_hole_before_its_frames():
+    run("simulate", "dense.raw", "--frames", "1000")
+    copy_sparsely("dense.raw", "sparse.raw")
+    assert data_ranges("sparse.raw") == [(0, 4096), (FRAMES_OFFSET, size_of("sparse.raw"))]
+
+    # Reading ahead would find this damage before any results were made.
+    with open("sparse.raw", "r+b") as file:
+        os.pwrite(file.fileno(), b"junk", size_of("sparse.raw") - 100)
+    stopped = subprocess.run([PROGRAM, "reduce", "sparse.raw", "sparse.red"], capture_output=True)
+    assert stopped.returncode == 1 and b"frame 999 " in stopped.stderr and size_of("sparse.red") > 54
+
+
 run("simulate", "original", "--frames", "64000", "--channels", "255")
 shutil.copyfile("original", "calm.raw")
 run("reduce", "calm.raw", "calm.red")
@@ -143,3 +177,5 @@ test_many_kills_change_nothing()
 test_a_new_recording_under_the_same_name_is_left_alone()
 test_a_hole_far_into_the_file_rules_out_starting_over()
 test_an_eaten_file_with_no_checkpoint_does_not_pass_for_new()
+test_holes_that_are_only_zeros_do_not_stop_a_reduction()
+test_a_night_is_not_read_ahead_for_a_hole_before_its_frames()
