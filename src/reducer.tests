@@ -97,3 +97,13 @@ test "results that were moved and left a link behind survive a power cut"
   Disk.restart(0)
   expect io.read("far/out").size == summary.reduced_bytes
 }
+
+test "results in a folder that was just made survive a power cut"
+    with Fs, Disk, FileInfo, FileControl = FakeDisk.new(), Sparse = fixtures.FakeSparse {} {
+  io.save("raw", fixtures.night_with_burst().raw_bytes())
+  io.make_folders("r/x", durable: false)
+
+  summary = reduce("raw", "r/x/out", Recipe { window: 3, neighbors: 2, margin: 1 })
+  Disk.restart(0)
+  expect io.read("r/x/out").size == summary.reduced_bytes
+}
