@@ -1,5 +1,6 @@
 import file_details
 import glue
+import random
 import system { Disk, FakeDisk, Fs }
 import unix { FileControl, FileInfo }
 import ./fixtures { Night }
@@ -106,4 +107,49 @@ test "results in a folder that was just made survive a power cut"
   summary = reduce("raw", "r/x/out", Recipe { window: 3, neighbors: 2, margin: 1 })
   Disk.restart(0)
   expect io.read("r/x/out").size == summary.reduced_bytes
+}
+
+// Like `ln -s`, this syncs nothing.
+fn make_link(target: Str, folder: Str, name: Str) -> Text {
+  :ok(opened) =
+    Disk.open(:path(system.any_path(folder)), :manage, :default) else panic("it was made")
+  expect FileControl.any_link_in(target, opened, name) is :done
+  "{folder}/{name}"
+}
+
+// Makes a tangle of folders and links, none of them synced, and returns a path to a file in it.
+fn tangled_path(seed: Int, contents: [u8]) -> Path {
+  var rng = random.new(seed), ways: List<Text> = ["/here"]
+  for index in 0..rng.between(1, 12) {
+    (folder, other) = (ways[rng.below(ways.size)], ways[rng.below(ways.size)])
+    io.make_folders(system.any_path("{folder}/d{index}/e"), durable: false)
+    ways.push(match rng.below(4) {
+      0 => "{folder}/d{index}/e"
+      1 => "{folder}/d{index}/e/.."
+      2 => make_link("../d{index}/./e/", "{folder}/d{index}", "link")
+      else => make_link(other, "{folder}/d{index}/e", "link")
+    })
+  }
+
+  var path = "{ways[rng.below(ways.size)]}/out"
+  io.create_new(system.any_path(path), none).add(contents)
+  for index in 0..rng.below(4) {
+    path = make_link(path, ways[rng.below(ways.size)], "out{index}")
+  }
+
+  system.any_path(if rng.chance(0.5) { path } else { "{path.trim_prefix("/here/")}" })
+}
+
+test "whatever way leads to the results, it survives a power cut after the first hole" (seed: Int)
+    with Fs, Disk, FileInfo, FileControl = FakeDisk.new(), Sparse = fixtures.FakeSparse {} {
+  night = fixtures.night_with_burst()
+  recipe = Recipe { window: 3, neighbors: 2, margin: 1 }
+  io.save("raw", night.raw_bytes())
+  path = tangled_path(seed, Header { recording: night.recording, recipe }.encode())
+
+  Sparse.is_supported = false
+  expect reduce("raw", path, recipe) fails Problem.cannot_punch(_)
+  results = io.read(path)
+  Disk.restart(0)
+  expect io.read(path) == results
 }
