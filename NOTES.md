@@ -10,12 +10,11 @@ Each of these has been tried, and breaks one of the rules below.
 - **Should there be a way to salvage a half-eaten recording?** If its reduced file is lost, or both copies of its checkpoint are damaged, `reduce` refuses for good, though `frames` still prints what's left. A torn copy, a failed sync while it's repaired and then a power cut can damage both (rule 5). A salvage would have to take the operator's word for the options.
 - **Will two copies of a recording ever be reduced side by side?** A run can't tell another copy's results from its own unfinished step, if they're at most one step ahead or only add the map. It cuts them and makes them again, so it has to be run to its end (rule 7). Telling them apart would take a new format and another sync in each step.
 - **Can the recorder take the raw file's `flock`, or always write a new file?** A run stops when the header changes, but a hole that it had just begun can still land in the new recording (rule 7).
-- **May a run sync the whole disk that the reduced file is on?** It syncs only the file and its name. On the simulated disk, a power cut then loses a folder that was made just before the run, with the results in it (rule 3). Syncing it all would wait for every other writer. Until then, run `sync` after `mkdir`.
 
 ## Rules that must always hold
 1. No raw byte is freed while an unfinished average or its calibration still needs it.
 2. The raw data around a burst, and the calibrations around that data, are never freed or changed.
-3. No raw byte is freed until the results made from it would survive a power cut.
+3. No raw byte is freed until the results made from it, and the way to them, would survive a power cut.
 4. A hole is never read as measurements.
 5. However often a run is killed, running it again gives the same reduced file, byte for byte, as a run that nobody interrupted.
 6. The map tells the truth: what it lists is still there, and the rest has gone back to the disk.
@@ -31,7 +30,7 @@ Each of these has been tried, and breaks one of the rules below.
 - A reduction resumes only with the same options and the same reduced file. Either file may be moved between runs, so if the disk fills, the reduced file can go to another one.
 - A resumed run drops whatever follows its checkpoint in the reduced file, but first checks the frames that it needs to make that again. If one is damaged, or there's more than one step could have left, it stops and drops nothing.
 - If the name for a fresh start is taken by another file, the refusal says so, and doesn't suggest `--start-over`.
-- A reduced file on a tmpfs or a ramfs is refused, unless the raw file is on one too. If it was new, its bare header is left there.
+- A reduced file on a tmpfs or a ramfs is refused, unless the raw file is on one too. If it was new, its bare header is left there, as it is when a folder on the way fails to sync.
 - A run stops if the reduced file is cut or removed, or if either file's header changes.
 - A second run on either file is refused at once. Running a finished reduction again changes no bytes.
 - A failed punch stops the run. The next run punches what was missed.

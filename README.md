@@ -55,6 +55,8 @@ A sample's *gain* is interpolated linearly between the calibrations before and a
 ## How it frees space
 Each step appends some windows to the reduced file and syncs it, saves a checkpoint inside the raw file, and then punches out the whole 4 KiB blocks that nothing needs any more. Steps start at one window and grow to about 32 MiB of raw data, as free space allows. So at the start, the disk only needs room for the results that come before the first hole. That's a few windows, unless `--margin` or `--neighbors` is large or the night begins with bursts.
 
+Before that, each run syncs every folder on the way to the reduced file, from the root down and through any links, so a folder that was just made is safe. A folder further up that can't be synced at all, being unreadable or on a file system that doesn't offer it, is passed over, and a power cut could still undo a recent change in it. Any other failure stops the run before it frees anything, and so does being unable to sync the folder that holds the file.
+
 Memory is about twice a step's raw data, and more if the windows are tiny: 340 MB for one channel with `--window 1`. A step is never less than one window with its neighbors. On four cores, with the default options, 2 GB of 4,096 channels took 3.5 s, and 2.6 GB of 65,535 channels took 7 s and 93 MB. The largest window of the widest frames takes 16 GB, and would take twice that with the most neighbors.
 
 ## What's proved and what's tested
@@ -63,7 +65,7 @@ The numbers are those of the rules in NOTES.md. src/definition.stet restates "Wh
 Proved, for every recording and every choice of options:
 - **Holes (1, 2).** No hole touches the header, a frame or a calibration that an unfinished average needs, or the margin and calibrations of a burst that has been found or that might yet be found.
 - **Other writes (2).** Apart from holes, `reduce` changes the raw file only in the 24 bytes of each copy of the checkpoint. The printing commands change no file, and `simulate` only writes under a name that it has just created.
-- **Order (3).** A hole is only punched after the reduced file and its name have been synced, and both copies of its checkpoint have then been written and synced. No checkpoint is saved after a write or a sync has failed. Nothing is punched if the reduced file is found to be in memory and the raw file isn't. Finding that out is only tested.
+- **Order (3).** A hole is only punched after the reduced file has been synced, and both copies of its checkpoint have then been written and synced. By then each folder that was found on the way to it has been synced too, or passed over as above. Finding the folders is only tested. No checkpoint is saved after a write or a sync has failed. Nothing is punched if the reduced file is found to be in memory and the raw file isn't. Finding that out is only tested too.
 - **Checkpoints (3, 5).** Only one copy is being written or unsynced at a time, and the first write never lands on the only intact copy. A checkpoint reads back, and one intact copy is enough to find one.
 - **Progress (2, 3, 5).** The frames and bursts that permit a hole, and the checkpoint's size and digest, are just what the reduced file's bytes say. So a run that reloads those bytes has every burst that their writer had.
 - **Reading (4).** Averaging never asks for a frame that could have been freed. Frames are accepted exactly when each has the right marker, number and CRC-32, so never if one is all zeros.
@@ -74,7 +76,7 @@ Proved, for every recording and every choice of options:
 
 Where the proofs stop:
 - Each is about one run. That the pieces add up across kills and power cuts is only tested.
-- They assume that a sync is honest, that the reduced file's folder is itself on the disk, that no other program changes either file during a run, and that a file reads back as it was written. They tell the two files apart by name, after checking that the names lead to different files.
+- They assume that a sync is honest, that no other program changes either file during a run, and that a file reads back as it was written. They tell the two files apart by name, after checking that the names lead to different files.
 - They end at the calls to src/sparse.c and src/medium.c. Those run in the program's process, so every proof relies on them.
 - They don't say that a run succeeds on good input, or that it frees all that it could.
 
@@ -93,6 +95,7 @@ Only tested:
 - The layout of the headers and the checkpoint, against files built from FORMATS.md.
 - That a damaged or unfinished copy of a recording can't cut another copy's results, beyond what NOTES.md allows. The checks are proved to come before a cut, but that they're enough is only tested.
 - That a run stops if another program cuts or writes over either file.
+- That the folders found are all that lead to the reduced file, by simulated power cuts behind drawn paths and links, and by tracing real runs.
 - A nearly full disk, two runs at once, and the operator's other slips, all in simulation.
 - src/sparse.c, which punches and finds holes, against the kernel's own list of holes, and src/medium.c, on a real tmpfs.
 

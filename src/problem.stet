@@ -20,6 +20,7 @@ pub type Problem =
   | results_in_memory
   | other_recipe(Recipe)
   | unknown_medium(reason: Text)
+  | cannot_sync_folder(Text)
   | unknown_holes(reason: Text)
   | cannot_punch(reason: Text)
 
@@ -46,6 +47,8 @@ pub Problem is Shown {
       :results_in_memory => "the reduced file is in memory, as on a tmpfs, so put it on a disk"
       :other_recipe(recipe) => "this reduction was begun with {recipe}"
       :unknown_medium(reason) => "can't tell what kind of disk a file is on: {reason}"
+      :cannot_sync_folder(folder) =>
+        "the reduced file's folder {folder} can't be synced, so put the file in another"
       :unknown_holes(reason) => "can't tell whether the raw file has holes: {reason}"
       :cannot_punch(reason) => "can't punch a hole in the raw file: {reason}"
     }

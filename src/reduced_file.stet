@@ -1,10 +1,10 @@
 // Reading and writing a reduced file.
-import file_details
 import io
 import system { Disk }
 import ./averaging { Window }
 import ./checkpoint { Checkpoint, digest_continues }
 import ./checksum
+import ./folders
 import ./layout { Findings, after_records, spells }
 import ./medium
 import ./problem { Problem }
@@ -118,7 +118,7 @@ fn Writer.after_header(take file: io.File, stored: [u8]) -> Writer {
 // Never replaces a file. It does take over a bare header, which a killed run may have left.
 pub fn Writer.create(path: Path, header: Header) -> Writer {
   claim if succeeds {
-    result.name() == path.display() and result.header() == header and is_name_synced(path)
+    result.name() == path.display() and result.header() == header and is_way_synced(path)
   }
 
   claim every contents: List<u8> {
@@ -149,7 +149,7 @@ pub fn Writer.resume(path: Path, header: Header, checkpoint: Checkpoint) -> Writ
     result.name() == path.display() and result.header() == header and result.written == checkpoint
   }
 
-  claim if succeeds { is_name_synced(path) }
+  claim if succeeds { is_way_synced(path) }
 
   claim every contents: List<u8> {
     if succeeds and io.holds(path.display(), contents) { result.contents.is_prefix_of(contents) }
@@ -209,21 +209,16 @@ pub fn Writer.drop_tail(self) {
   @file.resize(@written.size)
 }
 
-pub spec fn is_name_synced(path: Path) -> Bool {
-  io.sync_parent(path) returned _ and any file_details.resolve_link(link) returned target {
-    link == path and io.sync_parent(target) returned _
-  }
-}
+pub spec fn is_way_synced(path: Path) -> Bool { folders.sync_way_to(path) returned _ }
 
 fn open_locked(path: Path) -> io.File {
-  claim if succeeds { result.name == path.display() and is_name_synced(path) }
+  claim if succeeds { result.name == path.display() and is_way_synced(path) }
 
   file = io.open_to_write(path, create: false)
   file.lock(0s) catch io.Error { reason: :busy, .. } { fail Problem.in_use }
 
-  // Whoever gave the file its name may not have synced it, and the path may only be a link to it.
-  io.sync_parent(path)
-  io.sync_parent(file_details.resolve_link(path))
+  // Whoever named the file, or made a folder or a link on the way to it, may not have synced that.
+  folders.sync_way_to(path)
   file
 }
 

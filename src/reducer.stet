@@ -3,6 +3,7 @@
 import io
 import ./averaging { Inputs, Window }
 import ./definition
+import ./folders
 import ./medium { Medium }
 import ./problem { Problem }
 import ./progress { Progress }
@@ -53,7 +54,7 @@ pub fn reduce(
     files.read,
     io.open_to_write,
     io.save_new,
-    io.sync_parent,
+    folders.sync_way_to,
     io.File.lock,
     io.File.sync,
     io.File.write_at,
@@ -86,8 +87,8 @@ pub fn reduce(
     Writer.is_in_memory returned false or RawFile.is_in_memory returned true
   }
 
-  // Nor is it for results whose name could still be lost.
-  claim before Sparse.punch(_, _, _) { reduced_file.is_name_synced(reduced_path) }
+  // Nor is it for results whose name, or any on the way to it, could still be lost.
+  claim before Sparse.punch(_, _, _) { reduced_file.is_way_synced(reduced_path) }
 
   // The map lists just the bytes that weren't punched, and nothing is punched after it's written.
   claim before Writer.finish(reduced, map) {
@@ -161,7 +162,7 @@ fn begin_or_resume(raw: RawFile, path: Path, header: Header, may_start_over: Boo
     result.name() == path.display() and result.header() == header
   }
 
-  claim if succeeds { no_write_failed() and reduced_file.is_name_synced(path) }
+  claim if succeeds { no_write_failed() and reduced_file.is_way_synced(path) }
 
   // A reduction only begins on a file that shows no trace of another, or that has lost nothing.
   claim before Writer.create(_, _) {

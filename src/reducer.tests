@@ -153,3 +153,18 @@ test "whatever way leads to the results, it survives a power cut after the first
   Disk.restart(0)
   expect io.read(path) == results
 }
+
+test "a folder that can't be read is passed over, unless it holds the results"
+    with Fs, Disk, FileInfo, FileControl = FakeDisk.new(), Sparse = fixtures.FakeSparse {} {
+  night = fixtures.night_with_burst()
+  io.save("raw", night.raw_bytes())
+  io.make_folders("r/x")
+  mode = each(0o111, 0o311)
+  file_details.chmod("r", mode)
+  expect reduce("raw", "r/x/out", Recipe {}).frames == 23
+
+  io.save("raw", night.raw_bytes())
+  file_details.chmod("r/x", 0o311)
+  expect reduce("raw", "r/x/new", Recipe {}) fails Problem.cannot_sync_folder("/here/r/x")
+  expect io.read("raw") == night.raw_bytes()
+}
