@@ -590,6 +590,18 @@ test "the map lists a burst's surroundings and their calibrations" {
   })
 }
 
+test "a map with a stretch missing isn't printed as whole" {
+  with_raw(fixtures.night_with_burst(), () => {
+    expect run_command("reduce raw out {small_steps}").exit_code == 0
+    second = window_records_end + 36
+    write_file("out", contents("out")[..second] + contents("out")[second + 36..])
+    expect run_command("map out") == CommandResult {
+      ..refusal("the reduced file is cut short or damaged at byte {second}"),
+      stdout: "start_byte,end_byte,start_frame,end_frame\n0,12288,,\n",
+    }
+  })
+}
+
 // The raw file that the model expects a finished run to leave, apart from its checkpoint.
 fn eaten(night: Night, freed_blocks: [Bool]) -> List<u8> {
   var stored = night.raw_bytes()
