@@ -8,7 +8,10 @@ import ./checkpoint { Checkpoint }
 import ./fixtures { FakeMedium, FakeSparse, Night }
 import ./medium { Medium }
 import ./model
+import ./records { Record }
+import ./span { Span }
 import ./sparse { Sparse }
+import ./survivors { Survivor }
 
 with scenarios, Sparse = FakeSparse {}, Medium = FakeMedium {}
 
@@ -599,6 +602,61 @@ test "a map with a stretch missing isn't printed as whole" {
       ..refusal("the reduced file is cut short or damaged at byte {second}"),
       stdout: "start_byte,end_byte,start_frame,end_frame\n0,12288,,\n",
     }
+  })
+}
+
+fn kept(bytes: (Int, Int), frames: (Int, Int)) -> Record {
+  :survivor(Survivor {
+    bytes: Span { start: bytes.0, end: bytes.1 },
+    frames: Span { start: frames.0, end: frames.1 },
+  })
+}
+
+test "printing only succeeds with exactly the right map, and stops at the first wrong row" {
+  // The first four are right, in this order.
+  choices = [
+    kept((0, 12288), (0, 0)),
+    kept((28672, 53248), (9, 20)),
+    kept((57344, 58564), (0, 0)),
+    Record.done,
+    kept((28672, 53249), (9, 20)),
+    kept((28672, 53248), (9, 19)),
+  ]
+
+  with_raw(fixtures.night_with_burst(), () => {
+    expect run_command("reduce raw out {small_steps}").exit_code == 0
+    whole = rows("map out")
+
+    right = List.filled_by(each(0..=4), index => index)
+    order = right + List.filled_by(each(0..=2), _ => each(0..choices.size))
+    map = order.flat_map(index => choices[index].encode())
+    write_file("out", contents("out")[..window_records_end] + map)
+
+    right_rows = [0, 1, 2].count(row => order.first_items(row + 1) == [0, 1, 2][..row + 1])
+    expect run_command("map out").stdout.lines()[1..].map(line => "{line}") == whole[..right_rows]
+    for command in ["map", "averages", "bursts"] {
+      expect run_command("{command} out").exit_code == if order == [0, 1, 2, 3] { 0 } else { 1 }
+    }
+  })
+}
+
+test "a map that other options or other bursts gave is refused" {
+  with_raw(fixtures.night_with_burst(), () => {
+    var other = fixtures.night_with_burst()
+    (burst, margin) = each((4, 1), (13, 6))
+    other.spectra.swap(13, burst)
+    write_file("other.raw", other.raw_bytes())
+    expect run_command(
+      "reduce other.raw other --window 3 --neighbors 2 --margin {margin}"
+    ).exit_code == 0
+    expect run_command("reduce raw out {small_steps}").exit_code == 0
+
+    write_file(
+      "out",
+      contents("out")[..window_records_end] + contents("other")[window_records_end..],
+    )
+    expect run_command(each("map", "averages", "bursts") + " out").stderr
+      .contains("damaged at byte")
   })
 }
 
