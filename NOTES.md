@@ -37,4 +37,4 @@ Each of these has been tried, and breaks one of the rules below.
 - A `simulate` that's killed leaves an empty file and a hidden draft beside it, to be removed by hand.
 - An average takes 6 bytes and a sample 2, so a window of under 4 frames saves no space.
 - The map lists whole blocks, so it includes a little that no burst needs, such as the file's last partial block.
-- On an unfinished or damaged file, the printing commands print the rows up to that point, and then fail.
+- On an unfinished or damaged file, the printing commands print the rows up to that point, and then fail. A map that isn't exactly what the file's own bursts and options give is damage, and so is anything after its end.

@@ -82,6 +82,7 @@ Where the proofs stop:
 
 Checked on every run:
 - Each frame's number and CRC-32, before it's used. That's what catches damage, or a hole that covers part of a frame.
+- That the map is exactly what the file's own bursts and options give, whenever a reduced file is printed.
 - The reduced file's digest, recording and options, before a run resumes.
 - That each window begins where the last one ended, and that its bursts are in order and inside it.
 - That the file being punched is the one that was read, even if its name has changed.

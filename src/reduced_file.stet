@@ -10,6 +10,7 @@ import ./medium
 import ./problem { Problem }
 import ./progress { Progress }
 import ./records { Header, Record, header_size, prefix_size }
+import ./retention
 import ./survivors { Survivor }
 
 pub fn read_header(file: io.File) -> Header { decode_header(read_stored_header(file)) }
@@ -44,25 +45,39 @@ fn read_record(file: io.File, header: Header, offset: Size, size: Size) -> (Reco
   (record, stored)
 }
 
-// Visits every record, and then fails if the file is unfinished.
+// Visits the records up to the first wrong one, and fails unless the file is finished and whole.
 pub fn read_records<E>(file: io.File, header: Header, visit: fn(Record) fails E) {
   size = file.size()
-  var offset: Size = header_size, is_finished = false
-  var progress = Progress.new(header.recording, header.recipe)
-  while offset < size {
+  var offset: Size = header_size, progress = Progress.new(header.recording, header.recipe)
+  while not progress.is_complete() {
+    if offset >= size { fail Problem.unfinished }
+
     (record, stored) = read_record(file, header, offset, size)
     match record {
       :window(window) if progress.is_followed_by(window) => progress.add(window)
-      :survivor(_) | :done if progress.is_complete() => {}
       else => fail Problem.damaged_record(offset)
     }
 
-    is_finished = record is :done
     visit(record)
     offset += stored.size
   }
 
-  if not is_finished { fail Problem.unfinished }
+  // The bursts and the options fix all the rest.
+  for expected in closing_records(survivors.between(header.recording, retention.holes(progress))) {
+    if offset >= size { fail Problem.unfinished }
+
+    (record, stored) = read_record(file, header, offset, size)
+    if record != expected { fail Problem.damaged_record(offset) }
+
+    visit(record)
+    offset += stored.size
+  }
+
+  if offset < size { fail Problem.damaged_record(offset) }
+}
+
+fn closing_records(map: [Survivor]) -> List<Record> {
+  map.map(survivor => Record.survivor(survivor)) + [:done]
 }
 
 // A reduced file that's being written. The fields describe all of it, whether or not it's synced.
@@ -254,7 +269,7 @@ pub fn Writer.finish(edit self, map: [Survivor]) {
     == old @contents + encoded(map.map(survivor => Record.survivor(survivor)) + [:done])
   claim @is_finished
 
-  @append(map.map(survivor => Record.survivor(survivor)) + [:done])
+  @append(closing_records(map))
 }
 
 // If this fails, the fields are ahead of the file, so no checkpoint may be made of them.
