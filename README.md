@@ -66,7 +66,7 @@ Proved, for every recording and every choice of options:
 - **Holes (1, 2).** No hole touches the header, a frame or a calibration that an unfinished average needs, or the margin and calibrations of a burst that has been found or that might yet be found.
 - **Other writes (2).** Apart from holes, `reduce` changes the raw file only in the 24 bytes of each copy of the checkpoint. The printing commands change no file, and `simulate` only writes under a name that it has just created.
 - **Order (3).** A hole is only punched after the reduced file has been synced, and both copies of its checkpoint have then been written and synced. By then each folder that was found on the way to it has been synced too, or passed over as above. Finding the folders is only tested. No checkpoint is saved after a write or a sync has failed. Nothing is punched if the reduced file is found to be in memory and the raw file isn't. Finding that out is only tested too.
-- **Checkpoints (3, 5).** Only one copy is being written or unsynced at a time, and the first write never lands on the only intact copy. A checkpoint reads back, and one intact copy is enough to find one.
+- **Checkpoints (3, 5).** Each is only saved if the reduced file, measured after its sync, has the size that the checkpoint gives. Only one copy is being written or unsynced at a time, and the first write never lands on the only intact copy. A checkpoint reads back, and one intact copy is enough to find one.
 - **Progress (2, 3, 5).** The frames and bursts that permit a hole, and the checkpoint's size and digest, are just what the reduced file's bytes say. So a run that reloads those bytes has every burst that their writer had.
 - **Reading (4).** Averaging never asks for a frame that could have been freed. Frames are accepted exactly when each has the right marker, number and CRC-32, so never if one is all zeros.
 - **Results (5).** Each window's averages and bursts are exactly what "What it computes" gives for the frames' bytes, wherever the steps fall. That arithmetic never wraps or overflows. Each record is appended as FORMATS.md says, and `reduce` only succeeds once the file is finished and has its checkpoint.
@@ -87,7 +87,7 @@ Checked on every run:
 - That each window begins where the last one ended, and that its bursts are in order and inside it.
 - That the file being punched is the one that was read, even if its name has changed.
 - That the raw file still has its header, after frames are read and before each checkpoint and each hole. A program that writes over it just after a check can still lose that one hole's bytes.
-- That the reduced file still has its size and its header, before each checkpoint. A change to the bytes in between isn't seen until the file is next read.
+- That the reduced file still has its header, before each checkpoint. A change to later bytes that keeps the size isn't seen until the file is next read.
 
 Only tested:
 - That both files end up identical to an uninterrupted run's, after simulated kills, power cuts and disk failures, and after real kills.

@@ -1,7 +1,8 @@
 // These tests run the real main on a simulated machine.
 import glue
 import server/scenarios {
-  CommandResult, check_concurrent, power_loss, read_file_bytes, run_command, write_file,
+  CommandResult, check_concurrent, power_loss, read_file_bytes, run_command, set_disk_fault,
+  start_command, wait_for, write_file,
 }
 import sim
 import ./checkpoint { Checkpoint }
@@ -269,6 +270,24 @@ test "whenever the reduced file is cut or written over, no later results are cou
       saved = Checkpoint.decode(contents("raw")[offset..][..24]) else Checkpoint {}
       expect saved.size <= earlier_size
     }
+  })
+}
+
+test "a reduced file whose size changes during a sync stops the run before that checkpoint" {
+  with_raw(fixtures.night_with_burst(), () => {
+    set_disk_fault(:slow(10s))
+    run = start_command("reduce raw out {small_steps}")
+
+    // These are its sizes while the first window, the last ones and the map are being synced.
+    size = each(54 + 6020, window_records_end, window_records_end + 3 * 36 + 12)
+    wait_for(1h, () => read_file_bytes("out")?.size == size)
+    stored = contents("raw")
+    write_file("out", (contents("out") + [0])[..each(1000, size - 1, size + 1)])
+
+    exit_code = run.wait_for_exit(1h)
+    expect contents("raw") == stored
+    expect exit_code == 1
+      and run.stderr() == refusal(`"out": it has changed since it was read`).stderr
   })
 }
 

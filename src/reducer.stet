@@ -295,6 +295,15 @@ fn commit(raw: RawFile, reduced: Writer) {
     checkpoint == reduced.written and Writer.sync returned _
   }
 
+  // The file is measured after its sync, which is long enough for another program to cut it.
+  claim before RawFile.save_checkpoint(_, checkpoint) {
+    io.File.sync returned _ and after io.File.sync(_) returned _ {
+      any io.File.size(file) returned size {
+        file.name == reduced.name() and size == checkpoint.size
+      }
+    }
+  }
+
   reduced.sync()
   raw.save_checkpoint(reduced.written)
 }
