@@ -1,17 +1,10 @@
 # Notes
 
 ## Open questions
-SPEC.md is a brief, so these were decided here. Each needs the owner's word.
-- **What does the recorder write?** No format is given, so the program defines one: spectra of 16-bit powers, with a calibration at a fixed period.
-- **What is interference, and what is a burst?** A sample well above its neighbors in time is interference. A frame in which many channels are so at once is a burst. So a steady transmitter, or any event much longer than `--neighbors` frames, passes as sky, and a dispersed pulse is only kept if one frame has enough of it.
-- **What should a damaged frame do?** It stops the run, since skipping it would free data that someone might still repair.
-
-Each of these has been tried, and breaks one of the rules below.
-- **Should there be a way to salvage a half-eaten recording?** If its reduced file is lost, or both copies of its checkpoint are damaged, `reduce` refuses for good, though `frames` still prints what's left. A torn copy, a failed sync while it's repaired and then a power cut can damage both (rule 5). A salvage would have to take the operator's word for the options.
-- **Will two copies of a recording ever be reduced side by side?** A run can't tell another copy's results from its own unfinished step, if they're at most one step ahead or only add the map. It cuts them and makes them again, so it has to be run to its end (rule 7). Telling them apart would take a new format and another sync in each step.
-- **Can the recorder take the raw file's `flock`, or always write a new file?** A run stops when the header changes, but a hole that it had just begun can still land in the new recording (rule 7).
+- **Should a run go on if the reduced file's own folder can never be synced?** Only a folder further up is to be passed over, so the run stops (rule 3). That rules out keeping results in a folder that can't be read, or on a file system that doesn't sync folders.
 
 ## Rules that must always hold
+README.md's "Limits" has the exceptions that the owner has accepted.
 1. No raw byte is freed while an unfinished average or its calibration still needs it.
 2. The raw data around a burst, and the calibrations around that data, are never freed or changed.
 3. No raw byte is freed until the results made from it, and the way to them, would survive a power cut.

@@ -35,9 +35,9 @@ It exits with 1 if it refuses or fails, with 2 for a wrong command line, with 10
 ### Starting over
 A raw file remembers its reduction in a checkpoint, and `reduce` only goes on with the same reduced file and options. While every frame is still there, as after a `--margin` that was too large, you can name a new reduced file and add `--start-over`. **That voids the earlier map:** the old reduced file is left alone, but what it lists may be freed.
 
-Without the flag, that run exits with 1 and changes nothing. The flag never replaces a file or lifts any other refusal. It makes no difference to a run that would begin or resume anyway, so repeat a killed command as it was. A checkpoint with no intact copy needs no flag, so it no longer protects a map that lists every frame.
+Without the flag, that run exits with 1 and changes nothing. The flag never replaces a file or lifts any other refusal. It makes no difference to a run that would begin or resume anyway, so repeat a killed command as it was. A checkpoint with no intact copy needs no flag.
 
-If the raw file has holes among its frames, no new reduction begins until every frame has been read intact, even with no checkpoint at all. A night with no holes is read just once. So an eaten file whose checkpoint has been zeroed can still pass for new if it's a copy whose holes were filled in, or if its file system doesn't report them. The run then frees data up to the first lost frame.
+If the raw file has holes among its frames, no new reduction begins until every frame has been read intact, even with no checkpoint at all. A night with no holes is read just once.
 
 ## What it computes
 A recording is a series of *frames*, each with a sample for every channel. At a fixed period, a frame measures a calibrator instead of the sky.
@@ -58,6 +58,16 @@ Each step appends some windows to the reduced file and syncs it, saves a checkpo
 Before that, each run syncs every folder on the way to the reduced file, from the root down and through any links, so a folder that was just made is safe. A folder further up that can't be synced at all, being unreadable or on a file system that doesn't offer it, is passed over, and a power cut could still undo a recent change in it. Any other failure stops the run before it frees anything, and so does being unable to sync the folder that holds the file.
 
 Memory is about twice a step's raw data, and more if the windows are tiny: 340 MB for one channel with `--window 1`. A step is never less than one window with its neighbors. On four cores, with the default options, 2 GB of 4,096 channels took 3.5 s, and 2.6 GB of 65,535 channels took 7 s and 93 MB. The largest window of the widest frames takes 16 GB, and would take twice that with the most neighbors.
+
+## Limits
+- **The raw format is this program's own,** so the recorder has to write what FORMATS.md says.
+- **Interference and bursts are only what stands out in time.** A steady transmitter, or any event much longer than `--neighbors` frames, passes as sky. A dispersed pulse is only kept if one frame has enough of it.
+- **A damaged frame stops the run,** since skipping it would free data that someone might still repair.
+- **There's no salvage command.** If a half-eaten recording's reduced file is lost, or both copies of its checkpoint are damaged, `reduce` refuses for good, though `frames` still prints what's left. A torn copy, a failed sync while it's repaired and then a power cut can damage both.
+- **A map is only protected by an intact checkpoint, or by the holes.** If both copies are lost and every frame is still there, a new reduction begins without `--start-over`.
+- **An eaten copy whose holes were filled in may pass for new,** if its checkpoint has been zeroed too. So may a file on a file system that doesn't report holes. The run then frees data up to the first lost frame.
+- **A copy that's at most one step behind has to be run to its end.** Given another copy's reduced file, it takes that step, or the map, for its own unfinished work, so it cuts it and makes it again.
+- **The recorder must take the raw file's `flock`, or write a new file.** A run stops when the header changes, but a hole that it had just begun can still land in the new recording.
 
 ## What's proved and what's tested
 The numbers are those of the rules in NOTES.md. src/definition.stet restates "What it computes" for the proofs, and src/layout.stet restates FORMATS.md's records.
@@ -94,10 +104,9 @@ Only tested:
 - That a checkpoint survives a power cut in the run after a kill or another power cut.
 - That every block that can be freed is, and what the commands print, against a plain model.
 - The layout of the headers and the checkpoint, against files built from FORMATS.md.
-- That a damaged or unfinished copy of a recording can't cut another copy's results, beyond what NOTES.md allows. The checks are proved to come before a cut, but that they're enough is only tested.
+- That a damaged or unfinished copy of a recording can't cut another copy's results, beyond what "Limits" allows. The checks are proved to come before a cut, but that they're enough is only tested.
+- That a hole among the frames is noticed, and that a night without one is read only once.
 - That a run stops if another program cuts or writes over either file.
 - That the folders found are all that lead to the reduced file, by simulated power cuts behind drawn paths and links, and by tracing real runs.
 - A nearly full disk, two runs at once, and the operator's other slips, all in simulation.
 - src/sparse.c, which punches and finds holes, against the kernel's own list of holes, and src/medium.c, on a real tmpfs.
-
-NOTES.md's open questions list the known ways in which a rule can still be broken.
