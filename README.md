@@ -82,7 +82,7 @@ Proved, for every recording and every choice of options:
 - **Results (5).** Each window's averages and bursts are exactly what "What it computes" gives for the frames' bytes, wherever the steps fall. That arithmetic never wraps or overflows. Each record is appended as FORMATS.md says, and `reduce` only succeeds once the file is finished and has its checkpoint.
 - **The map (6).** It lists exactly the bytes that the run hasn't punched, in order, with the whole frames in each stretch. Nothing is punched after it's written. More windows never take a hole back, so a resumed run punches the earlier runs' holes too.
 - **Slips (7).** A run only resumes from a file that has its checkpoint's digest, its recording and its options. Unless both copies of the checkpoint are blank and no hole is reported among the frames, it only begins afresh after reading every frame intact.
-- **Starting over (8).** Without `--start-over`, a run that finds an intact checkpoint creates no file, and saves no checkpoint unless it has resumed from that one.
+- **Starting over (8).** Without `--start-over`, a run that finds an intact checkpoint neither creates a file nor saves a checkpoint, unless it has resumed from that one.
 
 Where the proofs stop:
 - Each is about one run. That the pieces add up across kills and power cuts is only tested.

@@ -33,7 +33,10 @@ pub fn sync_way_to(path: Path) {
 // `io.sync_parent` wouldn't say so.
 fn sync_if_possible(folder: Str) -> Bool {
   claim never uses files except [Disk.open, Disk.sync, Disk.close]
-  claim before Disk.open(at, _, _) { at is :path(opened) and opened == system.any_path(folder) }
+  claim before Disk.open(at, mode, _) {
+    mode is :read and at is :path(opened) and opened == system.any_path(folder)
+  }
+
   claim if succeeds { result == Disk.sync returned :done }
   claim if succeeds and not result {
     Disk.open returned :failed(:denied) or Disk.sync returned :failed(:invalid | :unsupported)

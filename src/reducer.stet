@@ -71,6 +71,7 @@ pub fn reduce(
 
   // Unless the operator asks, no reduction makes a file or a checkpoint in place of another. Holes
   // wait for a checkpoint, so an earlier map stays true.
+  claim before io.open_to_write(create: may_create) { not may_create }
   claim before io.save_new(_, _) { may_start_over or keeps_earlier_reduction() }
   claim before RawFile.save_checkpoint(_, _) { may_start_over or keeps_earlier_reduction() }
 
