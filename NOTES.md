@@ -4,7 +4,7 @@
 - **Should a run go on if the reduced file's own folder can never be synced?** Only a folder further up is to be passed over, so the run stops (rule 3). That rules out keeping results in a folder that can't be read, or on a file system that doesn't sync folders.
 
 ## Rules that must always hold
-README.md's "Limits" has the exceptions that the owner has accepted.
+README.md gives their known limits.
 1. No raw byte is freed while an unfinished average or its calibration still needs it.
 2. The raw data around a burst, and the calibrations around that data, are never freed or changed.
 3. No raw byte is freed until the results made from it, and the way to them, would survive a power cut.

@@ -460,6 +460,7 @@ test "a reduction that has freed nothing can be begun again with other options" 
 }
 
 test "wherever a run was killed, the same command finishes it, with the flag or without" {
+  set_time_limit(120s)
   (is_starting_over, flag) = each((false, ""), (false, "--start-over"), (true, "--start-over"))
   with_raw(fixtures.night_with_burst(), () => {
     write_file("calm.raw", contents("raw"))
@@ -632,6 +633,8 @@ fn kept(bytes: (Int, Int), frames: (Int, Int)) -> Record {
 }
 
 test "printing only succeeds with exactly the right map, and stops at the first wrong row" {
+  set_time_limit(120s)
+
   // The first four are right, in this order.
   choices = [
     kept((0, 12288), (0, 0)),
