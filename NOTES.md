@@ -1,7 +1,7 @@
 # Notes
 
 ## Open questions
-- **Should a run go on if the reduced file's own folder can never be synced?** Only a folder further up is to be passed over, so the run stops (rule 3). That rules out keeping results in a folder that can't be read, or on a file system that doesn't sync folders.
+None.
 
 ## Rules that must always hold
 README.md gives their known limits.
@@ -13,6 +13,8 @@ README.md gives their known limits.
 6. The map tells the truth: what it lists is still there, and the rest has gone back to the disk.
 7. A slip of the operator's, such as a wrong file name, other options or a second run at once, destroys nothing.
 8. What a reduction's map lists is never freed, unless the operator asks to start over.
+9. No part of a pulse, its margin or its calibrations is ever freed, even before the pulse is found.
+10. After any kill, the same command gives the same pulses.
 
 ## Other rules
 - A sample with no neighbors is accepted. Calibration frames aren't screened for interference.
@@ -20,10 +22,11 @@ README.md gives their known limits.
 - The last window may be short.
 - A raw file whose size isn't what its header says is refused, since it may still be being recorded.
 - `reduce` and `simulate` never replace a file. `reduce` writes its checkpoint into the raw file, at offsets 4096 and 8192.
-- A reduction resumes only with the same options and the same reduced file. Either file may be moved between runs, so if the disk fills, the reduced file can go to another one.
+- A reduction resumes only with the same options, the same search or none, and the same reduced file. Either file may be moved between runs, so if the disk fills, the reduced file can go to another one.
 - A resumed run drops whatever follows its checkpoint in the reduced file, but first checks the frames that it needs to make that again. If one is damaged, or there's more than one step could have left, it stops and drops nothing.
 - If the name for a fresh start is taken by another file, the refusal says so, and doesn't suggest `--start-over`.
 - A reduced file on a tmpfs or a ramfs is refused, unless the raw file is on one too. If it was new, its bare header is left there, as it is when a folder on the way fails to sync.
+- A reduced file whose own folder can't be synced stops the run, so results can't be kept in a folder that can't be read, or on a file system that doesn't sync folders.
 - A run stops if the reduced file is cut or removed, or if either file's header changes.
 - A second run on either file is refused at once. Running a finished reduction again changes no bytes.
 - A failed punch stops the run. The next run punches what was missed.
@@ -31,3 +34,7 @@ README.md gives their known limits.
 - An average takes 6 bytes and a sample 2, so a window of under 4 frames saves no space.
 - The map lists whole blocks, so it includes a little that no burst needs, such as the file's last partial block.
 - On an unfinished or damaged file, the printing commands print the rows up to that point, and then fail. A map that isn't exactly what the file's own bursts and options give is damage, and so is anything after its end.
+- A track may arrive in a calibration or a burst, though no sample there counts.
+- A pulse is known to be whole once the frame after its last arrival has been searched, or the recording has ended. Its span may reach further than that.
+- Arrivals that are out of order, outside their window, or that the file's own search couldn't give, are damage.
+- A window isn't finished until its tracks are, so a damaged frame stops a search up to `--sweep` frames earlier.
