@@ -5,6 +5,7 @@ import ./recipe { Recipe }
 import ./recording { ChannelCount, FrameCount, Period, Recording }
 import ./reducer { Summary }
 import ./reports
+import ./search { Megahertz, Search, Sweep }
 import ./simulator
 import ./span { Span }
 import ./sparse { Sparse }
@@ -17,15 +18,24 @@ claim never uses Sparse except [reducer.reduce]
 type Command =
   // average RAW into REDUCED, destroying most of RAW
   | reduce(raw: cli.File, reduced: cli.File, Recipe, Consent)
-  | averages(reduced: cli.File)                  // print the averages
-  | bursts(reduced: cli.File)                    // print the frames that have bursts
-  | map(reduced: cli.File)                       // print what survives of the raw file
+  | averages(reduced: cli.File)  // print the averages
+  | bursts(reduced: cli.File)  // print the frames that have bursts
+  | map(reduced: cli.File)  // print what survives of the raw file
   | frames(raw: cli.File, start: u32, end: u32)  // print the raw frames from START to before END
-  | simulate(raw: cli.File, Simulation)          // make up a recording
+  | simulate(raw: cli.File, Simulation, Dispersion)  // make up a recording
 
 data Consent {
   start_over: Bool,  // replace a reduction that has freed nothing, voiding its map
 }
+
+data Dispersion {
+  sweep: Sweep?,          // pulses take up to N frames to cross the band
+  first_mhz: Megahertz?,  // the first channel's frequency
+  last_mhz: Megahertz?,   // the last channel's frequency
+}
+  where (sweep is none) == (first_mhz is none) and (sweep is none) == (last_mhz is none),
+    "--sweep, --first-mhz and --last-mhz go together",
+    first_mhz is none or first_mhz != last_mhz, "--first-mhz and --last-mhz have to differ"
 
 data Simulation {
   frames: FrameCount = 10_000,
@@ -36,7 +46,12 @@ data Simulation {
 
 Command is cli.Cli
 Consent is cli.Cli
+Dispersion is cli.Cli
 Simulation is cli.Cli
+
+fn Dispersion.search(self) -> Search? {
+  Search { sweep: try @sweep, first_mhz: try @first_mhz, last_mhz: try @last_mhz }
+}
 
 fn Simulation.recording(self) -> Recording {
   Recording {
@@ -60,7 +75,7 @@ fn run(command: Command) {
     command is :reduce(_, _, _, consent) and may_start_over == consent.start_over
   }
 
-  claim before simulator.save(_, _) { command is :simulate(_, _) }
+  claim before simulator.save(_, _, _) { command is :simulate(_, _, _) }
 
   match command {
     :reduce(raw, reduced, recipe, consent) =>
@@ -69,7 +84,8 @@ fn run(command: Command) {
     :bursts(reduced) => reports.print_bursts(reduced.path())
     :map(reduced) => reports.print_map(reduced.path())
     :frames(raw, start, end) => reports.print_frames(raw.path(), Span { start, end })
-    :simulate(raw, simulation) => simulator.save(raw.path(), simulation.recording())
+    :simulate(raw, simulation, dispersion) =>
+      simulator.save(raw.path(), simulation.recording(), dispersion.search())
   }
 }
 

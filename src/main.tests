@@ -79,6 +79,50 @@ test "simulate writes a recording, but never over another file" {
   })
 }
 
+fn powers(command: Str) -> List<Int> {
+  rows(command).map(row => (row.cut_last(',').1 else "").to_int() else panic("it's a number"))
+}
+
+test "a simulated sweep delays each burst, and changes nothing else" {
+  with_raw(three_frames(), () => {
+    night = "--frames 2540 --channels 3 --period 2508"
+    expect run_command("simulate flat {night}").exit_code == 0
+    expect run_command("simulate swept {night} --sweep 27 --first-mhz 2 --last-mhz 1").exit_code
+      == 0
+
+    (flat, swept) = (powers("frames flat 0 2540"), powers("frames swept 0 2540"))
+    samples = List.filled_by(2540 * 3, index => (index / 3, index % 3))
+    expect samples.filter(
+      ((frame, channel)) => swept[3 * frame + channel] > flat[3 * frame + channel]
+    ) == [(2507, 1), (2509, 1), (2527, 2), (2528, 2), (2529, 2)]
+    expect samples.filter(
+      ((frame, channel)) => swept[3 * frame + channel] < flat[3 * frame + channel]
+    ) == [(2500, 1), (2500, 2), (2501, 1), (2501, 2), (2502, 1), (2502, 2)]
+  })
+}
+
+test "a search's options come all together, in range, and with two different frequencies" {
+  options = each(
+    "--sweep 9",
+    "--first-mhz 1",
+    "--last-mhz 2",
+    "--first-mhz 1 --last-mhz 2",
+    "--sweep 9 --first-mhz 1",
+    "--sweep 9 --last-mhz 2",
+    "--sweep 0 --first-mhz 1 --last-mhz 2",
+    "--sweep 4097 --first-mhz 1 --last-mhz 2",
+    "--sweep 9 --first-mhz 0 --last-mhz 2",
+    "--sweep 9 --first-mhz 1 --last-mhz 65536",
+    "--sweep 9 --first-mhz 1.5 --last-mhz 2",
+    "--sweep 9 --first-mhz 2 --last-mhz 2",
+  )
+
+  with_raw(three_frames(), () => {
+    expect run_command("simulate new {options}").exit_code == 2
+    expect read_file_bytes("new") is none
+  })
+}
+
 // Channel 0 has a spike in frame 3, and channel 1 is dead.
 fn six_frames() -> Night {
   Night.of(9, [[100, 0], [200, 5], [210, 5], [900, 5], [220, 5], [200, 5]])

@@ -2,6 +2,7 @@
 import io
 import random
 import ./recording { Recording, encode_frame, frames_offset }
+import ./search { Search }
 
 pub const calibrator_millikelvin = 20_000
 const sky_millikelvin = 30_000
@@ -11,30 +12,40 @@ const samples_per_spike = 1000
 const burst_period = 5000
 const burst_frames = 3
 
-pub fn save(path: Path, recording: Recording) {
+// With a search, each burst sweeps down its band in its longest sweep.
+pub fn save(path: Path, recording: Recording, search: Search?) {
   claim never uses files except [io.save_new, io.save_with]
   claim before io.save_with(saved) { io.save_new(saved) returned _ }
 
   // Taking the name first means that this can't replace a real recording.
   io.save_new(path, [])
 
+  delays = List.filled_by(recording.channels, channel => {
+    if search is some(band) { band.delay(recording.channels, channel, band.sweep) } else { 0 }
+  })
+
   var rng = random.new(recording.id), header = recording.encode()
   header.grow_to(frames_offset, 0)
   io.save_with(path, add => {
     add(header)
     for frame in 0..recording.frames {
-      add(encode_frame(frame, spectrum(recording, frame, edit rng)))
+      add(encode_frame(frame, spectrum(recording, frame, delays, edit rng)))
     }
   })
 }
 
-fn spectrum(recording: Recording, frame: Int, edit rng: random.Rng) -> List<u16> {
+fn spectrum(recording: Recording, frame: Int, delays: [Int], edit rng: random.Rng) -> List<u16> {
   // The receiver's gain differs from channel to channel, and rises by a fifth through the night.
   drift_per_mille = 1000 + 200 * frame / recording.frames
   is_calibration = recording.is_calibration(frame)
   List.filled_by(recording.channels, channel => {
     gain = (4000 + 40 * (channel % 64)) * drift_per_mille / 1000
-    millikelvin = if is_calibration { calibrator_millikelvin } else { sky(frame, edit rng) }
+    millikelvin = if is_calibration {
+      calibrator_millikelvin
+    } else {
+      sky(frame - delays[channel], edit rng)
+    }
+
     u16(gain * millikelvin / calibrator_millikelvin)
   })
 }
@@ -46,12 +57,16 @@ fn sky(frame: Int, edit rng: random.Rng) -> Int {
   if is_burst(frame) { 2 * level } else { level }
 }
 
-fn is_burst(frame: Int) -> Bool { (frame + burst_period / 2) % burst_period < burst_frames }
+fn is_burst(frame: Int) -> Bool {
+  frame >= 0 and (frame + burst_period / 2) % burst_period < burst_frames
+}
 
 test is_burst {
-  2499 => false
-  2500 => true
-  2502 => true
-  2503 => false
-  7500 => true
+  -4000 => false  // A delay doesn't bring in a burst from before the recording.
+  -2500 => false
+  2499  => false
+  2500  => true
+  2502  => true
+  2503  => false
+  7500  => true
 }
