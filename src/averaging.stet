@@ -4,13 +4,19 @@ import parallel
 import ./definition { Sums, is_neighbor, is_window, power, stands_out }
 import ./recipe { Recipe }
 import ./recording { Recording }
+import ./search { Arrival }
 import ./span { Span }
 import ./spectra { Spectra }
 
 // One channel of one window. If it has no samples, its temperature is 0 and means nothing.
 pub data Average { millikelvin: u32, samples: u16 }
 
-pub data Window { frames: Span, averages: List<Average>, bursts: List<Int> }
+pub data Window {
+  frames: Span,
+  averages: List<Average>,
+  arrivals: List<Arrival>? = none,  // It's none unless the window has been searched.
+  bursts: List<Int>,
+}
 
 // The raw frames that averaging some frames depends on.
 pub data Sources { nearby: Span, first_calibration: Int, last_calibration: Int }

@@ -2,6 +2,7 @@
 import ./averaging { Average, Window }
 import ./checksum
 import ./records { Record }
+import ./search { Arrival }
 import ./survivors { Survivor }
 
 pub spec fn u16_at(stored: [u8], offset: Int) -> Int {
@@ -27,16 +28,34 @@ pub spec fn has_averages(body: [u8], averages: [Average]) -> Bool {
   }
 }
 
-pub spec fn has_bursts(body: [u8], channels: Int, bursts: [Int]) -> Bool {
-  every index, burst in bursts { u32_at(body, 8 + 6 * channels + 4 * index) == burst }
+spec fn arrival_at(body: [u8], offset: Int) -> Arrival {
+  Arrival {
+    frame: u32_at(body, offset),
+    sweep: u16(u16_at(body, offset + 4)),
+    score: u16(u16_at(body, offset + 6)),
+    longest_sweep: u16(u16_at(body, offset + 8)),
+  }
+}
+
+pub spec fn has_arrivals(body: [u8], first: Int, arrivals: [Arrival]) -> Bool {
+  every index, arrival in arrivals { arrival_at(body, first + 10 * index) == arrival }
+}
+
+pub spec fn has_bursts(body: [u8], first: Int, bursts: [Int]) -> Bool {
+  every index, burst in bursts { u32_at(body, first + 4 * index) == burst }
 }
 
 pub spec fn spells_window(body: [u8], window: Window) -> Bool {
-  body.size == 8 + 6 * window.averages.size + 4 * window.bursts.size
+  averages_end = 8 + 6 * window.averages.size
+  first_burst = averages_end + if window.arrivals is some(found) { 2 + 10 * found.size } else { 0 }
+  body.size == first_burst + 4 * window.bursts.size
     and u32_at(body, 0) == window.frames.start
     and u32_at(body, 4) == window.frames.end
     and has_averages(body, window.averages)
-    and has_bursts(body, window.averages.size, window.bursts)
+    and has_bursts(body, first_burst, window.bursts)
+    and if window.arrivals is some(found) {
+      u16_at(body, averages_end) == found.size and has_arrivals(body, averages_end + 2, found)
+    }
 }
 
 pub spec fn spells_survivor(body: [u8], survivor: Survivor) -> Bool {
@@ -63,29 +82,45 @@ pub spec fn spells(stored: [u8], record: Record) -> Bool {
   }
 }
 
+// Whether the record can be in a file of this many channels, with a search or without.
+pub spec fn fits(record: Record, channels: Int, is_searched: Bool) -> Bool {
+  if record is :window(window) {
+    window.averages.size == channels and (window.arrivals is not none) == is_searched
+  } else {
+    true
+  }
+}
+
 // What a run needs to know of the records that have been written.
 pub spec data Findings { averaged: Int = 0, bursts: List<Int> = [], is_finished: Bool = false }
 
-spec fn after_record(found: Findings, stored: [u8], channels: Int) -> Findings {
+spec fn after_record(found: Findings, stored: [u8], channels: Int, is_searched: Bool) -> Findings {
   if stored.size < 12 { return found }
   if stored[..4] == "DONE" { return Findings { ..found, is_finished: true } }
   if stored[..4] != "AVGS" { return found }
 
   body = stored[8..stored.size - 4]
-  first = 8 + 6 * channels
+  averages_end = 8 + 6 * channels
+  first = averages_end + if is_searched { 2 + 10 * u16_at(body, averages_end) } else { 0 }
   bursts = range_list(0, (body.size - first) / 4).map(index => u32_at(body, first + 4 * index))
   Findings { ..found, averaged: u32_at(body, 4), bursts: found.bursts + bursts }
 }
 
 // Reads records from their bytes alone. Returns none if the last one is cut short.
-pub spec fn after_records(found: Findings, stored: [u8], channels: Int) -> Findings? {
+pub spec fn after_records(
+  found: Findings,
+  stored: [u8],
+  channels: Int,
+  is_searched: Bool,
+) -> Findings? {
   decreases stored.size
 
   if stored.size == 0 { return found }
 
   size = 12 + u32_at(stored, 4)
   if size > stored.size { return none }
-  after_records(after_record(found, stored[..size], channels), stored[size..], channels)
+  next = after_record(found, stored[..size], channels, is_searched)
+  after_records(next, stored[size..], channels, is_searched)
 }
 
 pub spec fn Findings.and_then(self, record: Record) -> Findings {
@@ -106,13 +141,13 @@ pub proof fn one_more_record(
   stored: [u8],
   record: Record,
   channels: Int,
+  is_searched: Bool,
 ) {
-  require spells(stored, record)
-  require if record is :window(window) { window.averages.size == channels }
+  require spells(stored, record), fits(record, channels, is_searched)
   decreases earlier.size
 
-  claim if after_records(first, earlier, channels) is some(found) {
-    after_records(first, earlier + stored, channels) == found.and_then(record)
+  claim if after_records(first, earlier, channels, is_searched) is some(found) {
+    after_records(first, earlier + stored, channels, is_searched) == found.and_then(record)
   }
 
   size = 12 + u32_at(earlier, 4)
@@ -120,11 +155,12 @@ pub proof fn one_more_record(
     prove is_one_record(stored) and earlier + stored == stored
   } else if size <= earlier.size {
     one_more_record(
-      after_record(first, earlier[..size], channels),
+      after_record(first, earlier[..size], channels, is_searched),
       earlier[size..],
       stored,
       record,
       channels,
+      is_searched,
     )
   }
 }

@@ -1,4 +1,5 @@
 import cli
+import ./search { Search }
 
 pub type WindowSize = Int where 1 <= it <= 0xffff
 pub type Reach = Int where 1 <= it <= 0x7fff  // Both sides' neighbors are counted in one u16.
@@ -13,13 +14,19 @@ pub data Recipe {
   threshold: Excess = 50,   // reject a sample over N percent above half its neighbors
   burst: Share = 25,        // a frame is a burst if N percent of its samples are rejected
   margin: Margin = 100,     // keep N raw frames on each side of a burst
+  search: Search? = none,
 }
 
-pub Recipe is cli.Cli
+// A command line can't have an optional record, so main fills in the search.
+pub Recipe is cli.Cli { skip search }
+
+pub fn Recipe.has_search(self) -> Bool { @search is not none }
 
 pub Recipe is Shown {
   fn text(self) -> LogLine {
     rejection: LogLine = "--neighbors {@neighbors} --threshold {@threshold}"
-    "--window {@window} {rejection} --burst {@burst} --margin {@margin}"
+    options: LogLine = "--window {@window} {rejection} --burst {@burst} --margin {@margin}"
+    Search { sweep, first_mhz, last_mhz } = @search else return options
+    "{options} --sweep {sweep} --first-mhz {first_mhz} --last-mhz {last_mhz}"
   }
 }

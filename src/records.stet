@@ -3,10 +3,12 @@ import cursor
 import ./averaging { Average, Window }
 import ./checksum
 import ./layout {
-  has_averages, has_bursts, is_one_record, spells, spells_survivor, spells_window, u32_at,
+  fits, has_arrivals, has_averages, has_bursts, is_one_record, spells, spells_survivor,
+  spells_window, u16_at, u32_at,
 }
 import ./recipe { Excess, Reach, Recipe, Share, WindowSize }
 import ./recording { Recording }
+import ./search { Arrival, Megahertz, Search, Sweep }
 import ./span { Span }
 import ./survivors { Survivor }
 
@@ -14,23 +16,40 @@ pub data Header { recording: Recording, recipe: Recipe }
 
 pub type Record = window(Window) | survivor(Survivor) | done
 
-pub const header_size = 54
 pub const prefix_size = 8  // A record's tag, and the size of its body.
-const header_marker = "NIBRED01"
+pub const marker_size = 8
+pub const search_marker = "NIBRED02"
+const plain_marker = "NIBRED01"
+
+pub fn header_size(is_searched: Bool) -> Size {
+  if is_searched { 60 } else { 54 }
+}
+
+pub fn Header.size(self) -> Size { header_size(@recipe.has_search()) }
 
 pub fn Header.encode(self) -> List<u8> {
-  var stored = concat([header_marker, @recording.encode()])
+  marker = if @recipe.has_search() { search_marker } else { plain_marker }
+  var stored = concat([marker, @recording.encode()])
   stored.put_le16(u16(@recipe.window))
   stored.put_le16(u16(@recipe.neighbors))
   stored.put_le16(u16(@recipe.threshold))
   stored.put_le16(u16(@recipe.burst))
   stored.put_le32(u32(@recipe.margin))
+  if @recipe.search is some(search) {
+    stored.put_le16(u16(search.sweep))
+    stored.put_le16(u16(search.first_mhz))
+    stored.put_le16(u16(search.last_mhz))
+  }
+
   checksum.seal(stored)
 }
 
 pub fn Header.decode(stored: [u8]) -> Header? {
   contents = try checksum.verified(stored)
-  fields = try contents.strip_prefix(header_marker)
+  is_searched = contents.starts_with(search_marker)
+  fields = try contents.strip_prefix(if is_searched { search_marker } else { plain_marker })
+  if stored.size != header_size(is_searched) { return none }
+
   options = try fields.slice(recording.header_size, fields.size)
   Header {
     recording: try Recording.decode(fields[..recording.header_size]),
@@ -40,12 +59,21 @@ pub fn Header.decode(stored: [u8]) -> Header? {
       threshold: try Excess.of(try options.le16(4)),
       burst: try Share.of(try options.le16(6)),
       margin: try options.le32(8),
+      search: if is_searched { try decode_search(options[12..]) } else { none },
     },
   }
 }
 
+fn decode_search(options: [u8]) -> Search? {
+  first_mhz = try Megahertz.of(try options.le16(2))
+  last_mhz = try Megahertz.of(try options.le16(4))
+  if first_mhz == last_mhz { return none }
+
+  Search { sweep: try Sweep.of(try options.le16(0)), first_mhz, last_mhz }
+}
+
 pub proof fn header_reads_back(header: Header) {
-  claim header.encode().size == header_size and Header.decode(header.encode()) == header
+  claim header.encode().size == header.size() and Header.decode(header.encode()) == header
 }
 
 pub fn Record.encode(self) -> List<u8> {
@@ -80,6 +108,8 @@ fn encode_window(window: Window) -> List<u8> {
     body.put_le16(average.samples)
   }
 
+  if window.arrivals is some(arrivals) { body.append(encode_arrivals(arrivals)) }
+
   for done, burst in window.bursts {
     invariant spells_window(body, Window { ..window, bursts: window.bursts[..done] })
 
@@ -87,6 +117,24 @@ fn encode_window(window: Window) -> List<u8> {
   }
 
   body
+}
+
+fn encode_arrivals(arrivals: [Arrival]) -> List<u8> {
+  claim result.size == 2 + 10 * arrivals.size
+  claim u16_at(result, 0) == arrivals.size and has_arrivals(result, 2, arrivals)
+
+  var stored = List<u8>()
+  stored.put_le16(u16(arrivals.size))
+  for done, arrival in arrivals {
+    invariant stored.size == 2 + 10 * done and has_arrivals(stored, 2, arrivals[..done])
+
+    stored.put_le32(u32(arrival.frame))
+    stored.put_le16(arrival.sweep)
+    stored.put_le16(arrival.score)
+    stored.put_le16(arrival.longest_sweep)
+  }
+
+  stored
 }
 
 fn encode_survivor(survivor: Survivor) -> List<u8> {
@@ -100,13 +148,13 @@ fn encode_survivor(survivor: Survivor) -> List<u8> {
   body
 }
 
-pub fn smallest_window_size(recording: Recording) -> Int {
-  prefix_size + 8 + 6 * recording.channels + checksum.size
+pub fn smallest_window_size(recording: Recording, recipe: Recipe) -> Int {
+  prefix_size + 8 + 6 * recording.channels + 2 * Int(recipe.has_search()) + checksum.size
 }
 
-// The size of a window's record if every frame in it is a burst.
+// The size of a window's record if every frame in it is a burst, and in a search an arrival too.
 pub fn largest_window_size(recording: Recording, recipe: Recipe) -> Int {
-  smallest_window_size(recording) + 4 * recipe.window
+  smallest_window_size(recording, recipe) + (4 + 10 * Int(recipe.has_search())) * recipe.window
 }
 
 // The size of the whole record that begins with this prefix.
@@ -118,14 +166,14 @@ pub fn record_size(prefix: [u8]) -> Int {
   prefix_size + Int(prefix.load_le32(4)) + checksum.size
 }
 
-pub fn Record.decode(stored: [u8], channels: Size) -> Record? {
+pub fn Record.decode(stored: [u8], channels: Size, is_searched: Bool) -> Record? {
   claim if result is some(record) and is_one_record(stored) { spells(stored, record) }
-  claim if result is some(:window(window)) { window.averages.size == channels }
+  claim if result is some(record) { fits(record, channels, is_searched) }
 
   contents = try checksum.verified(stored)
   var body = cursor.new(try contents.slice(prefix_size, contents.size))
   record: Record = match try contents[..4].utf8() {
-    "AVGS" => :window(decode_window(edit body, channels))
+    "AVGS" => :window(decode_window(edit body, channels, is_searched))
     "KEPT" => :survivor(decode_survivor(edit body))
     "DONE" => :done
     else => return none
@@ -136,10 +184,12 @@ pub fn Record.decode(stored: [u8], channels: Size) -> Record? {
   if body.is_at_end() { record } else { none }
 }
 
-fn decode_window(edit body: cursor.Cursor, channels: Size) -> Window {
+fn decode_window(edit body: cursor.Cursor, channels: Size, is_searched: Bool) -> Window {
   claim if succeeds {
     spells_window(old body.rest, result) and result.averages.size == channels and body.is_at_end()
   }
+
+  claim if succeeds { (result.arrivals is not none) == is_searched }
 
   spec whole = body.rest
   frames = Span { start: body.le32(), end: body.le32() }
@@ -150,13 +200,40 @@ fn decode_window(edit body: cursor.Cursor, channels: Size) -> Window {
     averages.push(Average { millikelvin: body.le32(), samples: body.le16() })
   }
 
+  arrivals = if is_searched { decode_arrivals(edit body) } else { none }
+  spec first_burst = whole.size - body.rest.size
   while not body.is_at_end() {
-    invariant has_bursts(whole, channels, bursts)
+    invariant has_bursts(whole, first_burst, bursts)
 
     bursts.push(body.le32())
   }
 
-  Window { frames, averages, bursts }
+  Window { frames, averages, arrivals, bursts }
+}
+
+fn decode_arrivals(edit body: cursor.Cursor) -> List<Arrival> {
+  claim if succeeds {
+    u16_at(old body.rest, 0) == result.size and has_arrivals(old body.rest, 2, result)
+  }
+
+  claim if succeeds {
+    2 + 10 * result.size <= old body.rest.size
+      and body.rest == (old body.rest)[2 + 10 * result.size..]
+  }
+
+  var arrivals = List<Arrival>()
+  for done in 0..Int(body.le16()) {
+    invariant arrivals.size == done and has_arrivals(old body.rest, 2, arrivals)
+
+    arrivals.push(Arrival {
+      frame: body.le32(),
+      sweep: body.le16(),
+      score: body.le16(),
+      longest_sweep: body.le16(),
+    })
+  }
+
+  arrivals
 }
 
 fn decode_survivor(edit body: cursor.Cursor) -> Survivor {

@@ -16,7 +16,9 @@ import ./survivors { Survivor }
 pub fn read_header(file: io.File) -> Header { decode_header(read_stored_header(file)) }
 
 fn read_stored_header(file: io.File) -> List<u8> {
-  file.read_exact(0, header_size) else fail Problem.not_a_reduced_file
+  is_searched =
+    file.read_exact(0, records.marker_size) is some(marker) and marker == records.search_marker
+  file.read_exact(0, header_size(is_searched)) else fail Problem.not_a_reduced_file
 }
 
 fn decode_header(stored: [u8]) -> Header {
@@ -24,7 +26,7 @@ fn decode_header(stored: [u8]) -> Header {
 }
 
 spec fn fits(header: Header, record: Record) -> Bool {
-  if record is :window(window) { window.averages.size == header.recording.channels } else { true }
+  layout.fits(record, header.recording.channels, header.recipe.has_search())
 }
 
 // Returns the record at this offset and its bytes, which have to be in the file's first `size`.
@@ -41,14 +43,15 @@ fn read_record(file: io.File, header: Header, offset: Size, size: Size) -> (Reco
   stored = file.read_exact(offset, record_size) else fail file.error(:changed)
   if stored[..prefix_size] != prefix { fail file.error(:changed) }
 
-  record = Record.decode(stored, header.recording.channels) else fail Problem.damaged_record(offset)
+  record = Record.decode(stored, header.recording.channels, header.recipe.has_search())
+    else fail Problem.damaged_record(offset)
   (record, stored)
 }
 
 // Visits the records up to the first wrong one, and fails unless the file is finished and whole.
 pub fn read_records<E>(file: io.File, header: Header, visit: fn(Record) fails E) {
   size = file.size()
-  var offset: Size = header_size, progress = Progress.new(header.recording, header.recipe)
+  var offset: Size = header.size(), progress = Progress.new(header.recording, header.recipe)
   while not progress.is_complete() {
     if offset >= size { fail Problem.unfinished }
 
@@ -89,17 +92,25 @@ pub type Writer {
   pub readonly is_finished: Bool,
 }
   // The bytes fix all the rest, so a run that reloads them knows all that their writer knew.
-  claim @written.describes(@contents) and @contents.size >= header_size
-  claim @contents.size >= header_size
-    and Header.decode(@contents[..header_size])
-      == Header { recording: @progress.recording, recipe: @progress.recipe }
-  claim @contents.size >= header_size
-    and after_records(Findings {}, @contents[header_size..], @progress.recording.channels)
-      == Findings {
-        averaged: @progress.averaged,
-        bursts: @progress.bursts,
-        is_finished: @is_finished,
-      }
+  claim @written.describes(@contents)
+  claim has_header(@contents, Header { recording: @progress.recording, recipe: @progress.recipe })
+  claim findings(@contents, Header { recording: @progress.recording, recipe: @progress.recipe })
+    == Findings {
+      averaged: @progress.averaged,
+      bursts: @progress.bursts,
+      is_finished: @is_finished,
+    }
+
+spec fn has_header(contents: [u8], header: Header) -> Bool {
+  contents.size >= header.size() and Header.decode(contents[..header.size()]) == header
+}
+
+spec fn findings(contents: [u8], header: Header) -> Findings? {
+  if contents.size < header.size() { return none }
+
+  stored = contents[header.size()..]
+  after_records(Findings {}, stored, header.recording.channels, header.recipe.has_search())
+}
 
 pub spec fn Writer.name(self) -> Str { @file.name }
 
@@ -115,8 +126,6 @@ pub proof fn bytes_fix_progress(saver: Writer, resumed: Writer) {
 }
 
 fn Writer.after_header(take file: io.File, stored: [u8]) -> Writer {
-  proved require stored.size == header_size
-
   claim if succeeds {
     result.name() == old file.name
       and result.contents == stored
@@ -152,7 +161,7 @@ pub fn Writer.create(path: Path, header: Header) -> Writer {
 
 // Fails unless the file has this header and nothing else.
 pub fn check_is_bare(file: io.File, header: Header) {
-  if file.size() != header_size or file.read_exact(0, header_size) != header.encode() {
+  if file.size() != header.size() or file.read_exact(0, header.size()) != header.encode() {
     fail file.error(:exists)
   }
 }
@@ -246,7 +255,7 @@ fn begins_with(file: io.File, checkpoint: Checkpoint) -> Bool {
 spec fn encoded(added: [Record]) -> [u8] { added.flat_map(record => record.encode()) }
 
 pub fn Writer.add_windows(edit self, take windows: List<Window>) {
-  proved require every window in windows { window.averages.size == @progress.recording.channels }
+  proved require every window in windows { fits(@header(), :window(window)) }
 
   claim @name() == old @name() and @header() == old @header()
   claim (old @progress).leads_to(@progress)
@@ -326,10 +335,11 @@ fn Writer.note(edit self, record: Record, stored: [u8]) {
   proof digest_continues(@contents, stored)
   proof layout.one_more_record(
     Findings {},
-    @contents[header_size..],
+    @contents[@header().size()..],
     stored,
     record,
     @progress.recording.channels,
+    @progress.recipe.has_search(),
   )
 
   @contents = proof_only(@contents + stored)
@@ -360,7 +370,8 @@ pub fn Writer.sync(self) {
   }
 
   @file.sync()
-  if @file.size() != @written.size or @file.read_exact(0, header_size) != @header().encode() {
+  header = @header()
+  if @file.size() != @written.size or @file.read_exact(0, header.size()) != header.encode() {
     fail @file.error(:changed)
   }
 }

@@ -219,7 +219,8 @@ fn begin_or_resume(raw: RawFile, path: Path, header: Header, may_start_over: Boo
   // only dropped if this copy can make it again, and could have left it.
   tail_size = reduced.tail_size()
   if tail_size > 0 {
-    check_sources(raw, reduced.progress, tail_size / records.smallest_window_size(raw.recording))
+    windows = tail_size / records.smallest_window_size(raw.recording, header.recipe)
+    check_sources(raw, reduced.progress, windows)
     if reduced.is_tail_beyond(longest_step(reduced.progress)) { fail Problem.results_ahead }
 
     reduced.drop_tail()

@@ -8,6 +8,9 @@ pub type Megahertz = Int where 1 <= it <= 0xffff
 pub data Search { sweep: Sweep, first_mhz: Megahertz, last_mhz: Megahertz }
   where first_mhz != last_mhz
 
+// A frame in which some track that hits arrives. `sweep` is the smallest one with the best score.
+pub data Arrival { frame: Int, sweep: u16, score: u16, longest_sweep: u16 }
+
 // How many frames after the highest frequency a pulse of this sweep reaches the channel.
 pub fn Search.delay(self, channels: ChannelCount, channel: Size, sweep: Sweep) -> Int {
   require channel < channels
