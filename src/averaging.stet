@@ -18,12 +18,13 @@ pub data Window {
   bursts: List<Int>,
 }
 
-// The raw frames that averaging some frames depends on.
+// The raw frames that averaging and searching some frames depend on.
 pub data Sources { nearby: Span, first_calibration: Int, last_calibration: Int }
 
 pub fn sources(recording: Recording, recipe: Recipe, frames: Span) -> Sources {
+  tracked = Span { ..frames, end: frames.end + recipe.longest_sweep() }
   Sources {
-    nearby: recording.around(frames, recipe.neighbors),
+    nearby: recording.around(tracked, recipe.neighbors),
     first_calibration: recording.calibration_before(frames.start),
     last_calibration: recording.calibration_after(frames.end - 1),
   }
@@ -156,13 +157,13 @@ fn average_window(recording: Recording, recipe: Recipe, frames: Span, inputs: In
   Window { frames, averages: totals.map(total => total.average(recording)), bursts }
 }
 
-fn is_burst(recipe: Recipe, rejected: [Bool]) -> Bool {
+pub fn is_burst(recipe: Recipe, rejected: [Bool]) -> Bool {
   100 * rejected.count(is_rejected => is_rejected) >= recipe.burst * rejected.size
 }
 
 // Returns, for each channel, whether the frame's sample stands out from at least half of its
 // neighbors.
-fn find_interference(
+pub fn find_interference(
   recording: Recording,
   recipe: Recipe,
   frame: Int,

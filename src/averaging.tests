@@ -1,24 +1,14 @@
 import ./fixtures { Night }
 import ./model
 
-fn spectra_of(night: Night, frames: Span) -> Spectra {
-  recording = night.recording
-  stored = night.raw_bytes()
-  Spectra.decode(
-    recording,
-    frames,
-    stored[recording.offset_of(frames.start)..recording.offset_of(frames.end)],
-  )
-}
-
 // Averages some frames, given nothing but their sources.
 fn average_part(night: Night, recipe: Recipe, frames: Span) -> List<Window> {
   Sources { nearby, first_calibration: first, last_calibration: last } =
     sources(night.recording, recipe, frames)
   average(night.recording, recipe, frames, Inputs {
-    nearby: spectra_of(night, nearby),
-    first_calibration: spectra_of(night, Span { start: first, end: first + 1 }),
-    last_calibration: spectra_of(night, Span { start: last, end: last + 1 }),
+    nearby: night.spectra_of(nearby),
+    first_calibration: night.spectra_of(Span { start: first, end: first + 1 }),
+    last_calibration: night.spectra_of(Span { start: last, end: last + 1 }),
   })
 }
 

@@ -6,7 +6,10 @@ import system { Disk }
 import ./medium { Medium }
 import ./recipe { Recipe }
 import ./recording { Recording, encode_frame, frames_offset }
+import ./search { Search }
+import ./span { Span }
 import ./sparse { Sparse, Target }
+import ./spectra { Spectra }
 
 // A whole recording in memory, with a spectrum for each frame.
 pub data Night { recording: Recording, spectra: List<List<u16>> }
@@ -22,6 +25,11 @@ pub fn Night.raw_bytes(self) -> List<u8> {
   stored.grow_to(frames_offset, 0)
   for frame, spectrum in @spectra { stored.extend(encode_frame(frame, spectrum)) }
   stored
+}
+
+pub fn Night.spectra_of(self, frames: Span) -> Spectra {
+  stored = @raw_bytes()[@recording.offset_of(frames.start)..@recording.offset_of(frames.end)]
+  Spectra.decode(@recording, frames, stored)
 }
 
 // A small night and a recipe for it. The sizes are close enough that windows, neighbors, margins
@@ -44,6 +52,28 @@ pub fn random_case(seed: Int) -> (Night, Recipe) {
   }
 
   (Night.of(rng.between(2, 20), spectra), recipe)
+}
+
+// The same with a search, and enough spikes that its pulses touch and overlap in every way.
+pub fn random_search(seed: Int) -> (Night, Recipe) {
+  (plain, recipe) = random_case(seed)
+  var rng = random.stream(seed, 2), night = plain
+  density = [0.0, 0.05, 0.2][rng.below(3)]
+  for edit spectrum in night.spectra {
+    for edit sample in spectrum {
+      if rng.chance(density) { sample = 900 }
+    }
+  }
+
+  ends = [1, 2, 3, 856, 1712, 65535]
+  first = rng.below(6)
+  search = Search {
+    sweep: rng.between(1, 12),
+    first_mhz: ends[first],
+    last_mhz: ends[(first + 1 + rng.below(5)) % 6],
+  }
+
+  (night, Recipe { ..recipe, burst: [1, 40, 51, 67, 100][rng.below(5)], search })
 }
 
 // Frame 13 is a burst. Each frame is about half a block, so there's room for holes on both sides.

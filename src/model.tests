@@ -3,6 +3,7 @@ import ./averaging { Average, Window }
 import ./fixtures { Night }
 import ./recipe { Recipe }
 import ./recording { Recording }
+import ./search { Arrival, Search }
 import ./span { Span }
 
 fn all_frames(recording: Recording) -> List<Int> {
@@ -47,8 +48,68 @@ fn average(night: Night, recipe: Recipe, frames: [Int], channel: Int) -> Average
   Average { millikelvin: u32(millikelvin), samples: u16(samples) }
 }
 
+fn is_burst(night: Night, recipe: Recipe, frame: Int) -> Bool {
+  channels = List.filled_by(night.recording.channels, channel => channel)
+  rejected = channels.count(channel => is_rejected(night, recipe, frame, channel))
+  100 * rejected / channels.size >= recipe.burst
+}
+
+fn delay(search: Search, channels: Int, channel: Int, sweep: Int) -> Int {
+  if channels == 1 { return 0 }
+
+  // Each is a frequency's square, times (channels - 1)². With so few channels, it all fits.
+  square_at = List.filled_by(channels, index => {
+    (search.first_mhz * (channels - 1) + (search.last_mhz - search.first_mhz) * index).pow(2)
+  })
+
+  own = i128(square_at[channel])
+  low = i128(min(square_at[0], square_at[channels - 1]))
+  high = i128(max(square_at[0], square_at[channels - 1]))
+
+  // 1/a - 1/b is (b - a) / ab.
+  rounded = ((high - own) * sweep).mul_div(low * high, own * high * (high - low), :half_even)
+  Int(rounded else panic("it fits"))
+}
+
+pub data Hit { frame: Int, sweep: Int, score: Int }
+
+// Returns every track that hits, by arrival and then by sweep.
+pub fn hits(night: Night, recipe: Recipe) -> List<Hit> {
+  search = recipe.search else return []
+  channels = List.filled_by(night.recording.channels, channel => channel)
+  var counted = Set<(Int, Int)>(), found = List<Hit>()
+  for frame in sky_frames(night.recording).filter(frame => not is_burst(night, recipe, frame)) {
+    for channel in channels {
+      if is_rejected(night, recipe, frame, channel) { counted.add((frame, channel)) }
+    }
+  }
+
+  for frame in all_frames(night.recording) {
+    for sweep in 1..=search.sweep {
+      score = channels.count(channel => {
+        counted.has((frame + delay(search, channels.size, channel, sweep), channel))
+      })
+
+      if 100 * score / channels.size >= recipe.burst { found.push(Hit { frame, sweep, score }) }
+    }
+  }
+
+  found
+}
+
+fn best(hits: [Hit]) -> Hit { hits.sorted_by(hit => (-hit.score, hit.frame, hit.sweep))[0] }
+
+fn arrivals(hits: [Hit]) -> List<Arrival> {
+  hits.chunks_by(hit => hit.frame).map(together => {
+    Hit { frame, sweep, score } = best(together)
+    longest_sweep = u16(together[together.size - 1].sweep)
+    Arrival { frame, sweep: u16(sweep), score: u16(score), longest_sweep }
+  })
+}
+
 pub fn windows(night: Night, recipe: Recipe) -> List<Window> {
   channels = List.filled_by(night.recording.channels, channel => channel)
+  arrived = arrivals(hits(night, recipe))
   var found = List<Window>()
   for start in 0..night.recording.frames by recipe.window {
     end = min(start + recipe.window, night.recording.frames)
@@ -56,10 +117,8 @@ pub fn windows(night: Night, recipe: Recipe) -> List<Window> {
     found.push(Window {
       frames: Span { start, end },
       averages: channels.map(channel => average(night, recipe, sky, channel)),
-      bursts: sky.filter(frame => {
-        rejected = channels.count(channel => is_rejected(night, recipe, frame, channel))
-        100 * rejected / channels.size >= recipe.burst
-      }),
+      arrivals: recipe.search.map(_ => arrived.filter(arrival => start <= arrival.frame < end)),
+      bursts: sky.filter(frame => is_burst(night, recipe, frame)),
     })
   }
 

@@ -22,6 +22,8 @@ pub Recipe is cli.Cli { skip search }
 
 pub fn Recipe.has_search(self) -> Bool { @search is not none }
 
+pub fn Recipe.longest_sweep(self) -> Int { @search?.sweep else 0 }
+
 pub Recipe is Shown {
   fn text(self) -> LogLine {
     rejection: LogLine = "--neighbors {@neighbors} --threshold {@threshold}"
