@@ -18,6 +18,8 @@ pub data Window {
   bursts: List<Int>,
 }
 
+pub fn Window.found_arrivals(self) -> [Arrival] { @arrivals else [] }
+
 // The raw frames that averaging and searching some frames depend on.
 pub data Sources { nearby: Span, first_calibration: Int, last_calibration: Int }
 

@@ -92,7 +92,12 @@ pub spec fn fits(record: Record, channels: Int, is_searched: Bool) -> Bool {
 }
 
 // What a run needs to know of the records that have been written.
-pub spec data Findings { averaged: Int = 0, bursts: List<Int> = [], is_finished: Bool = false }
+pub spec data Findings {
+  averaged: Int = 0,
+  bursts: List<Int> = [],
+  arrivals: List<Arrival> = [],
+  is_finished: Bool = false,
+}
 
 spec fn after_record(found: Findings, stored: [u8], channels: Int, is_searched: Bool) -> Findings {
   if stored.size < 12 { return found }
@@ -101,9 +106,16 @@ spec fn after_record(found: Findings, stored: [u8], channels: Int, is_searched: 
 
   body = stored[8..stored.size - 4]
   averages_end = 8 + 6 * channels
-  first = averages_end + if is_searched { 2 + 10 * u16_at(body, averages_end) } else { 0 }
+  count = if is_searched { u16_at(body, averages_end) } else { 0 }
+  arrivals = range_list(0, count).map(index => arrival_at(body, averages_end + 2 + 10 * index))
+  first = averages_end + if is_searched { 2 + 10 * count } else { 0 }
   bursts = range_list(0, (body.size - first) / 4).map(index => u32_at(body, first + 4 * index))
-  Findings { ..found, averaged: u32_at(body, 4), bursts: found.bursts + bursts }
+  Findings {
+    ..found,
+    averaged: u32_at(body, 4),
+    bursts: found.bursts + bursts,
+    arrivals: found.arrivals + arrivals,
+  }
 }
 
 // Reads records from their bytes alone. Returns none if the last one is cut short.
@@ -129,6 +141,7 @@ pub spec fn Findings.and_then(self, record: Record) -> Findings {
       ..self,
       averaged: window.frames.end,
       bursts: @bursts + window.bursts,
+      arrivals: @arrivals + window.found_arrivals(),
     }
     :survivor(_) => self
     :done => Findings { ..self, is_finished: true }

@@ -1,7 +1,8 @@
 import ./averaging { Window }
 import ./recipe { Recipe }
 import ./recording { Recording }
-import ./span { Span }
+import ./search { Arrival }
+import ./span { Span, are_apart, covers }
 
 // What a reduction's windows have covered and found so far.
 pub type Progress {
@@ -9,10 +10,27 @@ pub type Progress {
   pub readonly recipe: Recipe,
   pub readonly averaged: Size = 0,  // Every frame before this one is in a finished window.
   pub readonly bursts: List<Int> = [],
+  pub readonly arrivals: List<Arrival> = [],
+  pub readonly events: List<Span> = [],  // The runs of frames that are in bursts or pulses.
 }
   claim @averaged <= @recording.frames
   claim @bursts.is_sorted()
   claim every burst in @bursts { 0 <= burst < @averaged }
+  claim are_apart(@events)
+  claim every event in @events {
+    0 <= event.start < @averaged and event.end <= @recording.frames
+  }
+  claim every frame in 0..@recording.frames {
+    covers(@events, frame) == is_eventful(@bursts, @arrivals, frame)
+  }
+
+// Whether the frame is a burst or in a pulse. A pulse's arrival frames are consecutive, so its span
+// is just the frames from each of them through its longest sweep.
+pub spec fn is_eventful(bursts: [Int], arrivals: [Arrival], frame: Int) -> Bool {
+  bursts.has(frame) or any arrival in arrivals {
+    arrival.frame <= frame <= arrival.frame + arrival.longest_sweep
+  }
+}
 
 pub fn Progress.new(recording: Recording, recipe: Recipe) -> Progress {
   Progress { recording, recipe }
@@ -26,9 +44,17 @@ pub fn Progress.next_frames(self, windows: Int) -> Span {
 }
 
 pub fn Progress.is_followed_by(self, window: Window) -> Bool {
+  arrivals = window.found_arrivals()
   @averaged == window.frames.start < window.frames.end <= @recording.frames
     and window.bursts.is_sorted()
     and window.bursts.all(burst => window.frames.has(burst))
+    and arrivals.all(arrival => window.frames.has(arrival.frame) and @could_find(arrival))
+    and every index in 1..arrivals.size { arrivals[index - 1].frame < arrivals[index].frame }
+}
+
+fn Progress.could_find(self, arrival: Arrival) -> Bool {
+  1 <= arrival.sweep <= arrival.longest_sweep <= @recipe.longest_sweep()
+    and @recipe.hit_score(@recording.channels) <= arrival.score <= @recording.channels
 }
 
 // Whether `later` can come of adding windows to this.
@@ -36,16 +62,43 @@ pub spec fn Progress.leads_to(self, later: Progress) -> Bool {
   later.recording == @recording
     and later.recipe == @recipe
     and later.averaged >= @averaged
-    and @bursts.is_prefix_of(later.bursts)
-    and every index in @bursts.size..later.bursts.size { later.bursts[index] >= @averaged }
+    and grows_from(@events, later.events, @averaged)
+}
+
+// Whether the events have only grown and been added to, and only from this frame on.
+spec fn grows_from(earlier: [Span], later: [Span], frame: Int) -> Bool {
+  earlier.size <= later.size and every index, event in later {
+    if index < earlier.size {
+      event.start == earlier[index].start
+        and (event.end == earlier[index].end or frame <= earlier[index].end < event.end)
+    } else {
+      event.start >= frame
+    }
+  }
 }
 
 pub fn Progress.add(edit self, window: Window) {
   require @is_followed_by(window)
 
-  // No burst is forgotten.
+  // No burst or arrival is forgotten.
   claim @bursts == old @bursts + window.bursts and @averaged == window.frames.end
+  claim @arrivals == old @arrivals + window.found_arrivals()
+  claim (old self).leads_to(self)
+
+  found = window.bursts.map(burst => Span { start: burst, end: burst + 1 })
+    + window.found_arrivals().map(arrival => arrival.frames(@recording))
+  for frames in found.sorted_by(frames => frames.start) { add_event(edit @events, frames) }
 
   @bursts.extend(window.bursts)
+  @arrivals.extend(window.found_arrivals())
   @averaged = window.frames.end
+}
+
+// The frames mustn't start before the last event does.
+fn add_event(edit events: List<Span>, frames: Span) {
+  if edit events.last() is some(last) and frames.start <= last.end {
+    last.end = max(last.end, frames.end)
+  } else {
+    events.push(frames)
+  }
 }

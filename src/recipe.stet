@@ -1,4 +1,5 @@
 import cli
+import ./recording { ChannelCount }
 import ./search { Search }
 
 pub type WindowSize = Int where 1 <= it <= 0xffff
@@ -23,6 +24,11 @@ pub Recipe is cli.Cli { skip search }
 pub fn Recipe.has_search(self) -> Bool { @search is not none }
 
 pub fn Recipe.longest_sweep(self) -> Int { @search?.sweep else 0 }
+
+// The lowest score with which a track hits.
+pub fn Recipe.hit_score(self, channels: ChannelCount) -> u16 {
+  u16((@burst * channels).ceil_div(100))
+}
 
 pub Recipe is Shown {
   fn text(self) -> LogLine {

@@ -65,7 +65,7 @@ pub fn read_records<E>(file: io.File, header: Header, visit: fn(Record) fails E)
     offset += stored.size
   }
 
-  // The bursts and the options fix all the rest.
+  // The bursts, the pulses and the options fix all the rest.
   for expected in closing_records(survivors.between(header.recording, retention.holes(progress))) {
     if offset >= size { fail Problem.unfinished }
 
@@ -98,6 +98,7 @@ pub type Writer {
     == Findings {
       averaged: @progress.averaged,
       bursts: @progress.bursts,
+      arrivals: @progress.arrivals,
       is_finished: @is_finished,
     }
 
@@ -118,7 +119,8 @@ pub fn Writer.header(self) -> Header {
   Header { recording: @progress.recording, recipe: @progress.recipe }
 }
 
-// A run that has reloaded a checkpoint's bytes has every burst that the run which saved it had.
+// A run that has reloaded a checkpoint's bytes has every burst and arrival that the run which saved
+// it had.
 pub proof fn bytes_fix_progress(saver: Writer, resumed: Writer) {
   require resumed.contents == saver.contents
 
@@ -345,7 +347,7 @@ fn Writer.note(edit self, record: Record, stored: [u8]) {
   @contents = proof_only(@contents + stored)
   @written.extend(stored)
   match record {
-    // allow(slow-guard): it only looks at the new window's bursts
+    // allow(slow-guard): it only looks at the new window's bursts and arrivals
     :window(window) => @progress.add(window)
     :survivor(_) => {}
     :done => @is_finished = true

@@ -1,10 +1,10 @@
 // Decides which bytes of the raw file can be freed.
 //
-// The frames around each burst are held, and so are those around all that isn't averaged yet. A
-// *gap* is what lies between two held stretches: gap i comes just before burst i, and the last one
-// comes after every burst. A gap can be freed, apart from the calibrations that its two neighbors
-// use.
-import ./progress { Progress }
+// An *event* is a run of frames that are in bursts or pulses. The frames around each event are
+// held, and so are those around all that isn't averaged yet. A *gap* is what lies between two held
+// stretches: gap i comes just before event i, and the last one comes after every event. A gap can
+// be freed, apart from the calibrations that its two neighbors use.
+import ./progress { Progress, is_eventful }
 import ./recording { Recording, block_size, frames_offset }
 import ./span { Span, are_apart, covers }
 
@@ -25,9 +25,14 @@ spec fn burst_needs(progress: Progress, burst: Int, frame: Int) -> Bool {
   is_near(frame, burst, margin) or calibrates(progress.recording, frame, burst, margin)
 }
 
-// Any frame that isn't averaged yet may turn out to be a burst.
+// Each frame of a pulse is kept as a burst is. Any frame that isn't averaged yet may turn out to be
+// a burst, or to be in a pulse.
 pub spec fn is_spare(progress: Progress, frame: Int) -> Bool {
-  every burst in progress.bursts { not burst_needs(progress, burst, frame) }
+  every kept in 0..progress.recording.frames {
+    if is_eventful(progress.bursts, progress.arrivals, kept) {
+      not burst_needs(progress, kept, frame)
+    }
+  }
     and every pending in progress.averaged..progress.recording.frames {
       not average_needs(progress, pending, frame) and not burst_needs(progress, pending, frame)
     }
@@ -38,6 +43,9 @@ pub proof fn stays_spare(earlier: Progress, later: Progress, frame: Int) {
   require later.recording == earlier.recording, later.recipe == earlier.recipe
   require later.averaged >= earlier.averaged
   require every burst in later.bursts { earlier.bursts.has(burst) or burst >= earlier.averaged }
+  require every arrival in later.arrivals {
+    earlier.arrivals.has(arrival) or arrival.frame >= earlier.averaged
+  }
 
   claim if is_spare(earlier, frame) { is_spare(later, frame) }
 }
@@ -53,13 +61,19 @@ pub spec fn may_free(progress: Progress, bytes: Span) -> Bool {
     }
 }
 
+spec fn event_needs(progress: Progress, event: Span, frame: Int) -> Bool {
+  period = progress.recording.period
+  reach = progress.recipe.margin + if frame % period == 0 { period - 1 } else { 0 }
+  event.start - reach <= frame < event.end + reach
+}
+
 // Exactly which frames are let go of. Until the end, it's a little stricter than `is_spare`, since
 // it also holds the calibration before the first neighbor.
 spec fn is_released(progress: Progress, frame: Int) -> Bool {
   period = progress.recording.period
   0 <= frame < frontier(progress)
     and (progress.is_complete() or frame % period != 0 or frame + period <= frontier(progress))
-    and every burst in progress.bursts { not burst_needs(progress, burst, frame) }
+    and every event in progress.events { not event_needs(progress, event, frame) }
 }
 
 spec fn are_released(progress: Progress, frames: Span) -> Bool {
@@ -87,7 +101,7 @@ pub spec fn is_freed(progress: Progress, offset: Size) -> Bool {
 
 // Whether this byte is in this gap or a later one, if it's in any.
 spec fn is_from_gap(progress: Progress, index: Int, offset: Size) -> Bool {
-  block_frames(progress.recording, offset).start > burst_before(progress, index)
+  block_frames(progress.recording, offset).start > event_before(progress, index)
 }
 
 // No later window takes back a hole, so the map never lists what an earlier step or run freed. And
@@ -113,9 +127,9 @@ proof fn closed_gaps_are_final(earlier: Progress, later: Progress, offset: Size)
   frames = block_frames(later.recording, offset)
   index = first_open_gap(earlier)
   if is_freed(later, offset) and not is_from_gap(later, index, offset) {
-    // The block ends before this burst's margin, which had already been passed.
-    burst = earlier.bursts[index - 1]
-    prove not is_released(later, max(frames.start, burst - later.recipe.margin))
+    // The block ends before this event's margin, which had already been passed.
+    event = earlier.events[index - 1]
+    prove not is_released(later, max(frames.start, event.start - later.recipe.margin))
   }
 }
 
@@ -134,10 +148,10 @@ pub fn holes(progress: Progress, first_gap: Size = 0) -> List<Span> {
   }
 
   var found = List<Span>()
-  for index in first_gap..progress.bursts.size + 1 {
+  for index in first_gap..progress.events.size + 1 {
     invariant every hole in found {
       may_free(progress, hole)
-        and hole.end <= progress.recording.offset_of(burst_before(progress, index))
+        and hole.end <= progress.recording.offset_of(event_before(progress, index))
     }
 
     invariant every offset: Size {
@@ -153,13 +167,13 @@ pub fn holes(progress: Progress, first_gap: Size = 0) -> List<Span> {
 }
 
 fn holes_in_gap(progress: Progress, index: Size) -> List<Span> {
-  require index <= progress.bursts.size
+  require index <= progress.events.size
 
   claim are_apart(result)
   claim every hole in result {
     may_free(progress, hole)
-      and progress.recording.offset_of(burst_before(progress, index)) < hole.start
-      and hole.end <= progress.recording.offset_of(burst_before(progress, index + 1))
+      and progress.recording.offset_of(event_before(progress, index)) < hole.start
+      and hole.end <= progress.recording.offset_of(event_before(progress, index + 1))
   }
 
   claim every offset: Size {
@@ -177,12 +191,12 @@ fn holes_in_gap(progress: Progress, index: Size) -> List<Span> {
     .filter(hole => not hole.is_empty())
 }
 
-// The first gap follows no burst, and no gap follows the last.
-spec fn burst_before(progress: Progress, index: Int) -> Int {
+// Where the event before this gap starts. The first gap follows none, and no gap follows the last.
+spec fn event_before(progress: Progress, index: Int) -> Int {
   if index == 0 {
     -1
   } else {
-    progress.bursts.get(index - 1) else progress.recording.frames
+    progress.events.get(index - 1)?.start else progress.recording.frames
   }
 }
 
@@ -198,11 +212,12 @@ spec fn any_contains(runs: [Span], frames: Span) -> Bool {
 
 // Later windows can't change the gaps before this one.
 pub fn first_open_gap(progress: Progress) -> Size {
-  claim result <= progress.bursts.size
-  claim result == 0 or progress.bursts[result - 1] - progress.recipe.margin <= frontier(progress)
+  claim result <= progress.events.size
+  claim result == 0
+    or progress.events[result - 1].start - progress.recipe.margin <= frontier(progress)
 
   held_from = frontier(progress)
-  progress.bursts.partition_point(burst => burst - progress.recipe.margin <= held_from)
+  progress.events.partition_point(event => event.start - progress.recipe.margin <= held_from)
 }
 
 // Where the stretch that's held for unfinished work begins. It's negative at first.
@@ -213,15 +228,15 @@ fn frontier(progress: Progress) -> Int {
 }
 
 fn gap_at(progress: Progress, index: Size) -> Span {
-  require index <= progress.bursts.size
+  require index <= progress.events.size
 
   var gap = Span { start: 0, end: frontier(progress) }
   if index > 0 {
-    gap.start = progress.bursts[index - 1] + progress.recipe.margin + 1
+    gap.start = progress.events[index - 1].end + progress.recipe.margin
   }
 
-  if index < progress.bursts.size {
-    gap.end = min(gap.end, progress.bursts[index] - progress.recipe.margin)
+  if index < progress.events.size {
+    gap.end = min(gap.end, progress.events[index].start - progress.recipe.margin)
   }
 
   gap
@@ -229,7 +244,7 @@ fn gap_at(progress: Progress, index: Size) -> Span {
 
 // Returns the runs of spare frames in one gap. Some may be empty.
 fn spare_runs(progress: Progress, index: Size) -> List<Span> {
-  require index <= progress.bursts.size
+  require index <= progress.events.size
   claim every run in result {
     0 <= run.start <= run.end <= progress.recording.frames
       and every frame in run.start..run.end { is_spare(progress, frame) }
@@ -237,14 +252,14 @@ fn spare_runs(progress: Progress, index: Size) -> List<Span> {
 
   claim are_in_order(result)
   claim every run in result {
-    burst_before(progress, index) < run.start
-      and run.end <= burst_before(progress, index + 1)
+    event_before(progress, index) < run.start
+      and run.end <= event_before(progress, index + 1)
       and every frame in run.start..run.end { is_released(progress, frame) }
   }
 
   claim every frames: Span {
     if are_released(progress, frames)
-        and burst_before(progress, index) < frames.start <= burst_before(progress, index + 1) {
+        and event_before(progress, index) < frames.start <= event_before(progress, index + 1) {
       any_contains(result, frames)
     }
   }

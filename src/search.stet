@@ -1,5 +1,6 @@
 // How a pulse sweeps down the band.
-import ./recording { ChannelCount }
+import ./recording { ChannelCount, Recording }
+import ./span { Span }
 
 pub type Sweep = Int where 1 <= it <= 4096
 pub type Megahertz = Int where 1 <= it <= 0xffff
@@ -10,6 +11,11 @@ pub data Search { sweep: Sweep, first_mhz: Megahertz, last_mhz: Megahertz }
 
 // A frame in which some track that hits arrives. `sweep` is the smallest one with the best score.
 pub data Arrival { frame: Int, sweep: u16, score: u16, longest_sweep: u16 }
+
+// The frames that its hits sweep through.
+pub fn Arrival.frames(self, recording: Recording) -> Span {
+  Span { start: @frame, end: min(@frame + @longest_sweep + 1, recording.frames) }
+}
 
 // How many frames after the highest frequency a pulse of this sweep reaches the channel.
 pub fn Search.delay(self, channels: ChannelCount, channel: Size, sweep: Sweep) -> Int {

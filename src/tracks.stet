@@ -38,7 +38,7 @@ pub fn Tracks.search(
   batches = frames.size().ceil_div(lanes)
   reach = Span { start: frames.start, end: min(frames.end + @delays.size, recording.frames) }
   marks = mark_samples(recording, recipe, reach, batches * lanes + @delays.size, nearby)
-  enough = u16((recipe.burst * recording.channels).ceil_div(100))
+  enough = recipe.hit_score(recording.channels)
   outcomes =
     parallel.filled_by(batches, batch => best_tracks(@scores(marks, batch * lanes), enough))
 
