@@ -82,6 +82,19 @@ pub fn night_with_burst() -> Night {
   Night.of(9, levels.map(level => List.filled(1000, level)))
 }
 
+// With `pulse_search`, this has a pulse that arrives in frames 11 and 12, and ends with frame 18.
+// Each frame has a seventh of it.
+pub fn night_with_pulse() -> Night {
+  var spectra = List.filled_by(34, frame => List.filled(700, u16(100 + frame)))
+  for channel in 0..700 {
+    spectra[11 + channel % 2 + pulse_search.delay(700, channel, 6)][channel] = 900
+  }
+
+  Night.of(9, spectra)
+}
+
+pub const pulse_search = Search { sweep: 6, first_mhz: 1001, last_mhz: 1000 }
+
 // Everything is on a disk.
 pub data FakeMedium {}
 

@@ -17,7 +17,7 @@ claim never uses Sparse except [reducer.reduce]
 // Averages a telescope's recording, and frees the raw file's space as it goes.
 type Command =
   // average RAW into REDUCED, destroying most of RAW
-  | reduce(raw: cli.File, reduced: cli.File, Recipe, Consent)
+  | reduce(raw: cli.File, reduced: cli.File, Recipe, Dispersion, Consent)
   | averages(reduced: cli.File)  // print the averages
   | bursts(reduced: cli.File)  // print the frames that have bursts
   | map(reduced: cli.File)  // print what survives of the raw file
@@ -64,22 +64,25 @@ fn Simulation.recording(self) -> Recording {
 }
 
 fn print_summary(summary: Summary) {
-  Summary { frames, bursts, raw_bytes, kept_bytes, reduced_bytes } = summary
+  Summary { frames, bursts, pulses, raw_bytes, kept_bytes, reduced_bytes } = summary
   Console.print("frames: {frames.with_commas()}, with a burst in {bursts.with_commas()}")
+  if pulses is some(count) { Console.print("pulses: {count.with_commas()}") }
   Console.print("raw bytes kept: {kept_bytes.with_commas()} of {raw_bytes.with_commas()}")
   Console.print("reduced bytes: {reduced_bytes.with_commas()}")
 }
 
 fn run(command: Command) {
   claim before reducer.reduce(_, _, _, may_start_over) {
-    command is :reduce(_, _, _, consent) and may_start_over == consent.start_over
+    command is :reduce(_, _, _, _, consent) and may_start_over == consent.start_over
   }
 
   claim before simulator.save(_, _, _) { command is :simulate(_, _, _) }
 
   match command {
-    :reduce(raw, reduced, recipe, consent) =>
+    :reduce(raw, reduced, options, dispersion, consent) => {
+      recipe = Recipe { ..options, search: dispersion.search() }
       print_summary(reducer.reduce(raw.path(), reduced.path(), recipe, consent.start_over))
+    }
     :averages(reduced) => reports.print_averages(reduced.path())
     :bursts(reduced) => reports.print_bursts(reduced.path())
     :map(reduced) => reports.print_map(reduced.path())

@@ -119,7 +119,8 @@ test "a search's options come all together, in range, and with two different fre
 
   with_raw(three_frames(), () => {
     expect run_command("simulate new {options}").exit_code == 2
-    expect read_file_bytes("new") is none
+    expect run_command("reduce raw new {options}").exit_code == 2
+    expect read_file_bytes("new") is none and contents("raw") == three_frames().raw_bytes()
   })
 }
 
@@ -764,5 +765,96 @@ test "a whole run matches the model" (seed: Int) {
       temperature = if average.samples > 0 { "{average.millikelvin}" } else { "" }
       "{window.frames.start},{window.frames.end},{channel},{average.samples},{temperature}"
     }))
+  })
+}
+
+const searching = "{small_steps} --burst 45 --sweep 6 --first-mhz 1001 --last-mhz 1000"
+
+test "a search keeps a pulse that no one frame has enough of, and leaves the averages alone" {
+  with_raw(fixtures.night_with_pulse(), () => {
+    write_file("plain.raw", contents("raw"))
+    expect run_command("reduce plain.raw plain {small_steps} --burst 45").exit_code == 0
+    expect run_command("frames plain.raw 10 20").stderr.contains("was freed")
+
+    expect run_command("reduce raw out {searching}").stdout
+      .starts_with("frames: 34, with a burst in 0\npulses: 1\nraw bytes kept: ")
+    for frames in ["9 20", "27 28"] { expect run_command("frames raw {frames}").exit_code == 0 }
+    expect run_command("frames raw 3 4").stderr.contains("was freed")
+    expect rows("averages out") == rows("averages plain")
+  })
+}
+
+test "wherever a search was killed, its pulse is safe and the same command gives the same files" {
+  set_time_limit(120s)
+  night = fixtures.night_with_pulse()
+  (start, end) = (night.recording.offset_of(9), night.recording.offset_of(20))
+  with_raw(night, () => {
+    write_file("calm.raw", contents("raw"))
+    calm = run_command("reduce calm.raw calm.out {searching}")
+
+    reduce = "reduce raw out {searching}"
+    operation = each(1..=operation_limit)
+    (_, killed) =
+      sim.pause_at_file_operation(operation, 1m, () => run_command(reduce), run => sim.kill(run))
+    expect operation < operation_limit or killed is none
+    expect contents("raw")[start..end] == night.raw_bytes()[start..end]
+
+    expect run_command(reduce) == calm and calm.exit_code == 0
+    expect contents("out") == contents("calm.out") and contents("raw") == contents("calm.raw")
+  })
+}
+
+test "after any power cut or disk failure, a second search gives the same files" {
+  with_raw(fixtures.night_with_pulse(), () => {
+    write_file("calm.raw", contents("raw"))
+    calm = run_command("reduce calm.raw calm.out {searching}")
+
+    simulate(() => { _ = run_command("reduce raw out {searching}") })
+
+    expect run_command("reduce raw out {searching}") == calm and calm.exit_code == 0
+    power_loss()
+    expect contents("out") == contents("calm.out") and contents("raw") == contents("calm.raw")
+  })
+}
+
+test "a reduction only resumes with the search that it began with, or with none" {
+  searches = [
+    "",
+    " --sweep 6 --first-mhz 1001 --last-mhz 1000",
+    " --sweep 7 --first-mhz 1001 --last-mhz 1000",
+    " --sweep 6 --first-mhz 1002 --last-mhz 1000",
+    " --sweep 6 --first-mhz 1001 --last-mhz 999",
+  ]
+
+  (first, second) = each((0, 1), (1, 0), (1, 2), (1, 3), (1, 4))
+  options = "--window 3 --neighbors 2 --threshold 50 --burst 45 --margin 1"
+  with_raw(fixtures.night_with_pulse(), () => {
+    Sparse.is_supported = false
+    expect run_command("reduce raw out {options}{searches[first]}").exit_code == 1
+
+    Sparse.is_supported = true
+    before = (contents("raw"), contents("out"))
+    expect run_command("reduce raw out {options}{searches[second]}")
+      == refusal("this reduction was begun with {options}{searches[first]}")
+    expect (contents("raw"), contents("out")) == before
+    expect run_command("reduce raw out {options}{searches[first]}").exit_code == 0
+  })
+}
+
+test "a search doesn't drop a tail whose tracks it can no longer read" {
+  night = fixtures.night_with_pulse()
+  with_raw(night, () => {
+    write_file("copy", contents("raw"))
+    expect run_command("reduce raw out {searching}").exit_code == 0
+
+    // The first window ends with frame 2, so frame 10 is the last neighbor of its longest track.
+    flip_bit("copy", night.recording.offset_of(10) + 100)
+    stopped = refusal("frame 10 is not measurements: it was freed or is damaged")
+    expect run_command("reduce copy copy.out {searching}") == stopped
+
+    first_window = contents("out")[..60 + 4222]
+    write_file("out", first_window)
+    expect run_command("reduce copy out {searching}") == stopped
+    expect contents("out") == first_window
   })
 }

@@ -107,6 +107,19 @@ fn arrivals(hits: [Hit]) -> List<Arrival> {
   })
 }
 
+pub data Pulse { frames: Span, best: Hit }
+
+pub fn pulses(night: Night, recipe: Recipe) -> List<Pulse> {
+  found = hits(night, recipe)
+  frames = all_frames(night.recording)
+  runs = frames.split_where(frame => not found.any(hit => hit.frame == frame))
+  runs.filter(run => not run.is_empty()).map(run => {
+    own = found.filter(hit => run.has(hit.frame))
+    last = own.map(hit => hit.frame + hit.sweep).max() else panic("a run has hits")
+    Pulse { frames: Span { start: run[0], end: min(last + 1, frames.size) }, best: best(own) }
+  })
+}
+
 pub fn windows(night: Night, recipe: Recipe) -> List<Window> {
   channels = List.filled_by(night.recording.channels, channel => channel)
   arrived = arrivals(hits(night, recipe))

@@ -7,6 +7,7 @@ import ./folders
 import ./medium { Medium }
 import ./problem { Problem }
 import ./progress { Progress }
+import ./pulses
 import ./raw_file { RawFile, was_punched }
 import ./recipe { Recipe }
 import ./records { Header }
@@ -15,13 +16,21 @@ import ./retention
 import ./span { Span, are_apart, covers }
 import ./sparse { Sparse }
 import ./survivors
+import ./tracks { Tracks }
 
 // About how much raw data a full step reads. It trades memory for syncs, and never affects the
 // results. But if it's lowered, `longest_step` may refuse what an older build left behind.
 const step_bytes = 32 << 20
 
 // The whole reduction, including what earlier runs did.
-pub data Summary { frames: Int, bursts: Int, raw_bytes: Int, kept_bytes: Int, reduced_bytes: Int }
+pub data Summary {
+  frames: Int,
+  bursts: Int,
+  pulses: Int?,
+  raw_bytes: Int,
+  kept_bytes: Int,
+  reduced_bytes: Int,
+}
 
 spec fn is_reduced_file(file: io.File, raw_path: Path, reduced_path: Path) -> Bool {
   file.name == reduced_path.display() and io.is_same_file(raw_path, reduced_path) returned false
@@ -78,7 +87,7 @@ pub fn reduce(
   claim before Writer.add_windows(_, windows) { last average returned windows }
 
   // A step never adds so much that the next run would take it for another copy's.
-  claim before average(_, progress, windows) { windows <= longest_step(progress) }
+  claim before average(_, progress, windows, _) { windows <= longest_step(progress) }
 
   // No checkpoint is saved once a write or a sync has failed.
   claim before RawFile.save_checkpoint(_, _) { no_write_failed() }
@@ -124,6 +133,7 @@ pub fn reduce(
   // An earlier run may have stopped between its checkpoint and its holes.
   commit_and_free(raw, reduced, 0)
 
+  tracks = recipe.search.map(search => Tracks.new(search, recording.channels))
   var windows = 0
   while not reduced.progress.is_complete() {
     invariant reduced.name() == reduced_path.display() and reduced.header() == header
@@ -136,7 +146,7 @@ pub fn reduce(
     windows = next_step(windows, reduced.progress, reduced.free_space())
     first_gap = retention.first_open_gap(reduced.progress)
     spec earlier = reduced.progress
-    reduced.add_windows(average(raw, reduced.progress, windows))
+    reduced.add_windows(average(raw, reduced.progress, windows, tracks))
     proof retention.step_is_enough(earlier, reduced.progress)
     commit_and_free(raw, reduced, first_gap)
   }
@@ -150,6 +160,7 @@ pub fn reduce(
   Summary {
     frames: recording.frames,
     bursts: reduced.progress.bursts.size,
+    pulses: recipe.search.map(_ => pulses.of(recording, reduced.progress.arrivals).size),
     raw_bytes: recording.file_size(),
     kept_bytes: map.sum(survivor => survivor.bytes.size()),
     reduced_bytes: reduced.written.size,
@@ -350,13 +361,15 @@ fn next_step(previous: Int, progress: Progress, free_space: Int?) -> Int {
   max(windows, 1)
 }
 
-// The most windows that any run adds in one step from here.
+// The most windows that any run adds in one step from here. A search reads a sweep past each step,
+// so a full one is at least that long.
 fn longest_step(progress: Progress) -> Int {
   Progress { recording, recipe, averaged, .. } = progress
-  min(averaged / recipe.window + 1, step_bytes.ceil_div(recipe.window * recording.frame_size()))
+  frames = max(step_bytes.ceil_div(recording.frame_size()), recipe.longest_sweep())
+  min(averaged / recipe.window + 1, frames.ceil_div(recipe.window))
 }
 
-fn average(raw: RawFile, progress: Progress, windows: Int) -> List<Window> {
+fn average(raw: RawFile, progress: Progress, windows: Int, tracks: Tracks?) -> List<Window> {
   require windows >= 1, not progress.is_complete()
   proved require progress.recording == raw.recording
 
@@ -392,5 +405,10 @@ fn average(raw: RawFile, progress: Progress, windows: Int) -> List<Window> {
     last_calibration: raw.read_frame(sources.last_calibration),
   }
 
-  averaging.average(recording, recipe, frames, inputs)
+  var found = averaging.average(recording, recipe, frames, inputs)
+  if tracks is some(searched) {
+    searched.search(recording, recipe, edit found, inputs.nearby)
+  }
+
+  found
 }
