@@ -20,6 +20,7 @@ type Command =
   | reduce(raw: cli.File, reduced: cli.File, Recipe, Dispersion, Consent)
   | averages(reduced: cli.File)  // print the averages
   | bursts(reduced: cli.File)  // print the frames that have bursts
+  | pulses(reduced: cli.File)  // print the pulses that a search found
   | map(reduced: cli.File)  // print what survives of the raw file
   | frames(raw: cli.File, start: u32, end: u32)  // print the raw frames from START to before END
   | simulate(raw: cli.File, Simulation, Dispersion)  // make up a recording
@@ -85,6 +86,7 @@ fn run(command: Command) {
     }
     :averages(reduced) => reports.print_averages(reduced.path())
     :bursts(reduced) => reports.print_bursts(reduced.path())
+    :pulses(reduced) => reports.print_pulses(reduced.path())
     :map(reduced) => reports.print_map(reduced.path())
     :frames(raw, start, end) => reports.print_frames(raw.path(), Span { start, end })
     :simulate(raw, simulation, dispersion) =>

@@ -5,11 +5,13 @@ import server/scenarios {
   start_command, wait_for, write_file,
 }
 import sim
+import ./averaging { Window }
 import ./checkpoint { Checkpoint }
 import ./fixtures { FakeMedium, FakeSparse, Night }
 import ./medium { Medium }
 import ./model
 import ./records { Record }
+import ./search { Arrival }
 import ./span { Span }
 import ./sparse { Sparse }
 import ./survivors { Survivor }
@@ -856,5 +858,172 @@ test "a search doesn't drop a tail whose tracks it can no longer read" {
     write_file("out", first_window)
     expect run_command("reduce copy out {searching}") == stopped
     expect contents("out") == first_window
+  })
+}
+
+const pulses_heading = "start_frame,end_frame,frame,sweep,score\n"
+
+test "a file that wasn't searched doesn't pass for an empty sky" {
+  with_raw(three_frames(), () => {
+    write_file("searched.raw", contents("raw"))
+    expect run_command("reduce searched.raw searched {searching}").stdout.contains("\npulses: 0\n")
+    expect run_command("pulses searched") == CommandResult { stdout: pulses_heading }
+
+    expect run_command("reduce raw out").exit_code == 0
+    expect run_command("pulses out")
+      == refusal("the reduced file was made without --sweep, so it wasn't searched for pulses")
+  })
+}
+
+// Where each record of a searched file ends.
+fn record_ends(stored: [u8]) -> List<Int> {
+  var ends = List<Int>(), offset = 60
+  while offset < stored.size {
+    offset += 12 + Int(stored.load_le32(offset + 4))
+    ends.push(offset)
+  }
+
+  ends
+}
+
+test "a whole search matches the model, and any part of its file prints just the whole pulses" (
+  seed: Int,
+) {
+  (night, recipe) = fixtures.random_search(seed)
+  expected = model.pulses(night, recipe)
+  hits = model.hits(night, recipe)
+  lines = expected.map(pulse => {
+    model.Pulse { frames, best } = pulse
+    "{frames.start},{frames.end},{best.frame},{best.sweep},{best.score}\n"
+  })
+
+  with_raw(night, () => {
+    expect run_command("reduce raw out {recipe}").stdout.contains("\npulses: {expected.size}\n")
+    expect run_command("pulses out") == CommandResult { stdout: pulses_heading + lines.join("") }
+
+    stored = contents("out")
+    for records, end in ([60] + record_ends(stored)).filter(end => end < stored.size) {
+      // A pulse is whole once a later frame is known to have no hit.
+      searched = records * recipe.window
+      whole = expected.count(pulse => {
+        searched >= night.recording.frames
+          or any frame in pulse.frames.start..searched { not hits.any(hit => hit.frame == frame) }
+      })
+
+      write_file("cut", stored[..end + 9 * (records % 2)])
+      printed = run_command("pulses cut")
+      expect printed.exit_code == 1 and printed.stdout == pulses_heading + lines[..whole].join("")
+    }
+  })
+}
+
+test "a search leaves just the model's holes, and its map says so" (seed: Int) {
+  // Dead channels make the frames large enough to leave holes. It takes two spikes to make a hit.
+  (narrow, options) = fixtures.random_search(seed)
+  night = Night.of(narrow.recording.period, narrow.spectra.map(spectrum => {
+    List.filled_by(200, channel => if channel % 40 == 0 {
+      spectrum.get(channel / 40) else 0
+    } else {
+      0
+    })
+  }))
+
+  recipe = Recipe { ..options, burst: 1 }
+  var kept = model.windows(night, recipe).flat_map(window => window.bursts)
+  for pulse in model.pulses(night, recipe) {
+    for frame in pulse.frames.start..pulse.frames.end { kept.push(frame) }
+  }
+
+  needed = model.needed_frames(night.recording, recipe, night.recording.frames, kept)
+  freed = model.freed_blocks(night.recording, needed)
+  with_raw(night, () => {
+    expect run_command("reduce raw out {recipe}").exit_code == 0
+    expect contents("raw")[12288..] == eaten(night, freed)[12288..]
+    expect rows("map out") == model.map_rows(night.recording, freed)
+  })
+}
+
+// Reduces `night_with_pulse`, and gives the window of frames 9 to 11 other arrivals. Returns where
+// its record starts.
+fn forge_arrivals(arrivals: List<Arrival>) -> Int {
+  expect run_command("reduce raw out {searching}").exit_code == 0
+  stored = contents("out")
+  (start, end) = (record_ends(stored)[2], record_ends(stored)[3])
+  some(:window(window)) = Record.decode(stored[start..end], 700, true) else panic("it's a window")
+  forged = Record.window(Window { ..window, arrivals })
+  write_file("out", concat([stored[..start], forged.encode(), stored[end..]]))
+  start
+}
+
+test "arrivals that the search couldn't have found are damage" {
+  fair = Arrival { frame: 10, sweep: 2, score: 315, longest_sweep: 6 }
+  arrivals: List<Arrival> = each(
+    [fair, fair],
+    [fair, Arrival { ..fair, frame: 9 }],
+    [Arrival { ..fair, frame: 8 }],
+    [Arrival { ..fair, frame: 12 }],
+    [Arrival { ..fair, sweep: 0 }],
+    [Arrival { ..fair, longest_sweep: 1 }],
+    [Arrival { ..fair, longest_sweep: 7 }],
+    [Arrival { ..fair, score: 314 }],
+    [Arrival { ..fair, score: 701 }],
+  )
+
+  with_raw(fixtures.night_with_pulse(), () => {
+    offset = forge_arrivals(arrivals)
+    expect run_command("pulses out") == CommandResult {
+      ..refusal("the reduced file is cut short or damaged at byte {offset}"),
+      stdout: pulses_heading,
+    }
+  })
+}
+
+test "a map that other pulses gave is refused" {
+  with_raw(fixtures.night_with_pulse(), () => {
+    offset = forge_arrivals([Arrival { frame: 9, sweep: 2, score: 315, longest_sweep: 6 }])
+    printed = run_command(each("map", "averages", "bursts", "pulses") + " out")
+    expect printed.stderr.contains("damaged at byte") and not printed.stderr.contains(" {offset}\n")
+  })
+}
+
+test "a simulated pulse is found and kept" {
+  set_time_limit(120s)
+  band = "--first-mhz 856 --last-mhz 1712"
+  with_raw(three_frames(), () => {
+    expect run_command("simulate far.raw --frames 4000 --channels 64 --sweep 300 {band}")
+      == CommandResult {}
+    expect run_command("reduce far.raw far.red --sweep 400 {band}").stdout == """
+      frames: 4,000, with a burst in 0
+      pulses: 1
+      raw bytes kept: 105,344 of 572,288
+      reduced bytes: 25,940
+
+      """
+    expect rows("pulses far.red") == ["2496,2828,2501,299,64"]
+
+    slip = run_command("reduce far.raw far.red")
+    expect slip.exit_code == 1 and slip.stderr.contains("--sweep 400 {band}")
+    expect rows("map far.red") == [
+      "0,12288,,",
+      "290816,294912,1990,2018",
+      "344064,425984,2370,2954",
+      "430080,434176,2985,3013",
+      "569344,572288,3979,4000",
+    ]
+  })
+}
+
+test "a pulse in a falling band is cut off at the recording's end" {
+  search = "--sweep 60 --first-mhz 1088 --last-mhz 544"
+  with_raw(three_frames(), () => {
+    expect run_command("simulate dawn.raw --frames 2550 --channels 32 {search}") == CommandResult {}
+    expect run_command("reduce dawn.raw dawn.red --margin 0 {search}").stdout == """
+      frames: 2,550, with a burst in 0
+      pulses: 1
+      raw bytes kept: 17,672 of 206,088
+      reduced bytes: 8,774
+
+      """
+    expect rows("pulses dawn.red") == ["2500,2550,2501,59,29"]
   })
 }

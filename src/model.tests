@@ -57,17 +57,14 @@ fn is_burst(night: Night, recipe: Recipe, frame: Int) -> Bool {
 fn delay(search: Search, channels: Int, channel: Int, sweep: Int) -> Int {
   if channels == 1 { return 0 }
 
-  // Each is a frequency's square, times (channels - 1)². With so few channels, it all fits.
-  square_at = List.filled_by(channels, index => {
-    (search.first_mhz * (channels - 1) + (search.last_mhz - search.first_mhz) * index).pow(2)
-  })
+  // Each is a frequency's square, times (channels - 1)².
+  Search { first_mhz, last_mhz, .. } = search
+  own = i128((first_mhz * (channels - 1) + (last_mhz - first_mhz) * channel).pow(2))
+  low = i128((min(first_mhz, last_mhz) * (channels - 1)).pow(2))
+  high = i128((max(first_mhz, last_mhz) * (channels - 1)).pow(2))
 
-  own = i128(square_at[channel])
-  low = i128(min(square_at[0], square_at[channels - 1]))
-  high = i128(max(square_at[0], square_at[channels - 1]))
-
-  // 1/a - 1/b is (b - a) / ab.
-  rounded = ((high - own) * sweep).mul_div(low * high, own * high * (high - low), :half_even)
+  // 1/a - 1/b is (b - a) / ab, and `high` cancels.
+  rounded = ((high - own) * sweep).mul_div(low, own * (high - low), :half_even)
   Int(rounded else panic("it fits"))
 }
 

@@ -9,6 +9,7 @@ pub type Problem =
   | not_a_reduced_file
   | damaged_record(offset: Int)
   | unfinished
+  | not_searched
   | same_file
   | in_use
   | damaged_checkpoint
@@ -35,6 +36,7 @@ pub Problem is Shown {
       :not_a_reduced_file => "the reduced file has no valid header"
       :damaged_record(offset) => "the reduced file is cut short or damaged at byte {offset}"
       :unfinished => "the reduced file is unfinished, so run reduce again"
+      :not_searched => "the reduced file was made without --sweep, so it wasn't searched for pulses"
       :same_file => "the raw file and the reduced file are the same file"
       :in_use => "another program has locked the raw file or the reduced file"
       :damaged_checkpoint => "both copies of the raw file's checkpoint are damaged"

@@ -6,6 +6,11 @@ import ./span { Span }
 // `arrivals` are its consecutive arrival frames, and `frames` are all that it spans.
 pub data Pulse { arrivals: Span, frames: Span, best: Arrival }
 
+// Whether no later arrival can join it, once every frame before `searched` has been searched.
+pub fn Pulse.is_whole(self, recording: Recording, searched: Int) -> Bool {
+  @arrivals.end < searched or searched == recording.frames
+}
+
 // The arrivals have to be in order, and after those that the pulses already have.
 pub fn extend(edit pulses: List<Pulse>, recording: Recording, arrivals: [Arrival]) {
   for arrival in arrivals {

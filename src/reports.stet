@@ -1,6 +1,7 @@
 // The commands that only read. Each prints CSV.
 import io
 import ./problem { Problem }
+import ./pulses { Pulse }
 import ./raw_file { RawFile }
 import ./records { Record }
 import ./reduced_file
@@ -28,6 +29,24 @@ pub fn print_bursts(reduced_path: Path) {
   heading = "frame"
   print_table(reduced_path, heading, record => if record is :window(window) {
     for frame in window.bursts { Console.print("{frame}") }
+  })
+}
+
+pub fn print_pulses(reduced_path: Path) {
+  file = io.open(reduced_path)
+  header = reduced_file.read_header(file)
+  if not header.recipe.has_search() { fail Problem.not_searched }
+
+  Console.print("start_frame,end_frame,frame,sweep,score")
+  var unprinted = List<Pulse>()
+  reduced_file.read_records(file, header, record => if record is :window(window) {
+    pulses.extend(edit unprinted, header.recording, window.found_arrivals())
+    whole = unprinted.count(pulse => pulse.is_whole(header.recording, window.frames.end))
+    for Pulse { frames, best, .. } in unprinted[..whole] {
+      Console.print("{frames.start},{frames.end},{best.frame},{best.sweep},{best.score}")
+    }
+
+    unprinted.remove_range(0, whole)
   })
 }
 
