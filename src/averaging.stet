@@ -86,8 +86,13 @@ pub fn average(recording: Recording, recipe: Recipe, frames: Span, inputs: Input
   claim result.size > 0 and result[result.size - 1].frames.end == frames.end
   claim every index, window in result {
     window.averages.size == recording.channels
+      and window.arrivals is none
       and window.frames.start == frames.start + index * recipe.window
       and window.frames.end == min(window.frames.start + recipe.window, recording.frames)
+  }
+
+  claim result[0].frames.start == frames.start and every window in result {
+    frames.start <= window.frames.start < window.frames.end <= frames.end
   }
 
   claim every raw: List<u8> {
@@ -120,6 +125,7 @@ fn average_window(recording: Recording, recipe: Recipe, frames: Span, inputs: In
   proved require inputs.are_enough(recording, recipe, frames) and frames.size() <= recipe.window
 
   claim result.frames == frames and result.averages.size == recording.channels
+  claim result.arrivals is none
   claim every raw: List<u8> {
     if inputs.are_from(recording, raw) { is_window(recording, recipe, raw, result) }
   }

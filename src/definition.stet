@@ -3,6 +3,7 @@
 import ./averaging { Average, Window }
 import ./recipe { Recipe }
 import ./recording { Recording }
+import ./search { Arrival, Search }
 import ./span { Span }
 
 pub spec fn frame_offset(recording: Recording, frame: Int) -> Int {
@@ -151,6 +152,116 @@ pub spec fn is_window(recording: Recording, recipe: Recipe, raw: [u8], window: W
     }
 }
 
+// The whole number that's nearest to the fraction, with ties to even.
+pub spec fn nearest(numerator: Int, denominator: Int) -> Int {
+  if denominator <= 0 { return 0 }
+
+  below = numerator / denominator
+  if is_nearest(below, numerator, denominator) { below } else { below + 1 }
+}
+
+pub proof fn has_one_nearest(rounded: Int, numerator: Int, denominator: Int) {
+  require numerator >= 0, denominator > 0, is_nearest(rounded, numerator, denominator)
+
+  claim rounded == nearest(numerator, denominator)
+
+  below = numerator / denominator
+  prove below <= rounded <= below + 1
+}
+
+pub spec fn delay(search: Search, channels: Int, channel: Int, sweep: Int) -> Int {
+  opaque
+
+  if channels == 1 { return 0 }
+
+  // The channel's frequency is `scaled / steps`. Both 1/f² - 1/high² and 1/low² - 1/high² are
+  // multiplied by low² × high² × scaled², which makes them whole numbers.
+  steps = channels - 1
+  scaled = search.first_mhz * steps + (search.last_mhz - search.first_mhz) * channel
+  (low, high) = (min(search.first_mhz, search.last_mhz), max(search.first_mhz, search.last_mhz))
+  lag = low * low * high * high * steps * steps - low * low * scaled * scaled
+  whole_lag = high * high * scaled * scaled - low * low * scaled * scaled
+  nearest(sweep * lag, whole_lag)
+}
+
+// Whether the sample adds to the score of the tracks that take it.
+pub spec fn counts(
+  recording: Recording,
+  recipe: Recipe,
+  raw: [u8],
+  frame: Int,
+  channel: Int,
+) -> Bool {
+  opaque
+
+  frame < recording.frames
+    and frame % recording.period != 0
+    and not is_burst(recording, recipe, raw, frame)
+    and is_rejected(recording, recipe, raw, frame, channel)
+}
+
+pub spec fn score(recording: Recording, recipe: Recipe, raw: [u8], frame: Int, sweep: Int) -> Int {
+  opaque
+
+  search = recipe.search else return 0
+  range_list(0, recording.channels).count(channel => {
+    counts(
+      recording,
+      recipe,
+      raw,
+      frame + delay(search, recording.channels, channel, sweep),
+      channel,
+    )
+  })
+}
+
+pub spec fn hits(recording: Recording, recipe: Recipe, raw: [u8], frame: Int, sweep: Int) -> Bool {
+  100 * score(recording, recipe, raw, frame, sweep) >= recipe.burst * recording.channels
+}
+
+pub spec fn has_hit(recording: Recording, recipe: Recipe, raw: [u8], frame: Int) -> Bool {
+  opaque
+
+  recipe.search is some(search)
+    and any sweep in 1..=search.sweep { hits(recording, recipe, raw, frame, sweep) }
+}
+
+pub spec fn is_arrival(recording: Recording, recipe: Recipe, raw: [u8], arrival: Arrival) -> Bool {
+  opaque
+
+  search = recipe.search else return false
+  1 <= arrival.sweep <= search.sweep
+    and 1 <= arrival.longest_sweep <= search.sweep
+    and arrival.score == score(recording, recipe, raw, arrival.frame, arrival.sweep)
+    and hits(recording, recipe, raw, arrival.frame, arrival.longest_sweep)
+    and every sweep in 1..=search.sweep {
+      other = score(recording, recipe, raw, arrival.frame, sweep)
+      (other < arrival.score or (other == arrival.score and sweep >= arrival.sweep))
+        and (sweep <= arrival.longest_sweep
+          or not hits(recording, recipe, raw, arrival.frame, sweep))
+    }
+}
+
+pub spec fn are_arrivals(
+  recording: Recording,
+  recipe: Recipe,
+  raw: [u8],
+  frames: Span,
+  arrivals: [Arrival],
+) -> Bool {
+  arrivals.map(arrival => arrival.frame) == range_list(frames.start, frames.end)
+      .filter(frame => has_hit(recording, recipe, raw, frame))
+    and every arrival in arrivals { is_arrival(recording, recipe, raw, arrival) }
+}
+
+// Whether the window has just the arrivals that the recipe's search finds, if it has one.
+pub spec fn is_searched(recording: Recording, recipe: Recipe, raw: [u8], window: Window) -> Bool {
+  opaque
+
+  arrivals = window.arrivals else return recipe.search is none
+  recipe.search is not none and are_arrivals(recording, recipe, raw, window.frames, arrivals)
+}
+
 // The definition leaves no choice, so any two runs agree on a window.
 pub proof fn has_one_answer(
   recording: Recording,
@@ -160,7 +271,28 @@ pub proof fn has_one_answer(
   other: Window,
 ) {
   require is_window(recording, recipe, raw, one), is_window(recording, recipe, raw, other)
+  require is_searched(recording, recipe, raw, one), is_searched(recording, recipe, raw, other)
   require one.frames == other.frames
+
+  claim one == other
+
+  if one.arrivals is some(ones) and other.arrivals is some(others) {
+    prove ones.map(arrival => arrival.frame) == others.map(arrival => arrival.frame)
+    prove every index in 0..ones.size { ones[index] == others[index] } by {
+      has_one_arrival(recording, recipe, raw, ones[index], others[index])
+    }
+  }
+}
+
+proof fn has_one_arrival(
+  recording: Recording,
+  recipe: Recipe,
+  raw: [u8],
+  one: Arrival,
+  other: Arrival,
+) {
+  require is_arrival(recording, recipe, raw, one), is_arrival(recording, recipe, raw, other)
+  require one.frame == other.frame
 
   claim one == other
 }

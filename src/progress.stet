@@ -32,6 +32,16 @@ pub spec fn is_eventful(bursts: [Int], arrivals: [Arrival], frame: Int) -> Bool 
   }
 }
 
+pub proof fn findings_fix_events(one: Progress, other: Progress) {
+  require one.recording == other.recording,
+    one.bursts == other.bursts,
+    one.arrivals == other.arrivals
+
+  claim one.events == other.events
+
+  span.have_one_form(one.events, other.events, one.recording.frames)
+}
+
 pub fn Progress.new(recording: Recording, recipe: Recipe) -> Progress {
   Progress { recording, recipe }
 }
@@ -85,17 +95,83 @@ pub fn Progress.add(edit self, window: Window) {
   claim @arrivals == old @arrivals + window.found_arrivals()
   claim (old self).leads_to(self)
 
-  found = window.bursts.map(burst => Span { start: burst, end: burst + 1 })
-    + window.found_arrivals().map(arrival => arrival.frames(@recording))
-  for frames in found.sorted_by(frames => frames.start) { add_event(edit @events, frames) }
-
+  add_events(edit @events, spans_found(@recording, window), window.frames, @recording.frames)
   @bursts.extend(window.bursts)
   @arrivals.extend(window.found_arrivals())
   @averaged = window.frames.end
 }
 
-// The frames mustn't start before the last event does.
+// The frames of each of the window's bursts and arrivals, in the order that they start.
+fn spans_found(recording: Recording, window: Window) -> List<Span> {
+  proved require 0 <= window.frames.start and window.frames.end <= recording.frames
+  proved require every burst in window.bursts { window.frames.has(burst) }
+  proved require every arrival in window.found_arrivals() { window.frames.has(arrival.frame) }
+
+  claim start_in_order(result, window.frames, recording.frames)
+  claim every frame in 0..recording.frames {
+    covers(result, frame) == is_eventful(window.bursts, window.found_arrivals(), frame)
+  }
+
+  bursts = window.bursts.map(burst => Span { start: burst, end: burst + 1 })
+  pulses = window.found_arrivals().map(arrival => arrival.frames(recording))
+  prove every frame in 0..recording.frames {
+    (covers(bursts, frame) or covers(pulses, frame))
+      == is_eventful(window.bursts, window.found_arrivals(), frame)
+  }
+
+  prove every frame in 0..recording.frames {
+    (covers(bursts, frame) or covers(pulses, frame)) == covers(bursts + pulses, frame)
+  }
+
+  (bursts + pulses).sorted_by(frames => frames.start)
+}
+
+// Whether they start in order inside the window, and none is empty or goes past the limit.
+spec fn start_in_order(spans: [Span], window: Span, limit: Int) -> Bool {
+  every j, span in spans {
+    window.has(span.start)
+      and span.start < span.end <= limit
+      and every i in 0..j { spans[i].start <= span.start }
+  }
+}
+
+fn add_events(edit events: List<Span>, found: [Span], window: Span, limit: Int) {
+  proved require are_apart(events)
+    and start_in_order(found, window, limit)
+    and 0 <= window.start < window.end
+  proved require every event in events { 0 <= event.start < window.start and event.end <= limit }
+
+  claim are_apart(events) and grows_from(old events, events, window.start)
+  claim every event in events { 0 <= event.start < window.end and event.end <= limit }
+  claim every frame: Int {
+    covers(events, frame) == (covers(old events, frame) or covers(found, frame))
+  }
+
+  for done, frames in found {
+    invariant are_apart(events) and grows_from(old events, events, window.start)
+    invariant every event in events {
+      0 <= event.start < window.end
+        and event.end <= limit
+        and (done == found.size or event.start <= found[done].start)
+    }
+
+    invariant every frame: Int {
+      covers(events, frame) == (covers(old events, frame) or covers(found[..done], frame))
+    }
+
+    add_event(edit events, frames)
+  }
+}
+
 fn add_event(edit events: List<Span>, frames: Span) {
+  proved require are_apart(events) and frames.start < frames.end
+  proved require every event in events { event.start <= frames.start }
+
+  claim are_apart(events)
+  claim every frame: Int {
+    covers(events, frame) == (covers(old events, frame) or frames.has(frame))
+  }
+
   if edit events.last() is some(last) and frames.start <= last.end {
     last.end = max(last.end, frames.end)
   } else {

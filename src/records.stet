@@ -45,6 +45,10 @@ pub fn Header.encode(self) -> List<u8> {
 }
 
 pub fn Header.decode(stored: [u8]) -> Header? {
+  claim if result is some(header) {
+    stored.size == header.size() and header.recipe.has_search() == (stored[7] == '2')
+  }
+
   contents = try checksum.verified(stored)
   is_searched = contents.starts_with(search_marker)
   fields = try contents.strip_prefix(if is_searched { search_marker } else { plain_marker })

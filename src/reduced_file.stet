@@ -125,6 +125,11 @@ pub proof fn bytes_fix_progress(saver: Writer, resumed: Writer) {
   require resumed.contents == saver.contents
 
   claim resumed.progress == saver.progress and resumed.is_finished == saver.is_finished
+
+  prove resumed.header().size() == saver.header().size()
+  prove resumed.header() == saver.header()
+
+  progress.findings_fix_events(saver.progress, resumed.progress)
 }
 
 fn Writer.after_header(take file: io.File, stored: [u8]) -> Writer {

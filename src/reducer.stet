@@ -369,9 +369,15 @@ fn longest_step(progress: Progress) -> Int {
   min(averaged / recipe.window + 1, frames.ceil_div(recipe.window))
 }
 
+spec fn are_for(tracks: Tracks?, progress: Progress) -> Bool {
+  known = tracks else return progress.recipe.search is none
+  known.are_for(progress.recording, progress.recipe)
+}
+
 fn average(raw: RawFile, progress: Progress, windows: Int, tracks: Tracks?) -> List<Window> {
   require windows >= 1, not progress.is_complete()
   proved require progress.recording == raw.recording
+  proved require are_for(tracks, progress)
 
   // It never even tries to read a frame that could have been freed.
   claim before RawFile.read_frames(_, wanted) { are_all_needed(progress, wanted) }
@@ -382,6 +388,7 @@ fn average(raw: RawFile, progress: Progress, windows: Int, tracks: Tracks?) -> L
     if succeeds and io.holds(raw.name(), contents) {
       every window in result {
         definition.is_window(raw.recording, progress.recipe, contents, window)
+          and definition.is_searched(raw.recording, progress.recipe, contents, window)
       }
     }
   }
@@ -389,6 +396,7 @@ fn average(raw: RawFile, progress: Progress, windows: Int, tracks: Tracks?) -> L
   claim if succeeds {
     result.size > 0 and every index, window in result {
       window.averages.size == raw.recording.channels
+        and (window.arrivals is not none) == progress.recipe.has_search()
         and window.frames.start == progress.averaged + index * progress.recipe.window
         and window.frames.start % progress.recipe.window == 0
         and window.frames.end
@@ -406,8 +414,8 @@ fn average(raw: RawFile, progress: Progress, windows: Int, tracks: Tracks?) -> L
   }
 
   var found = averaging.average(recording, recipe, frames, inputs)
-  if tracks is some(searched) {
-    searched.search(recording, recipe, edit found, inputs.nearby)
+  if tracks is some(known) {
+    known.add_arrivals(recording, recipe, edit found, inputs.nearby)
   }
 
   found

@@ -265,6 +265,21 @@ fn spare_runs(progress: Progress, index: Size) -> List<Span> {
   }
 
   gap = gap_at(progress, index)
+  prove every frames: Span {
+    if are_released(progress, frames)
+        and event_before(progress, index) < frames.start <= event_before(progress, index + 1) {
+      gap.start <= frames.start and frames.end <= gap.end
+    }
+  } by {
+    prove is_released(progress, frames.start) and is_released(progress, frames.end - 1)
+    if index < progress.events.size {
+      prove not is_released(
+        progress,
+        max(frames.start, progress.events[index].start - progress.recipe.margin),
+      )
+    }
+  }
+
   if gap.is_empty() { [] } else { split_at_calibrations(progress.recording, gap) }
 }
 

@@ -1,4 +1,5 @@
 // How a pulse sweeps down the band.
+import ./definition
 import ./recording { ChannelCount, Recording }
 import ./span { Span }
 
@@ -21,6 +22,12 @@ pub fn Arrival.frames(self, recording: Recording) -> Span {
 pub fn Search.delay(self, channels: ChannelCount, channel: Size, sweep: Sweep) -> Int {
   require channel < channels
 
+  claim never panics
+  claim result == definition.delay(self, channels, channel, sweep)
+
+  // So a pulse's span has every sample of its tracks.
+  claim 0 <= result <= sweep
+
   if channels == 1 { return 0 }
 
   // `frequency` and `top` are in units of 1/steps MHz, which makes them whole numbers.
@@ -28,7 +35,43 @@ pub fn Search.delay(self, channels: ChannelCount, channel: Size, sweep: Sweep) -
   (low, high) = (min(@first_mhz, @last_mhz), max(@first_mhz, @last_mhz))
   frequency = i128(@first_mhz * (steps - channel) + @last_mhz * channel)
   top = i128(high * steps)
-  numerator = (top * top - frequency * frequency) * (sweep * low * low)
-  denominator = frequency * frequency * (high * high - low * low)
-  Int(numerator.div_round(denominator, :half_even) else panic("the band's ends differ"))
+  prove 1 <= low * steps <= frequency <= top < 1 << 32
+  proof squares_rise(low * steps, frequency)
+  proof squares_rise(frequency, top)
+  proof squares_rise(top, 1 << 32)
+  proof squares_rise(low + 1, high)
+  proof lag_is_within(frequency * frequency, low * low, high * high, steps * steps)
+
+  // The channel's share of the sweep is `lag / whole_lag`.
+  lag = (top * top - frequency * frequency) * (low * low)
+  whole_lag = frequency * frequency * (high * high - low * low)
+  share_of(sweep, lag, whole_lag)
+}
+
+fn share_of(sweep: Sweep, part: i128, whole: i128) -> Int {
+  require 0 <= part <= whole, 0 < whole < 1 << 100
+
+  claim never panics
+  claim 0 <= result <= sweep and result == definition.nearest(sweep * part, whole)
+
+  rounded = (sweep * part).div_round(whole, :half_even) else panic("the divisor is positive")
+  proof definition.has_one_nearest(rounded, sweep * part, whole)
+  Int(rounded)
+}
+
+proof fn squares_rise(small: Int, large: Int) {
+  require 0 <= small <= large
+
+  claim small * small <= large * large
+}
+
+// Each parameter is the square of its namesake in `Search.delay`.
+proof fn lag_is_within(frequency: Int, low: Int, high: Int, steps: Int) {
+  require 1 <= low < high < 1 << 32, 1 <= frequency <= 1 << 64
+  require low * steps <= frequency <= high * steps
+
+  claim 0 <= (high * steps - frequency) * low <= frequency * (high - low)
+  claim 0 < frequency * (high - low) < 1 << 100
+
+  prove high * (frequency - low * steps) >= 0
 }

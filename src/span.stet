@@ -17,3 +17,22 @@ pub spec fn are_apart(spans: [Span]) -> Bool {
     spans[j].start < spans[j].end and every i in 0..j { spans[i].end < spans[j].start }
   }
 }
+
+// Spans that are apart can only cover some positions in one way.
+pub proof fn have_one_form(one: [Span], other: [Span], limit: Int) {
+  require are_apart(one), every span in one { 0 <= span.start and span.end <= limit }
+  require are_apart(other), every span in other { 0 <= span.start and span.end <= limit }
+  require every position in 0..limit { covers(one, position) == covers(other, position) }
+  decreases one.size
+
+  claim one == other
+
+  if one.size > 0 { prove covers(one, one[one.size - 1].end - 1) }
+  if other.size > 0 { prove covers(other, other[other.size - 1].end - 1) }
+  if one.last() is some(a) and other.last() is some(b) {
+    prove a.end == b.end
+    prove not covers(one, a.start - 1) and not covers(other, b.start - 1)
+    prove a.start == b.start
+    have_one_form(one[..one.size - 1], other[..other.size - 1], a.start)
+  }
+}

@@ -8,7 +8,7 @@ fn search_part(night: Night, recipe: Recipe, windows: [Window]) -> List<Window> 
   nearby = night.spectra_of(averaging.sources(night.recording, recipe, frames).nearby)
   var searched = windows.map(window => Window { ..window, arrivals: none })
   Tracks.new(search, night.recording.channels)
-    .search(night.recording, recipe, edit searched, nearby)
+    .add_arrivals(night.recording, recipe, edit searched, nearby)
   searched
 }
 
