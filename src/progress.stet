@@ -1,7 +1,7 @@
 import ./averaging { Window }
 import ./recipe { Recipe }
 import ./recording { Recording }
-import ./search { Arrival }
+import ./search { Arrival, are_in_order }
 import ./span { Span, are_apart, covers }
 
 // What a reduction's windows have covered and found so far.
@@ -16,6 +16,7 @@ pub type Progress {
   claim @averaged <= @recording.frames
   claim @bursts.is_sorted()
   claim every burst in @bursts { 0 <= burst < @averaged }
+  claim are_in_order(@arrivals) and every arrival in @arrivals { arrival.frame < @averaged }
   claim are_apart(@events)
   claim every event in @events {
     0 <= event.start < @averaged and event.end <= @recording.frames

@@ -40,7 +40,8 @@ pub fn print_pulses(reduced_path: Path) {
   Console.print("start_frame,end_frame,frame,sweep,score")
   var unprinted = List<Pulse>()
   reduced_file.read_records(file, header, record => if record is :window(window) {
-    pulses.extend(edit unprinted, header.recording, window.found_arrivals())
+    for arrival in window.found_arrivals() { pulses.add(edit unprinted, header.recording, arrival) }
+
     whole = unprinted.count(pulse => pulse.is_whole(header.recording, window.frames.end))
     for Pulse { frames, best, .. } in unprinted[..whole] {
       Console.print("{frames.start},{frames.end},{best.frame},{best.sweep},{best.score}")

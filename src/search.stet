@@ -13,6 +13,12 @@ pub data Search { sweep: Sweep, first_mhz: Megahertz, last_mhz: Megahertz }
 // A frame in which some track that hits arrives. `sweep` is the smallest one with the best score.
 pub data Arrival { frame: Int, sweep: u16, score: u16, longest_sweep: u16 }
 
+pub spec fn are_in_order(arrivals: [Arrival]) -> Bool {
+  every j, arrival in arrivals {
+    every i in 0..j { arrivals[i].frame < arrival.frame }
+  }
+}
+
 // The frames that its hits sweep through.
 pub fn Arrival.frames(self, recording: Recording) -> Span {
   Span { start: @frame, end: min(@frame + @longest_sweep + 1, recording.frames) }
