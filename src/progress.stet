@@ -73,6 +73,9 @@ pub spec fn Progress.leads_to(self, later: Progress) -> Bool {
   later.recording == @recording
     and later.recipe == @recipe
     and later.averaged >= @averaged
+    and @bursts.is_prefix_of(later.bursts)
+    and (every index in @bursts.size..later.bursts.size { later.bursts[index] >= @averaged })
+    and @arrivals.is_prefix_of(later.arrivals)
     and grows_from(@events, later.events, @averaged)
 }
 

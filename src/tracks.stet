@@ -55,6 +55,15 @@ pub fn Tracks.add_arrivals(
       <= recording.frames
   }
 
+  proved require nearby.frames == recording.around(
+    Span {
+      start: windows[0].frames.start,
+      end: windows[windows.size - 1].frames.end + recipe.longest_sweep(),
+    },
+    recipe.neighbors,
+  )
+
+  claim never panics
   claim every index, window in windows {
     window.arrivals is not none
       and window == Window { ..(old windows)[index], arrivals: window.arrivals }
@@ -83,7 +92,10 @@ fn Tracks.outcomes(
 ) -> List<Outcomes> {
   proved require @are_for(recording, recipe) and nearby.channels == recording.channels
   proved require 0 <= frames.start < frames.end <= recording.frames
+  proved require nearby.frames
+    == recording.around(Span { ..frames, end: frames.end + @search.sweep }, recipe.neighbors)
 
+  claim never panics
   claim frames.size() <= result.size * lanes
   claim every raw: List<u8> {
     if nearby.is_from(recording, raw) { are_outcomes(recording, recipe, raw, frames, result) }
@@ -183,7 +195,9 @@ fn arrivals_in(
     < frames.end
     <= searched.end
     <= recording.frames
+  proved require searched.size() <= outcomes.size * lanes
 
+  claim never panics
   claim every raw: List<u8> {
     if are_outcomes(recording, recipe, raw, searched, outcomes) {
       definition.are_arrivals(recording, recipe, raw, frames, result)
@@ -243,9 +257,12 @@ fn mark_samples(
   nearby: Spectra,
 ) -> List<List<Bool>> {
   proved require nearby.channels == recording.channels
-  proved require 0 <= frames.start < frames.end <= recording.frames and frames.size() <= size
+  proved require 0 <= frames.start < frames.end <= recording.frames
+    and frames.size() <= size <= 1 << 48
+  proved require nearby.frames == recording.around(frames, recipe.neighbors)
 
-  claim result.size == recording.channels
+  claim never panics
+  claim result.size == recording.channels and every row in result { row.size == size }
   claim every raw: List<u8> {
     if nearby.is_from(recording, raw) { are_marks(recording, recipe, raw, frames, result) }
   }
@@ -254,9 +271,17 @@ fn mark_samples(
     counted_samples(recording, recipe, frames.start + index, nearby)
   })
 
-  parallel.filled_by(recording.channels, channel => {
-    List.filled_by(size, index => index < counted.size and counted[index][channel])
-  })
+  parallel.filled_by(recording.channels, channel => channel_marks(counted, channel, size))
+}
+
+fn channel_marks(counted: [List<Bool>], channel: Size, size: Size) -> List<Bool> {
+  proved require size <= 1 << 48 and every row in counted { channel < row.size }
+
+  claim never panics
+  claim result.size == size
+    and every index, mark in result { mark == (index < counted.size and counted[index][channel]) }
+
+  List.filled_by(size, index => index < counted.size and counted[index][channel])
 }
 
 // Returns, for each channel, whether the frame's sample counts in a score.
@@ -267,7 +292,10 @@ fn counted_samples(
   nearby: Spectra,
 ) -> List<Bool> {
   proved require nearby.channels == recording.channels and 0 <= frame < recording.frames
+  proved require nearby.frames.start <= max(frame - recipe.neighbors, 0)
+  proved require min(frame + recipe.neighbors + 1, recording.frames) <= nearby.frames.end
 
+  claim never panics
   claim result.size == recording.channels
   claim every raw: List<u8> {
     if nearby.is_from(recording, raw) {
@@ -304,6 +332,7 @@ spec fn tally(marks: [List<Bool>], delays: [u16], index: Int, channels: Int) -> 
 // Returns the outcomes of the arrival frames that begin at this index of the marks.
 fn Tracks.batch_outcomes(self, marks: [List<Bool>], first: Size, enough: u16) -> Outcomes {
   proved require marks.size == @channels
+  proved require every row in marks { first + @search.sweep + lanes <= row.size }
 
   claim every lane in 0..lanes { result.is_best(lane, @tallies(marks, first + lane), enough) }
 
@@ -318,6 +347,7 @@ spec fn Tracks.tallies(self, marks: [List<Bool>], index: Int) -> [Int] {
 
 fn Tracks.scores(self, marks: [List<Bool>], first: Size) -> List<[u16; lanes]> {
   proved require marks.size == @channels
+  proved require every row in marks { first + @search.sweep + lanes <= row.size }
 
   claim result.size == @delays.size
   claim every index, row in result {
@@ -366,11 +396,13 @@ simd fn add_channels(
   edit scores: [u16; lanes],
 ) {
   require 0 <= group.start <= group.end <= marks.size, delays.size == marks.size
+  proved require every channel, row in marks { first + delays[channel] + lanes <= row.size }
   proved require group.size() <= group_size and group.end <= 0xffff
   proved require every lane in 0..lanes {
     scores[lane] == tally(marks, delays, first + lane, group.start)
   }
 
+  claim never panics
   claim every lane in 0..lanes {
     scores[lane] == tally(marks, delays, first + lane, group.end)
   }
