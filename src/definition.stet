@@ -154,19 +154,12 @@ pub spec fn is_window(recording: Recording, recipe: Recipe, raw: [u8], window: W
 
 // The whole number that's nearest to the fraction, with ties to even.
 pub spec fn nearest(numerator: Int, denominator: Int) -> Int {
+  claim if numerator >= 0 and denominator > 0 { is_nearest(result, numerator, denominator) }
+
   if denominator <= 0 { return 0 }
 
   below = numerator / denominator
   if is_nearest(below, numerator, denominator) { below } else { below + 1 }
-}
-
-pub proof fn has_one_nearest(rounded: Int, numerator: Int, denominator: Int) {
-  require numerator >= 0, denominator > 0, is_nearest(rounded, numerator, denominator)
-
-  claim rounded == nearest(numerator, denominator)
-
-  below = numerator / denominator
-  prove below <= rounded <= below + 1
 }
 
 pub spec fn delay(search: Search, channels: Int, channel: Int, sweep: Int) -> Int {
@@ -277,7 +270,6 @@ pub proof fn has_one_answer(
   claim one == other
 
   if one.arrivals is some(ones) and other.arrivals is some(others) {
-    prove ones.map(arrival => arrival.frame) == others.map(arrival => arrival.frame)
     prove every index in 0..ones.size { ones[index] == others[index] } by {
       has_one_arrival(recording, recipe, raw, ones[index], others[index])
     }

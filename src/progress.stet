@@ -118,15 +118,6 @@ fn spans_found(recording: Recording, window: Window) -> List<Span> {
 
   bursts = window.bursts.map(burst => Span { start: burst, end: burst + 1 })
   pulses = window.found_arrivals().map(arrival => arrival.frames(recording))
-  prove every frame in 0..recording.frames {
-    (covers(bursts, frame) or covers(pulses, frame))
-      == is_eventful(window.bursts, window.found_arrivals(), frame)
-  }
-
-  prove every frame in 0..recording.frames {
-    (covers(bursts, frame) or covers(pulses, frame)) == covers(bursts + pulses, frame)
-  }
-
   (bursts + pulses).sorted_by(frames => frames.start)
 }
 
@@ -151,20 +142,7 @@ fn add_events(edit events: List<Span>, found: [Span], window: Span, limit: Int) 
     covers(events, frame) == (covers(old events, frame) or covers(found, frame))
   }
 
-  for done, frames in found {
-    invariant are_apart(events) and grows_from(old events, events, window.start)
-    invariant every event in events {
-      0 <= event.start < window.end
-        and event.end <= limit
-        and (done == found.size or event.start <= found[done].start)
-    }
-
-    invariant every frame: Int {
-      covers(events, frame) == (covers(old events, frame) or covers(found[..done], frame))
-    }
-
-    add_event(edit events, frames)
-  }
+  for frames in found { add_event(edit events, frames) }
 }
 
 fn add_event(edit events: List<Span>, frames: Span) {

@@ -62,10 +62,6 @@ pub fn add(edit pulses: List<Pulse>, recording: Recording, arrival: Arrival) {
         and every other in earlier { other.frame < arrival.frame } {
       are_pulses(pulses, recording, earlier + [arrival])
     }
-  } by {
-    if (old pulses).last() is some(last) and are_pulses(old pulses, recording, earlier) {
-      prove has_arrival(earlier, last.arrivals.end - 1)
-    }
   }
 
   frames = arrival.frames(recording)
@@ -100,11 +96,6 @@ pub fn of(recording: Recording, arrivals: [Arrival]) -> List<Pulse> {
   claim are_pulses(result, recording, arrivals)
 
   var found = List<Pulse>()
-  for done, arrival in arrivals {
-    invariant are_pulses(found, recording, arrivals[..done])
-
-    add(edit found, recording, arrival)
-  }
-
+  for arrival in arrivals { add(edit found, recording, arrival) }
   found
 }

@@ -126,9 +126,6 @@ pub proof fn bytes_fix_progress(saver: Writer, resumed: Writer) {
 
   claim resumed.progress == saver.progress and resumed.is_finished == saver.is_finished
 
-  prove resumed.header().size() == saver.header().size()
-  prove resumed.header() == saver.header()
-
   progress.findings_fix_events(saver.progress, resumed.progress)
 }
 

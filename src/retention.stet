@@ -271,7 +271,6 @@ fn spare_runs(progress: Progress, index: Size) -> List<Span> {
       gap.start <= frames.start and frames.end <= gap.end
     }
   } by {
-    prove is_released(progress, frames.start) and is_released(progress, frames.end - 1)
     if index < progress.events.size {
       prove not is_released(
         progress,

@@ -41,11 +41,8 @@ pub fn Search.delay(self, channels: ChannelCount, channel: Size, sweep: Sweep) -
   (low, high) = (min(@first_mhz, @last_mhz), max(@first_mhz, @last_mhz))
   frequency = i128(@first_mhz * (steps - channel) + @last_mhz * channel)
   top = i128(high * steps)
-  prove 1 <= low * steps <= frequency <= top < 1 << 32
   proof squares_rise(low * steps, frequency)
   proof squares_rise(frequency, top)
-  proof squares_rise(top, 1 << 32)
-  proof squares_rise(low + 1, high)
   proof lag_is_within(frequency * frequency, low * low, high * high, steps * steps)
 
   // The channel's share of the sweep is `lag / whole_lag`.
@@ -61,7 +58,6 @@ fn share_of(sweep: Sweep, part: i128, whole: i128) -> Int {
   claim 0 <= result <= sweep and result == definition.nearest(sweep * part, whole)
 
   rounded = (sweep * part).div_round(whole, :half_even) else panic("the divisor is positive")
-  proof definition.has_one_nearest(rounded, sweep * part, whole)
   Int(rounded)
 }
 
@@ -78,6 +74,4 @@ proof fn lag_is_within(frequency: Int, low: Int, high: Int, steps: Int) {
 
   claim 0 <= (high * steps - frequency) * low <= frequency * (high - low)
   claim 0 < frequency * (high - low) < 1 << 100
-
-  prove high * (frequency - low * steps) >= 0
 }

@@ -30,9 +30,7 @@ pub proof fn have_one_form(one: [Span], other: [Span], limit: Int) {
   if one.size > 0 { prove covers(one, one[one.size - 1].end - 1) }
   if other.size > 0 { prove covers(other, other[other.size - 1].end - 1) }
   if one.last() is some(a) and other.last() is some(b) {
-    prove a.end == b.end
     prove not covers(one, a.start - 1) and not covers(other, b.start - 1)
-    prove a.start == b.start
     have_one_form(one[..one.size - 1], other[..other.size - 1], a.start)
   }
 }

@@ -46,22 +46,11 @@ pub fn Tracks.add_arrivals(
   nearby: Spectra,
 ) {
   proved require @are_for(recording, recipe) and nearby.channels == recording.channels
-  proved require windows.size > 0 and every window in windows {
-    0
-      <= windows[0].frames.start
-      <= window.frames.start
-      < window.frames.end
-      <= windows[windows.size - 1].frames.end
-      <= recording.frames
-  }
-
-  proved require nearby.frames == recording.around(
-    Span {
-      start: windows[0].frames.start,
-      end: windows[windows.size - 1].frames.end + recipe.longest_sweep(),
-    },
-    recipe.neighbors,
-  )
+  proved require windows.size > 0
+    and 0 <= span_of(windows).start
+    and span_of(windows).end <= recording.frames
+  proved require every window in windows { is_part(window.frames, span_of(windows)) }
+  proved require nearby.frames == averaging.sources(recording, recipe, span_of(windows)).nearby
 
   claim never panics
   claim every index, window in windows {
@@ -75,11 +64,21 @@ pub fn Tracks.add_arrivals(
     }
   }
 
-  frames = Span { start: windows[0].frames.start, end: windows[windows.size - 1].frames.end }
+  frames = span_of(windows)
   outcomes = @outcomes(recording, recipe, frames, nearby)
   for edit window in windows {
     window.arrivals = arrivals_in(recording, recipe, window.frames, frames, outcomes)
   }
+}
+
+fn span_of(windows: [Window]) -> Span {
+  require windows.size > 0
+
+  Span { start: windows[0].frames.start, end: windows[windows.size - 1].frames.end }
+}
+
+spec fn is_part(part: Span, whole: Span) -> Bool {
+  whole.start <= part.start < part.end <= whole.end
 }
 
 // Returns the outcomes of these arrival frames, in batches of `lanes`.
@@ -107,47 +106,16 @@ fn Tracks.outcomes(
   enough = recipe.hit_score(recording.channels)
   outcomes = parallel.filled_by(batches, batch => @batch_outcomes(marks, batch * lanes, enough))
   prove every raw: List<u8> {
-    if nearby.is_from(recording, raw) {
-      every batch, found in outcomes {
-        every lane in 0..lanes {
-          if batch * lanes + lane < frames.size() {
-            is_outcome(
-              recording,
-              recipe,
-              raw,
-              found.arrival(lane, frames.start + batch * lanes + lane),
-            )
-          }
+    every batch, found in outcomes {
+      every lane in 0..lanes {
+        index = batch * lanes + lane
+        if nearby.is_from(recording, raw) and index < frames.size() {
+          is_outcome(recording, recipe, raw, found.arrival(lane, frames.start + index))
         }
       }
     }
   } by {
-    if nearby.is_from(recording, raw) {
-      prove every batch, found in outcomes {
-        every lane in 0..lanes {
-          if batch * lanes + lane < frames.size() {
-            is_outcome(
-              recording,
-              recipe,
-              raw,
-              found.arrival(lane, frames.start + batch * lanes + lane),
-            )
-          }
-        }
-      } by {
-        best_is_outcome(
-          self,
-          recording,
-          recipe,
-          raw,
-          marks,
-          reach,
-          batch * lanes + lane,
-          found,
-          lane,
-        )
-      }
-    }
+    best_is_outcome(self, recording, recipe, raw, marks, reach, batch * lanes + lane, found, lane)
   }
 
   outcomes
@@ -189,12 +157,9 @@ fn arrivals_in(
   searched: Span,
   outcomes: [Outcomes],
 ) -> List<Arrival> {
-  proved require 0
-    <= searched.start
-    <= frames.start
-    < frames.end
-    <= searched.end
-    <= recording.frames
+  proved require 0 <= searched.start
+    and searched.end <= recording.frames
+    and is_part(frames, searched)
   proved require searched.size() <= outcomes.size * lanes
 
   claim never panics
@@ -336,9 +301,7 @@ fn Tracks.batch_outcomes(self, marks: [List<Bool>], first: Size, enough: u16) ->
 
   claim every lane in 0..lanes { result.is_best(lane, @tallies(marks, first + lane), enough) }
 
-  scores = @scores(marks, first)
-  prove every lane in 0..lanes { column(scores, lane) == @tallies(marks, first + lane) }
-  best_tracks(scores, enough)
+  best_tracks(@scores(marks, first), enough)
 }
 
 spec fn Tracks.tallies(self, marks: [List<Bool>], index: Int) -> [Int] {
@@ -358,7 +321,6 @@ fn Tracks.scores(self, marks: [List<Bool>], first: Size) -> List<[u16; lanes]> {
 
   var scores = List.filled(@delays.size, [u16(0); lanes]), start = 0
   while start < marks.size {
-    invariant 0 <= start <= marks.size and scores.size == @delays.size
     invariant every index, row in scores {
       every lane in 0..lanes {
         row[lane] == tally(marks, @delays[index], first + lane, start)
@@ -432,28 +394,16 @@ fn Outcomes.arrival(self, lane: Lane, frame: Int) -> Arrival {
 
 spec fn column(scores: [[u16; lanes]], lane: Lane) -> [Int] { scores.map(row => Int(row[lane])) }
 
-// Whether these sum up the first `sweeps` scores. A sweep is 0 if there's none to give.
-spec fn sums_up(
-  scores: [Int],
-  sweeps: Int,
-  enough: Int,
-  sweep: Int,
-  best: Int,
-  longest: Int,
-) -> Bool {
-  0 <= sweep <= sweeps <= scores.size
-    and 0 <= longest <= sweeps
+// Whether the lane sums up these scores, one for each sweep. A sweep is 0 if there's none to give.
+spec fn Outcomes.is_best(self, lane: Lane, scores: [Int], enough: Int) -> Bool {
+  (sweep, best, longest) = (@sweep[lane], @score[lane], @longest_sweep[lane])
+  sweep <= scores.size
+    and longest <= scores.size
     and best == (if sweep == 0 { 0 } else { scores[sweep - 1] })
     and (longest == 0 or scores[longest - 1] >= enough)
-    and every index in 0..sweeps {
-      scores[index] <= best
-        and (index + 1 >= sweep or scores[index] < best)
-        and (index < longest or scores[index] < enough)
+    and every index, score in scores {
+      score <= best and (index + 1 >= sweep or score < best) and (index < longest or score < enough)
     }
-}
-
-spec fn Outcomes.is_best(self, lane: Lane, scores: [Int], enough: Int) -> Bool {
-  sums_up(scores, scores.size, enough, @sweep[lane], @score[lane], @longest_sweep[lane])
 }
 
 simd fn best_tracks(scores: [[u16; lanes]], enough: u16) -> Outcomes {
@@ -461,14 +411,12 @@ simd fn best_tracks(scores: [[u16; lanes]], enough: u16) -> Outcomes {
 
   var best_sweep = [u16(0); lanes], best = [u16(0); lanes], longest_sweep = [u16(0); lanes]
   for index, row in scores {
+    // Each lane sums up the sweeps so far.
     invariant every lane in 0..lanes {
-      sums_up(
-        column(scores, lane),
-        index,
+      Outcomes { sweep: best_sweep, score: best, longest_sweep }.is_best(
+        lane,
+        column(scores, lane)[..index],
         enough,
-        best_sweep[lane],
-        best[lane],
-        longest_sweep[lane],
       )
     }
 

@@ -4,8 +4,7 @@ import ./model
 // Searches some windows, given nothing but their sources.
 fn search_part(night: Night, recipe: Recipe, windows: [Window]) -> List<Window> {
   search = recipe.search else panic("each test has one")
-  frames = Span { start: windows[0].frames.start, end: windows[windows.size - 1].frames.end }
-  nearby = night.spectra_of(averaging.sources(night.recording, recipe, frames).nearby)
+  nearby = night.spectra_of(averaging.sources(night.recording, recipe, span_of(windows)).nearby)
   var searched = windows.map(window => Window { ..window, arrivals: none })
   Tracks.new(search, night.recording.channels)
     .add_arrivals(night.recording, recipe, edit searched, nearby)
