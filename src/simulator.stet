@@ -38,35 +38,28 @@ fn spectrum(recording: Recording, frame: Int, delays: [Int], edit rng: random.Rn
   // The receiver's gain differs from channel to channel, and rises by a fifth through the night.
   drift_per_mille = 1000 + 200 * frame / recording.frames
   is_calibration = recording.is_calibration(frame)
+  age = burst_age(frame)
   List.filled_by(recording.channels, channel => {
     gain = (4000 + 40 * (channel % 64)) * drift_per_mille / 1000
     millikelvin = if is_calibration {
       calibrator_millikelvin
     } else {
-      sky(frame - delays[channel], edit rng)
+      sky(is_burst(age, delays[channel]), edit rng)
     }
 
     u16(gain * millikelvin / calibrator_millikelvin)
   })
 }
 
-fn sky(frame: Int, edit rng: random.Rng) -> Int {
+fn sky(is_bright: Bool, edit rng: random.Rng) -> Int {
   noise = sky_millikelvin * noise_percent / 100
   level = sky_millikelvin - noise + rng.below(2 * noise + 1)
   if rng.below(samples_per_spike) == 0 { return 4 * level }
-  if is_burst(frame) { 2 * level } else { level }
+  if is_bright { 2 * level } else { level }
 }
 
-fn is_burst(frame: Int) -> Bool {
-  frame >= 0 and (frame + burst_period / 2) % burst_period < burst_frames
-}
+// The frames since the latest burst began, which are negative before the first. No sweep lasts as
+// long as the period, so no earlier burst matters.
+fn burst_age(frame: Int) -> Int { (frame - burst_period / 2) % burst_period }
 
-test is_burst {
-  -4000 => false  // A delay doesn't bring in a burst from before the recording.
-  -2500 => false
-  2499  => false
-  2500  => true
-  2502  => true
-  2503  => false
-  7500  => true
-}
+fn is_burst(age: Int, delay: Int) -> Bool { delay <= age < delay + burst_frames }
