@@ -32,8 +32,8 @@ README.md gives their known limits.
 - A failed punch stops the run. The next run punches what was missed.
 - A `simulate` that's killed leaves an empty file and a hidden draft beside it, to be removed by hand.
 - An average takes 6 bytes and a sample 2, so a window of under 4 frames saves no space.
-- The map lists whole blocks, so it includes a little that no burst needs, such as the file's last partial block.
-- On an unfinished or damaged file, the printing commands print the rows up to that point, and then fail. A map that isn't exactly what the file's own bursts and options give is damage, and so is anything after its end.
+- The map lists whole blocks, so it includes a little that no burst or pulse needs, such as the file's last partial block.
+- On an unfinished or damaged file, the printing commands print the rows up to that point, and then fail. A map that isn't exactly what the file's own bursts, pulses and options give is damage, and so is anything after its end.
 - A track may arrive in a calibration or a burst, though no sample there counts.
 - A pulse is known to be whole once the frame after its last arrival has been searched, or the recording has ended. Its span may reach further than that.
 - Arrivals that are out of order, outside their window, or that the file's own search couldn't give, are damage.

@@ -1,5 +1,5 @@
 # nibble
-Shrinks a radio telescope's recording on a disk that has no room for a second copy. It rejects interference, calibrates and averages the samples, and punches holes in the raw file behind it. Raw data survives only around bursts. If a run is killed or the power fails, run the same command again.
+Shrinks a radio telescope's recording on a disk that has no room for a second copy. It rejects interference, calibrates and averages the samples, and punches holes in the raw file behind it. Raw data survives only around bursts, and around dispersed pulses if you search for them. If a run is killed or the power fails, run the same command again.
 
 **`reduce` destroys most of the raw file,** under all of its hard links. Try your options on a copy first.
 
@@ -30,6 +30,22 @@ It needs Linux, and a file system that can punch holes, such as ext4 or XFS. `st
     2501,sky,0,12329
     2501,sky,1,12440
 
+A burst from space reaches high frequencies first, so no one frame has enough of it. To keep those, give `reduce` the longest sweep and the band. The same options make `simulate` sweep its bursts.
+
+    $ search='--sweep 300 --first-mhz 856 --last-mhz 1712'
+    $ tmp/main simulate tmp/far.raw $search
+    $ tmp/main reduce tmp/far.raw tmp/far.red $search
+    frames: 10,000, with a burst in 0
+    pulses: 2
+    raw bytes kept: 2,122,944 of 20,612,288
+    reduced bytes: 968,542
+    $ tmp/main pulses tmp/far.red            # each span, with its end excluded, and its best hit
+    start_frame,end_frame,frame,sweep,score
+    2500,2803,2501,299,1024
+    7500,7803,7501,299,1024
+
+On an unfinished or damaged file, `pulses` prints only those known to be whole, and fails. On a file made without a search, it prints no table and fails.
+
 It exits with 1 if it refuses or fails, with 2 for a wrong command line, with 101 if its output can't be written, and with 141 if that's a closed pipe. FORMATS.md describes both files.
 
 ### Starting over
@@ -52,16 +68,29 @@ A recording is a series of *frames*, each with a sample for every channel. At a 
 
 A sample's *gain* is interpolated linearly between the calibrations before and after it. After the last calibration, that one holds. An average is the calibrator's temperature, times the sum of the accepted samples, over the sum of their gains. It's computed exactly, and rounded once, to the nearest millikelvin, with ties to even.
 
+### The search
+It takes all of `--sweep N`, from 1 to 4096, and `--first-mhz` and `--last-mhz`, which are two different whole numbers from 1 to 65535. The channels' frequencies are evenly spaced from the first to the last, rising or falling. A search changes no average or burst.
+
+- For a sweep of S frames, a channel of frequency f has a *delay* of S × (1/f² − 1/high²) / (1/low² − 1/high²), where high and low are the band's ends. It's computed exactly, and rounded to the nearest frame, with ties to even. A lone channel's is 0.
+- A *track* has any frame as its arrival, and a sweep from 1 to N. It takes each channel's sample at the arrival plus that channel's delay.
+- Its *score* is how many of those are rejected, leaving out any in a calibration, in a burst or past the end. It *hits* if that's at least `--burst` percent of the channels.
+- Hits with equal or consecutive arrivals make one *pulse*. It spans from its first arrival through the greatest arrival plus sweep of its hits, as far as the recording goes. Each of those frames is kept as a burst is. Pulses may overlap each other and bursts.
+- A pulse's best hit has the highest score. Ties go to the earliest arrival, and then the smallest sweep.
+
 ## How it frees space
-Each step appends some windows to the reduced file and syncs it, saves a checkpoint inside the raw file, and then punches out the whole 4 KiB blocks that nothing needs any more. Steps start at one window and grow to about 32 MiB of raw data, as free space allows. So at the start, the disk only needs room for the results that come before the first hole. That's a few windows, unless `--margin` or `--neighbors` is large or the night begins with bursts.
+Each step appends some windows to the reduced file and syncs it, saves a checkpoint inside the raw file, and then punches out the whole 4 KiB blocks that nothing needs any more. Steps start at one window and grow to about 32 MiB of raw data, or to `--sweep` frames if that's more, as free space allows. So at the start, the disk only needs room for the results that come before the first hole. That's a few windows, unless `--margin` or `--neighbors` is large or the night begins with bursts or pulses.
 
 Before that, each run syncs every folder on the way to the reduced file, from the root down and through any links, so a folder that was just made is safe. A folder further up that can't be synced at all, being unreadable or on a file system that doesn't offer it, is passed over, and a power cut could still undo a recent change in it. Any other failure stops the run before it frees anything, and so does being unable to sync the folder that holds the file.
 
-Memory is about twice a step's raw data, and more if the windows are tiny: 340 MB for one channel with `--window 1`. A step is never less than one window with its neighbors. On four cores, with the default options, 2 GB of 4,096 channels took 3.5 s, and 2.6 GB of 65,535 channels took 7 s and 93 MB. The largest window of the widest frames takes 16 GB, and would take twice that with the most neighbors.
+Memory is about twice a step's raw data, and more if the windows are tiny: 460 MB for one channel with `--window 1`. A step is never less than one window with its neighbors. On four cores, with the default options, 2 GB of 4,096 channels took 3.5 s, and 2.6 GB of 65,535 channels took 7 s and 93 MB. The largest window of the widest frames takes 16 GB, and would take twice that with the most neighbors.
+
+A search reads `--sweep` frames past each step, and about doubles the memory for what's read. Its time grows with the sweep, and not with the interference. With `--sweep 1000`, 2 GB of 1,024 channels took 13 to 21 s and 135 MB, and no other width that was tried took over 35 s. With `--sweep 4096`, 0.9 GB of 65,535 channels took 30 to 40 s and 2 GB, and a longer night of those would take about 3 GB.
 
 ## Limits
 - **The raw format is this program's own,** so the recorder has to write what FORMATS.md says.
-- **Interference and bursts are only what stands out in time.** A steady transmitter, or any event much longer than `--neighbors` frames, passes as sky. A dispersed pulse is only kept if one frame has enough of it.
+- **Interference and bursts are only what stands out in time.** A steady transmitter, or any event much longer than `--neighbors` frames, passes as sky. Without a search, a dispersed pulse is only kept if one frame has enough of it.
+- **A search may miss a pulse** that's too faint to be rejected, sweeps for longer than `--sweep` or arrives before frame 0. It may miss any if the band is wrong, and nothing in the raw file says what the band is.
+- **With few channels or a low `--burst`, interference lines up by chance.** Each such pulse is kept, so little may be freed: a simulated night of 8 channels kept 98% with `--sweep 1000`.
 - **A damaged frame stops the run,** since skipping it would free data that someone might still repair.
 - **There's no salvage command.** If a half-eaten recording's reduced file is lost, or both copies of its checkpoint are damaged, `reduce` refuses for good, though `frames` still prints what's left. A torn copy, a failed sync while it's repaired and then a power cut can damage both.
 - **A map is only protected by an intact checkpoint, or by the holes.** If both copies are lost and every frame is still there, a new reduction begins without `--start-over`.
@@ -73,13 +102,14 @@ Memory is about twice a step's raw data, and more if the windows are tiny: 340 M
 The numbers are those of the rules in NOTES.md. src/definition.stet restates "What it computes" for the proofs, and src/layout.stet restates FORMATS.md's records.
 
 Proved, for every recording and every choice of options:
-- **Holes (1, 2).** No hole touches the header, a frame or a calibration that an unfinished average needs, or the margin and calibrations of a burst that has been found or that might yet be found.
+- **Holes (1, 2, 9).** No hole touches the header, a frame or a calibration that an unfinished average needs, or the frames, margin and calibrations of a burst or a pulse that has been found or that might yet be found.
 - **Other writes (2).** Apart from holes, `reduce` changes the raw file only in the 24 bytes of each copy of the checkpoint. The printing commands change no file, and `simulate` only writes under a name that it has just created.
 - **Order (3).** A hole is only punched after the reduced file has been synced, and both copies of its checkpoint have then been written and synced. By then each folder that was found on the way to it has been synced too, or passed over as above. Finding the folders is only tested. No checkpoint is saved after a write or a sync has failed. Nothing is punched if the reduced file is found to be in memory and the raw file isn't. Finding that out is only tested too.
 - **Checkpoints (3, 5).** Each is only saved if the reduced file, measured after its sync, has the size that the checkpoint gives. Only one copy is being written or unsynced at a time, and the first write never lands on the only intact copy. A checkpoint reads back, and one intact copy is enough to find one.
-- **Progress (2, 3, 5).** The frames and bursts that permit a hole, and the checkpoint's size and digest, are just what the reduced file's bytes say. So a run that reloads those bytes has every burst that their writer had.
-- **Reading (4).** Averaging never asks for a frame that could have been freed. Frames are accepted exactly when each has the right marker, number and CRC-32, so never if one is all zeros.
+- **Progress (2, 3, 5, 10).** The frames, bursts and hits that permit a hole, and the checkpoint's size and digest, are just what the reduced file's bytes say. So a run that reloads those bytes has every burst and pulse that their writer had.
+- **Reading (4).** Neither averaging nor searching ever asks for a frame that could have been freed. Frames are accepted exactly when each has the right marker, number and CRC-32, so never if one is all zeros.
 - **Results (5).** Each window's averages and bursts are exactly what "What it computes" gives for the frames' bytes, wherever the steps fall. That arithmetic never wraps or overflows. Each record is appended as FORMATS.md says, and `reduce` only succeeds once the file is finished and has its checkpoint.
+- **Pulses (9, 10).** Each window's arrival frames, with their best and longest sweeps and their scores, are exactly what "The search" gives for the frames' bytes, wherever the steps fall. Working them out never panics. The pulses that `reduce` counts are just the runs of those arrivals, each with its span and its best hit. Which of them `pulses` prints is only tested.
 - **The map (6).** It lists exactly the bytes that the run hasn't punched, in order, with the whole frames in each stretch. Nothing is punched after it's written. More windows never take a hole back, so a resumed run punches the earlier runs' holes too.
 - **Slips (7).** A run only resumes from a file that has its checkpoint's digest, its recording and its options. Unless both copies of the checkpoint are blank and no hole is reported among the frames, it only begins afresh after reading every frame intact.
 - **Starting over (8).** Without `--start-over`, a run that finds an intact checkpoint neither creates a file nor saves a checkpoint, unless it has resumed from that one.
@@ -92,9 +122,9 @@ Where the proofs stop:
 
 Checked on every run:
 - Each frame's number and CRC-32, before it's used. That's what catches damage, or a hole that covers part of a frame.
-- That the map is exactly what the file's own bursts and options give, whenever a reduced file is printed.
+- That the map is exactly what the file's own bursts, pulses and options give, whenever a reduced file is printed.
 - The reduced file's digest, recording and options, before a run resumes.
-- That each window begins where the last one ended, and that its bursts are in order and inside it.
+- That each window begins where the last one ended, and that its bursts and arrivals are in order and inside it. An arrival's sweeps and score have to be ones that the search could give.
 - That the file being punched is the one that was read, even if its name has changed.
 - That the raw file still has its header, after frames are read and before each checkpoint and each hole. A program that writes over it just after a check can still lose that one hole's bytes.
 - That the reduced file still has its header, before each checkpoint. A change to later bytes that keeps the size isn't seen until the file is next read.
@@ -103,6 +133,8 @@ Only tested:
 - That both files end up identical to an uninterrupted run's, after simulated kills, power cuts and disk failures, and after real kills.
 - That a checkpoint survives a power cut in the run after a kill or another power cut.
 - That every block that can be freed is, and what the commands print, against a plain model.
+- That the search's options reach it from the command line, and that `simulate` sweeps its bursts. The delays are also tried against exact fractions.
+- The time that a search takes, by slow/search.py, which the gate doesn't run.
 - The layout of the headers and the checkpoint, against files built from FORMATS.md.
 - That a damaged or unfinished copy of a recording can't cut another copy's results, beyond what "Limits" allows. The checks are proved to come before a cut, but that they're enough is only tested.
 - That a hole among the frames is noticed, and that a night without one is read only once.
