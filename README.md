@@ -84,7 +84,7 @@ Before that, each run syncs every folder on the way to the reduced file, from th
 
 Memory is about twice a step's raw data, and more if the windows are tiny: 460 MB for one channel with `--window 1`. A step is never less than one window with its neighbors. On four cores, with the default options, 2 GB of 4,096 channels took 3.5 s, and 2.6 GB of 65,535 channels took 7 s and 93 MB. The largest window of the widest frames takes 16 GB, and would take twice that with the most neighbors.
 
-A search reads `--sweep` frames past each step, and about doubles the memory for what's read. Its time grows with the sweep, and not with the interference. With `--sweep 1000`, 2 GB of 1,024 channels took 13 to 21 s and 135 MB, and no other width that was tried took over 35 s. With `--sweep 4096`, 0.9 GB of 65,535 channels took 30 to 40 s and 2 GB, and a longer night of those would take about 3 GB.
+A search reads `--sweep` frames past each step, and about doubles the memory for what's read. Its time grows with the sweep, and not with the interference. With `--sweep 1000`, 2 GB of 1,024 channels took 13 to 21 s and 135 MB, and no other width that was tried took over 35 s. With `--sweep 4096`, 2.2 GB of 65,535 channels took 70 s and 2.8 GB.
 
 ## Limits
 - **The raw format is this program's own,** so the recorder has to write what FORMATS.md says.
