@@ -1,7 +1,7 @@
 # Notes
 
 ## Open questions
-None.
+- Should `--start-over` be allowed after a reduction has freed frames, if `--skip` leaves all of those out? For now it's refused, as after any other hole. So `--skip` can't rescue a night whose reduction freed some frames and then stopped at a damaged one.
 
 ## Rules that must always hold
 README.md gives their known limits.
@@ -15,6 +15,8 @@ README.md gives their known limits.
 8. What a reduction's map lists is never freed, unless the operator asks to start over.
 9. No part of a pulse, its margin or its calibrations is ever freed, even before the pulse is found.
 10. After any kill, the same command gives the same pulses.
+11. Skipping changes no later window's results.
+12. After any kill, the same command gives the same bytes, with `--skip` too.
 
 ## Other rules
 - A sample with no neighbors is accepted. Calibration frames aren't screened for interference.
@@ -22,7 +24,7 @@ README.md gives their known limits.
 - The last window may be short.
 - A raw file whose size isn't what its header says is refused, since it may still be being recorded.
 - `reduce` and `simulate` never replace a file. `reduce` writes its checkpoint into the raw file, at offsets 4096 and 8192.
-- A reduction resumes only with the same options, the same search or none, and the same reduced file. Either file may be moved between runs, so if the disk fills, the reduced file can go to another one.
+- A reduction resumes only with the same options, the same `--skip`, the same search or none, and the same reduced file. Either file may be moved between runs, so if the disk fills, the reduced file can go to another one.
 - A resumed run drops whatever follows its checkpoint in the reduced file, but first checks the frames that it needs to make that again. If one is damaged, or there's more than one step could have left, it stops and drops nothing.
 - If the name for a fresh start is taken by another file, the refusal says so, and doesn't suggest `--start-over`.
 - A reduced file on a tmpfs or a ramfs is refused, unless the raw file is on one too. If it was new, its bare header is left there, as it is when a folder on the way fails to sync.
@@ -38,3 +40,9 @@ README.md gives their known limits.
 - A pulse is known to be whole once the frame after its last arrival has been searched, or the recording has ended. Its span may reach further than that.
 - Arrivals that are out of order, outside their window, or that the file's own search couldn't give, are damage.
 - A window isn't finished until its tracks are, so a damaged frame stops a search up to `--sweep` frames earlier.
+- Skipped frames are kept if they're in the margin of a later burst or pulse, or calibrate it. Rules 2 and 9 outrank `--skip`.
+- No skipped frame is freed before the first window is saved, so a run that stops there can be started over with a larger `--skip`.
+- The windows are computed from the skipped sky frames that are neighbors of a later sky frame, and from the calibration before the first window, unless that window begins with one. Damage in any other skipped frame is passed over.
+- Where a new reduction first checks that nothing was freed, a damaged skipped frame counts as freed if any block that it's in is all zeros. Nothing tells that from an earlier reduction's hole, and rules 6 and 8 outrank `--skip`.
+- A pulse whose first arrivals are skipped begins with its first arrival that isn't.
+- A header whose skip is 0, isn't a multiple of its window or leaves no frame isn't valid.
