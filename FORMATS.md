@@ -43,18 +43,19 @@ It begins with a header:
 
 | Type | Field |
 |-|-|
-| 8 bytes | `NIBRED01`, or `NIBRED02` if it was made with a search |
+| 8 bytes | `NIBRED01`, or `NIBRED02` if it was made with a search. With `--skip` above 0, they're `NIBRED03` and `NIBRED04` |
 | 30 bytes | The raw file's header |
 | 4 × u16 | `--window`, `--neighbors`, `--threshold` and `--burst` |
 | u32 | `--margin` |
 | 3 × u16 | Only with a search: `--sweep`, `--first-mhz` and `--last-mhz` |
+| u32 | Only if it's above 0: `--skip`, which is a multiple of `--window` and below the number of frames |
 | u32 | CRC |
 
 Records follow. Each has a tag of 4 bytes, its body's size as a u32, the body and a CRC.
 
 | Tag | How many | Body |
 |-|-|-|
-| `AVGS` | One for each window, in order | Its start and end frames (2 × u32). For each channel, the average in millikelvin (u32) and the number of samples in it (u16). With a search, its arrivals. Then each burst's frame (u32) |
+| `AVGS` | One for each window, in order, from frame `--skip` on | Its start and end frames (2 × u32). For each channel, the average in millikelvin (u32) and the number of samples in it (u16). With a search, its arrivals. Then each burst's frame (u32) |
 | `KEPT` | One for each stretch of the raw file that survives, in order | Its start and end offsets (2 × u64), and the start and end of the whole frames in it (2 × u32), which are 0 if there are none |
 | `DONE` | One, at the end of a finished file | Empty |
 

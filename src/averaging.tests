@@ -13,7 +13,7 @@ fn average_part(night: Night, recipe: Recipe, frames: Span) -> List<Window> {
 }
 
 fn average_all(night: Night, recipe: Recipe = Recipe {}) -> List<Window> {
-  average_part(night, recipe, Span { start: 0, end: night.recording.frames })
+  average_part(night, recipe, Span { start: recipe.skip, end: night.recording.frames })
 }
 
 fn one_channel(period: Int, samples: [u16]) -> (u32, u16) {

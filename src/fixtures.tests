@@ -43,7 +43,7 @@ pub fn random_case(seed: Int) -> (Night, Recipe) {
     if rng.chance(0.15) { odd_samples[rng.below(6)] } else { u16(rng.between(99, 102)) }
   }))
 
-  recipe = Recipe {
+  var recipe = Recipe {
     window: rng.between(1, 9),
     neighbors: rng.between(1, 5),
     threshold: [1, 50, 65535][rng.below(3)],
@@ -51,7 +51,12 @@ pub fn random_case(seed: Int) -> (Night, Recipe) {
     margin: rng.between(0, 6),
   }
 
-  (Night.of(rng.between(2, 20), spectra), recipe)
+  period = rng.between(2, 20)
+  if rng.chance(0.4) {
+    recipe.skip = rng.below(frames.ceil_div(recipe.window)) * recipe.window
+  }
+
+  (Night.of(period, spectra), recipe)
 }
 
 // The same with a search, and enough spikes that its pulses touch and overlap in every way.

@@ -93,7 +93,7 @@ pub spec fn fits(record: Record, channels: Int, is_searched: Bool) -> Bool {
 
 // What a run needs to know of the records that have been written.
 pub spec data Findings {
-  averaged: Int = 0,
+  averaged: Int,
   bursts: List<Int> = [],
   arrivals: List<Arrival> = [],
   is_finished: Bool = false,

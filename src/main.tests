@@ -876,8 +876,8 @@ test "a file that wasn't searched doesn't pass for an empty sky" {
 }
 
 // Where each record of a searched file ends.
-fn record_ends(stored: [u8]) -> List<Int> {
-  var ends = List<Int>(), offset = 60
+fn record_ends(stored: [u8], header_size: Int = 60) -> List<Int> {
+  var ends = List<Int>(), offset = header_size
   while offset < stored.size {
     offset += 12 + Int(stored.load_le32(offset + 4))
     ends.push(offset)
@@ -902,9 +902,11 @@ test "a whole search matches the model, and any part of its file prints just the
     expect run_command("pulses out") == CommandResult { stdout: pulses_heading + lines.join("") }
 
     stored = contents("out")
-    for records, end in ([60] + record_ends(stored)).filter(end => end < stored.size) {
+    header_size = if recipe.skip > 0 { 64 } else { 60 }
+    ends = [header_size] + record_ends(stored, header_size)
+    for records, end in ends.filter(end => end < stored.size) {
       // A pulse is whole once a later frame is known to have no hit.
-      searched = records * recipe.window
+      searched = recipe.skip + records * recipe.window
       whole = expected.count(pulse => {
         searched >= night.recording.frames
           or any frame in pulse.frames.start..searched { not hits.any(hit => hit.frame == frame) }
@@ -1025,5 +1027,149 @@ test "a pulse in a falling band is cut off at the recording's end" {
 
       """
     expect rows("pulses dawn.red") == ["2500,2550,2501,59,29"]
+  })
+}
+
+test "a skip is a whole number of windows, and leaves a frame" {
+  (options, exit_code) = each(
+    ("--skip 1", 2),
+    ("--skip 64 --window 3", 2),
+    ("--skip -64", 2),
+    ("--skip 1.5 --window 1", 2),
+    ("--skip 4294967296", 2),
+    ("--skip 4294967295 --window 1", 1),
+    ("--skip 3 --window 3", 1),
+    ("--skip 3 --window 3 --start-over", 1),
+  )
+
+  with_raw(three_frames(), () => {
+    refused = run_command("reduce raw new {options}")
+    expect refused.exit_code == exit_code and refused.stdout == ""
+    expect refused.stderr.contains("--skip")
+    expect read_file_bytes("new") is none and contents("raw") == three_frames().raw_bytes()
+  })
+}
+
+test "a skip of 0 changes no byte" {
+  with_raw(fixtures.night_with_pulse(), () => {
+    options = each(small_steps, searching)
+    write_file("plain.raw", contents("raw"))
+    plain = run_command("reduce plain.raw plain {options}")
+    expect run_command("reduce raw out {options} --skip 0") == plain and plain.exit_code == 0
+    expect contents("out") == contents("plain") and contents("raw") == contents("plain.raw")
+  })
+}
+
+test "the start of a simulated night is left out, and goes back to the disk" {
+  with_raw(three_frames(), () => {
+    expect run_command("simulate slew.raw --frames 8000 --channels 12") == CommandResult {}
+    expect run_command("reduce slew.raw slew.red --skip 100").exit_code == 2
+    expect run_command("reduce slew.raw slew.red --skip 8000")
+      == refusal("--skip has to be below 8000, or it would skip every frame")
+    expect run_command("reduce slew.raw slew.red --window 1600 --skip 4800").stdout == """
+      frames: 8,000, with a burst in 2
+      raw bytes kept: 25,856 of 300,288
+      reduced bytes: 406
+
+      """
+    expect rows("map slew.red") == [
+      "0,12288,,",
+      "262144,266240,6941,7054",
+      "278528,286720,7396,7623",
+      "299008,300288,7965,8000",
+    ]
+
+    expect rows("averages slew.red") == [
+      "4800,6400,0,1594,29985",
+      "4800,6400,1,1596,30008",
+      "4800,6400,2,1596,29987",
+      "4800,6400,3,1594,29961",
+      "4800,6400,4,1597,30016",
+      "4800,6400,5,1596,30001",
+      "4800,6400,6,1593,29990",
+      "4800,6400,7,1596,30004",
+      "4800,6400,8,1596,29953",
+      "4800,6400,9,1597,29959",
+      "4800,6400,10,1597,29997",
+      "4800,6400,11,1596,30007",
+      "6400,8000,0,1594,30028",
+      "6400,8000,1,1594,30068",
+      "6400,8000,2,1594,30041",
+      "6400,8000,3,1593,30076",
+      "6400,8000,4,1592,30063",
+      "6400,8000,5,1589,30051",
+      "6400,8000,6,1594,30071",
+      "6400,8000,7,1593,30073",
+      "6400,8000,8,1590,30063",
+      "6400,8000,9,1594,30053",
+      "6400,8000,10,1593,30058",
+      "6400,8000,11,1595,30074",
+    ]
+  })
+}
+
+test "a simulated search skips its first pulse" {
+  set_time_limit(120s)
+  search = "--sweep 300 --first-mhz 856 --last-mhz 1712"
+  with_raw(three_frames(), () => {
+    expect run_command("simulate far.raw --frames 8000 --channels 64 {search}") == CommandResult {}
+    expect run_command("reduce far.raw far.red --skip 3200 {search}").stdout == """
+      frames: 8,000, with a burst in 0
+      pulses: 1
+      raw bytes kept: 96,000 of 1,132,288
+      reduced bytes: 30,740
+
+      """
+  })
+}
+
+test "a skipped burst is freed, but a later one keeps the skipped frames around it" {
+  with_raw(fixtures.night_with_burst(), () => {
+    write_file("late.raw", contents("raw"))
+    expect run_command("reduce late.raw late {small_steps} --skip 15").exit_code == 0
+    expect rows("bursts late").is_empty()
+    expect run_command("frames late.raw 13 14").stderr.contains("was freed")
+
+    expect run_command("reduce raw out --window 3 --margin 5 --skip 12").exit_code == 0
+    expect rows("bursts out") == ["13"]
+    for frames in ["0 1", "8 19"] { expect run_command("frames raw {frames}").exit_code == 0 }
+    expect run_command("frames raw 4 5").stderr.contains("was freed")
+  })
+}
+
+test "a reduction only resumes with the skip that it began with" {
+  skips = ["", " --skip 6", " --skip 9"]
+  (first, second) = each((0, 1), (1, 0), (1, 2), (2, 1))
+  search = each("", " --sweep 6 --first-mhz 1001 --last-mhz 1000")
+  options = "--window 3 --neighbors 2 --threshold 50 --burst 45 --margin 1{search}"
+  with_raw(fixtures.night_with_pulse(), () => {
+    Sparse.is_supported = false
+    expect run_command("reduce raw out {options}{skips[first]}").exit_code == 1
+
+    Sparse.is_supported = true
+    before = (contents("raw"), contents("out"))
+    expect run_command("reduce raw out {options}{skips[second]}")
+      == refusal("this reduction was begun with {options}{skips[first]}")
+    expect (contents("raw"), contents("out")) == before
+    expect run_command("reduce raw out {options}{skips[first]}").exit_code == 0
+  })
+}
+
+test "skipped frames don't lengthen the step that a copy may take for its own" {
+  options = "{small_steps} --skip 15"
+  with_raw(fixtures.night_with_burst(), () => {
+    var stored = contents("raw")
+    expect run_command("reduce raw out {options}").exit_code == 0
+    three_windows = contents("out")[..58 + 3 * 6020]
+    write_file("out", three_windows)
+
+    // The copy's run was killed just after its first checkpoint.
+    var bare = Checkpoint {}
+    bare.extend(three_windows[..58])
+    for offset in [4096, 8192] { stored[offset..][..24].copy_from(bare.encode()) }
+    write_file("copy", stored)
+
+    expect run_command("reduce copy out {options}") == refusal(ahead_of_copy)
+    expect contents("out") == three_windows
   })
 }

@@ -81,7 +81,7 @@ pub fn hits(night: Night, recipe: Recipe) -> List<Hit> {
     }
   }
 
-  for frame in all_frames(night.recording) {
+  for frame in recipe.skip..night.recording.frames {
     for sweep in 1..=search.sweep {
       score = channels.count(channel => {
         counted.has((frame + delay(search, channels.size, channel, sweep), channel))
@@ -121,7 +121,7 @@ pub fn windows(night: Night, recipe: Recipe) -> List<Window> {
   channels = List.filled_by(night.recording.channels, channel => channel)
   arrived = arrivals(hits(night, recipe))
   var found = List<Window>()
-  for start in 0..night.recording.frames by recipe.window {
+  for start in recipe.skip..night.recording.frames by recipe.window {
     end = min(start + recipe.window, night.recording.frames)
     sky = sky_frames(night.recording).filter(frame => start <= frame < end)
     found.push(Window {

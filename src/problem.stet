@@ -6,6 +6,7 @@ pub type Problem =
   | wrong_size(expected: Int, actual: Int)
   | unreadable_frame(Int)
   | no_such_frames(frames: Int)
+  | skips_everything(frames: Int)
   | not_a_reduced_file
   | damaged_record(offset: Int)
   | unfinished
@@ -33,6 +34,7 @@ pub Problem is Shown {
         "the raw file has {actual} bytes, but its header calls for {expected}"
       :unreadable_frame(frame) => "frame {frame} is not measurements: it was freed or is damaged"
       :no_such_frames(frames) => "expected START < END <= {frames}"
+      :skips_everything(frames) => "--skip has to be below {frames}, or it would skip every frame"
       :not_a_reduced_file => "the reduced file has no valid header"
       :damaged_record(offset) => "the reduced file is cut short or damaged at byte {offset}"
       :unfinished => "the reduced file is unfinished, so run reduce again"

@@ -8,15 +8,16 @@ import ./span { Span, are_apart, covers }
 pub type Progress {
   pub readonly recording: Recording,
   pub readonly recipe: Recipe,
-  pub readonly averaged: Size = 0,  // Every frame before this one is in a finished window.
+  pub readonly averaged: Size,  // Every frame before this one is skipped or in a finished window.
   pub readonly bursts: List<Int> = [],
   pub readonly arrivals: List<Arrival> = [],
   pub readonly events: List<Span> = [],  // The runs of frames that are in bursts or pulses.
 }
-  claim @averaged <= @recording.frames
+  claim @recipe.skip <= @averaged <= @recording.frames
   claim @bursts.is_sorted()
-  claim every burst in @bursts { 0 <= burst < @averaged }
-  claim are_in_order(@arrivals) and every arrival in @arrivals { arrival.frame < @averaged }
+  claim every burst in @bursts { @recipe.skip <= burst < @averaged }
+  claim are_in_order(@arrivals)
+    and every arrival in @arrivals { @recipe.skip <= arrival.frame < @averaged }
   claim are_apart(@events)
   claim every event in @events {
     0 <= event.start < @averaged and event.end <= @recording.frames
@@ -44,7 +45,9 @@ pub proof fn findings_fix_events(one: Progress, other: Progress) {
 }
 
 pub fn Progress.new(recording: Recording, recipe: Recipe) -> Progress {
-  Progress { recording, recipe }
+  require recipe.skip < recording.frames
+
+  Progress { recording, recipe, averaged: recipe.skip }
 }
 
 pub fn Progress.is_complete(self) -> Bool { @averaged == @recording.frames }

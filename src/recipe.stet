@@ -7,6 +7,7 @@ pub type Reach = Int where 1 <= it <= 0x7fff  // Both sides' neighbors are count
 pub type Excess = Int where 1 <= it <= 0xffff
 pub type Share = Int where 1 <= it <= 100
 pub type Margin = Int where 0 <= it <= 0xffff_ffff
+pub type Skip = Int where 0 <= it <= 0xffff_ffff
 
 // The operator's choices. With the raw file, they fix every byte of the reduced file.
 pub data Recipe {
@@ -15,8 +16,9 @@ pub data Recipe {
   threshold: Excess = 50,   // reject a sample over N percent above half its neighbors
   burst: Share = 25,        // a frame is a burst if N percent of its samples are rejected
   margin: Margin = 100,     // keep N raw frames on each side of a burst
+  skip: Skip = 0,           // leave out the frames before frame N, a multiple of --window
   search: Search? = none,
-}
+} where skip % window == 0, "--skip has to be a multiple of --window"
 
 // A command line can't have an optional record, so main fills in the search.
 pub Recipe is cli.Cli { skip search }
@@ -33,8 +35,11 @@ pub fn Recipe.hit_score(self, channels: ChannelCount) -> u16 {
 pub Recipe is Shown {
   fn text(self) -> LogLine {
     rejection: LogLine = "--neighbors {@neighbors} --threshold {@threshold}"
-    options: LogLine = "--window {@window} {rejection} --burst {@burst} --margin {@margin}"
-    Search { sweep, first_mhz, last_mhz } = @search else return options
-    "{options} --sweep {sweep} --first-mhz {first_mhz} --last-mhz {last_mhz}"
+    var options: LogLine = "--window {@window} {rejection} --burst {@burst} --margin {@margin}"
+    if @search is some(Search { sweep, first_mhz, last_mhz }) {
+      options = "{options} --sweep {sweep} --first-mhz {first_mhz} --last-mhz {last_mhz}"
+    }
+
+    if @skip > 0 { "{options} --skip {@skip}" } else { options }
   }
 }

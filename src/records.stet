@@ -12,24 +12,39 @@ import ./search { Arrival, Megahertz, Search, Sweep }
 import ./span { Span }
 import ./survivors { Survivor }
 
-pub data Header { recording: Recording, recipe: Recipe }
+pub data Header { recording: Recording, recipe: Recipe } where recipe.skip < recording.frames
 
 pub type Record = window(Window) | survivor(Survivor) | done
 
 pub const prefix_size = 8  // A record's tag, and the size of its body.
 pub const marker_size = 8
-pub const search_marker = "NIBRED02"
-const plain_marker = "NIBRED01"
 
-pub fn header_size(is_searched: Bool) -> Size {
-  if is_searched { 60 } else { 54 }
+// A header's marker says which of the optional fields it has.
+pub table Format       | marker: Str | has_search: Bool | has_skip: Bool | header_size: Size {
+  plain                | "NIBRED01"  | false            | false          | 54
+  searched             | "NIBRED02"  | true             | false          | 60
+  skipped              | "NIBRED03"  | false            | true           | 58
+  searched_and_skipped | "NIBRED04"  | true             | true           | 64
 }
 
-pub fn Header.size(self) -> Size { header_size(@recipe.has_search()) }
+table format_with(has_search: Bool, has_skip: Bool) -> Format {
+  false | false => :plain
+  true  | false => :searched
+  false | true  => :skipped
+  true  | true  => :searched_and_skipped
+}
+
+// The format of the header that begins with these bytes.
+pub fn Format.of(stored: [u8]) -> Format? {
+  Format.all.first_where(format => stored.starts_with(format.marker))
+}
+
+fn Header.format(self) -> Format { format_with(@recipe.has_search(), @recipe.skip > 0) }
+
+pub fn Header.size(self) -> Size { @format().header_size }
 
 pub fn Header.encode(self) -> List<u8> {
-  marker = if @recipe.has_search() { search_marker } else { plain_marker }
-  var stored = concat([marker, @recording.encode()])
+  var stored = concat([@format().marker, @recording.encode()])
   stored.put_le16(u16(@recipe.window))
   stored.put_le16(u16(@recipe.neighbors))
   stored.put_le16(u16(@recipe.threshold))
@@ -41,29 +56,39 @@ pub fn Header.encode(self) -> List<u8> {
     stored.put_le16(u16(search.last_mhz))
   }
 
+  if @recipe.skip > 0 { stored.put_le32(u32(@recipe.skip)) }
+
   checksum.seal(stored)
 }
 
 pub fn Header.decode(stored: [u8]) -> Header? {
   claim if result is some(header) {
-    stored.size == header.size() and header.recipe.has_search() == (stored[7] == '2')
+    stored.size == header.size()
+      and header.recipe.has_search() == (stored[7] is '2' | '4')
+      and (header.recipe.skip > 0) == (stored[7] is '3' | '4')
   }
 
   contents = try checksum.verified(stored)
-  is_searched = contents.starts_with(search_marker)
-  fields = try contents.strip_prefix(if is_searched { search_marker } else { plain_marker })
-  if stored.size != header_size(is_searched) { return none }
+  format = try Format.of(contents)
+  if stored.size != format.header_size { return none }
 
-  options = try fields.slice(recording.header_size, fields.size)
+  fields = contents[marker_size..]
+  recorded = try Recording.decode(fields[..recording.header_size])
+  options = fields[recording.header_size..]
+  window = try WindowSize.of(try options.le16(0))
+  skip: Int = if format.has_skip { try options.le32(options.size - 4) } else { 0 }
+  if format.has_skip != (skip > 0) or skip % window != 0 or skip >= recorded.frames { return none }
+
   Header {
-    recording: try Recording.decode(fields[..recording.header_size]),
+    recording: recorded,
     recipe: Recipe {
-      window: try WindowSize.of(try options.le16(0)),
+      window,
       neighbors: try Reach.of(try options.le16(2)),
       threshold: try Excess.of(try options.le16(4)),
       burst: try Share.of(try options.le16(6)),
       margin: try options.le32(8),
-      search: if is_searched { try decode_search(options[12..]) } else { none },
+      skip,
+      search: if format.has_search { try decode_search(options[12..]) } else { none },
     },
   }
 }

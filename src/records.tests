@@ -60,3 +60,19 @@ test "a header is refused if its search is impossible, or doesn't go with its ma
   contents[offset] = byte
   expect Header.decode(checksum.seal(contents)) is none
 }
+
+test "a header is refused if its skip is impossible, or doesn't go with its marker" {
+  recording = Recording { id: 1, frames: 6, channels: 1, period: 2, calibrator: 1 }
+  search: Search? = each(none, Search { sweep: 1, first_mhz: 2, last_mhz: 3 })
+  stored = Header { recording, recipe: Recipe { window: 2, skip: 4, search } }.encode()
+  expect Header.decode(stored)?.recipe.skip == 4
+
+  var contents = copy stored[..stored.size - 4]
+  if each(true, false) {
+    contents[contents.size - 4] = each(u8(0), u8(3), u8(6), u8(8))
+  } else {
+    contents[7] = each(u8('1'), u8('2'), u8('5'), if search is none { u8('4') } else { u8('3') })
+  }
+
+  expect Header.decode(checksum.seal(contents)) is none
+}

@@ -9,16 +9,16 @@ import ./layout { Findings, after_records, spells }
 import ./medium
 import ./problem { Problem }
 import ./progress { Progress }
-import ./records { Header, Record, header_size, prefix_size }
+import ./records { Format, Header, Record, marker_size, prefix_size }
 import ./retention
 import ./survivors { Survivor }
 
 pub fn read_header(file: io.File) -> Header { decode_header(read_stored_header(file)) }
 
 fn read_stored_header(file: io.File) -> List<u8> {
-  is_searched =
-    file.read_exact(0, records.marker_size) is some(marker) and marker == records.search_marker
-  file.read_exact(0, header_size(is_searched)) else fail Problem.not_a_reduced_file
+  marker = file.read_exact(0, marker_size) else fail Problem.not_a_reduced_file
+  format = Format.of(marker) else fail Problem.not_a_reduced_file
+  file.read_exact(0, format.header_size) else fail Problem.not_a_reduced_file
 }
 
 fn decode_header(stored: [u8]) -> Header {
@@ -110,7 +110,8 @@ spec fn findings(contents: [u8], header: Header) -> Findings? {
   if contents.size < header.size() { return none }
 
   stored = contents[header.size()..]
-  after_records(Findings {}, stored, header.recording.channels, header.recipe.has_search())
+  first = Findings { averaged: header.recipe.skip }
+  after_records(first, stored, header.recording.channels, header.recipe.has_search())
 }
 
 pub spec fn Writer.name(self) -> Str { @file.name }
@@ -338,7 +339,7 @@ fn Writer.note(edit self, record: Record, stored: [u8]) {
   // The digest and the progress can each be worked out a record at a time.
   proof digest_continues(@contents, stored)
   proof layout.one_more_record(
-    Findings {},
+    Findings { averaged: @progress.recipe.skip },
     @contents[@header().size()..],
     stored,
     record,

@@ -126,6 +126,8 @@ pub fn reduce(
 
   raw = RawFile.open_to_reduce(raw_path)
   recording = raw.recording
+  if recipe.skip >= recording.frames { fail Problem.skips_everything(recording.frames) }
+
   header = Header { recording, recipe }
   var reduced = begin_or_resume(raw, reduced_path, header, may_start_over)
   if reduced.is_in_memory() and not raw.is_in_memory() { fail Problem.results_in_memory }
@@ -366,7 +368,7 @@ fn next_step(previous: Int, progress: Progress, free_space: Int?) -> Int {
 fn longest_step(progress: Progress) -> Int {
   Progress { recording, recipe, averaged, .. } = progress
   frames = max(step_bytes.ceil_div(recording.frame_size()), recipe.longest_sweep())
-  min(averaged / recipe.window + 1, frames.ceil_div(recipe.window))
+  min((averaged - recipe.skip) / recipe.window + 1, frames.ceil_div(recipe.window))
 }
 
 spec fn are_for(tracks: Tracks?, progress: Progress) -> Bool {

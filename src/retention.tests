@@ -49,7 +49,7 @@ test "after each window, exactly the blocks that nothing needs have been freed" 
   pulse_chance = each(0.0, 0.08)
   var rng = random.stream(seed, 1), progress = Progress.new(recording, recipe), first_gap: Size = 0
   var freed = List.filled(recording.file_size() / 4096, false), kept = List<Int>()
-  for start in 0..recording.frames by recipe.window {
+  for start in recipe.skip..recording.frames by recipe.window {
     frames = Span { start, end: min(start + recipe.window, recording.frames) }
     numbers = List.filled_by(frames.size(), index => start + index)
     bursts = numbers.filter(_ => rng.chance(0.06))
