@@ -1173,3 +1173,15 @@ test "skipped frames don't lengthen the step that a copy may take for its own" {
     expect contents("out") == three_windows
   })
 }
+
+test "a run that can't make its first window frees nothing" {
+  night = fixtures.night_with_burst()
+  with_raw(night, () => {
+    frame = each(9, 13, 15, 18)
+    flip_bit("raw", night.recording.offset_of(frame) + 100)
+    frames = contents("raw")[12288..]
+    expect run_command("reduce raw out {small_steps} --skip 15")
+      == refusal("frame {frame} is not measurements: it was freed or is damaged")
+    expect contents("raw")[12288..] == frames
+  })
+}

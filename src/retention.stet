@@ -220,9 +220,12 @@ pub fn first_open_gap(progress: Progress) -> Size {
   progress.events.partition_point(event => event.start - progress.recipe.margin <= held_from)
 }
 
-// Where the stretch that's held for unfinished work begins. It's negative at first.
+// Where the stretch that's held for unfinished work begins. It may be negative.
 fn frontier(progress: Progress) -> Int {
   if progress.is_complete() { return progress.recording.frames }
+
+  // Skipped frames wait for the first window, so a run that can't make one can be started over.
+  if progress.averaged == progress.recipe.skip { return 0 }
 
   progress.averaged - max(progress.recipe.neighbors, progress.recipe.margin)
 }
