@@ -32,6 +32,16 @@ pub fn sources(recording: Recording, recipe: Recipe, frames: Span) -> Sources {
   }
 }
 
+// Whether any window is computed from the frame. Some of the skipped frames in `nearby` aren't,
+// since a calibration has no neighbors and isn't one.
+pub fn is_used(recording: Recording, recipe: Recipe, frame: Int) -> Bool {
+  if frame >= recipe.skip { return true }
+  if recording.is_calibration(frame) { return frame == recording.calibration_before(recipe.skip) }
+
+  first_sky = recipe.skip + Int(recording.is_calibration(recipe.skip))
+  first_sky < recording.frames and first_sky - frame <= recipe.neighbors
+}
+
 // The contents of the Sources.
 pub data Inputs { nearby: Spectra, first_calibration: Spectra, last_calibration: Spectra }
 

@@ -11,7 +11,7 @@ import ./fixtures { FakeMedium, FakeSparse, Night }
 import ./medium { Medium }
 import ./model
 import ./records { Record }
-import ./search { Arrival }
+import ./search { Arrival, Search }
 import ./span { Span }
 import ./sparse { Sparse }
 import ./survivors { Survivor }
@@ -1183,5 +1183,91 @@ test "a run that can't make its first window frees nothing" {
     expect run_command("reduce raw out {small_steps} --skip 15")
       == refusal("frame {frame} is not measurements: it was freed or is damaged")
     expect contents("raw")[12288..] == frames
+  })
+}
+
+test "damage in a skipped frame stops the run just if a window is computed from it" {
+  set_time_limit(120s)
+  (frames, period, skip) = (each(9, 12), each(2, 3, 4, 9), each(6, 8))
+  night = Night.of(period, List.filled_by(frames, frame => List.filled(2, u16(100 + 30 * frame))))
+  search: Search? = each(none, Search { sweep: 2, first_mhz: 1, last_mhz: 2 })
+  recipe = Recipe { window: 2, neighbors: each(1, 5), threshold: 1, burst: 100, skip, search }
+  frame = each(0..skip)
+  with_raw(night, () => {
+    write_file("calm.raw", contents("raw"))
+    calm = run_command("reduce calm.raw calm.out {recipe}")
+
+    flip_bit("raw", night.recording.offset_of(frame) + 9)
+    ending = run_command("reduce raw out {recipe}")
+    if model.is_computed_from(night.recording, recipe, frame) {
+      expect ending == refusal("frame {frame} is not measurements: it was freed or is damaged")
+    } else {
+      expect ending == calm and calm.exit_code == 0 and contents("out") == contents("calm.out")
+    }
+  })
+}
+
+test "whatever else is skipped and damaged, each later window is as it is without a skip" (
+  seed: Int,
+) {
+  (night, recipe) = if each(true, false) {
+    fixtures.random_case(seed)
+  } else {
+    fixtures.random_search(seed)
+  }
+
+  with_raw(night, () => {
+    write_file("whole.raw", contents("raw"))
+    expect run_command("reduce whole.raw whole {Recipe { ..recipe, skip: 0 }}").exit_code == 0
+
+    for frame in 0..recipe.skip {
+      if not model.is_computed_from(night.recording, recipe, frame) {
+        flip_bit("raw", night.recording.offset_of(frame) + 9)
+      }
+    }
+
+    expect run_command("reduce raw out {recipe}").exit_code == 0
+    expect stored_windows("out") == stored_windows("whole")[recipe.skip / recipe.window..]
+  })
+}
+
+fn stored_windows(path: Str) -> List<List<u8>> {
+  stored = contents(path)
+  format = records.Format.of(stored) else panic("it's a reduced file")
+  var windows = List<List<u8>>(), start: Int = format.header_size
+  for end in record_ends(stored, start) {
+    if stored[start..].starts_with("AVGS") { windows.push(stored[start..end]) }
+    start = end
+  }
+
+  windows
+}
+
+// With `skipping`, no window is computed from frames 2, 14 and 15. The last two are read all the
+// same: frame 18 is a calibration, which has no neighbors, and so is frame 15, which isn't one.
+fn night_with_damaged_start() -> List<u8> {
+  night = Night.of(3, fixtures.night_with_pulse().spectra)
+  var stored = night.raw_bytes()
+  for frame in [2, 14, 15] { stored[night.recording.offset_of(frame) + 100] ^= 1 }
+  stored
+}
+
+const skipping = "--window 3 --neighbors 4 --margin 1 --skip 18"
+
+test "wherever a run that skips damage was killed, the same command gives the same files" {
+  set_time_limit(120s)
+  options = skipping + each("", " --sweep 6 --first-mhz 1001 --last-mhz 1000")
+  with_raw(three_frames(), () => {
+    for name in ["raw", "calm.raw"] { write_file(name, night_with_damaged_start()) }
+    calm = run_command("reduce calm.raw calm.out {options}")
+
+    reduce = "reduce raw out {options}"
+    operation = each(1..=operation_limit)
+    (_, killed) =
+      sim.pause_at_file_operation(operation, 1m, () => run_command(reduce), run => sim.kill(run))
+    expect operation < operation_limit or killed is none
+
+    expect run_command(reduce) == calm and calm.exit_code == 0
+    expect contents("out") == contents("calm.out") and contents("raw") == contents("calm.raw")
   })
 }

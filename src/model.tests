@@ -135,6 +135,17 @@ pub fn windows(night: Night, recipe: Recipe) -> List<Window> {
   found
 }
 
+// Whether the frame is in a window, or is a neighbor or a calibration of a sky frame that is.
+pub fn is_computed_from(recording: Recording, recipe: Recipe, frame: Int) -> Bool {
+  sky = sky_frames(recording)
+  frame >= recipe.skip or sky.filter(other => other >= recipe.skip).any(other => {
+    (earlier, later) = surrounding_calibrations(recording, other)
+    frame == earlier
+      or frame == later
+      or (sky.has(frame) and (other - frame).abs() <= recipe.neighbors)
+  })
+}
+
 // Returns, for each frame, whether anything depends on it once `averaged` frames are done.
 pub fn needed_frames(
   recording: Recording,

@@ -36,12 +36,17 @@ fn RawFile.of(take file: io.File) -> RawFile {
 
 pub fn RawFile.is_in_memory(self) -> Bool { medium.is_in_memory(@file) }
 
-pub fn RawFile.read_frames(self, frames: Span) -> Spectra {
+// Fails if a frame from `skip` on is damaged.
+pub fn RawFile.read_frames(self, frames: Span, skip: Int = 0) -> Spectra {
   require 0 <= frames.start < frames.end <= @recording.frames
 
   claim never uses files except [files.read]
   claim if succeeds {
     result.frames == frames and result.channels == @recording.channels
+  }
+
+  claim if succeeds {
+    every frame in result.damaged { frames.has(frame) and frame < skip }
   }
 
   claim every contents: List<u8> {
@@ -57,7 +62,7 @@ pub fn RawFile.read_frames(self, frames: Span) -> Spectra {
 
   stored = @read_bytes(@recording.offset_of(frames.start), frames.size() * @recording.frame_size())
   @check_header()
-  Spectra.decode(@recording, frames, stored)
+  Spectra.decode(@recording, frames, stored, skip)
 }
 
 pub fn RawFile.read_frame(self, frame: Int) -> Spectra {

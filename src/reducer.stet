@@ -15,6 +15,7 @@ import ./reduced_file { Writer }
 import ./retention
 import ./span { Span, are_apart, covers }
 import ./sparse { Sparse }
+import ./spectra { Spectra }
 import ./survivors
 import ./tracks { Tracks }
 
@@ -243,7 +244,13 @@ fn begin_or_resume(raw: RawFile, path: Path, header: Header, may_start_over: Boo
 }
 
 spec fn was_read_intact(frame: Int) -> Bool {
-  any RawFile.read_frames(_, frames) returned _ { frames.has(frame) }
+  any RawFile.read_frames(_, _, _) returned spectra { spectra.has(frame) }
+}
+
+spec fn were_read_if_used(raw: RawFile, recipe: Recipe, frames: Span) -> Bool {
+  every frame in frames.start..frames.end {
+    if averaging.is_used(raw.recording, recipe, frame) { was_read_intact(frame) }
+  }
 }
 
 fn has_every_frame(raw: RawFile, bytes_per_read: Size = step_bytes) -> Bool {
@@ -254,41 +261,42 @@ fn has_every_frame(raw: RawFile, bytes_per_read: Size = step_bytes) -> Bool {
   claim if succeeds and not result { check_frames failed _ }
 
   frames = Span { start: 0, end: raw.recording.frames }
-  check_frames(raw, frames, bytes_per_read) catch Problem.unreadable_frame(_) { return false }
+  check_frames(raw, Recipe {}, frames, bytes_per_read) catch Problem.unreadable_frame(_) {
+    return false
+  }
+
   true
 }
 
-// Fails unless the next windows' frames and calibrations are all intact.
+// Fails unless the frames and calibrations that the next windows use are all intact.
 fn check_sources(raw: RawFile, progress: Progress, windows: Int) {
   proved require progress.recording == raw.recording
 
-  claim before RawFile.read_frames(_, wanted) { are_all_needed(progress, wanted) }
+  claim before RawFile.read_frames(_, wanted, _) { are_all_needed(progress, wanted) }
 
   spec next = progress.next_frames(windows)
   claim if succeeds and not next.is_empty() {
     needed = averaging.sources(progress.recording, progress.recipe, next)
     was_read_intact(needed.first_calibration)
       and was_read_intact(needed.last_calibration)
-      and every frame in needed.nearby.start..needed.nearby.end { was_read_intact(frame) }
+      and were_read_if_used(raw, progress.recipe, needed.nearby)
   }
 
   frames = progress.next_frames(windows)
   if frames.is_empty() { return }
 
   sources = averaging.sources(progress.recording, progress.recipe, frames)
-  check_frames(raw, sources.nearby)
+  check_frames(raw, progress.recipe, sources.nearby)
   _ = raw.read_frame(sources.first_calibration)
   _ = raw.read_frame(sources.last_calibration)
 }
 
-fn check_frames(raw: RawFile, frames: Span, bytes_per_read: Size = step_bytes) {
+fn check_frames(raw: RawFile, recipe: Recipe, frames: Span, bytes_per_read: Size = step_bytes) {
   require bytes_per_read > 0
 
-  claim if succeeds {
-    every frame in frames.start..frames.end { was_read_intact(frame) }
-  }
+  claim if succeeds { were_read_if_used(raw, recipe, frames) }
 
-  claim before RawFile.read_frames(_, part) {
+  claim before RawFile.read_frames(_, part, _) {
     frames.start <= part.start and part.end <= frames.end
   }
 
@@ -296,9 +304,19 @@ fn check_frames(raw: RawFile, frames: Span, bytes_per_read: Size = step_bytes) {
   var start = frames.start
   while start < frames.end {
     end = min(start + step, frames.end)
-    _ = raw.read_frames(Span { start, end })
+    _ = read_used(raw, recipe, Span { start, end })
     start = end
   }
+}
+
+// Passes over damage in the frames that no window is computed from.
+fn read_used(raw: RawFile, recipe: Recipe, frames: Span) -> Spectra {
+  found = raw.read_frames(frames, recipe.skip)
+  for frame in found.damaged {
+    if averaging.is_used(raw.recording, recipe, frame) { fail Problem.unreadable_frame(frame) }
+  }
+
+  found
 }
 
 spec fn are_all_needed(progress: Progress, frames: Span) -> Bool {
@@ -382,7 +400,7 @@ fn average(raw: RawFile, progress: Progress, windows: Int, tracks: Tracks?) -> L
   proved require are_for(tracks, progress)
 
   // It never even tries to read a frame that could have been freed.
-  claim before RawFile.read_frames(_, wanted) { are_all_needed(progress, wanted) }
+  claim before RawFile.read_frames(_, wanted, _) { are_all_needed(progress, wanted) }
 
   // Each window depends on the recording and the options alone, and not on where this step falls.
   claim never uses files except [files.read]
@@ -410,7 +428,7 @@ fn average(raw: RawFile, progress: Progress, windows: Int, tracks: Tracks?) -> L
   frames = progress.next_frames(windows)
   sources = averaging.sources(recording, recipe, frames)
   inputs = Inputs {
-    nearby: raw.read_frames(sources.nearby),
+    nearby: read_used(raw, recipe, sources.nearby),
     first_calibration: raw.read_frame(sources.first_calibration),
     last_calibration: raw.read_frame(sources.last_calibration),
   }

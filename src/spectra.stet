@@ -5,13 +5,16 @@ import ./problem { Problem }
 import ./recording { ChannelCount, Recording, decode_frame, is_frame, is_spectrum_of }
 import ./span { Span }
 
-// Consecutive frames.
+// Consecutive frames, apart from any skipped ones that were damaged.
 pub type Spectra {
   pub readonly frames: Span,
   pub readonly channels: ChannelCount,
+  pub readonly damaged: List<Int>,
   samples: List<u16>,
 }
   claim @samples.size == (@frames.end - @frames.start) * @channels
+
+pub spec fn Spectra.has(self, frame: Int) -> Bool { @frames.has(frame) and not @damaged.has(frame) }
 
 pub spec fn Spectra.sample(self, frame: Int, channel: Int) -> u16 {
   opaque
@@ -24,20 +27,35 @@ pub spec fn Spectra.sample(self, frame: Int, channel: Int) -> u16 {
 pub spec fn Spectra.is_from(self, recording: Recording, raw: [u8]) -> Bool {
   @channels == recording.channels and every frame in @frames.start..@frames.end {
     every channel in 0..@channels {
-      @sample(frame, channel) == power(recording, raw, frame, channel)
+      @damaged.has(frame) or @sample(frame, channel) == power(recording, raw, frame, channel)
     }
   }
 }
 
-pub fn Spectra.decode(recording: Recording, frames: Span, stored: [u8]) -> Spectra {
+pub fn Spectra.decode(recording: Recording, frames: Span, stored: [u8], skip: Int = 0) -> Spectra {
   require stored.size == frames.size() * recording.frame_size()
 
-  // One bad frame refuses them all, and nothing else does.
+  // One bad frame refuses them all, unless it's skipped, and nothing else does.
   claim succeeds == every index in 0..frames.size() {
-    is_frame(
-      frames.start + index,
-      stored[index * recording.frame_size()..][..recording.frame_size()],
-    )
+    frames.start + index < skip
+      or is_frame(
+        frames.start + index,
+        stored[index * recording.frame_size()..][..recording.frame_size()],
+      )
+  }
+
+  // Just the bad frames are left out.
+  claim if succeeds {
+    every index in 0..frames.size() {
+      result.has(frames.start + index) == is_frame(
+        frames.start + index,
+        stored[index * recording.frame_size()..][..recording.frame_size()],
+      )
+    }
+  }
+
+  claim if succeeds {
+    every frame in result.damaged { frames.has(frame) and frame < skip }
   }
 
   claim if succeeds {
@@ -68,9 +86,16 @@ pub fn Spectra.decode(recording: Recording, frames: Span, stored: [u8]) -> Spect
       decode_frame(frames.start + index, frame, edit samples.chunk(index, channels))
   })
 
-  if is_intact.find(false) is some(index) { fail Problem.unreadable_frame(frames.start + index) }
+  var damaged = List<Int>()
+  for index, is_whole in is_intact {
+    if is_whole { continue }
 
-  spectra = Spectra { frames, channels, samples }
+    frame = frames.start + index
+    if frame >= skip { fail Problem.unreadable_frame(frame) }
+    damaged.push(frame)
+  }
+
+  spectra = Spectra { frames, channels, damaged, samples }
   prove every raw: List<u8> {
     if appears_at(raw, stored, frame_offset(recording, frames.start)) {
       spectra.is_from(recording, raw)
@@ -85,6 +110,7 @@ pub fn Spectra.decode(recording: Recording, frames: Span, stored: [u8]) -> Spect
 // Returns the frame's sample for each channel.
 pub fn Spectra.at(self, frame: Int) -> [u16] {
   require @frames.has(frame)
+  proved require not @damaged.has(frame)
 
   claim result.size == @channels
     and every channel, sample in result { sample == @sample(frame, channel) }
@@ -108,17 +134,19 @@ proof fn decoded_is_from(spectra: Spectra, recording: Recording, raw: [u8], stor
   require spectra.channels == recording.channels
   require appears_at(raw, stored, frame_offset(recording, spectra.frames.start))
   require every index in 0..spectra.frames.end - spectra.frames.start {
-    is_decoded(stored, spectra.samples, spectra.channels, index)
+    spectra.damaged.has(spectra.frames.start + index)
+      or is_decoded(stored, spectra.samples, spectra.channels, index)
   }
 
   claim spectra.is_from(recording, raw)
 
   prove every frame in spectra.frames.start..spectra.frames.end {
     every channel in 0..spectra.channels {
-      spectra.sample(frame, channel) == power(recording, raw, frame, channel)
+      spectra.damaged.has(frame)
+        or spectra.sample(frame, channel) == power(recording, raw, frame, channel)
     }
   } by {
     index = frame - spectra.frames.start
-    prove is_decoded(stored, spectra.samples, spectra.channels, index)
+    prove spectra.damaged.has(frame) or is_decoded(stored, spectra.samples, spectra.channels, index)
   }
 }
