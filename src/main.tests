@@ -1271,3 +1271,74 @@ test "wherever a run that skips damage was killed, the same command gives the sa
     expect contents("out") == contents("calm.out") and contents("raw") == contents("calm.raw")
   })
 }
+
+test "after any power cut or disk failure, a run that skips damage gives the same files" {
+  with_raw(three_frames(), () => {
+    for name in ["raw", "calm.raw"] { write_file(name, night_with_damaged_start()) }
+    calm = run_command("reduce calm.raw calm.out {skipping}")
+
+    simulate(() => { _ = run_command("reduce raw out {skipping}") })
+
+    expect run_command("reduce raw out {skipping}") == calm and calm.exit_code == 0
+    power_loss()
+    expect contents("out") == contents("calm.out") and contents("raw") == contents("calm.raw")
+  })
+}
+
+test "skipped damage isn't taken for a hole beside a torn checkpoint, or dead channels" {
+  // Frame 2 has whole blocks of zeros, and is intact.
+  night =
+    Night.of(3, List.filled_by(9, frame => List.filled(5000, u16(if frame == 2 { 0 } else { 7 }))))
+  with_raw(night, () => {
+    flip_bit("raw", night.recording.offset_of(each(1, 3)) + 100)
+    if each(true, false) { flip_bit("raw", 8196) }
+    expect run_command("reduce raw out --window 3 --neighbors 1 --skip 6").exit_code == 0
+  })
+}
+
+test "a run that damage stopped before it freed anything can be started over past it" {
+  with_raw(three_frames(), () => {
+    for name in ["raw", "calm.raw"] { write_file(name, night_with_damaged_start()) }
+    calm = run_command("reduce calm.raw calm.out {skipping}")
+    expect run_command("reduce raw first {small_steps} --skip {each(0, 12)}").exit_code == 1
+
+    expect run_command("reduce raw out {skipping}") == refusal(needs_flag)
+    expect run_command("reduce raw out {skipping} --start-over") == calm and calm.exit_code == 0
+    expect contents("out") == contents("calm.out") and contents("raw") == contents("calm.raw")
+  })
+}
+
+test "skipping an earlier reduction's holes doesn't let what its map lists be freed" {
+  night = fixtures.night_with_burst()
+  with_raw(night, () => {
+    // This only frees frames before the burst's margin, which begins with frame 6.
+    expect run_command("reduce raw first --margin 7").exit_code == 0
+    expect rows("map first") == ["0,16384,0,2", "20480,58564,5,23"]
+
+    (fill, message) = each(
+      (none, "this raw file already has a reduced file, so name that one"),
+      (some(u8(0)), "the raw file has holes and has lost frames, so it may have been reduced"),
+      (some(u8(1)), "both copies of the raw file's checkpoint are damaged"),
+    )
+
+    var stored = contents("raw")
+    if fill is some(byte) { stored[4096..12288].fill(byte) }
+    write_file("raw", stored)
+
+    slip = run_command("reduce raw out {small_steps} --skip 18" + each("", " --start-over"))
+    expect contents("raw") == stored and read_file_bytes("out") is none
+    expect slip == refusal(message)
+  })
+}
+
+test "wherever a hole is, no skip lets a file with no checkpoint pass for new" {
+  night = Night.of(2, List.filled(9, List.filled(each(300, 2042, 5000), u16(7))))
+  with_raw(night, () => {
+    var stored = night.raw_bytes()
+    stored[4096 * each(3..stored.size / 4096)..][..4096].fill(0)
+    write_file("raw", stored)
+
+    expect run_command("reduce raw out --window 1 --neighbors 1 --skip {each(1..9)}")
+      == refusal("the raw file has holes and has lost frames, so it may have been reduced")
+  })
+}

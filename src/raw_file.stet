@@ -215,6 +215,12 @@ pub fn RawFile.has_holes(self) -> Bool {
   found < @recording.file_size()
 }
 
+// Whether a whole block of zeros begins here. Every hole is made of those.
+pub fn RawFile.is_blank_block(self, offset: Int) -> Bool {
+  offset + block_size <= @recording.file_size()
+    and @read_bytes(offset, block_size).all(byte => byte == 0)
+}
+
 fn RawFile.target(self) -> Target {
   path = medium.current_path(@file)
   details = file_details.metadata_of(@file)

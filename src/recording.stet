@@ -34,6 +34,12 @@ pub fn Recording.offset_of(self, frame: Int) -> Int { frames_offset + frame * @f
 
 pub fn Recording.file_size(self) -> Int { @offset_of(@frames) }
 
+// The frames that have any part in the block that begins at this offset.
+pub fn Recording.frames_in_block(self, offset: Int) -> Span {
+  start = offset - frames_offset
+  Span { start: start / @frame_size(), end: (start + block_size).ceil_div(@frame_size()) }
+}
+
 pub fn Recording.is_calibration(self, frame: Int) -> Bool { frame % @period == 0 }
 
 // The nearest calibration at or before the frame.

@@ -10,6 +10,7 @@ import ./progress { Progress }
 import ./pulses
 import ./raw_file { RawFile, was_punched }
 import ./recipe { Recipe }
+import ./recording { block_size, frames_offset }
 import ./records { Header }
 import ./reduced_file { Writer }
 import ./retention
@@ -182,11 +183,13 @@ fn begin_or_resume(raw: RawFile, path: Path, header: Header, may_start_over: Boo
   // A reduction only begins on a file that shows no trace of another, or that has lost nothing.
   claim before Writer.create(_, _) {
     (RawFile.read_checkpoint returned none and RawFile.has_holes returned false)
-      or has_every_frame returned true
+      or (has_used_frames returned true
+        and (has_zeroed_frame returned false
+          or (may_start_over and RawFile.has_holes returned false)))
   }
 
   // An ordinary night isn't read twice.
-  claim before has_every_frame(_, _) {
+  claim before has_used_frames(_, _, _) {
     not (RawFile.read_checkpoint returned none) or RawFile.has_holes returned true
   }
 
@@ -206,21 +209,25 @@ fn begin_or_resume(raw: RawFile, path: Path, header: Header, may_start_over: Boo
       or any Writer.tail_size returned size { size <= 0 }
   }
 
+  recipe = header.recipe
   found = raw.read_checkpoint() catch Problem.damaged_checkpoint {
     // A power cut may have torn the very first copy.
-    if not has_every_frame(raw) { fail Problem.damaged_checkpoint }
+    if not has_lost_nothing(raw, recipe) { fail Problem.damaged_checkpoint }
     return Writer.create(path, header)
   }
 
   checkpoint = found else {
     // An eaten file's checkpoint may have been wiped. But a sparse copy's holes may just be zeros.
-    if raw.has_holes() and not has_every_frame(raw) { fail Problem.frames_missing }
+    if raw.has_holes() and not has_lost_nothing(raw, recipe) { fail Problem.frames_missing }
     return Writer.create(path, header)
   }
 
   reduced = Writer.resume(path, header, checkpoint) catch Problem(problem) {
-    // Until something is freed, the operator can give up on a bad choice of options.
-    can_start_over = problem is :results_missing | :results_differ and has_every_frame(raw)
+    // Until something is freed, the operator can give up on a bad choice of options. The map is
+    // theirs to void, so here skipped zeros pass for damage if the file has no holes.
+    can_start_over = problem is :results_missing | :results_differ
+      and has_used_frames(raw, recipe)
+      and not (has_zeroed_frame(raw, recipe.skip) and raw.has_holes())
     if not can_start_over { fail problem }
     if may_start_over { return Writer.create(path, header) }
 
@@ -233,7 +240,7 @@ fn begin_or_resume(raw: RawFile, path: Path, header: Header, may_start_over: Boo
   // only dropped if this copy can make it again, and could have left it.
   tail_size = reduced.tail_size()
   if tail_size > 0 {
-    windows = tail_size / records.smallest_window_size(raw.recording, header.recipe)
+    windows = tail_size / records.smallest_window_size(raw.recording, recipe)
     check_sources(raw, reduced.progress, windows)
     if reduced.is_tail_beyond(longest_step(reduced.progress)) { fail Problem.results_ahead }
 
@@ -253,19 +260,39 @@ spec fn were_read_if_used(raw: RawFile, recipe: Recipe, frames: Span) -> Bool {
   }
 }
 
-fn has_every_frame(raw: RawFile, bytes_per_read: Size = step_bytes) -> Bool {
+// Whether nothing can have been freed, even if the holes have since been filled in.
+fn has_lost_nothing(raw: RawFile, recipe: Recipe) -> Bool {
+  has_used_frames(raw, recipe) and not has_zeroed_frame(raw, recipe.skip)
+}
+
+fn has_used_frames(raw: RawFile, recipe: Recipe, bytes_per_read: Size = step_bytes) -> Bool {
   claim if succeeds and result {
-    every frame in 0..raw.recording.frames { was_read_intact(frame) }
+    were_read_if_used(raw, recipe, Span { start: 0, end: raw.recording.frames })
   }
 
   claim if succeeds and not result { check_frames failed _ }
 
   frames = Span { start: 0, end: raw.recording.frames }
-  check_frames(raw, Recipe {}, frames, bytes_per_read) catch Problem.unreadable_frame(_) {
+  check_frames(raw, recipe, frames, bytes_per_read) catch Problem.unreadable_frame(_) {
     return false
   }
 
   true
+}
+
+// Whether a block of the skipped frames is all zeros, as a hole is, and one of its frames is
+// damaged.
+fn has_zeroed_frame(raw: RawFile, skip: Int) -> Bool {
+  var checked = Span { start: 0, end: 0 }
+  for offset in frames_offset..raw.recording.offset_of(skip) by block_size {
+    frames = raw.recording.frames_in_block(offset)
+    if frames == checked or not raw.is_blank_block(offset) { continue }
+
+    _ = raw.read_frames(frames) catch Problem.unreadable_frame(_) { return true }
+    checked = frames
+  }
+
+  false
 }
 
 // Fails unless the frames and calibrations that the next windows use are all intact.

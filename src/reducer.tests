@@ -63,11 +63,11 @@ test "a missing frame is noticed in any step of the search"
   bytes_per_read = each(1, 2, 3, 7, 8) * night.recording.frame_size()
   var stored = night.raw_bytes()
   io.save("whole", stored)
-  expect has_every_frame(RawFile.open_to_read("whole"), bytes_per_read)
+  expect has_used_frames(RawFile.open_to_read("whole"), Recipe {}, bytes_per_read)
 
   stored[night.recording.offset_of(each(0..7))..][..night.recording.frame_size()].fill(0)
   io.save("punched", stored)
-  expect not has_every_frame(RawFile.open_to_read("punched"), bytes_per_read)
+  expect not has_used_frames(RawFile.open_to_read("punched"), Recipe {}, bytes_per_read)
 }
 
 test "a reduced file that another run has open is left alone"

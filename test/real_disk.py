@@ -167,6 +167,23 @@ def test_a_night_is_not_read_ahead_for_a_hole_before_its_frames():
     assert stopped.returncode == 1 and b"frame 999 " in stopped.stderr and size_of("sparse.red") > 54
 
 
+def test_a_start_of_zeros_can_be_skipped_after_it_has_stopped_a_run():
+    shutil.copyfile("original", "slew.raw")
+    with open("slew.raw", "r+b") as file:
+        os.pwrite(file.fileno(), bytes(1 << 20), FRAMES_OFFSET)
+    stopped = subprocess.run([PROGRAM, "reduce", "slew.raw", "stopped.red"], capture_output=True)
+    assert stopped.returncode == 1 and b"frame 0 " in stopped.stderr
+
+    run("reduce", "slew.raw", "slew.red", "--skip", "6400", "--start-over")
+    for command in ("averages", "bursts"):
+        later = [row for row in table(command, "calm.red") if int(row[0]) >= 6400]
+        assert table(command, "slew.red") == later
+
+    kept = [(int(row[0]), int(row[1])) for row in table("map", "slew.red")]
+    assert kept == data_ranges("slew.raw")
+    assert kept[1][0] > FRAMES_OFFSET + 6400 * (12 + 2 * 255)
+
+
 run("simulate", "original", "--frames", "64000", "--channels", "255")
 shutil.copyfile("original", "calm.raw")
 run("reduce", "calm.raw", "calm.red")
@@ -179,3 +196,4 @@ test_a_hole_far_into_the_file_rules_out_starting_over()
 test_an_eaten_file_with_no_checkpoint_does_not_pass_for_new()
 test_holes_that_are_only_zeros_do_not_stop_a_reduction()
 test_a_night_is_not_read_ahead_for_a_hole_before_its_frames()
+test_a_start_of_zeros_can_be_skipped_after_it_has_stopped_a_run()
