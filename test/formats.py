@@ -52,3 +52,22 @@ checkpoint = sealed(b"CKPT" + struct.pack("<QQ", len(expected), crc64(expected))
 blocks = b"".join(block.ljust(4096, b"\0") for block in (header, checkpoint, checkpoint))
 with open("raw", "rb") as file:
     assert file.read() == blocks + frames
+
+# The same night without its first window, and then with a search too.
+for marker, search in [(b"NIBRED03", ()), (b"NIBRED04", (2, 700, 300))]:
+    with open("raw", "wb") as file:
+        file.write(header.ljust(12288, b"\0") + frames)
+
+    names = ("--sweep", "--first-mhz", "--last-mhz")
+    more = ["--skip=4"] + [f"{name}={value}" for name, value in zip(names, search)]
+    subprocess.check_output([os.environ["PROGRAM"], "reduce", "raw", marker, *options, *more])
+
+    recipe = struct.pack(f"<HHHHI {len(search)}H I", 4, 3, 60, 50, 70000, *search, 4)
+    no_arrivals = struct.pack("<H", 0) if search else b""
+    with open(marker, "rb") as file:
+        assert file.read() == (
+            sealed(marker + header + recipe)
+            + record(b"AVGS", struct.pack("<II IH IH", 4, 6, 2100, 2, 502, 2) + no_arrivals)
+            + record(b"KEPT", struct.pack("<QQII", 0, 12288 + len(frames), 0, 6))
+            + record(b"DONE", b"")
+        )

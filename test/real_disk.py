@@ -42,9 +42,9 @@ def size_of(path):
     return os.path.getsize(path) if os.path.exists(path) else 0
 
 
-def start_reducing(raw, reduced, until_size):
+def start_reducing(raw, reduced, until_size, *options):
     """Returns the process once its reduced file is this large, or it has ended."""
-    command = [PROGRAM, "reduce", raw, reduced]
+    command = [PROGRAM, "reduce", raw, reduced, *options]
     process = subprocess.Popen(command, stdout=subprocess.DEVNULL, stderr=subprocess.PIPE)
     while process.poll() is None and size_of(reduced) < until_size:
         time.sleep(0.0002)
@@ -184,6 +184,24 @@ def test_a_start_of_zeros_can_be_skipped_after_it_has_stopped_a_run():
     assert kept[1][0] > FRAMES_OFFSET + 6400 * (12 + 2 * 255)
 
 
+def test_many_kills_change_nothing_with_a_skip():
+    skip = ("--skip", "12800")
+    for name in ("late.raw", "late_killed.raw"):
+        shutil.copyfile("original", name)
+    run("reduce", "late.raw", "late.red", *skip)
+
+    for twentieth in range(20):
+        size = max(size_of("late.red") * twentieth // 20, 1)
+        process = start_reducing("late_killed.raw", "late_killed.red", size, *skip)
+        process.kill()
+        assert process.wait() in (0, -signal.SIGKILL)
+
+    run("reduce", "late_killed.raw", "late_killed.red", *skip)
+    assert filecmp.cmp("late_killed.red", "late.red", shallow=False)
+    assert filecmp.cmp("late_killed.raw", "late.raw", shallow=False)
+    assert data_ranges("late_killed.raw") == data_ranges("late.raw")
+
+
 run("simulate", "original", "--frames", "64000", "--channels", "255")
 shutil.copyfile("original", "calm.raw")
 run("reduce", "calm.raw", "calm.red")
@@ -197,3 +215,4 @@ test_an_eaten_file_with_no_checkpoint_does_not_pass_for_new()
 test_holes_that_are_only_zeros_do_not_stop_a_reduction()
 test_a_night_is_not_read_ahead_for_a_hole_before_its_frames()
 test_a_start_of_zeros_can_be_skipped_after_it_has_stopped_a_run()
+test_many_kills_change_nothing_with_a_skip()
