@@ -35,11 +35,27 @@ pub fn sources(recording: Recording, recipe: Recipe, frames: Span) -> Sources {
 // Whether any window is computed from the frame. Some of the skipped frames in `nearby` aren't,
 // since a calibration has no neighbors and isn't one.
 pub fn is_used(recording: Recording, recipe: Recipe, frame: Int) -> Bool {
+  claim if 0 <= frame and recipe.skip < recording.frames {
+    result == definition.is_computed_from(recording, recipe, frame)
+  }
+
   if frame >= recipe.skip { return true }
-  if recording.is_calibration(frame) { return frame == recording.calibration_before(recipe.skip) }
 
   first_sky = recipe.skip + Int(recording.is_calibration(recipe.skip))
-  first_sky < recording.frames and first_sky - frame <= recipe.neighbors
+  prove first_sky % recording.period != 0
+    and first_sky - first_sky % recording.period == recording.calibration_before(recipe.skip)
+  prove if first_sky < recording.frames
+      and definition.is_input_of(recording, recipe, frame, first_sky) {
+    definition.is_computed_from(recording, recipe, frame)
+  }
+
+  if recording.is_calibration(frame) { return frame == recording.calibration_before(recipe.skip) }
+
+  first_sky < recording.frames and frame >= first_sky - recipe.neighbors
+}
+
+pub spec fn has_all_used(recording: Recording, recipe: Recipe, nearby: Spectra) -> Bool {
+  every frame in nearby.damaged { not is_used(recording, recipe, frame) }
 }
 
 // The contents of the Sources.
@@ -52,13 +68,14 @@ pub spec fn Inputs.are_from(self, recording: Recording, raw: [u8]) -> Bool {
 }
 
 spec fn Inputs.has(self, frame: Int) -> Bool {
-  if frame < @nearby.frames.start { return @first_calibration.frames.has(frame) }
-  frame < @nearby.frames.end or @last_calibration.frames.has(frame)
+  if frame < @nearby.frames.start { return @first_calibration.has(frame) }
+  if frame < @nearby.frames.end { @nearby.has(frame) } else { @last_calibration.has(frame) }
 }
 
 // Whether these are all that averaging those frames needs.
 pub spec fn Inputs.are_enough(self, recording: Recording, recipe: Recipe, frames: Span) -> Bool {
-  0 <= frames.start < frames.end <= recording.frames
+  recipe.skip <= frames.start < frames.end <= recording.frames
+    and has_all_used(recording, recipe, @nearby)
     and @nearby.channels == recording.channels
     and @first_calibration.channels == recording.channels
     and @last_calibration.channels == recording.channels
@@ -72,6 +89,9 @@ pub spec fn Inputs.are_enough(self, recording: Recording, recipe: Recipe, frames
 }
 
 fn Inputs.at(self, frame: Int) -> [u16] {
+  proved require @has(frame)
+
+  claim never panics
   claim every recording: Recording {
     every raw: List<u8> {
       if @are_from(recording, raw) {
@@ -161,6 +181,9 @@ fn average_window(recording: Recording, recipe: Recipe, frames: Span, inputs: In
 
     if recording.is_calibration(frame) { continue }
 
+    prove inputs.has(frame)
+      and inputs.has(recording.calibration_before(frame))
+      and inputs.has(recording.calibration_after(frame))
     rejected = find_interference(recording, recipe, frame, inputs.nearby)
     prove every raw: List<u8> {
       if inputs.are_from(recording, raw) {
@@ -187,7 +210,8 @@ pub fn find_interference(
   frame: Int,
   nearby: Spectra,
 ) -> List<Bool> {
-  proved require nearby.channels == recording.channels and 0 <= frame < recording.frames
+  proved require nearby.channels == recording.channels and has_all_used(recording, recipe, nearby)
+  proved require recipe.skip <= frame < recording.frames and not recording.is_calibration(frame)
 
   claim result.size == recording.channels
   claim every raw: List<u8> {
@@ -266,6 +290,9 @@ fn add_frame(
 ) {
   proved require 0 <= frame < recording.frames and not recording.is_calibration(frame)
   proved require totals.size == recording.channels and rejected.size == recording.channels
+  proved require inputs.has(frame)
+    and inputs.has(recording.calibration_before(frame))
+    and inputs.has(recording.calibration_after(frame))
 
   claim every channel, total in totals { total.follows((old totals)[channel], recording) }
   claim every recipe: Recipe {

@@ -152,6 +152,21 @@ pub spec fn is_window(recording: Recording, recipe: Recipe, raw: [u8], window: W
     }
 }
 
+// Whether an earlier frame is a neighbor or a calibration of a sky frame.
+pub spec fn is_input_of(recording: Recording, recipe: Recipe, earlier: Int, sky: Int) -> Bool {
+  sky % recording.period != 0
+    and (earlier == sky - sky % recording.period
+      or (is_neighbor(recording, sky, earlier) and sky - earlier <= recipe.neighbors))
+}
+
+// Whether any window is computed from the frame.
+pub spec fn is_computed_from(recording: Recording, recipe: Recipe, frame: Int) -> Bool {
+  opaque
+
+  frame >= recipe.skip
+    or any sky in recipe.skip..recording.frames { is_input_of(recording, recipe, frame, sky) }
+}
+
 // The whole number that's nearest to the fraction, with ties to even.
 pub spec fn nearest(numerator: Int, denominator: Int) -> Int {
   claim if numerator >= 0 and denominator > 0 { is_nearest(result, numerator, denominator) }
@@ -273,6 +288,88 @@ pub proof fn has_one_answer(
     prove every index in 0..ones.size { ones[index] == others[index] } by {
       has_one_arrival(recording, recipe, raw, ones[index], others[index])
     }
+  }
+}
+
+// A run with a skip and a run without one agree on every window that they both have.
+pub proof fn skipping_changes_no_window(
+  recording: Recording,
+  recipe: Recipe,
+  raw: [u8],
+  with_skip: Window,
+  without: Window,
+) {
+  require is_window(recording, recipe, raw, with_skip),
+    is_searched(recording, recipe, raw, with_skip)
+  require is_window(recording, unskipped(recipe), raw, without)
+  require is_searched(recording, unskipped(recipe), raw, without)
+  require with_skip.frames == without.frames
+
+  claim with_skip == without
+
+  skip_changes_no_average(recording, recipe, raw, without)
+  skip_changes_no_arrival(recording, recipe, raw, without)
+  has_one_answer(recording, recipe, raw, with_skip, without)
+}
+
+spec fn unskipped(recipe: Recipe) -> Recipe { Recipe { ..recipe, skip: 0 } }
+
+proof fn skip_changes_no_frame(recording: Recording, recipe: Recipe, raw: [u8], frame: Int) {
+  claim is_burst(recording, recipe, raw, frame)
+    == is_burst(recording, unskipped(recipe), raw, frame)
+  claim every channel: Int {
+    is_rejected(recording, recipe, raw, frame, channel)
+      == is_rejected(recording, unskipped(recipe), raw, frame, channel)
+  }
+}
+
+proof fn skip_changes_no_average(recording: Recording, recipe: Recipe, raw: [u8], window: Window) {
+  require is_window(recording, unskipped(recipe), raw, window)
+
+  claim is_window(recording, recipe, raw, window)
+
+  prove every frame: Int {
+    is_burst(recording, recipe, raw, frame) == is_burst(recording, unskipped(recipe), raw, frame)
+      and every channel: Int {
+        share(recording, recipe, raw, frame, channel)
+          == share(recording, unskipped(recipe), raw, frame, channel)
+      }
+  } by {
+    skip_changes_no_frame(recording, recipe, raw, frame)
+  }
+}
+
+proof fn skip_changes_no_arrival(recording: Recording, recipe: Recipe, raw: [u8], window: Window) {
+  require is_searched(recording, unskipped(recipe), raw, window)
+
+  claim is_searched(recording, recipe, raw, window)
+
+  prove every frame: Int {
+    every channel: Int {
+      counts(recording, recipe, raw, frame, channel)
+        == counts(recording, unskipped(recipe), raw, frame, channel)
+    }
+  } by {
+    skip_changes_no_frame(recording, recipe, raw, frame)
+  }
+
+  prove every frame: Int {
+    every sweep: Int {
+      score(recording, recipe, raw, frame, sweep)
+        == score(recording, unskipped(recipe), raw, frame, sweep)
+    }
+  }
+
+  prove every frame: Int {
+    has_hit(recording, recipe, raw, frame) == has_hit(recording, unskipped(recipe), raw, frame)
+  }
+
+  frames = range_list(window.frames.start, window.frames.end)
+  prove frames.filter(frame => has_hit(recording, recipe, raw, frame))
+    == frames.filter(frame => has_hit(recording, unskipped(recipe), raw, frame))
+  prove every arrival: Arrival {
+    is_arrival(recording, recipe, raw, arrival)
+      == is_arrival(recording, unskipped(recipe), raw, arrival)
   }
 }
 

@@ -216,7 +216,15 @@ pub fn RawFile.has_holes(self) -> Bool {
 }
 
 // Whether a whole block of zeros begins here. Every hole is made of those.
-pub fn RawFile.is_blank_block(self, offset: Int) -> Bool {
+pub fn RawFile.is_blank_block(self, offset: Size) -> Bool {
+  claim never uses files except [files.read]
+  claim every contents: List<u8> {
+    if succeeds and io.holds(@file.name, contents) and offset + 4096 <= @recording.file_size() {
+      offset + 4096 <= contents.size
+        and result == contents[offset..offset + 4096].all(byte => byte == 0)
+    }
+  }
+
   offset + block_size <= @recording.file_size()
     and @read_bytes(offset, block_size).all(byte => byte == 0)
 }

@@ -9,7 +9,7 @@ import ./problem { Problem }
 import ./progress { Progress }
 import ./pulses
 import ./raw_file { RawFile, was_punched }
-import ./recipe { Recipe }
+import ./recipe { Recipe, Skip }
 import ./recording { block_size, frames_offset }
 import ./records { Header }
 import ./reduced_file { Writer }
@@ -181,6 +181,8 @@ fn begin_or_resume(raw: RawFile, path: Path, header: Header, may_start_over: Boo
   claim if succeeds { no_write_failed() and reduced_file.is_way_synced(path) }
 
   // A reduction only begins on a file that shows no trace of another, or that has lost nothing.
+  claim before has_used_frames(_, checked, _) { checked == header.recipe }
+  claim before has_zeroed_frame(_, skip) { skip == header.recipe.skip }
   claim before Writer.create(_, _) {
     (RawFile.read_checkpoint returned none and RawFile.has_holes returned false)
       or (has_used_frames returned true
@@ -280,11 +282,31 @@ fn has_used_frames(raw: RawFile, recipe: Recipe, bytes_per_read: Size = step_byt
   true
 }
 
+// Whether the block was found not to be all zeros, or else every frame in it was read intact.
+spec fn is_no_hole(raw: RawFile, offset: Int) -> Bool {
+  RawFile.is_blank_block(offset: offset) returned false or every frame: Size {
+    if raw.recording.offset_of(frame) < offset + 4096
+        and offset < raw.recording.offset_of(frame + 1) {
+      was_read_intact(frame)
+    }
+  }
+}
+
 // Whether a block of the skipped frames is all zeros, as a hole is, and one of its frames is
 // damaged.
-fn has_zeroed_frame(raw: RawFile, skip: Int) -> Bool {
+fn has_zeroed_frame(raw: RawFile, skip: Skip) -> Bool {
+  claim if succeeds and not result {
+    every block: Size {
+      if 12288 <= 4096 * block < raw.recording.offset_of(skip) { is_no_hole(raw, 4096 * block) }
+    }
+  }
+
   var checked = Span { start: 0, end: 0 }
-  for offset in frames_offset..raw.recording.offset_of(skip) by block_size {
+  for block in frames_offset / block_size..raw.recording.offset_of(skip).ceil_div(block_size) {
+    invariant every frame in checked.start..checked.end { was_read_intact(frame) }
+    invariant every done in 3..block { is_no_hole(raw, 4096 * done) }
+
+    offset = block * block_size
     frames = raw.recording.frames_in_block(offset)
     if frames == checked or not raw.is_blank_block(offset) { continue }
 
@@ -338,6 +360,8 @@ fn check_frames(raw: RawFile, recipe: Recipe, frames: Span, bytes_per_read: Size
 
 // Passes over damage in the frames that no window is computed from.
 fn read_used(raw: RawFile, recipe: Recipe, frames: Span) -> Spectra {
+  claim if succeeds { averaging.has_all_used(raw.recording, recipe, result) }
+
   found = raw.read_frames(frames, recipe.skip)
   for frame in found.damaged {
     if averaging.is_used(raw.recording, recipe, frame) { fail Problem.unreadable_frame(frame) }

@@ -186,9 +186,9 @@ fn holes_in_gap(progress: Progress, index: Size) -> List<Span> {
     }
   }
 
-  spare_runs(progress, index)
-    .map(run => whole_blocks(progress.recording, run))
-    .filter(hole => not hole.is_empty())
+  blocks = spare_runs(progress, index).map(run => whole_blocks(progress.recording, run))
+  prove are_in_order(blocks)
+  blocks.filter(hole => not hole.is_empty())
 }
 
 // Where the event before this gap starts. The first gap follows none, and no gap follows the last.

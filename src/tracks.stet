@@ -1,7 +1,7 @@
 // Scores every track of a search. README.md gives the rules. Each sample is added to each of its
 // tracks whether or not it's rejected, so a night full of interference takes no longer.
 import parallel
-import ./averaging { Window }
+import ./averaging { Window, has_all_used }
 import ./definition
 import ./recipe { Recipe }
 import ./recording { ChannelCount, Recording }
@@ -46,8 +46,9 @@ pub fn Tracks.add_arrivals(
   nearby: Spectra,
 ) {
   proved require @are_for(recording, recipe) and nearby.channels == recording.channels
+  proved require has_all_used(recording, recipe, nearby)
   proved require windows.size > 0
-    and 0 <= span_of(windows).start
+    and recipe.skip <= span_of(windows).start
     and span_of(windows).end <= recording.frames
   proved require every window in windows { is_part(window.frames, span_of(windows)) }
   proved require nearby.frames == averaging.sources(recording, recipe, span_of(windows)).nearby
@@ -90,7 +91,8 @@ fn Tracks.outcomes(
   nearby: Spectra,
 ) -> List<Outcomes> {
   proved require @are_for(recording, recipe) and nearby.channels == recording.channels
-  proved require 0 <= frames.start < frames.end <= recording.frames
+  proved require has_all_used(recording, recipe, nearby)
+  proved require recipe.skip <= frames.start < frames.end <= recording.frames
   proved require nearby.frames
     == recording.around(Span { ..frames, end: frames.end + @search.sweep }, recipe.neighbors)
 
@@ -221,8 +223,8 @@ fn mark_samples(
   size: Size,
   nearby: Spectra,
 ) -> List<List<Bool>> {
-  proved require nearby.channels == recording.channels
-  proved require 0 <= frames.start < frames.end <= recording.frames
+  proved require nearby.channels == recording.channels and has_all_used(recording, recipe, nearby)
+  proved require recipe.skip <= frames.start < frames.end <= recording.frames
     and frames.size() <= size <= 1 << 48
   proved require nearby.frames == recording.around(frames, recipe.neighbors)
 
@@ -256,7 +258,8 @@ fn counted_samples(
   frame: Int,
   nearby: Spectra,
 ) -> List<Bool> {
-  proved require nearby.channels == recording.channels and 0 <= frame < recording.frames
+  proved require nearby.channels == recording.channels and has_all_used(recording, recipe, nearby)
+  proved require recipe.skip <= frame < recording.frames
   proved require nearby.frames.start <= max(frame - recipe.neighbors, 0)
   proved require min(frame + recipe.neighbors + 1, recording.frames) <= nearby.frames.end
 
