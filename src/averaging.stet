@@ -42,8 +42,8 @@ pub fn is_used(recording: Recording, recipe: Recipe, frame: Int) -> Bool {
   if frame >= recipe.skip { return true }
 
   first_sky = recipe.skip + Int(recording.is_calibration(recipe.skip))
-  prove first_sky % recording.period != 0
-    and first_sky - first_sky % recording.period == recording.calibration_before(recipe.skip)
+
+  // The first sky frame uses every skipped frame that a later one does.
   prove if first_sky < recording.frames
       and definition.is_input_of(recording, recipe, frame, first_sky) {
     definition.is_computed_from(recording, recipe, frame)

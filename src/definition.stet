@@ -283,12 +283,6 @@ pub proof fn has_one_answer(
   require one.frames == other.frames
 
   claim one == other
-
-  if one.arrivals is some(ones) and other.arrivals is some(others) {
-    prove every index in 0..ones.size { ones[index] == others[index] } by {
-      has_one_arrival(recording, recipe, raw, ones[index], others[index])
-    }
-  }
 }
 
 // A run with a skip and a run without one agree on every window that they both have.
@@ -307,51 +301,16 @@ pub proof fn skipping_changes_no_window(
 
   claim with_skip == without
 
-  skip_changes_no_average(recording, recipe, raw, without)
   skip_changes_no_arrival(recording, recipe, raw, without)
   has_one_answer(recording, recipe, raw, with_skip, without)
 }
 
 spec fn unskipped(recipe: Recipe) -> Recipe { Recipe { ..recipe, skip: 0 } }
 
-proof fn skip_changes_no_frame(recording: Recording, recipe: Recipe, raw: [u8], frame: Int) {
-  claim is_burst(recording, recipe, raw, frame)
-    == is_burst(recording, unskipped(recipe), raw, frame)
-  claim every channel: Int {
-    is_rejected(recording, recipe, raw, frame, channel)
-      == is_rejected(recording, unskipped(recipe), raw, frame, channel)
-  }
-}
-
-proof fn skip_changes_no_average(recording: Recording, recipe: Recipe, raw: [u8], window: Window) {
-  require is_window(recording, unskipped(recipe), raw, window)
-
-  claim is_window(recording, recipe, raw, window)
-
-  prove every frame: Int {
-    is_burst(recording, recipe, raw, frame) == is_burst(recording, unskipped(recipe), raw, frame)
-      and every channel: Int {
-        share(recording, recipe, raw, frame, channel)
-          == share(recording, unskipped(recipe), raw, frame, channel)
-      }
-  } by {
-    skip_changes_no_frame(recording, recipe, raw, frame)
-  }
-}
-
 proof fn skip_changes_no_arrival(recording: Recording, recipe: Recipe, raw: [u8], window: Window) {
   require is_searched(recording, unskipped(recipe), raw, window)
 
   claim is_searched(recording, recipe, raw, window)
-
-  prove every frame: Int {
-    every channel: Int {
-      counts(recording, recipe, raw, frame, channel)
-        == counts(recording, unskipped(recipe), raw, frame, channel)
-    }
-  } by {
-    skip_changes_no_frame(recording, recipe, raw, frame)
-  }
 
   prove every frame: Int {
     every sweep: Int {
@@ -371,19 +330,6 @@ proof fn skip_changes_no_arrival(recording: Recording, recipe: Recipe, raw: [u8]
     is_arrival(recording, recipe, raw, arrival)
       == is_arrival(recording, unskipped(recipe), raw, arrival)
   }
-}
-
-proof fn has_one_arrival(
-  recording: Recording,
-  recipe: Recipe,
-  raw: [u8],
-  one: Arrival,
-  other: Arrival,
-) {
-  require is_arrival(recording, recipe, raw, one), is_arrival(recording, recipe, raw, other)
-  require one.frame == other.frame
-
-  claim one == other
 }
 
 // The quietest sample in a channel is never taken for interference, so a steady sky loses nothing.

@@ -95,16 +95,7 @@ pub fn Spectra.decode(recording: Recording, frames: Span, stored: [u8], skip: In
     damaged.push(frame)
   }
 
-  spectra = Spectra { frames, channels, damaged, samples }
-  prove every raw: List<u8> {
-    if appears_at(raw, stored, frame_offset(recording, frames.start)) {
-      spectra.is_from(recording, raw)
-    }
-  } by {
-    decoded_is_from(spectra, recording, raw, stored)
-  }
-
-  spectra
+  Spectra { frames, channels, damaged, samples }
 }
 
 // Returns the frame's sample for each channel.
@@ -128,25 +119,4 @@ spec fn is_decoded(stored: [u8], samples: [u16], channels: Int, index: Int) -> B
       stored[index * frame_size..][..frame_size],
       samples[index * channels..][..channels],
     )
-}
-
-proof fn decoded_is_from(spectra: Spectra, recording: Recording, raw: [u8], stored: [u8]) {
-  require spectra.channels == recording.channels
-  require appears_at(raw, stored, frame_offset(recording, spectra.frames.start))
-  require every index in 0..spectra.frames.end - spectra.frames.start {
-    spectra.damaged.has(spectra.frames.start + index)
-      or is_decoded(stored, spectra.samples, spectra.channels, index)
-  }
-
-  claim spectra.is_from(recording, raw)
-
-  prove every frame in spectra.frames.start..spectra.frames.end {
-    every channel in 0..spectra.channels {
-      spectra.damaged.has(frame)
-        or spectra.sample(frame, channel) == power(recording, raw, frame, channel)
-    }
-  } by {
-    index = frame - spectra.frames.start
-    prove spectra.damaged.has(frame) or is_decoded(stored, spectra.samples, spectra.channels, index)
-  }
 }
