@@ -40,9 +40,6 @@ README.md gives their known limits.
 - A pulse is known to be whole once the frame after its last arrival has been searched, or the recording has ended. Its span may reach further than that.
 - Arrivals that are out of order, outside their window, or that the file's own search couldn't give, are damage.
 - A window isn't finished until its tracks are, so a damaged frame stops a search up to `--sweep` frames earlier.
-- Skipped frames are kept if they're in the margin of a later burst or pulse, or calibrate it. Rules 2 and 9 outrank `--skip`.
-- No skipped frame is freed before the first window is saved, so a run that stops there can be started over with a larger `--skip`.
 - The windows are computed from the skipped sky frames that are neighbors of a later sky frame, and from the calibration before the first window, unless that window begins with one. Damage in any other skipped frame is passed over.
-- Where a new reduction first checks that nothing was freed, a damaged skipped frame counts as freed if any block that it's in is all zeros. Nothing tells that from an earlier reduction's hole, and rules 6 and 8 outrank `--skip`.
 - A pulse whose first arrivals are skipped begins with its first arrival that isn't.
 - A header whose skip is 0, isn't a multiple of its window or leaves no frame isn't valid.

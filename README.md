@@ -48,12 +48,27 @@ On an unfinished or damaged file, `pulses` prints only those known to be whole, 
 
 It exits with 1 if it refuses or fails, with 2 for a wrong command line, with 101 if its output can't be written, and with 141 if that's a closed pipe. FORMATS.md describes both files.
 
+### Skipping the start
+If the recorder started while the dish was still slewing, `--skip N` leaves out the frames before frame N. **A real burst or pulse among them goes unseen, and its raw data is freed.**
+
+    $ tmp/main simulate tmp/slew.raw
+    $ tmp/main reduce tmp/slew.raw tmp/slew.red --skip 3200
+    frames: 10,000, with a burst in 2
+    raw bytes kept: 443,584 of 20,612,288
+    reduced bytes: 659,806
+
+N is from 0, the default, to 4294967295. It has to be a multiple of `--window`, and to leave at least one frame. The first window begins at frame N, frames keep their numbers, and each window has just the averages, bursts and arrivals that it has without the option. So the last skipped frames still serve as neighbors and as a calibration. Damage in those stops the run, and damage in the other skipped frames doesn't, except as "Starting over" says.
+
+The skipped frames go back to the disk once the first window is saved, apart from any in the margin or the calibrations of a later burst or pulse.
+
 ### Starting over
 A raw file remembers its reduction in a checkpoint, and `reduce` only goes on with the same reduced file and options. While every frame is still there, as after a `--margin` that was too large, you can name a new reduced file and add `--start-over`. **That voids the earlier map:** the old reduced file is left alone, but what it lists may be freed.
 
 Without the flag, that run exits with 1 and changes nothing. The flag never replaces a file or lifts any other refusal. It makes no difference to a run that would begin or resume anyway, so repeat a killed command as it was. A checkpoint with no intact copy needs no flag.
 
 If the raw file has holes among its frames, no new reduction begins until every frame has been read intact, even with no checkpoint at all. A night with no holes is read just once.
+
+In both checks, a skipped frame that no window is computed from may be damaged, unless it's in a 4 KiB block of zeros, which may be an earlier reduction's hole. Such zeros don't stop `--start-over` if the file has no holes. So a run that damage stopped before it freed anything can be started over with a `--skip` past the damage.
 
 ## What it computes
 A recording is a series of *frames*, each with a sample for every channel. At a fixed period, a frame measures a calibrator instead of the sky.
@@ -91,7 +106,8 @@ A search reads `--sweep` frames past each step, and about doubles the memory for
 - **Interference and bursts are only what stands out in time.** A steady transmitter, or any event much longer than `--neighbors` frames, passes as sky. Without a search, a dispersed pulse is only kept if one frame has enough of it.
 - **A search may miss a pulse** that's too faint to be rejected, sweeps for longer than `--sweep` or arrives before frame 0. It may miss any if the band is wrong, and nothing in the raw file says what the band is.
 - **With few channels or a low `--burst`, interference lines up by chance.** Each such pulse is kept, so little may be freed: a simulated night of 8 channels kept 98% with `--sweep 1000`.
-- **A damaged frame stops the run,** since skipping it would free data that someone might still repair.
+- **A damaged frame stops the run,** since skipping it would free data that someone might still repair. Only `--skip` passes over one, and the map may then list it, if it's in a margin or shares a block with one.
+- **A hole among the skipped frames is refused,** as it is anywhere else. So are whole blocks of zeros there, if a power cut tears the very first checkpoint.
 - **There's no salvage command.** If a half-eaten recording's reduced file is lost, or both copies of its checkpoint are damaged, `reduce` refuses for good, though `frames` still prints what's left. A torn copy, a failed sync while it's repaired and then a power cut can damage both.
 - **A map is only protected by an intact checkpoint, or by the holes.** If both copies are lost and every frame is still there, a new reduction begins without `--start-over`.
 - **An eaten copy whose holes were filled in may pass for new,** if its checkpoint has been zeroed too. So may a file on a file system that doesn't report holes. The run then frees data up to the first lost frame.
@@ -107,11 +123,12 @@ Proved, for every recording and every choice of options:
 - **Order (3).** A hole is only punched after the reduced file has been synced, and both copies of its checkpoint have then been written and synced. By then each folder that was found on the way to it has been synced too, or passed over as above. Finding the folders is only tested. No checkpoint is saved after a write or a sync has failed. Nothing is punched if the reduced file is found to be in memory and the raw file isn't. Finding that out is only tested too.
 - **Checkpoints (3, 5).** Each is only saved if the reduced file, measured after its sync, has the size that the checkpoint gives. Only one copy is being written or unsynced at a time, and the first write never lands on the only intact copy. A checkpoint reads back, and one intact copy is enough to find one.
 - **Progress (2, 3, 5, 10).** The frames, bursts and hits that permit a hole, and the checkpoint's size and digest, are just what the reduced file's bytes say. So a run that reloads those bytes has every burst and pulse that their writer had.
-- **Reading (4).** Neither averaging nor searching ever asks for a frame that could have been freed. Frames are accepted exactly when each has the right marker, number and CRC-32, so never if one is all zeros.
+- **Reading (4).** Neither averaging nor searching ever asks for a frame that could have been freed. A frame is accepted exactly when it has the right marker, number and CRC-32, so never if it's all zeros. A skipped frame that isn't accepted is never used.
 - **Results (5).** Each window's averages and bursts are exactly what "What it computes" gives for the frames' bytes, wherever the steps fall. That arithmetic never wraps or overflows. Each record is appended as FORMATS.md says, and `reduce` only succeeds once the file is finished and has its checkpoint.
 - **Pulses (9, 10).** Each window's arrival frames, with their best and longest sweeps and their scores, are exactly what "The search" gives for the frames' bytes, wherever the steps fall. Working them out never panics. The pulses that `reduce` counts are just the runs of those arrivals, each with its span and its best hit. Which of them `pulses` prints is only tested.
+- **Skipping (11).** A window's averages, bursts and arrivals are the same with `--skip` as without, and no burst or arrival is in a skipped frame. The test of whether a skipped frame's damage matters picks out exactly the neighbors and calibrations of later sky frames. That a run then goes on past other damage is only tested.
 - **The map (6).** It lists exactly the bytes that the run hasn't punched, in order, with the whole frames in each stretch. Nothing is punched after it's written. More windows never take a hole back, so a resumed run punches the earlier runs' holes too.
-- **Slips (7).** A run only resumes from a file that has its checkpoint's digest, its recording and its options. Unless both copies of the checkpoint are blank and no hole is reported among the frames, it only begins afresh after reading every frame intact.
+- **Slips (7).** A run only resumes from a file that has its checkpoint's digest, its recording and its options. Unless both copies of the checkpoint are blank and no hole is reported among the frames, it only begins afresh after reading intact every frame that a window is computed from, and every skipped frame that's in a block of zeros. With `--start-over`, that last part is waived if no hole is reported.
 - **Starting over (8).** Without `--start-over`, a run that finds an intact checkpoint neither creates a file nor saves a checkpoint, unless it has resumed from that one.
 
 Where the proofs stop:
@@ -130,10 +147,11 @@ Checked on every run:
 - That the reduced file still has its header, before each checkpoint. A change to later bytes that keeps the size isn't seen until the file is next read.
 
 Only tested:
-- That both files end up identical to an uninterrupted run's, after simulated kills, power cuts and disk failures, and after real kills.
+- That both files end up identical to an uninterrupted run's, after simulated kills, power cuts and disk failures, and after real kills, with `--skip` or without.
 - That a checkpoint survives a power cut in the run after a kill or another power cut.
 - That every block that can be freed is, and what the commands print, against a plain model.
 - That the search's options reach it from the command line, and that `simulate` sweeps its bursts. The delays are also tried against exact fractions.
+- That `--skip` refuses a wrong N and changes nothing, and that no skipped frame is freed before the first window is saved.
 - The time that a search takes, by slow/search.py, which the gate doesn't run.
 - The layout of the headers and the checkpoint, against files built from FORMATS.md.
 - That a damaged or unfinished copy of a recording can't cut another copy's results, beyond what "Limits" allows. The checks are proved to come before a cut, but that they're enough is only tested.
