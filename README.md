@@ -118,21 +118,23 @@ A search reads `--sweep` frames past each step, and about doubles the memory for
 The numbers are those of the rules in NOTES.md. src/definition.stet restates "What it computes" for the proofs, and src/layout.stet restates FORMATS.md's records.
 
 Proved, for every recording and every choice of options:
-- **Holes (1, 2, 9).** No hole touches the header, a frame or a calibration that an unfinished average needs, or the frames, margin and calibrations of a burst or a pulse that has been found or that might yet be found.
+- **Holes (1, 2, 9).** No hole touches the header, or a frame or a calibration that an unfinished average needs. Nor does one touch the frames, margin or calibrations of a burst or a pulse that has been found, or might yet be. None is looked for among the skipped frames.
 - **Other writes (2).** Apart from holes, `reduce` changes the raw file only in the 24 bytes of each copy of the checkpoint. The printing commands change no file, and `simulate` only writes under a name that it has just created.
-- **Order (3).** A hole is only punched after the reduced file has been synced, and both copies of its checkpoint have then been written and synced. By then each folder that was found on the way to it has been synced too, or passed over as above. Finding the folders is only tested. No checkpoint is saved after a write or a sync has failed. Nothing is punched if the reduced file is found to be in memory and the raw file isn't. Finding that out is only tested too.
-- **Checkpoints (3, 5).** Each is only saved if the reduced file, measured after its sync, has the size that the checkpoint gives. Only one copy is being written or unsynced at a time, and the first write never lands on the only intact copy. A checkpoint reads back, and one intact copy is enough to find one.
-- **Progress (2, 3, 5, 10).** The frames, bursts and hits that permit a hole, and the checkpoint's size and digest, are just what the reduced file's bytes say. So a run that reloads those bytes has every burst and pulse that their writer had.
-- **Reading (4).** Neither averaging nor searching ever asks for a frame that could have been freed. A frame is accepted exactly when it has the right marker, number and CRC-32, so never if it's all zeros. A skipped frame that isn't accepted is never used.
-- **Results (5).** Each window's averages and bursts are exactly what "What it computes" gives for the frames' bytes, wherever the steps fall. That arithmetic never wraps or overflows. Each record is appended as FORMATS.md says, and `reduce` only succeeds once the file is finished and has its checkpoint.
-- **Pulses (9, 10).** Each window's arrival frames, with their best and longest sweeps and their scores, are exactly what "The search" gives for the frames' bytes, wherever the steps fall. Working them out never panics. The pulses that `reduce` counts are just the runs of those arrivals, each with its span and its best hit. Which of them `pulses` prints is only tested.
-- **Skipping (11).** A window's averages, bursts and arrivals are the same with `--skip` as without, and no burst or arrival is in a skipped frame. The test of whether a skipped frame's damage matters picks out exactly the neighbors and calibrations of later sky frames. That a run then goes on past other damage is only tested.
-- **The map (6).** It lists exactly the bytes that the run hasn't punched, in order, with the whole frames in each stretch. Nothing is punched after it's written. More windows never take a hole back, so a resumed run punches the earlier runs' holes too.
-- **Slips (7).** A run only resumes from a file that has its checkpoint's digest, its recording and its options. Unless both copies of the checkpoint are blank and no hole is reported among the frames, it only begins afresh after reading intact every frame that a window is computed from, and every skipped frame that's in a block of zeros. With `--start-over`, that last part is waived if no hole is reported.
-- **Starting over (8).** Without `--start-over`, a run that finds an intact checkpoint neither creates a file nor saves a checkpoint, unless it has resumed from that one.
+- **Order (3).** Before a hole is punched, the reduced file is synced, and then both copies of its checkpoint are written and synced. The folders on the way to it have been synced too, or passed over as "How it frees space" says. No checkpoint is saved after a write or a sync of either file has failed. Nothing is punched if the reduced file is in memory and the raw file isn't. Finding the folders, and telling that a file is in memory, are only tested.
+- **Checkpoints (3, 5).** A checkpoint is only saved if the synced reduced file has the size that it gives. The two copies are written and synced one at a time, and the first write never lands on the only intact copy. One intact copy is enough to read the checkpoint back.
+- **Progress (2, 3, 5, 10).** What may be freed, and what the checkpoint says, follow from the reduced file's bytes alone. So a run that reloads those bytes knows every burst and pulse that the run which wrote them knew.
+- **Reading (4).** Neither averaging nor searching ever asks for a frame that could have been freed. A frame is accepted exactly when it has the right marker, number and CRC-32, so never if it's all zeros. A damaged frame is never used, even if it's skipped.
+- **Results (5).** Each window's averages and bursts are exactly what "What it computes" gives, wherever the steps fall. That arithmetic never wraps or overflows. Each record is appended as FORMATS.md says, and `reduce` only succeeds once the file is finished and has its checkpoint.
+- **Pulses (9, 10).** Each window's arrival frames, with their best and longest sweeps and their scores, are exactly what "The search" gives, wherever the steps fall. Working them out never panics. Joining them gives the right pulses, each with its span and its best hit.
+- **Skipping (11).** A window's averages, bursts and arrivals are the same with `--skip` as without, and no burst or arrival is in a skipped frame. A skipped frame counts as needed exactly when it's a neighbor or a calibration of a sky frame that isn't skipped. That a run goes on past damage in the others is only tested.
+- **The map (6).** It lists exactly the bytes that the run hasn't punched, in order, with the whole frames in each stretch. Nothing is punched after it's written, and a resumed run's holes include the earlier runs'. It doesn't say that the listed frames are intact, since skipped ones may be damaged.
+- **Resuming (7).** A run only resumes from a reduced file that matches its checkpoint, its recording and its options. It may then drop what follows the checkpoint in that file, and it isn't proved that this was only its own unfinished work.
+- **Beginning again (7).** If the raw file has any trace of a checkpoint, or a hole is reported among its frames, a new reduction only begins if every frame that it needs is intact. So must be any skipped frame in a 4 KiB block of zeros, unless you give `--start-over` and no hole is reported.
+- **Starting over (8).** Without `--start-over`, a run that finds an intact checkpoint either resumes from it, or creates no file and saves no checkpoint. "Limits" says what can happen without an intact one.
 
 Where the proofs stop:
 - Each is about one run. That the pieces add up across kills and power cuts is only tested.
+- They begin after the command line, and end before the output. That a run uses the options that you typed is only tested, and so is all that's printed, including the summary's counts of bursts, pulses and bytes.
 - They assume that a sync is honest, that no other program changes either file during a run, and that a file reads back as it was written. They tell the two files apart by name, after checking that the names lead to different files.
 - They end at the calls to src/sparse.c and src/medium.c. Those run in the program's process, so every proof relies on them.
 - They don't say that a run succeeds on good input, or that it frees all that it could.
@@ -150,7 +152,7 @@ Only tested:
 - That both files end up identical to an uninterrupted run's, after simulated kills, power cuts and disk failures, and after real kills, with `--skip` or without.
 - That a checkpoint survives a power cut in the run after a kill or another power cut.
 - That every block that can be freed is, and what the commands print, against a plain model.
-- That the search's options reach it from the command line, and that `simulate` sweeps its bursts. The delays are also tried against exact fractions.
+- That `simulate` sweeps its bursts. The search's delays are also tried against exact fractions.
 - That `--skip` refuses a wrong N and changes nothing, and that no skipped frame is freed before the first window is saved.
 - The time that a search takes, by slow/search.py, which the gate doesn't run.
 - The layout of the headers and the checkpoint, against files built from FORMATS.md.
