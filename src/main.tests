@@ -146,6 +146,19 @@ test "reduce writes averages and bursts" {
   })
 }
 
+test "interference in one calibration spoils no average" {
+  levels = List.filled_by(3000, frame => {
+    u16(if frame == 1000 { 16_000 } else if frame % 500 == 0 { 4000 } else { 6000 })
+  })
+
+  var night = Night.of(500, levels.map(level => List.filled(1, level)))
+  night.recording.calibrator = 20_000
+  with_raw(night, () => {
+    expect run_command("reduce raw out").exit_code == 0
+    expect powers("averages out") == List.filled(47, 30_000)
+  })
+}
+
 test "a reduced file that is unfinished or damaged is reported" {
   with_raw(six_frames(), () => {
     expect run_command("reduce raw out").exit_code == 0
