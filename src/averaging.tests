@@ -34,6 +34,42 @@ test one_channel {
   2, [100]                          => (0, 0)
 }
 
+// The sky reads 6,000, halfway between two calibrations.
+fn between(earlier: u16, later: u16) -> (u32, u16) { one_channel(2, [earlier, 6000, later]) }
+
+test between {
+  4000, 6000 => (1200, 1)  // One that's just 50% above the other is still interpolated.
+  6000, 4000 => (1200, 1)
+  4000, 6001 => (1500, 1)
+  6001, 4000 => (1500, 1)
+  1, 65535   => (6_000_000, 1)
+  0, 4000    => (0, 0)
+  4000, 0    => (0, 0)
+}
+
+test "the last calibration holds after it, however high it is" {
+  expect one_channel(2, [4000, 6000, 16_000, 6000]) == (600, 2)
+}
+
+test "how strong a calibration's interference is makes no difference" (seed: Int, extra: u8) {
+  (drawn, recipe) = fixtures.random_case(seed)
+  Recording { frames, period, .. } = drawn.recording
+  var weak = copy drawn, strong = copy drawn
+
+  // Every other calibration is hit, apart from the last one, and the rest read at most 400.
+  for frame in 0..frames by period {
+    if frame / period % 2 == seed.floor_mod(2) and frame + period < frames {
+      weak.spectra[frame].fill(601 + u16(extra))
+      strong.spectra[frame].fill(65535)
+    } else {
+      weak.spectra[frame] = drawn.spectra[frame].map(sample => min(sample, 400))
+      strong.spectra[frame] = weak.spectra[frame]
+    }
+  }
+
+  expect average_all(weak, recipe) == average_all(strong, recipe)
+}
+
 test "a spike in one channel is interference, and in many it's a burst" {
   var spectra = List.filled(10, List.filled(8, u16(100)))
   spectra[3][5] = 900

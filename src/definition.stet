@@ -70,6 +70,20 @@ spec fn calibrations(recording: Recording, raw: [u8], frame: Int, channel: Int) 
   (power(recording, raw, earlier, channel), power(recording, raw, later, channel))
 }
 
+// The gain this many frames after a calibration, times the period.
+pub spec fn gain(period: Int, elapsed: Int, from: Int, to: Int) -> Int {
+  // Interference can't raise a gain by more than half, and no gain is below both calibrations.
+  claim if 0 <= elapsed <= period and from >= 0 and to >= 0 {
+    2 * period * min(from, to) <= 2 * result <= 3 * period * min(from, to)
+  }
+
+  if 100 * max(from, to) > 150 * min(from, to) {
+    period * min(from, to)
+  } else {
+    period * from + elapsed * (to - from)
+  }
+}
+
 // The sums over one channel's accepted samples. The gains are multiplied by the calibration period,
 // which makes them whole numbers.
 pub spec data Sums { samples: Int, power: Int, gain: Int }
@@ -97,7 +111,7 @@ pub spec fn share(
   Sums {
     samples: 1,
     power: power(recording, raw, frame, channel),
-    gain: recording.period * Int(from) + elapsed * (Int(to) - Int(from)),
+    gain: gain(recording.period, elapsed, from, to),
   }
 }
 

@@ -41,7 +41,11 @@ fn average(night: Night, recipe: Recipe, frames: [Int], channel: Int) -> Average
 
     samples += 1
     power += period * night.spectra[frame][channel]
-    gain += period * from + (to - from) * (frame - earlier)
+    if 2 * (to - from).abs() > min(from, to) {
+      gain += period * min(from, to)
+    } else {
+      gain += period * from + (to - from) * (frame - earlier)
+    }
   }
 
   millikelvin = power.mul_div(night.recording.calibrator, gain, :half_even) else 0
