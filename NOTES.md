@@ -17,9 +17,10 @@ README.md gives their known limits.
 10. After any kill, the same command gives the same pulses.
 11. Skipping changes no later window's results.
 12. After any kill, the same command gives the same bytes, with `--skip` too.
+13. A calibration more than 50% above a sample's other one is never part of that sample's gain.
 
 ## Other rules
-- A sample with no neighbors is accepted. Calibration frames aren't screened for interference.
+- A sample with no neighbors is accepted. A calibration is never a burst, however high it reads.
 - A sample is left out if either of its calibrations reads 0. An average of no samples prints as an empty field.
 - The last window may be short.
 - A raw file whose size isn't what its header says is refused, since it may still be being recorded.

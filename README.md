@@ -81,7 +81,7 @@ A recording is a series of *frames*, each with a sample for every channel. At a 
 | `--margin` | 100 | This many frames on each side of a burst are kept, with the calibrations that surround them |
 | `--window` | 64 | Each average covers this many frames of one channel |
 
-A sample's *gain* is interpolated linearly between the calibrations before and after it. After the last calibration, that one holds. An average is the calibrator's temperature, times the sum of the accepted samples, over the sum of their gains. It's computed exactly, and rounded once, to the nearest millikelvin, with ties to even.
+A sample's *gain* is interpolated linearly between the calibrations before and after it. But interference only adds power, so if either is more than 50% above the other in that channel, the lower is the gain, whatever `--threshold` is. After the last calibration, that one holds. An average is the calibrator's temperature, times the sum of the accepted samples, over the sum of their gains. It's computed exactly, and rounded once, to the nearest millikelvin, with ties to even.
 
 ### The search
 It takes all of `--sweep N`, from 1 to 4096, and `--first-mhz` and `--last-mhz`, which are two different whole numbers from 1 to 65535. The channels' frequencies are evenly spaced from the first to the last, rising or falling. A search changes no average or burst.
@@ -104,6 +104,8 @@ A search reads `--sweep` frames past each step, and about doubles the memory for
 ## Limits
 - **The raw format is this program's own,** so the recorder has to write what FORMATS.md says.
 - **Interference and bursts are only what stands out in time.** A steady transmitter, or any event much longer than `--neighbors` frames, passes as sky. Without a search, a dispersed pulse is only kept if one frame has enough of it.
+- **A calibration is only judged against the sample's other one.** Interference still lowers the averages if it leaves the two within 50%, if it's in both, or if it's in the last calibration, for the frames after that. A calibration that reads far too low, but not 0, is taken as the gain for a period on each side, and so is the lower side of a real jump of over 50%. None of this is reported, and the frames are freed as usual.
+- **Windows that were saved before that rule came in keep their averages.** Such a reduction still resumes, and nothing in its file says which windows those are.
 - **A search may miss a pulse** that's too faint to be rejected, sweeps for longer than `--sweep` or arrives before frame 0. It may miss any if the band is wrong, and nothing in the raw file says what the band is.
 - **With few channels or a low `--burst`, interference lines up by chance.** Each such pulse is kept, so little may be freed: a simulated night of 8 channels kept 98% with `--sweep 1000`.
 - **A damaged frame stops the run,** since skipping it would free data that someone might still repair. Only `--skip` passes over one, and the map may then list it, if it's in a margin or shares a block with one.
@@ -124,7 +126,7 @@ Proved, for every recording and every choice of options:
 - **Checkpoints (3, 5).** A checkpoint is only saved if the synced reduced file has the size that it gives. The two copies are written and synced one at a time, and the first write never lands on the only intact copy. One intact copy is enough to read the checkpoint back.
 - **Progress (2, 3, 5, 10).** What may be freed, and what the checkpoint says, follow from the reduced file's bytes alone. So a run that reloads those bytes knows every burst and pulse that the run which wrote them knew.
 - **Reading (4).** Neither averaging nor searching ever asks for a frame that could have been freed. A frame is accepted exactly when it has the right marker, number and CRC-32, so never if it's all zeros. A damaged frame is never used, even if it's skipped.
-- **Results (5).** Each window's averages and bursts are exactly what "What it computes" gives, wherever the steps fall. That arithmetic never wraps or overflows. Each record is appended as FORMATS.md says, and `reduce` only succeeds once the file is finished and has its checkpoint.
+- **Results (5).** Each window's averages and bursts are exactly what "What it computes" gives, wherever the steps fall. No sample's gain is below the lower of its calibrations, or more than 50% above it (13). That arithmetic never wraps or overflows. Each record is appended as FORMATS.md says, and `reduce` only succeeds once the file is finished and has its checkpoint.
 - **Pulses (9, 10).** Each window's arrival frames, with their best and longest sweeps and their scores, are exactly what "The search" gives, wherever the steps fall. Working them out never panics. Joining them gives the right pulses, each with its span and its best hit.
 - **Skipping (11).** A window's averages, bursts and arrivals are the same with `--skip` as without, and no burst or arrival is in a skipped frame. A skipped frame counts as needed exactly when it's a neighbor or a calibration of a sky frame that isn't skipped. That a run goes on past damage in the others is only tested.
 - **The map (6).** It lists exactly the bytes that the run hasn't punched, in order, with the whole frames in each stretch. Nothing is punched after it's written, and a resumed run's holes include the earlier runs'. It doesn't say that the listed frames are intact, since skipped ones may be damaged.

@@ -3,7 +3,7 @@
 import parallel
 import ./definition { Sums, is_neighbor, is_window, power, stands_out }
 import ./recipe { Recipe }
-import ./recording { Recording }
+import ./recording { Period, Recording }
 import ./search { Arrival }
 import ./span { Span }
 import ./spectra { Spectra }
@@ -308,11 +308,11 @@ fn add_frame(
     }
   }
 
-  earlier = inputs.at(recording.calibration_before(frame))
-  later = inputs.at(recording.calibration_after(frame))
-  later_weight = frame % recording.period
-  earlier_weight = recording.period - later_weight
-  spectrum = inputs.at(frame)
+  // With their sizes known, the loop needs no bounds checks.
+  earlier = inputs.at(recording.calibration_before(frame))[..recording.channels]
+  later = inputs.at(recording.calibration_after(frame))[..recording.channels]
+  elapsed = u16(frame % recording.period)
+  spectrum = inputs.at(frame)[..recording.channels]
   for channel, sample in spectrum {
     invariant every other, total in totals {
       before = (old totals)[other]
@@ -322,7 +322,8 @@ fn add_frame(
         total.samples == before.samples + 1
           and total.power == before.power + spectrum[other]
           and total.gain
-            == before.gain + earlier_weight * earlier[other] + later_weight * later[other]
+            == before.gain
+              + definition.gain(recording.period, elapsed, earlier[other], later[other])
       }
     }
 
@@ -332,8 +333,21 @@ fn add_frame(
     edit total = totals[channel]
     total.samples += 1
     total.power += sample
-    total.gain += earlier_weight * earlier[channel] + later_weight * later[channel]
+    total.gain += gain(recording.period, elapsed, earlier[channel], later[channel])
   }
+}
+
+// The gain this many frames after a calibration, times the period.
+fn gain(period: Period, elapsed: u16, earlier: u16, later: u16) -> Int {
+  proved require elapsed < period
+
+  claim result == definition.gain(period, elapsed, earlier, later)
+
+  // Interference only adds power, so of two calibrations that are far apart, the lower is right.
+  (lower, higher) = (Int(min(earlier, later)), Int(max(earlier, later)))
+  if 2 * higher > 3 * lower { return period * lower }
+
+  (period - elapsed) * earlier + Int(elapsed) * later
 }
 
 // Whether these can come of adding at most one sample to those.
