@@ -405,6 +405,54 @@ test "wherever a copy was killed, it can't take an average from a finished file"
   })
 }
 
+// Gives raw the checkpoint that a run saves once it has written this much of out.
+fn set_checkpoint(size: Int) {
+  var saved = Checkpoint {}, stored = contents("raw")
+  saved.extend(contents("out")[..size])
+  for offset in [4096, 8192] { stored[offset..][..24].copy_from(saved.encode()) }
+  write_file("raw", stored)
+}
+
+fn too_long(size: Int) -> CommandResult {
+  refusal("the reduced file has more after byte {size} than this reduction could have written")
+}
+
+test "running a reduction again doesn't delete another night that was appended to its file" {
+  night = fixtures.night_with_burst()
+  with_raw(night, () => {
+    write_file("other.raw", next_night().raw_bytes())
+    expect run_command("reduce other.raw other.out {small_steps}").exit_code == 0
+    expect run_command("reduce raw out {small_steps}").exit_code == 0
+
+    // It had finished, or was killed after three windows.
+    size = each(contents("out").size, 54 + 3 * 6020)
+    if size < contents("out").size {
+      write_file("raw", night.raw_bytes())
+      set_checkpoint(size)
+    }
+
+    write_file("out", contents("out")[..size] + contents("other.out"))
+    before = (contents("raw"), contents("out"))
+    slip = run_command("reduce raw out {small_steps}" + each("", " --start-over"))
+    expect contents("out").size == before.1.size and (contents("raw"), contents("out")) == before
+    expect slip == too_long(size)
+  })
+}
+
+test "a copy can't cut a finished copy's results because one of their bytes has changed" {
+  night = fixtures.night_with_burst()
+  with_raw(night, () => {
+    expect run_command("reduce raw out {small_steps}").exit_code == 0
+    write_file("raw", night.raw_bytes())
+    set_checkpoint(54 + 3 * 6020)
+    flip_bit("out", 54 + 3 * 6020 + 54)
+
+    before = (contents("raw"), contents("out"))
+    expect run_command("reduce raw out {small_steps}") == too_long(54 + 3 * 6020)
+    expect (contents("raw"), contents("out")) == before
+  })
+}
+
 test "results that were damaged or cut short aren't built on" {
   with_raw(fixtures.night_with_burst(), () => {
     expect run_command("reduce raw out {small_steps}").exit_code == 0
