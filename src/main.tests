@@ -1,5 +1,6 @@
 // These tests run the real main on a simulated machine.
 import glue
+import random
 import server/scenarios {
   CommandResult, check_concurrent, power_loss, read_file_bytes, run_command, set_disk_fault,
   start_command, wait_for, write_file,
@@ -450,6 +451,42 @@ test "a copy can't cut a finished copy's results because one of their bytes has 
     before = (contents("raw"), contents("out"))
     expect run_command("reduce raw out {small_steps}") == too_long(54 + 3 * 6020)
     expect (contents("raw"), contents("out")) == before
+  })
+}
+
+test "whatever follows a checkpoint, it's only dropped if the next step is as long" (seed: Int) {
+  (night, recipe) = if each(true, false) {
+    fixtures.random_case(seed)
+  } else {
+    fixtures.random_search(seed)
+  }
+
+  with_raw(night, () => {
+    reduce = "reduce raw out {recipe}"
+    calm = run_command(reduce)
+    finished = contents("out")
+
+    // Where the header, each window and then the whole map end. A step has at most one window more
+    // than all the steps before it, and the map is a step of its own.
+    header_size = records.Header { recording: night.recording, recipe }.size()
+    windows = stored_windows("out").size
+    ends = [header_size] + record_ends(finished, header_size)[..windows] + [finished.size]
+    done = each(seed.floor_mod(windows), windows, windows + 1)
+    next = if done < windows { min(2 * done + 1, windows) } else { windows + 1 }
+
+    var rng = random.new(seed)
+    extra = each(0, 1, 1 + rng.below(1000))
+    junk = List.filled_by(ends[next] - ends[done] + extra, _ => u8(rng.below(256)))
+    write_file("out", finished[..ends[done]] + junk)
+    set_checkpoint(ends[done])
+
+    before = (contents("raw"), contents("out"))
+    if extra == 0 {
+      expect run_command(reduce) == calm and contents("out") == finished
+    } else {
+      expect run_command(reduce) == too_long(ends[done])
+      expect (contents("raw"), contents("out")) == before
+    }
   })
 }
 

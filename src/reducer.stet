@@ -80,6 +80,11 @@ pub fn reduce(
 
   claim before io.File.resize(file, _) { is_reduced_file(file, raw_path, reduced_path) }
 
+  // A finished file is never cut, whatever follows its end.
+  claim before io.File.resize(_, _) {
+    any Writer.resume(_, _, _) returned resumed { not resumed.is_finished }
+  }
+
   // Unless the operator asks, no reduction makes a file or a checkpoint in place of another. Holes
   // wait for a checkpoint, so an earlier map stays true.
   claim before io.open_to_write(create: may_create) { not may_create }
