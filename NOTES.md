@@ -18,6 +18,7 @@ README.md gives their known limits.
 11. Skipping changes no later window's results.
 12. After any kill, the same command gives the same bytes, with `--skip` too.
 13. A calibration more than 50% above a sample's other one is never part of that sample's gain.
+14. Running a finished reduction again changes no bytes.
 
 ## Other rules
 - A sample with no neighbors is accepted. A calibration is never a burst, however high it reads.
@@ -26,12 +27,12 @@ README.md gives their known limits.
 - A raw file whose size isn't what its header says is refused, since it may still be being recorded.
 - `reduce` and `simulate` never replace a file. `reduce` writes its checkpoint into the raw file, at offsets 4096 and 8192.
 - A reduction resumes only with the same options, the same `--skip`, the same search or none, and the same reduced file. Either file may be moved between runs, so if the disk fills, the reduced file can go to another one.
-- A resumed run drops whatever follows its checkpoint in the reduced file, but first checks the frames that it needs to make that again. If one is damaged, or there's more than one step could have left, it stops and drops nothing.
+- A resumed run drops whatever follows its checkpoint in the reduced file, but first checks the frames that it needs to make that again. If one is damaged, or there are more bytes or intact records than one step could have left, it stops and changes nothing. The map is a step of its own, and no step follows it, so even one byte after a finished reduction is refused.
 - If the name for a fresh start is taken by another file, the refusal says so, and doesn't suggest `--start-over`.
 - A reduced file on a tmpfs or a ramfs is refused, unless the raw file is on one too. If it was new, its bare header is left there, as it is when a folder on the way fails to sync.
 - A reduced file whose own folder can't be synced stops the run, so results can't be kept in a folder that can't be read, or on a file system that doesn't sync folders.
 - A run stops if the reduced file is cut or removed, or if either file's header changes.
-- A second run on either file is refused at once. Running a finished reduction again changes no bytes.
+- A second run on either file is refused at once.
 - A failed punch stops the run. The next run punches what was missed.
 - A `simulate` that's killed leaves an empty file and a hidden draft beside it, to be removed by hand.
 - An average takes 6 bytes and a sample 2, so a window of under 4 frames saves no space.

@@ -114,6 +114,7 @@ A search reads `--sweep` frames past each step, and about doubles the memory for
 - **A map is only protected by an intact checkpoint, or by the holes.** If both copies are lost and every frame is still there, a new reduction begins without `--start-over`.
 - **An eaten copy whose holes were filled in may pass for new,** if its checkpoint has been zeroed too. So may a file on a file system that doesn't report holes. The run then frees data up to the first lost frame.
 - **A copy that's at most one step behind has to be run to its end.** Given another copy's reduced file, it takes that step, or the map, for its own unfinished work, so it cuts it and makes it again.
+- **Don't append to an unfinished reduced file.** If all that follows its checkpoint is no longer than the next step could be, it can't be told from a torn write, and is dropped.
 - **The recorder must take the raw file's `flock`, or write a new file.** A run stops when the header changes, but a hole that it had just begun can still land in the new recording.
 
 ## What's proved and what's tested
@@ -130,7 +131,7 @@ Proved, for every recording and every choice of options:
 - **Pulses (9, 10).** Each window's arrival frames, with their best and longest sweeps and their scores, are exactly what "The search" gives, wherever the steps fall. Working them out never panics. Joining them gives the right pulses, each with its span and its best hit.
 - **Skipping (11).** A window's averages, bursts and arrivals are the same with `--skip` as without, and no burst or arrival is in a skipped frame. A skipped frame counts as needed exactly when it's a neighbor or a calibration of a sky frame that isn't skipped. That a run goes on past damage in the others is only tested.
 - **The map (6).** It lists exactly the bytes that the run hasn't punched, in order, with the whole frames in each stretch. Nothing is punched after it's written, and a resumed run's holes include the earlier runs'. It doesn't say that the listed frames are intact, since skipped ones may be damaged.
-- **Resuming (7).** A run only resumes from a reduced file that matches its checkpoint, its recording and its options. It may then drop what follows the checkpoint in that file, and it isn't proved that this was only its own unfinished work.
+- **Resuming (7, 14).** A run only resumes from a reduced file that matches its checkpoint, its recording and its options. It never cuts the file if that checkpoint is of a finished reduction. Otherwise it may drop what follows the checkpoint, and it isn't proved that this was only its own unfinished work.
 - **Beginning again (7).** If the raw file has any trace of a checkpoint, or a hole is reported among its frames, a new reduction only begins if every frame that it needs is intact. So must be any skipped frame in a 4 KiB block of zeros, unless you give `--start-over` and no hole is reported.
 - **Starting over (8).** Without `--start-over`, a run that finds an intact checkpoint either resumes from it, or creates no file and saves no checkpoint. "Limits" says what can happen without an intact one.
 
@@ -159,6 +160,7 @@ Only tested:
 - The time that a search takes, by slow/search.py, which the gate doesn't run.
 - The layout of the headers and the checkpoint, against files built from FORMATS.md.
 - That a damaged or unfinished copy of a recording can't cut another copy's results, beyond what "Limits" allows. The checks are proved to come before a cut, but that they're enough is only tested.
+- That one byte more than a step could have left is refused, and that running a finished reduction again changes no bytes.
 - That a hole among the frames is noticed, and that a night without one is read only once.
 - That a run stops if another program cuts or writes over either file.
 - That the folders found are all that lead to the reduced file, by simulated power cuts behind drawn paths and links, and by tracing real runs.

@@ -19,6 +19,7 @@ pub type Problem =
   | results_missing
   | results_differ
   | results_ahead
+  | results_too_long(checkpoint: Int)
   | results_in_memory
   | other_recipe(Recipe)
   | unknown_medium(reason: Text)
@@ -48,6 +49,8 @@ pub Problem is Shown {
       :results_missing => "this raw file already has a reduced file, so name that one"
       :results_differ => "the reduced file isn't the one that this raw file has, or it's damaged"
       :results_ahead => "the reduced file is ahead of this raw file, so it may be another copy's"
+      :results_too_long(offset) =>
+        "the reduced file has more after byte {offset} than this reduction could have written"
       :results_in_memory => "the reduced file is in memory, as on a tmpfs, so put it on a disk"
       :other_recipe(recipe) => "this reduction was begun with {recipe}"
       :unknown_medium(reason) => "can't tell what kind of disk a file is on: {reason}"

@@ -52,6 +52,10 @@ pub fn Progress.new(recording: Recording, recipe: Recipe) -> Progress {
 
 pub fn Progress.is_complete(self) -> Bool { @averaged == @recording.frames }
 
+pub fn Progress.windows_left(self) -> Int {
+  (@recording.frames - @averaged).ceil_div(@recipe.window)
+}
+
 // The frames of the next windows, as far as the recording goes.
 pub fn Progress.next_frames(self, windows: Int) -> Span {
   Span { start: @averaged, end: min(@averaged + windows * @recipe.window, @recording.frames) }

@@ -79,7 +79,7 @@ pub fn read_records<E>(file: io.File, header: Header, visit: fn(Record) fails E)
   if offset < size { fail Problem.damaged_record(offset) }
 }
 
-fn closing_records(map: [Survivor]) -> List<Record> {
+pub fn closing_records(map: [Survivor]) -> List<Record> {
   map.map(survivor => Record.survivor(survivor)) + [:done]
 }
 

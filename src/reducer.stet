@@ -11,7 +11,7 @@ import ./pulses
 import ./raw_file { RawFile, was_punched }
 import ./recipe { Recipe, Skip }
 import ./recording { block_size, frames_offset }
-import ./records { Header }
+import ./records { Header, Record }
 import ./reduced_file { Writer }
 import ./retention
 import ./span { Span, are_apart, covers }
@@ -204,10 +204,11 @@ fn begin_or_resume(raw: RawFile, path: Path, header: Header, may_start_over: Boo
     any RawFile.read_checkpoint(_) returned saved { saved == checkpoint }
   }
 
-  // What follows the checkpoint is never built on, and only dropped after both checks.
+  // What follows the checkpoint is never built on, and only dropped after all three checks.
   claim before Writer.drop_tail(reduced) {
     check_sources returned _
       and Writer.is_tail_beyond(windows: longest_step(reduced.progress)) returned false
+      and any Writer.tail_size returned size { fits_next_step(size: size) returned true }
   }
 
   claim if succeeds {
@@ -250,11 +251,35 @@ fn begin_or_resume(raw: RawFile, path: Path, header: Header, may_start_over: Boo
     windows = tail_size / records.smallest_window_size(raw.recording, recipe)
     check_sources(raw, reduced.progress, windows)
     if reduced.is_tail_beyond(longest_step(reduced.progress)) { fail Problem.results_ahead }
+    if not fits_next_step(raw, reduced, tail_size) {
+      fail Problem.results_too_long(reduced.written.size)
+    }
 
     reduced.drop_tail()
   }
 
   reduced
+}
+
+// Whether the next step could write this many bytes. A power cut may have left any in their place.
+fn fits_next_step(raw: RawFile, reduced: Writer, size: Int) -> Bool {
+  proved require reduced.progress.recording == raw.recording
+
+  if reduced.is_finished { return false }
+
+  progress = reduced.progress
+  Progress { recording, recipe, .. } = progress
+  if progress.is_complete() {
+    map = survivors.between(recording, retention.holes(progress))
+    return size <= reduced_file.closing_records(map).sum(record => record.encode().size)
+  }
+
+  windows = min(longest_step(progress), progress.windows_left())
+  if size <= windows * records.smallest_window_size(recording, recipe) { return true }
+
+  // Only making the windows shows how much their bursts and arrivals add.
+  tracks = recipe.search.map(search => Tracks.new(search, recording.channels))
+  size <= average(raw, progress, windows, tracks).sum(window => Record.window(window).encode().size)
 }
 
 spec fn was_read_intact(frame: Int) -> Bool {
