@@ -202,6 +202,26 @@ def test_many_kills_change_nothing_with_a_skip():
     assert data_ranges("late_killed.raw") == data_ranges("late.raw")
 
 
+def test_a_recording_that_takes_the_name_stops_a_simulation():
+    run("simulate", "real.raw", "--frames", "100", "--seed", "7")
+    for put in (os.rename, shutil.copyfile):
+        folder = put.__name__
+        os.mkdir(folder)
+        shutil.copyfile("real.raw", "arriving.raw")
+        command = [PROGRAM, "simulate", f"{folder}/n.raw", "--frames", "100000"]
+        process = subprocess.Popen(command, stderr=subprocess.PIPE)
+        while not any(size_of(f"{folder}/{name}") for name in os.listdir(folder)):
+            assert process.poll() is None
+            time.sleep(0.001)
+
+        process.send_signal(signal.SIGSTOP)
+        put("arriving.raw", f"{folder}/n.raw")
+        process.send_signal(signal.SIGCONT)
+        assert process.wait() == 1 and b"already exists" in process.stderr.read()
+        assert filecmp.cmp(f"{folder}/n.raw", "real.raw", shallow=False)
+        assert os.listdir(folder) == ["n.raw"]
+
+
 run("simulate", "original", "--frames", "64000", "--channels", "255")
 shutil.copyfile("original", "calm.raw")
 run("reduce", "calm.raw", "calm.red")
@@ -216,3 +236,4 @@ test_holes_that_are_only_zeros_do_not_stop_a_reduction()
 test_a_night_is_not_read_ahead_for_a_hole_before_its_frames()
 test_a_start_of_zeros_can_be_skipped_after_it_has_stopped_a_run()
 test_many_kills_change_nothing_with_a_skip()
+test_a_recording_that_takes_the_name_stops_a_simulation()
