@@ -2,7 +2,7 @@
 import glue
 import random
 import server/scenarios {
-  CommandResult, check_concurrent, power_loss, read_file_bytes, run_command, set_disk_fault,
+  CommandResult, check_concurrent, main_host, power_loss, read_file_bytes, run_command, set_disk_fault,
   start_command, wait_for, write_file,
 }
 import sim
@@ -79,6 +79,35 @@ test "simulate writes a recording, but never over another file" {
 
     expect run_command("simulate raw --frames 4") == refusal(`"raw": it already exists`)
     expect read_file_bytes("raw") == night.raw_bytes()
+  })
+}
+
+fn names_here() -> List<Text> { main_host().edit_disk(disk => disk.files.keys().sorted()) }
+
+test "whenever a file takes the name, simulate leaves it, and nothing of its own" {
+  night = three_frames()
+  with_raw(night, () => {
+    operation = each(1..=40)
+    (ending, was_free) = sim.pause_at_file_operation(
+      operation,
+      1m,
+      () => run_command("simulate new --frames 4"),
+      _ => {
+        // Once the simulation has the name, it's the other program that would replace a file.
+        is_free = read_file_bytes("new")?.size != 12288 + 4 * 2060
+        if is_free { write_file("new", night.raw_bytes()) }
+        is_free
+      },
+    )
+
+    expect operation < 40 or was_free is none
+    expect names_here() == ["new", "raw"]
+    if was_free == true {
+      expect contents("new") == night.raw_bytes()
+      expect ending == refusal(`"new": it already exists`)
+    } else {
+      expect ending == CommandResult {} and run_command("frames new 0 4").exit_code == 0
+    }
   })
 }
 

@@ -1,6 +1,8 @@
 // Makes up a night's recording, for trying the reducer without a telescope.
+import file_changes
 import io
 import random
+import system { Disk }
 import ./recording { Recording, encode_frame, frames_offset }
 import ./search { Search }
 
@@ -14,8 +16,19 @@ const burst_frames = 3
 
 // With a search, each burst sweeps down its band in its longest sweep.
 pub fn save(path: Path, recording: Recording, search: Search?) {
-  claim never uses files except [io.save_new, io.save_with]
-  claim before io.save_with(saved) { io.save_new(saved) returned _ }
+  // It only writes to a draft, which can only take a name that's free at that moment.
+  claim never uses files except [
+    files.read,
+    Disk.open_to_change,
+    Disk.draft,
+    Disk.publish,
+    Disk.unlink,
+    file_changes.write_from,
+    io.File.sync,
+    io.sync_parent,
+  ]
+
+  claim before Disk.draft(_, _, overwrite, _) { overwrite is :nothing }
 
   // Taking the name first means that this can't replace a real recording.
   io.save_new(path, [])
