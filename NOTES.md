@@ -19,13 +19,14 @@ README.md gives their known limits.
 12. After any kill, the same command gives the same bytes, with `--skip` too.
 13. A calibration more than 50% above a sample's other one is never part of that sample's gain.
 14. Running a finished reduction again changes no bytes.
+15. `simulate` never replaces a file.
 
 ## Other rules
 - A sample with no neighbors is accepted. A calibration is never a burst, however high it reads.
 - A sample is left out if either of its calibrations reads 0. An average of no samples prints as an empty field.
 - The last window may be short.
 - A raw file whose size isn't what its header says is refused, since it may still be being recorded.
-- `reduce` and `simulate` never replace a file. `reduce` writes its checkpoint into the raw file, at offsets 4096 and 8192.
+- `reduce` never replaces a file. It writes its checkpoint into the raw file, at offsets 4096 and 8192.
 - A reduction resumes only with the same options, the same `--skip`, the same search or none, and the same reduced file. Either file may be moved between runs, so if the disk fills, the reduced file can go to another one.
 - A resumed run drops whatever follows its checkpoint in the reduced file, but first checks the frames that it needs to make that again. If one is damaged, or there are more bytes or intact records than one step could have left, it stops and changes nothing. The map is a step of its own, and no step follows it, so even one byte after a finished reduction is refused.
 - If the name for a fresh start is taken by another file, the refusal says so, and doesn't suggest `--start-over`.
@@ -34,7 +35,7 @@ README.md gives their known limits.
 - A run stops if the reduced file is cut or removed, or if either file's header changes.
 - A second run on either file is refused at once.
 - A failed punch stops the run. The next run punches what was missed.
-- A `simulate` that's killed leaves an empty file and a hidden draft beside it, to be removed by hand.
+- `simulate` writes a hidden draft, which only gets its name once it's whole. If the name has been taken by then, it removes the draft and fails. A kill leaves the draft, until it's removed by hand or by the next `simulate` of that name.
 - An average takes 6 bytes and a sample 2, so a window of under 4 frames saves no space.
 - The map lists whole blocks, so it includes a little that no burst or pulse needs, such as the file's last partial block.
 - On an unfinished or damaged file, the printing commands print the rows up to that point, and then fail. A map that isn't exactly what the file's own bursts, pulses and options give is damage, and so is anything after its end.

@@ -115,6 +115,7 @@ A search reads `--sweep` frames past each step, and about doubles the memory for
 - **An eaten copy whose holes were filled in may pass for new,** if its checkpoint has been zeroed too. So may a file on a file system that doesn't report holes. The run then frees data up to the first lost frame.
 - **A copy that's at most one step behind has to be run to its end.** Given another copy's reduced file, it takes that step, or the map, for its own unfinished work, so it cuts it and makes it again.
 - **Don't append to an unfinished reduced file.** If all that follows its checkpoint is no longer than the next step could be, it can't be told from a torn write, and is dropped.
+- **Some shared folders have neither hard links nor a rename that refuses a taken name.** There a new file is renamed just after a look, so one that arrives in that instant could be replaced.
 - **The recorder must take the raw file's `flock`, or write a new file.** A run stops when the header changes, but a hole that it had just begun can still land in the new recording.
 
 ## What's proved and what's tested
@@ -122,7 +123,7 @@ The numbers are those of the rules in NOTES.md. src/definition.stet restates "Wh
 
 Proved, for every recording and every choice of options:
 - **Holes (1, 2, 9).** No hole touches the header, or a frame or a calibration that an unfinished average needs. Nor does one touch the frames, margin or calibrations of a burst or a pulse that has been found, or might yet be. None is looked for among the skipped frames.
-- **Other writes (2).** Apart from holes, `reduce` changes the raw file only in the 24 bytes of each copy of the checkpoint. The printing commands change no file, and `simulate` only writes under a name that it has just created.
+- **Other writes (2, 15).** Apart from holes, `reduce` changes the raw file only in the 24 bytes of each copy of the checkpoint. The printing commands change no file, and `simulate` only writes to a draft, which it names by a rename that refuses a taken name.
 - **Order (3).** Before a hole is punched, the reduced file is synced, and then both copies of its checkpoint are written and synced. The folders on the way to it have been synced too, or passed over as "How it frees space" says. No checkpoint is saved after a write or a sync of either file has failed. Nothing is punched if the reduced file is in memory and the raw file isn't. Finding the folders, and telling that a file is in memory, are only tested.
 - **Checkpoints (3, 5).** A checkpoint is only saved if the synced reduced file has the size that it gives. The two copies are written and synced one at a time, and the first write never lands on the only intact copy. One intact copy is enough to read the checkpoint back.
 - **Progress (2, 3, 5, 10).** What may be freed, and what the checkpoint says, follow from the reduced file's bytes alone. So a run that reloads those bytes knows every burst and pulse that the run which wrote them knew.
@@ -155,7 +156,7 @@ Only tested:
 - That both files end up identical to an uninterrupted run's, after simulated kills, power cuts and disk failures, and after real kills, with `--skip` or without.
 - That a checkpoint survives a power cut in the run after a kill or another power cut.
 - That every block that can be freed is, and what the commands print, against a plain model.
-- That `simulate` sweeps its bursts. The search's delays are also tried against exact fractions.
+- That `simulate` leaves nothing of its own when its name is taken, and that it sweeps its bursts. The search's delays are also tried against exact fractions.
 - That `--skip` refuses a wrong N and changes nothing, and that no skipped frame is freed before the first window is saved.
 - The time that a search takes, by slow/search.py, which the gate doesn't run.
 - The layout of the headers and the checkpoint, against files built from FORMATS.md.

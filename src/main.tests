@@ -2,8 +2,8 @@
 import glue
 import random
 import server/scenarios {
-  CommandResult, check_concurrent, main_host, power_loss, read_file_bytes, run_command, set_disk_fault,
-  start_command, wait_for, write_file,
+  CommandResult, check_concurrent, main_host, power_loss, read_file_bytes, run_command,
+  set_disk_fault, start_command, wait_for, write_file,
 }
 import sim
 import ./averaging { Window }
@@ -79,6 +79,7 @@ test "simulate writes a recording, but never over another file" {
 
     expect run_command("simulate raw --frames 4") == refusal(`"raw": it already exists`)
     expect read_file_bytes("raw") == night.raw_bytes()
+    expect run_command("simulate gone/") == refusal(`"gone/": the path or the operation is invalid`)
   })
 }
 
@@ -109,6 +110,10 @@ test "whenever a file takes the name, simulate leaves it, and nothing of its own
       expect ending == CommandResult {} and run_command("frames new 0 4").exit_code == 0
     }
   })
+}
+
+test "whatever fails, a simulated night is whole or isn't there" {
+  with_raw(three_frames(), () => scenarios.check_all_or_nothing("simulate new --frames 4"))
 }
 
 fn powers(command: Str) -> List<Int> {
