@@ -57,6 +57,72 @@ test "a full disk stops the run, and room for a tenth of the results lets it fin
   expect reduce("raw", "out", recipe).reduced_bytes == 54 + 200 * 620 + 2 * 36 + 12
 }
 
+// A steady sky of 100 channels, apart from these bursts.
+fn night_of(frames: Int, bursts: [Int]) -> Night {
+  levels = List.filled_by(frames, frame => u16(if bursts.has(frame) { 900 } else { 100 }))
+  Night.of(50, levels.map(level => List.filled(100, level)))
+}
+
+fn report_no_space(times: Int) {
+  for _ in 0..times { Disk.free_space.answer_next(:ok(0)) }
+}
+
+test "a disk that only says it's full doesn't cost a step for each window"
+    with Fs, Disk, FileInfo, FileControl = FakeDisk.new(), Sparse = fixtures.FakeSparse {} {
+  (window, margin, bursts) = each(
+    (10, 5, 0),
+    (10, 200, 3),     // Long stretches free nothing.
+    (10, 10_000, 0),  // Nothing is freed until the end.
+    (10, 10_000, 1),  // Nothing is ever freed.
+    (1, 5, 0),        // The results outgrow what's freed.
+  )
+
+  io.save("raw", night_of(300 * window, List.filled_by(bursts, at => 1000 * at + 99)).raw_bytes())
+  report_no_space(300)
+  _ = reduce("raw", "out", Recipe { window, neighbors: 2, margin })
+  expect Disk.free_space.calls.size <= 50
+}
+
+// The room that a reduction needs if it saves one window at a time, and frees all that it can.
+fn room_needed(path: Path) -> Int {
+  file = io.open(path)
+  header = reduced_file.read_header(file)
+  var progress = Progress.new(header.recording, header.recipe), size: Int = header.size(), most = 0
+  reduced_file.read_records(file, header, record => {
+    size += record.encode().size
+    most = max(most, size - retention.holes(progress).sum(hole => hole.size()))
+    if record is :window(window) { progress.add(window) }
+  })
+
+  most
+}
+
+test "whatever a disk reports, room for a window at a time is enough" (seed: Int)
+    with Fs, Disk, FileInfo, FileControl = FakeDisk.new(), Sparse = Refunding {} {
+  set_time_limit(120s)
+  var rng = random.new(seed)
+  window = [1, 2, 3, 4, 10, 25][rng.below(6)]
+  frames = window * rng.between(2, 50)
+  recipe = Recipe {
+    window,
+    neighbors: rng.between(1, 5),
+    margin: rng.below(1 + frames / [1, 4, 20][rng.below(3)]),
+    skip: if rng.chance(0.3) { window * rng.below(frames / window) } else { 0 },
+    search: if rng.chance(0.3) { fixtures.pulse_search } else { none },
+  }
+
+  night = night_of(frames, List.filled_by(rng.below(5), _ => rng.below(frames)))
+  for name in ["raw", "calm.raw"] { io.save("./{name}", night.raw_bytes()) }
+  io.save("ballast", List.filled(ballast_size, u8(1)))
+  calm = reduce("calm.raw", "calm.out", recipe)
+
+  Sparse.freed_blocks.clear()
+  io.save("ballast", List.filled(ballast_size, u8(1)))
+  Fs.free_bytes = room_needed("calm.out")
+  if rng.chance(0.8) { report_no_space(frames / window) }
+  expect reduce("raw", "out", recipe) == calm and io.read("out") == io.read("calm.out")
+}
+
 test "a missing frame is noticed in any step of the search"
     with Fs, Disk, FileInfo, FileControl = FakeDisk.new() {
   night = Night.of(2, List.filled(7, List.filled(1, u16(7))))
