@@ -95,6 +95,8 @@ It takes all of `--sweep N`, from 1 to 4096, and `--first-mhz` and `--last-mhz`,
 ## How it frees space
 Each step appends some windows to the reduced file and syncs it, saves a checkpoint inside the raw file, and then punches out the whole 4 KiB blocks that nothing needs any more. Steps start at one window and grow to about 32 MiB of raw data, or to `--sweep` frames if that's more, as free space allows. So at the start, the disk only needs room for the results that come before the first hole. That's a few windows, unless `--margin` or `--neighbors` is large or the night begins with bursts or pulses.
 
+A disk may report no free space and still take writes, as it does root's once a night has run into its reserve. Steps then grow only as far as they're sure to need no more room than single windows would, which is mostly by what the run itself has freed. That takes about the usual time.
+
 Before that, each run syncs every folder on the way to the reduced file, from the root down and through any links, so a folder that was just made is safe. A folder further up that can't be synced at all, being unreadable or on a file system that doesn't offer it, is passed over, and a power cut could still undo a recent change in it. Any other failure stops the run before it frees anything, and so does being unable to sync the folder that holds the file.
 
 Memory is about twice a step's raw data, and more if the windows are tiny: 460 MB for one channel with `--window 1`. A step is never less than one window with its neighbors. On four cores, with the default options, 2 GB of 4,096 channels took 3.5 s, and 2.6 GB of 65,535 channels took 7 s and 93 MB. The largest window of the widest frames takes 16 GB, and would take twice that with the most neighbors.
@@ -108,6 +110,7 @@ A search reads `--sweep` frames past each step, and about doubles the memory for
 - **Windows that were saved before that rule came in keep their averages.** Such a reduction still resumes, and nothing in its file says which windows those are.
 - **A search may miss a pulse** that's too faint to be rejected, sweeps for longer than `--sweep` or arrives before frame 0. It may miss any if the band is wrong, and nothing in the raw file says what the band is.
 - **With few channels or a low `--burst`, interference lines up by chance.** Each such pulse is kept, so little may be freed: a simulated night of 8 channels kept 98% with `--sweep 1000`.
+- **While a disk reports no free space, a night that frees a little at a time, but less than its results take, is still slow.** That night of 8 channels took five times as long. And if another program takes what the run has freed, a step may not fit, so run it again.
 - **A damaged frame stops the run,** since skipping it would free data that someone might still repair. Only `--skip` passes over one, and the map may then list it, if it's in a margin or shares a block with one.
 - **A hole among the skipped frames is refused,** as it is anywhere else. So are whole blocks of zeros there, if a power cut tears the very first checkpoint.
 - **There's no salvage command.** If a half-eaten recording's reduced file is lost, or both copies of its checkpoint are damaged, `reduce` refuses for good, though `frames` still prints what's left. A torn copy, a failed sync while it's repaired and then a power cut can damage both.
@@ -165,5 +168,6 @@ Only tested:
 - That a hole among the frames is noticed, and that a night without one is read only once.
 - That a run stops if another program cuts or writes over either file.
 - That the folders found are all that lead to the reduced file, by simulated power cuts behind drawn paths and links, and by tracing real runs.
+- That a disk which reports no free space needs no more room than single windows would, and costs few more steps.
 - A nearly full disk, two runs at once, and the operator's other slips, all in simulation.
 - src/sparse.c, which punches and finds holes, against the kernel's own list of holes, and src/medium.c, on a real tmpfs.

@@ -143,7 +143,7 @@ pub fn reduce(
   commit_and_free(raw, reduced, 0)
 
   tracks = recipe.search.map(search => Tracks.new(search, recording.channels))
-  var windows = 0
+  var windows = 0, room = 0
   while not reduced.progress.is_complete() {
     invariant reduced.name() == reduced_path.display() and reduced.header() == header
     invariant any commit(_, committed) returned _ { committed.is_finished == reduced.is_finished }
@@ -152,12 +152,17 @@ pub fn reduce(
       was_punched(offset) == retention.is_freed(reduced.progress, offset)
     }
 
-    windows = next_step(windows, reduced.progress, reduced.free_space())
+    windows = next_step(windows, reduced.progress, reduced.free_space(), room)
     first_gap = retention.first_open_gap(reduced.progress)
+    (written, freed) = (reduced.written.size, retention.freed_size(reduced.progress, first_gap))
     spec earlier = reduced.progress
     reduced.add_windows(average(raw, reduced.progress, windows, tracks))
     proof retention.step_is_enough(earlier, reduced.progress)
     commit_and_free(raw, reduced, first_gap)
+
+    // If the step took more than the known room, the disk had it, but may have no more.
+    room = max(room - (reduced.written.size - written), 0)
+    room += retention.freed_size(reduced.progress, first_gap) - freed
   }
 
   map = survivors.between(recording, retention.holes(reduced.progress))
@@ -449,17 +454,34 @@ fn commit_and_free(raw: RawFile, reduced: Writer, first_gap: Size) {
 
 // Returns how many windows the next step has. Steps start small and double, so that each one's
 // results fit in what the earlier ones freed, even under a quota that `free_space` doesn't show.
-fn next_step(previous: Int, progress: Progress, free_space: Int?) -> Int {
+// `room` is what this run has freed and hasn't used again.
+fn next_step(previous: Int, progress: Progress, free_space: Int?, room: Int) -> Int {
   claim 1 <= result <= longest_step(progress)
 
   Progress { recording, recipe, .. } = progress
   var windows = min(2 * previous, longest_step(progress))
   if free_space is some(bytes) {
     // Half is left for the file system, which may need room to punch a hole.
-    windows = min(windows, bytes / 2 / records.largest_window_size(recording, recipe))
+    share = 2 * records.largest_window_size(recording, recipe)
+
+    // A disk that reports no space may still take writes, as it does root's in its reserve. Windows
+    // with no hole between them need the same room together as apart.
+    affordable = if bytes > 0 {
+      bytes / share
+    } else {
+      max(max(room, room_needed_anyway(progress)) / share, retention.windows_until_hole(progress))
+    }
+
+    windows = min(windows, affordable)
   }
 
   max(windows, 1)
+}
+
+// The disk has at least this much room, or no size of step could finish the run.
+fn room_needed_anyway(progress: Progress) -> Int {
+  window_size = records.smallest_window_size(progress.recording, progress.recipe)
+  progress.windows_left() * window_size - retention.freeable_size(progress)
 }
 
 // The most windows that any run adds in one step from here. A search reads a sweep past each step,
