@@ -34,6 +34,7 @@ README.md gives their known limits.
 - A reduced file whose own folder can't be synced stops the run, so results can't be kept in a folder that can't be read, or on a file system that doesn't sync folders.
 - A run stops if the reduced file is cut or removed, or if either file's header changes.
 - A second run on either file is refused at once.
+- If there's reserved, unwritten space from the first frame that the windows use on, all the frames that they use are read first, even by a resumed run. Any damage in those then refuses the night.
 - A failed punch stops the run. The next run punches what was missed.
 - `simulate` writes a hidden draft, which only gets its name once it's whole. If the name has been taken by then, it removes the draft and fails. A kill leaves the draft, until it's removed by hand or by the next `simulate` of that name.
 - An average takes 6 bytes and a sample 2, so a window of under 4 frames saves no space.

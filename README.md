@@ -66,9 +66,12 @@ A raw file remembers its reduction in a checkpoint, and `reduce` only goes on wi
 
 Without the flag, that run exits with 1 and changes nothing. The flag never replaces a file or lifts any other refusal. It makes no difference to a run that would begin or resume anyway, so repeat a killed command as it was. A checkpoint with no intact copy needs no flag.
 
-If the raw file has holes among its frames, no new reduction begins until every frame has been read intact, even with no checkpoint at all. A night with no holes is read just once.
+If the raw file has holes among its frames, no new reduction begins until every frame has been read intact, even with no checkpoint at all. A night with no holes is read just once, unless a part that's needed was never written.
 
 In both checks, a skipped frame that no window is computed from may be damaged, unless it's in a 4 KiB block of zeros, which may be an earlier reduction's hole. Such zeros don't stop `--start-over` if the file has no holes. So a run that damage stopped before it freed anything can be started over with a `--skip` past the damage.
+
+### A preallocated night
+Space that the recorder reserved and never wrote isn't a hole. If a window needs a frame there, every run exits with 1 before it changes anything. If it's only among skipped frames that no window is computed from, the night is reduced as usual.
 
 ## What it computes
 A recording is a series of *frames*, each with a sample for every channel. At a fixed period, a frame measures a calibrator instead of the sky.
@@ -113,9 +116,10 @@ A search reads `--sweep` frames past each step, and about doubles the memory for
 - **While a disk reports no free space, a night that frees a little at a time, but less than its results take, is still slow.** That night of 8 channels took five times as long. And if another program takes what the run has freed, a step may not fit, so run it again.
 - **A damaged frame stops the run,** since skipping it would free data that someone might still repair. Only `--skip` passes over one, and the map may then list it, if it's in a margin or shares a block with one.
 - **A hole among the skipped frames is refused,** as it is anywhere else. So are whole blocks of zeros there, if a power cut tears the very first checkpoint.
+- **Telling reserved space from holes takes a disk that lists a file's extents,** as ext4 and XFS do. On others, such as a tmpfs, it's refused as a hole is, even among the skipped frames. A gap that the disk doesn't show at all, being smaller than a block or filled with zeros, is ordinary damage, so the run frees data up to it.
 - **There's no salvage command.** If a half-eaten recording's reduced file is lost, or both copies of its checkpoint are damaged, `reduce` refuses for good, though `frames` still prints what's left. A torn copy, a failed sync while it's repaired and then a power cut can damage both.
 - **A map is only protected by an intact checkpoint, or by the holes.** If both copies are lost and every frame is still there, a new reduction begins without `--start-over`.
-- **An eaten copy whose holes were filled in may pass for new,** if its checkpoint has been zeroed too. So may a file on a file system that doesn't report holes. The run then frees data up to the first lost frame.
+- **An eaten copy whose holes were filled in may pass for new,** if its checkpoint has been zeroed too. So may a file on a file system that doesn't report holes. The run then frees data up to the first lost frame. Reserving the holes again, as `fallocate` does, fills them in. With a `--skip` past them all, `--start-over` can't tell filled holes from damage either.
 - **A copy that's at most one step behind has to be run to its end.** Given another copy's reduced file, it takes that step, or the map, for its own unfinished work, so it cuts it and makes it again.
 - **Don't append to an unfinished reduced file.** If all that follows its checkpoint is no longer than the next step could be, it can't be told from a torn write, and is dropped.
 - **Some shared folders have neither hard links nor a rename that refuses a taken name.** There a new file is renamed just after a look, so one that arrives in that instant could be replaced.
@@ -137,6 +141,7 @@ Proved, for every recording and every choice of options:
 - **The map (6).** It lists exactly the bytes that the run hasn't punched, in order, with the whole frames in each stretch. Nothing is punched after it's written, and a resumed run's holes include the earlier runs'. It doesn't say that the listed frames are intact, since skipped ones may be damaged.
 - **Resuming (7, 14).** A run only resumes from a reduced file that matches its checkpoint, its recording and its options. It never cuts the file if that checkpoint is of a finished reduction. Otherwise it may drop what follows the checkpoint, and it isn't proved that this was only its own unfinished work.
 - **Beginning again (7).** If the raw file has any trace of a checkpoint, or a hole is reported among its frames, a new reduction only begins if every frame that it needs is intact. So must be any skipped frame in a 4 KiB block of zeros, unless you give `--start-over` and no hole is reported.
+- **Unwritten frames.** No run begins or resumes until the disk has reported no reserved space from the first frame that its windows use, or every frame of those windows has been read intact.
 - **Starting over (8).** Without `--start-over`, a run that finds an intact checkpoint either resumes from it, or creates no file and saves no checkpoint. "Limits" says what can happen without an intact one.
 
 Where the proofs stop:
@@ -170,4 +175,4 @@ Only tested:
 - That the folders found are all that lead to the reduced file, by simulated power cuts behind drawn paths and links, and by tracing real runs.
 - That a disk which reports no free space needs no more room than single windows would, and costs few more steps.
 - A nearly full disk, two runs at once, and the operator's other slips, all in simulation.
-- src/sparse.c, which punches and finds holes, against the kernel's own list of holes, and src/medium.c, on a real tmpfs.
+- src/sparse.c, which punches holes and finds them and reserved space, against the kernel's own list of holes and on drawn preallocated nights, and src/medium.c, on a real tmpfs.

@@ -113,7 +113,11 @@ pub FakeMedium is Medium {
 
 // Makes a hole by writing zeros on the simulated disk. It syncs them at once, which is the worst
 // case for a power cut.
-pub shared type FakeSparse { pub is_supported: Bool = true }
+pub shared type FakeSparse {
+  pub is_supported: Bool = true,
+  // Zeros here were never written, and aren't holes.
+  pub reserved: Span = Span { start: 0, end: 0 },
+}
 
 pub FakeSparse is Sparse {
   fn punch(self, target: Target, start: Int, end: Int) fails glue.LibraryError {
@@ -125,7 +129,14 @@ pub FakeSparse is Sparse {
   }
 
   fn next_hole(self, target: Target, start: Int) -> Int fails glue.LibraryError {
-    next_zeros(target, start)
+    found = next_zeros(target, start)
+    if @reserved.has(found) { next_zeros(target, @reserved.end) } else { found }
+  }
+
+  fn has_reserved(self, _target: Target, start: Int) -> Bool fails glue.LibraryError {
+    if sim.should_fail("fiemap") { fail glue.LibraryError { message: "the disk failed" } }
+
+    start < @reserved.end
   }
 }
 

@@ -1474,3 +1474,63 @@ test "wherever a hole is, no skip lets a file with no checkpoint pass for new" {
       == refusal("the raw file has holes and has lost frames, so it may have been reduced")
   })
 }
+
+// Makes these blocks of raw look as if the recorder had reserved them and never written them.
+fn leave_unwritten(first_block: Int, blocks: Int) {
+  Sparse.reserved = Span { start: 4096 * first_block, end: 4096 * (first_block + blocks) }
+  var stored = contents("raw")
+  stored[4096 * first_block..][..4096 * blocks].fill(0)
+  write_file("raw", stored)
+}
+
+test "wherever a run that skips unwritten frames was killed, the same command finishes it" {
+  set_time_limit(120s)
+  options = "{small_steps} --skip 15"
+  with_raw(fixtures.night_with_burst(), () => {
+    write_file("calm.raw", contents("raw"))
+    calm = run_command("reduce calm.raw calm.out {options}")
+    leave_unwritten(3, 4)
+
+    reduce = "reduce raw out {options}"
+    operation = each(1..=operation_limit)
+    _ = sim.pause_at_file_operation(operation, 1m, () => run_command(reduce), run => sim.kill(run))
+
+    expect run_command(reduce) == calm and calm.exit_code == 0
+    expect contents("out") == contents("calm.out") and contents("raw") == contents("calm.raw")
+  })
+}
+
+test "a reduction that had begun frees no more, if a window needs an unwritten frame" {
+  with_raw(fixtures.night_with_burst(), () => {
+    Sparse.is_supported = false
+    expect run_command("reduce raw out {small_steps}").exit_code == 1
+    Sparse.is_supported = true
+    leave_unwritten(13, 1)
+
+    before = (contents("raw"), contents("out"))
+    expect run_command("reduce raw out {small_steps}") == refusal(
+      "part of the raw file was reserved but never written, and frame 20 is not measurements"
+    )
+    expect (contents("raw"), contents("out")) == before
+  })
+}
+
+test "unwritten frames don't rule out starting over, and freed ones do" {
+  is_freed = each(false, true)
+  with_raw(fixtures.night_with_burst(), () => {
+    leave_unwritten(3, 1)
+    margin = if is_freed { 1 } else { 1000 }
+    expect run_command(
+      "reduce raw first --window 3 --neighbors 2 --margin {margin} --skip 12"
+    ).exit_code == 0
+
+    before = contents("raw")
+    ending = run_command("reduce raw out {small_steps} --skip 12 --start-over")
+    if is_freed {
+      expect ending == refusal("this raw file already has a reduced file, so name that one")
+      expect contents("raw") == before
+    } else {
+      expect ending.exit_code == 0
+    }
+  })
+}

@@ -15,6 +15,7 @@ pub type Problem =
   | in_use
   | damaged_checkpoint
   | frames_missing
+  | frames_unwritten(unreadable: Int)
   | already_begun
   | results_missing
   | results_differ
@@ -44,6 +45,8 @@ pub Problem is Shown {
       :in_use => "another program has locked the raw file or the reduced file"
       :damaged_checkpoint => "both copies of the raw file's checkpoint are damaged"
       :frames_missing => "the raw file has holes and has lost frames, so it may have been reduced"
+      :frames_unwritten(frame) =>
+        "part of the raw file was reserved but never written, and frame {frame} is not measurements"
       :already_begun =>
         "this raw file already has a reduced file, so name that one, or void it with --start-over"
       :results_missing => "this raw file already has a reduced file, so name that one"

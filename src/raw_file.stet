@@ -215,6 +215,20 @@ pub fn RawFile.has_holes(self) -> Bool {
   found < @recording.file_size()
 }
 
+// Whether the recorder reserved any space from this frame on, and never wrote it.
+pub fn RawFile.has_reserved_from(self, frame: Int) -> Bool {
+  claim if succeeds {
+    any Sparse.has_reserved(_, start) returned found {
+      start == @recording.offset_of(frame) and result == found
+    }
+  }
+
+  target = @target()
+  Sparse.has_reserved(target, @recording.offset_of(frame)) catch e {
+    fail Problem.unknown_holes(e.message)
+  }
+}
+
 // Whether a whole block of zeros begins here. Every hole is made of those.
 pub fn RawFile.is_blank_block(self, offset: Size) -> Bool {
   claim never uses files except [files.read]

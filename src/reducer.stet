@@ -54,13 +54,14 @@ pub fn reduce(
   recipe: Recipe,
   may_start_over: Bool = false,
 ) -> Summary {
-  claim never uses Sparse except [commit_and_free, Sparse.next_hole]
+  claim never uses Sparse except [commit_and_free, Sparse.next_hole, Sparse.has_reserved]
   claim never uses RawFile.save_checkpoint except [commit]
 
   // Apart from holes, only `write_at` and `resize` can change a file that exists.
   claim never uses files except [
     Sparse.punch,
     Sparse.next_hole,
+    Sparse.has_reserved,
     Medium.is_memory,
     files.read,
     io.open_to_write,
@@ -200,6 +201,17 @@ fn begin_or_resume(raw: RawFile, path: Path, header: Header, may_start_over: Boo
           or (may_start_over and RawFile.has_holes returned false)))
   }
 
+  // No run goes ahead without looking for unwritten frames, or else reading every one that it uses.
+  claim before Writer.create(_, _) {
+    has_used_frames returned true or any check_written(_, checked) returned _ {
+      checked.recipe == header.recipe and checked.averaged == header.recipe.skip
+    }
+  }
+
+  claim if succeeds {
+    Writer.create returned _ or check_written(progress: result.progress) returned _
+  }
+
   // An ordinary night isn't read twice.
   claim before has_used_frames(_, _, _) {
     not (RawFile.read_checkpoint returned none) or RawFile.has_holes returned true
@@ -231,7 +243,12 @@ fn begin_or_resume(raw: RawFile, path: Path, header: Header, may_start_over: Boo
 
   checkpoint = found else {
     // An eaten file's checkpoint may have been wiped. But a sparse copy's holes may just be zeros.
-    if raw.has_holes() and not has_lost_nothing(raw, recipe) { fail Problem.frames_missing }
+    if not raw.has_holes() {
+      check_written(raw, Progress.new(raw.recording, recipe))
+    } else if not has_lost_nothing(raw, recipe) {
+      fail Problem.frames_missing
+    }
+
     return Writer.create(path, header)
   }
 
@@ -249,6 +266,8 @@ fn begin_or_resume(raw: RawFile, path: Path, header: Header, may_start_over: Boo
     fail Problem.already_begun
   }
 
+  check_written(raw, reduced.progress)
+
   // The tail may be the results of another copy of this recording, whose frames are gone. So it's
   // only dropped if this copy can make it again, and could have left it.
   tail_size = reduced.tail_size()
@@ -264,6 +283,35 @@ fn begin_or_resume(raw: RawFile, path: Path, header: Header, may_start_over: Boo
   }
 
   reduced
+}
+
+// Fails if a window that's still to be made needs a frame in space that was only reserved.
+fn check_written(raw: RawFile, progress: Progress) {
+  proved require progress.recording == raw.recording
+
+  // Unless there's no such space from the first frame that they use on, they're all read intact.
+  claim if succeeds and not progress.is_complete() {
+    were_read_if_used(raw, progress.recipe, Span {
+      start: progress.averaged,
+      end: raw.recording.frames,
+    })
+      or any RawFile.has_reserved_from(_, first) returned false {
+        first <= raw.recording.calibration_before(progress.averaged)
+          and first <= max(progress.averaged - progress.recipe.neighbors, 0)
+      }
+  }
+
+  claim before check_sources(_, _, _) { RawFile.has_reserved_from returned true }
+
+  if progress.is_complete() { return }
+
+  sources = averaging.sources(progress.recording, progress.recipe, progress.next_frames(1))
+  if not raw.has_reserved_from(min(sources.first_calibration, sources.nearby.start)) { return }
+
+  // The space may be in frames that aren't used, or stand for a dead channel's zeros.
+  check_sources(raw, progress, progress.windows_left()) catch Problem.unreadable_frame(frame) {
+    fail Problem.frames_unwritten(frame)
+  }
 }
 
 // Whether the next step could write this many bytes. A power cut may have left any in their place.

@@ -44,6 +44,8 @@ Refunding is Sparse {
   fn next_hole(self, target: Target, start: Int) -> Int fails glue.LibraryError {
     fixtures.next_zeros(target, start)
   }
+
+  fn has_reserved(self, _target: Target, _start: Int) -> Bool fails glue.LibraryError { false }
 }
 
 test "a full disk stops the run, and room for a tenth of the results lets it finish"

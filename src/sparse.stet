@@ -8,6 +8,10 @@ pub port Sparse {
   // Frees the blocks in this range, which then read as zeros. The file keeps its size.
   punch(target: Target, start: Int, end: Int) fails glue.LibraryError
 
-  // Where the first hole at or after `start` is, or the file's size if there's none.
+  // Where the first hole at or after `start` is, or the file's size if there's none. Space that's
+  // reserved and was never written also reads as zeros, but only counts if the disk can't tell.
   next_hole(target: Target, start: Int) readonly -> Int fails glue.LibraryError
+
+  // Whether the disk shows any such space at or after `start`.
+  has_reserved(target: Target, start: Int) readonly -> Bool fails glue.LibraryError
 }

@@ -80,7 +80,7 @@ def test_an_unwritten_end_is_refused_every_time():
 
 
 def test_only_what_is_on_the_disk_decides():
-    # A frame of this night is one block. ext4 writes zeros over gaps of just a few.
+    # A frame of this night is one block. ext4 may write zeros over a gap of just a few.
     subprocess.check_call([PROGRAM, "simulate", "blocks", "--frames", "640", "--channels", "2042"])
     chance = random.Random(1)
     for case in range(36):
