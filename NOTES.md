@@ -1,7 +1,7 @@
 # Notes
 
 ## Open questions
-- Should `--start-over` be allowed after a reduction has freed frames, if `--skip` leaves all of those out? For now it's refused, as after any other hole. So `--skip` can't rescue a night whose reduction freed some frames and then stopped at a damaged one.
+None.
 
 ## Rules that must always hold
 README.md gives their known limits.

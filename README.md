@@ -64,7 +64,7 @@ The skipped frames go back to the disk once the first window is saved, apart fro
 ### Starting over
 A raw file remembers its reduction in a checkpoint, and `reduce` only goes on with the same reduced file and options. While every frame is still there, as after a `--margin` that was too large, you can name a new reduced file and add `--start-over`. **That voids the earlier map:** the old reduced file is left alone, but what it lists may be freed.
 
-Without the flag, that run exits with 1 and changes nothing. The flag never replaces a file or lifts any other refusal. It makes no difference to a run that would begin or resume anyway, so repeat a killed command as it was. A checkpoint with no intact copy needs no flag.
+Without the flag, that run exits with 1 and changes nothing. The flag never replaces a file or lifts any other refusal. Once frames have been freed it's refused, whatever `--skip` is, since the earlier results are those frames' only record. It makes no difference to a run that would begin or resume anyway, so repeat a killed command as it was. A checkpoint with no intact copy needs no flag.
 
 If the raw file has holes among its frames, no new reduction begins until every frame has been read intact, even with no checkpoint at all. A night with no holes is read just once, unless a part that's needed was never written.
 
