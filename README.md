@@ -129,20 +129,20 @@ A search reads `--sweep` frames past each step, and about doubles the memory for
 The numbers are those of the rules in NOTES.md. src/definition.stet restates "What it computes" for the proofs, and src/layout.stet restates FORMATS.md's records.
 
 Proved, for every recording and every choice of options:
-- **Holes (1, 2, 9).** No hole touches the header, or a frame or a calibration that an unfinished average needs. Nor does one touch the frames, margin or calibrations of a burst or a pulse that has been found, or might yet be. None is looked for among the skipped frames.
-- **Other writes (2, 15).** Apart from holes, `reduce` changes the raw file only in the 24 bytes of each copy of the checkpoint. The printing commands change no file, and `simulate` only writes to a draft, which it names by a rename that refuses a taken name.
+- **Holes (1, 2).** No hole touches the header, or a frame or a calibration that an unfinished average needs. Nor does one touch the frames, margin or calibrations of a burst or a pulse that has been found, or might yet be. None is looked for among the skipped frames.
+- **Other writes (2, 7).** Apart from holes, `reduce` changes the raw file only in the 24 bytes of each copy of the checkpoint. The printing commands change no file, and `simulate` only writes to a draft, which it names by a rename that refuses a taken name.
 - **Order (3).** Before a hole is punched, the reduced file is synced, and then both copies of its checkpoint are written and synced. The folders on the way to it have been synced too, or passed over as "How it frees space" says. No checkpoint is saved after a write or a sync of either file has failed. Nothing is punched if the reduced file is in memory and the raw file isn't. Finding the folders, and telling that a file is in memory, are only tested.
 - **Checkpoints (3, 5).** A checkpoint is only saved if the synced reduced file has the size that it gives. The two copies are written and synced one at a time, and the first write never lands on the only intact copy. One intact copy is enough to read the checkpoint back.
-- **Progress (2, 3, 5, 10).** What may be freed, and what the checkpoint says, follow from the reduced file's bytes alone. So a run that reloads those bytes knows every burst and pulse that the run which wrote them knew.
+- **Progress (2, 3, 5).** What may be freed, and what the checkpoint says, follow from the reduced file's bytes alone. So a run that reloads those bytes knows every burst and pulse that the run which wrote them knew.
 - **Reading (4).** Neither averaging nor searching ever asks for a frame that could have been freed. A frame is accepted exactly when it has the right marker, number and CRC-32, so never if it's all zeros. A damaged frame is never used, even if it's skipped.
-- **Results (5).** Each window's averages and bursts are exactly what "What it computes" gives, wherever the steps fall. No sample's gain is below the lower of its calibrations, or more than 50% above it (13). That arithmetic never wraps or overflows. Each record is appended as FORMATS.md says, and `reduce` only succeeds once the file is finished and has its checkpoint.
-- **Pulses (9, 10).** Each window's arrival frames, with their best and longest sweeps and their scores, are exactly what "The search" gives, wherever the steps fall. Working them out never panics. Joining them gives the right pulses, each with its span and its best hit.
-- **Skipping (11).** A window's averages, bursts and arrivals are the same with `--skip` as without, and no burst or arrival is in a skipped frame. A skipped frame counts as needed exactly when it's a neighbor or a calibration of a sky frame that isn't skipped. That a run goes on past damage in the others is only tested.
+- **Results (5).** Each window's averages and bursts are exactly what "What it computes" gives, wherever the steps fall. No sample's gain is below the lower of its calibrations, or more than 50% above it (10). That arithmetic never wraps or overflows. Each record is appended as FORMATS.md says, and `reduce` only succeeds once the file is finished and has its checkpoint.
+- **Pulses (2, 5).** Each window's arrival frames, with their best and longest sweeps and their scores, are exactly what "The search" gives, wherever the steps fall. Working them out never panics. Joining them gives the right pulses, each with its span and its best hit.
+- **Skipping (9).** A window's averages, bursts and arrivals are the same with `--skip` as without, and no burst or arrival is in a skipped frame. A skipped frame counts as needed exactly when it's a neighbor or a calibration of a sky frame that isn't skipped. That a run goes on past damage in the others is only tested.
 - **The map (6).** It lists exactly the bytes that the run hasn't punched, in order, with the whole frames in each stretch. Nothing is punched after it's written, and a resumed run's holes include the earlier runs'. It doesn't say that the listed frames are intact, since skipped ones may be damaged.
-- **Resuming (7, 14).** A run only resumes from a reduced file that matches its checkpoint, its recording and its options. It never cuts the file if that checkpoint is of a finished reduction. Otherwise it may drop what follows the checkpoint, and it isn't proved that this was only its own unfinished work.
+- **Resuming (7, 8).** A run only resumes from a reduced file that matches its checkpoint, its recording and its options. It never cuts the file if that checkpoint is of a finished reduction. Otherwise it may drop what follows the checkpoint, and it isn't proved that this was only its own unfinished work.
 - **Beginning again (7).** If the raw file has any trace of a checkpoint, or a hole is reported among its frames, a new reduction only begins if every frame that it needs is intact. So must be any skipped frame in a 4 KiB block of zeros, unless you give `--start-over` and no hole is reported.
 - **Unwritten frames.** No run begins or resumes until the disk has reported no reserved space from the first frame that its windows use, or every frame of those windows has been read intact.
-- **Starting over (8).** Without `--start-over`, a run that finds an intact checkpoint either resumes from it, or creates no file and saves no checkpoint. "Limits" says what can happen without an intact one.
+- **Starting over (6).** Without `--start-over`, a run that finds an intact checkpoint either resumes from it, or creates no file and saves no checkpoint. "Limits" says what can happen without an intact one.
 
 Where the proofs stop:
 - Each is about one run. That the pieces add up across kills and power cuts is only tested.
