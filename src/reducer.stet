@@ -4,19 +4,18 @@ import io
 import ./averaging { Inputs, Window }
 import ./definition
 import ./folders
+import ./frame_checks
 import ./medium { Medium }
 import ./problem { Problem }
 import ./progress { Progress }
 import ./pulses
 import ./raw_file { RawFile, was_punched }
-import ./recipe { Recipe, Skip }
-import ./recording { block_size, frames_offset }
+import ./recipe { Recipe }
 import ./records { Header, Record }
 import ./reduced_file { Writer }
 import ./retention
 import ./span { Span, are_apart, covers }
 import ./sparse { Sparse }
-import ./spectra { Spectra }
 import ./survivors
 import ./tracks { Tracks }
 
@@ -192,28 +191,30 @@ fn begin_or_resume(raw: RawFile, path: Path, header: Header, may_start_over: Boo
   claim if succeeds { no_write_failed() and reduced_file.is_way_synced(path) }
 
   // A reduction only begins on a file that shows no trace of another, or that has lost nothing.
-  claim before has_used_frames(_, checked, _) { checked == header.recipe }
-  claim before has_zeroed_frame(_, skip) { skip == header.recipe.skip }
+  claim before frame_checks.is_night_intact(_, checked, _) { checked == header.recipe }
+  claim before frame_checks.has_zeroed_frame(_, skip) { skip == header.recipe.skip }
   claim before Writer.create(_, _) {
     (RawFile.read_checkpoint returned none and RawFile.has_holes returned false)
-      or (has_used_frames returned true
-        and (has_zeroed_frame returned false
+      or (frame_checks.is_night_intact returned true
+        and (frame_checks.has_zeroed_frame returned false
           or (may_start_over and RawFile.has_holes returned false)))
   }
 
   // No run goes ahead without looking for unwritten frames, or else reading every one that it uses.
   claim before Writer.create(_, _) {
-    has_used_frames returned true or any check_written(_, checked) returned _ {
-      checked.recipe == header.recipe and checked.averaged == header.recipe.skip
-    }
+    frame_checks.is_night_intact returned true
+      or any frame_checks.refuse_unwritten_frames(_, checked) returned _ {
+        checked.recipe == header.recipe and checked.averaged == header.recipe.skip
+      }
   }
 
   claim if succeeds {
-    Writer.create returned _ or check_written(progress: result.progress) returned _
+    Writer.create returned _
+      or frame_checks.refuse_unwritten_frames(progress: result.progress) returned _
   }
 
   // An ordinary night isn't read twice.
-  claim before has_used_frames(_, _, _) {
+  claim before frame_checks.is_night_intact(_, _, _) {
     not (RawFile.read_checkpoint returned none) or RawFile.has_holes returned true
   }
 
@@ -223,7 +224,7 @@ fn begin_or_resume(raw: RawFile, path: Path, header: Header, may_start_over: Boo
 
   // What follows the checkpoint is never built on, and only dropped after all three checks.
   claim before Writer.drop_tail(reduced) {
-    check_sources returned _
+    frame_checks.check_next_windows_intact returned _
       and Writer.is_tail_beyond(windows: longest_step(reduced.progress)) returned false
       and any Writer.tail_size returned size { fits_next_step(size: size) returned true }
   }
@@ -237,15 +238,15 @@ fn begin_or_resume(raw: RawFile, path: Path, header: Header, may_start_over: Boo
   recipe = header.recipe
   found = raw.read_checkpoint() catch Problem.damaged_checkpoint {
     // A power cut may have torn the very first copy.
-    if not has_lost_nothing(raw, recipe) { fail Problem.damaged_checkpoint }
+    if not frame_checks.has_lost_nothing(raw, recipe) { fail Problem.damaged_checkpoint }
     return Writer.create(path, header)
   }
 
   checkpoint = found else {
     // An eaten file's checkpoint may have been wiped. But a sparse copy's holes may just be zeros.
     if not raw.has_holes() {
-      check_written(raw, Progress.new(raw.recording, recipe))
-    } else if not has_lost_nothing(raw, recipe) {
+      frame_checks.refuse_unwritten_frames(raw, Progress.new(raw.recording, recipe))
+    } else if not frame_checks.has_lost_nothing(raw, recipe) {
       fail Problem.frames_missing
     }
 
@@ -256,8 +257,7 @@ fn begin_or_resume(raw: RawFile, path: Path, header: Header, may_start_over: Boo
     // Until something is freed, the operator can give up on a bad choice of options. The map is
     // theirs to void, so here skipped zeros pass for damage if the file has no holes.
     can_start_over = problem is :results_missing | :results_differ
-      and has_used_frames(raw, recipe)
-      and not (has_zeroed_frame(raw, recipe.skip) and raw.has_holes())
+      and frame_checks.has_lost_nothing(raw, recipe, believes_disk: true)
     if not can_start_over { fail problem }
     if may_start_over { return Writer.create(path, header) }
 
@@ -266,14 +266,14 @@ fn begin_or_resume(raw: RawFile, path: Path, header: Header, may_start_over: Boo
     fail Problem.already_begun
   }
 
-  check_written(raw, reduced.progress)
+  frame_checks.refuse_unwritten_frames(raw, reduced.progress)
 
   // The tail may be the results of another copy of this recording, whose frames are gone. So it's
   // only dropped if this copy can make it again, and could have left it.
   tail_size = reduced.tail_size()
   if tail_size > 0 {
     windows = tail_size / records.smallest_window_size(raw.recording, recipe)
-    check_sources(raw, reduced.progress, windows)
+    frame_checks.check_next_windows_intact(raw, reduced.progress, windows)
     if reduced.is_tail_beyond(longest_step(reduced.progress)) { fail Problem.results_ahead }
     if not fits_next_step(raw, reduced, tail_size) {
       fail Problem.results_too_long(reduced.written.size)
@@ -283,35 +283,6 @@ fn begin_or_resume(raw: RawFile, path: Path, header: Header, may_start_over: Boo
   }
 
   reduced
-}
-
-// Fails if a window that's still to be made needs a frame in space that was only reserved.
-fn check_written(raw: RawFile, progress: Progress) {
-  proved require progress.recording == raw.recording
-
-  // Unless there's no such space from the first frame that they use on, they're all read intact.
-  claim if succeeds and not progress.is_complete() {
-    were_read_if_used(raw, progress.recipe, Span {
-      start: progress.averaged,
-      end: raw.recording.frames,
-    })
-      or any RawFile.has_reserved_from(_, first) returned false {
-        first <= raw.recording.calibration_before(progress.averaged)
-          and first <= max(progress.averaged - progress.recipe.neighbors, 0)
-      }
-  }
-
-  claim before check_sources(_, _, _) { RawFile.has_reserved_from returned true }
-
-  if progress.is_complete() { return }
-
-  sources = averaging.sources(progress.recording, progress.recipe, progress.next_frames(1))
-  if not raw.has_reserved_from(min(sources.first_calibration, sources.nearby.start)) { return }
-
-  // The space may be in frames that aren't used, or stand for a dead channel's zeros.
-  check_sources(raw, progress, progress.windows_left()) catch Problem.unreadable_frame(frame) {
-    fail Problem.frames_unwritten(frame)
-  }
 }
 
 // Whether the next step could write this many bytes. A power cut may have left any in their place.
@@ -333,128 +304,6 @@ fn fits_next_step(raw: RawFile, reduced: Writer, size: Int) -> Bool {
   // Only making the windows shows how much their bursts and arrivals add.
   tracks = recipe.search.map(search => Tracks.new(search, recording.channels))
   size <= average(raw, progress, windows, tracks).sum(window => Record.window(window).encode().size)
-}
-
-spec fn was_read_intact(frame: Int) -> Bool {
-  any RawFile.read_frames(_, _, _) returned spectra { spectra.has(frame) }
-}
-
-spec fn were_read_if_used(raw: RawFile, recipe: Recipe, frames: Span) -> Bool {
-  every frame in frames.start..frames.end {
-    if averaging.is_used(raw.recording, recipe, frame) { was_read_intact(frame) }
-  }
-}
-
-// Whether nothing can have been freed, even if the holes have since been filled in.
-fn has_lost_nothing(raw: RawFile, recipe: Recipe) -> Bool {
-  has_used_frames(raw, recipe) and not has_zeroed_frame(raw, recipe.skip)
-}
-
-fn has_used_frames(raw: RawFile, recipe: Recipe, bytes_per_read: Size = step_bytes) -> Bool {
-  claim if succeeds and result {
-    were_read_if_used(raw, recipe, Span { start: 0, end: raw.recording.frames })
-  }
-
-  claim if succeeds and not result { check_frames failed _ }
-
-  frames = Span { start: 0, end: raw.recording.frames }
-  check_frames(raw, recipe, frames, bytes_per_read) catch Problem.unreadable_frame(_) {
-    return false
-  }
-
-  true
-}
-
-// Whether the block was found not to be all zeros, or else every frame in it was read intact.
-spec fn is_no_hole(raw: RawFile, offset: Int) -> Bool {
-  RawFile.is_blank_block(offset: offset) returned false or every frame: Size {
-    if raw.recording.offset_of(frame) < offset + 4096
-        and offset < raw.recording.offset_of(frame + 1) {
-      was_read_intact(frame)
-    }
-  }
-}
-
-// Whether a block of the skipped frames is all zeros, as a hole is, and one of its frames is
-// damaged.
-fn has_zeroed_frame(raw: RawFile, skip: Skip) -> Bool {
-  claim if succeeds and not result {
-    every block: Size {
-      if 12288 <= 4096 * block < raw.recording.offset_of(skip) { is_no_hole(raw, 4096 * block) }
-    }
-  }
-
-  var checked = Span { start: 0, end: 0 }
-  for block in frames_offset / block_size..raw.recording.offset_of(skip).ceil_div(block_size) {
-    invariant every frame in checked.start..checked.end { was_read_intact(frame) }
-    invariant every done in 3..block { is_no_hole(raw, 4096 * done) }
-
-    offset = block * block_size
-    frames = raw.recording.frames_in_block(offset)
-    if frames == checked or not raw.is_blank_block(offset) { continue }
-
-    _ = raw.read_frames(frames) catch Problem.unreadable_frame(_) { return true }
-    checked = frames
-  }
-
-  false
-}
-
-// Fails unless the frames and calibrations that the next windows use are all intact.
-fn check_sources(raw: RawFile, progress: Progress, windows: Int) {
-  proved require progress.recording == raw.recording
-
-  claim before RawFile.read_frames(_, wanted, _) { are_all_needed(progress, wanted) }
-
-  spec next = progress.next_frames(windows)
-  claim if succeeds and not next.is_empty() {
-    needed = averaging.sources(progress.recording, progress.recipe, next)
-    was_read_intact(needed.first_calibration)
-      and was_read_intact(needed.last_calibration)
-      and were_read_if_used(raw, progress.recipe, needed.nearby)
-  }
-
-  frames = progress.next_frames(windows)
-  if frames.is_empty() { return }
-
-  sources = averaging.sources(progress.recording, progress.recipe, frames)
-  check_frames(raw, progress.recipe, sources.nearby)
-  _ = raw.read_frame(sources.first_calibration)
-  _ = raw.read_frame(sources.last_calibration)
-}
-
-fn check_frames(raw: RawFile, recipe: Recipe, frames: Span, bytes_per_read: Size = step_bytes) {
-  require bytes_per_read > 0
-
-  claim if succeeds { were_read_if_used(raw, recipe, frames) }
-
-  claim before RawFile.read_frames(_, part, _) {
-    frames.start <= part.start and part.end <= frames.end
-  }
-
-  step = bytes_per_read.ceil_div(raw.recording.frame_size())
-  var start = frames.start
-  while start < frames.end {
-    end = min(start + step, frames.end)
-    _ = read_used(raw, recipe, Span { start, end })
-    start = end
-  }
-}
-
-// Passes over damage in the frames that no window is computed from.
-fn read_used(raw: RawFile, recipe: Recipe, frames: Span) -> Spectra {
-  claim if succeeds { averaging.has_all_used(raw.recording, recipe, result) }
-
-  found = raw.read_frames(frames, recipe.skip)
-  for frame in found.damaged {
-    if averaging.is_used(raw.recording, recipe, frame) { fail Problem.unreadable_frame(frame) }
-  }
-
-  found
-}
-
-spec fn are_all_needed(progress: Progress, frames: Span) -> Bool {
-  every frame in frames.start..frames.end { not retention.is_spare(progress, frame) }
 }
 
 fn commit(raw: RawFile, reduced: Writer) {
@@ -551,7 +400,7 @@ fn average(raw: RawFile, progress: Progress, windows: Int, tracks: Tracks?) -> L
   proved require are_for(tracks, progress)
 
   // It never even tries to read a frame that could have been freed.
-  claim before RawFile.read_frames(_, wanted, _) { are_all_needed(progress, wanted) }
+  claim before RawFile.read_frames(_, wanted, _) { retention.are_all_needed(progress, wanted) }
 
   // Each window depends on the recording and the options alone, and not on where this step falls.
   claim never uses files except [files.read]
@@ -579,7 +428,7 @@ fn average(raw: RawFile, progress: Progress, windows: Int, tracks: Tracks?) -> L
   frames = progress.next_frames(windows)
   sources = averaging.sources(recording, recipe, frames)
   inputs = Inputs {
-    nearby: read_used(raw, recipe, sources.nearby),
+    nearby: frame_checks.read_past_unused_damage(raw, recipe, sources.nearby),
     first_calibration: raw.read_frame(sources.first_calibration),
     last_calibration: raw.read_frame(sources.last_calibration),
   }

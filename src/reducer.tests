@@ -127,19 +127,6 @@ test "whatever a disk reports, room for a window at a time is enough" (seed: Int
   expect reduce("raw", "out", recipe) == calm and io.read("out") == io.read("calm.out")
 }
 
-test "a missing frame is noticed in any step of the search"
-    with Fs, Disk, FileInfo, FileControl = FakeDisk.new() {
-  night = Night.of(2, List.filled(7, List.filled(1, u16(7))))
-  bytes_per_read = each(1, 2, 3, 7, 8) * night.recording.frame_size()
-  var stored = night.raw_bytes()
-  io.save("whole", stored)
-  expect has_used_frames(RawFile.open_to_read("whole"), Recipe {}, bytes_per_read)
-
-  stored[night.recording.offset_of(each(0..7))..][..night.recording.frame_size()].fill(0)
-  io.save("punched", stored)
-  expect not has_used_frames(RawFile.open_to_read("punched"), Recipe {}, bytes_per_read)
-}
-
 test "a reduced file that another run has open is left alone"
     with Fs, Disk, FileInfo, FileControl = FakeDisk.new(), Sparse = fixtures.FakeSparse {} {
   night = fixtures.night_with_burst()

@@ -38,6 +38,10 @@ pub spec fn is_spare(progress: Progress, frame: Int) -> Bool {
     }
 }
 
+pub spec fn are_all_needed(progress: Progress, frames: Span) -> Bool {
+  every frame in frames.start..frames.end { not is_spare(progress, frame) }
+}
+
 // A frame that's spare stays so, whatever the later windows find.
 pub proof fn stays_spare(earlier: Progress, later: Progress, frame: Int) {
   require later.recording == earlier.recording, later.recipe == earlier.recipe
