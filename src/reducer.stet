@@ -1,8 +1,6 @@
 // Works through a raw file in steps. Each step averages some windows, syncs them, saves a
 // checkpoint, and only then frees what they were made from.
 import io
-import ./averaging { Inputs, Window }
-import ./definition
 import ./folders
 import ./frame_checks
 import ./medium { Medium }
@@ -13,11 +11,11 @@ import ./raw_file { RawFile, was_punched }
 import ./recipe { Recipe }
 import ./records { Header, Record }
 import ./reduced_file { Writer }
+import ./results { make_windows, tracks_for }
 import ./retention
 import ./span { Span, are_apart, covers }
 import ./sparse { Sparse }
 import ./survivors
-import ./tracks { Tracks }
 
 // About how much raw data a full step reads. It trades memory for syncs, and never affects the
 // results. But if it's lowered, `longest_step` may refuse what an older build left behind.
@@ -91,10 +89,10 @@ pub fn reduce(
   claim before io.save_new(_, _) { may_start_over or keeps_earlier_reduction() }
   claim before RawFile.save_checkpoint(_, _) { may_start_over or keeps_earlier_reduction() }
 
-  claim before Writer.add_windows(_, windows) { last average returned windows }
+  claim before Writer.add_windows(_, windows) { last make_windows returned windows }
 
   // A step never adds so much that the next run would take it for another copy's.
-  claim before average(_, progress, windows, _) { windows <= longest_step(progress) }
+  claim before make_windows(_, progress, windows, _) { windows <= longest_step(progress) }
 
   // No checkpoint is saved once a write or a sync has failed.
   claim before RawFile.save_checkpoint(_, _) { no_write_failed() }
@@ -142,7 +140,7 @@ pub fn reduce(
   // An earlier run may have stopped between its checkpoint and its holes.
   commit_and_free(raw, reduced, 0)
 
-  tracks = recipe.search.map(search => Tracks.new(search, recording.channels))
+  tracks = tracks_for(reduced.progress)
   var windows = 0, room = 0
   while not reduced.progress.is_complete() {
     invariant reduced.name() == reduced_path.display() and reduced.header() == header
@@ -156,7 +154,7 @@ pub fn reduce(
     first_gap = retention.first_open_gap(reduced.progress)
     (written, freed) = (reduced.written.size, retention.freed_size(reduced.progress, first_gap))
     spec earlier = reduced.progress
-    reduced.add_windows(average(raw, reduced.progress, windows, tracks))
+    reduced.add_windows(make_windows(raw, reduced.progress, windows, tracks))
     proof retention.step_is_enough(earlier, reduced.progress)
     commit_and_free(raw, reduced, first_gap)
 
@@ -302,8 +300,8 @@ fn fits_next_step(raw: RawFile, reduced: Writer, size: Int) -> Bool {
   if size <= windows * records.smallest_window_size(recording, recipe) { return true }
 
   // Only making the windows shows how much their bursts and arrivals add.
-  tracks = recipe.search.map(search => Tracks.new(search, recording.channels))
-  size <= average(raw, progress, windows, tracks).sum(window => Record.window(window).encode().size)
+  made = make_windows(raw, progress, windows, tracks_for(progress))
+  size <= made.sum(window => Record.window(window).encode().size)
 }
 
 fn commit(raw: RawFile, reduced: Writer) {
@@ -387,56 +385,4 @@ fn longest_step(progress: Progress) -> Int {
   Progress { recording, recipe, averaged, .. } = progress
   frames = max(step_bytes.ceil_div(recording.frame_size()), recipe.longest_sweep())
   min((averaged - recipe.skip) / recipe.window + 1, frames.ceil_div(recipe.window))
-}
-
-spec fn are_for(tracks: Tracks?, progress: Progress) -> Bool {
-  known = tracks else return progress.recipe.search is none
-  known.are_for(progress.recording, progress.recipe)
-}
-
-fn average(raw: RawFile, progress: Progress, windows: Int, tracks: Tracks?) -> List<Window> {
-  require windows >= 1, not progress.is_complete()
-  proved require progress.recording == raw.recording
-  proved require are_for(tracks, progress)
-
-  // It never even tries to read a frame that could have been freed.
-  claim before RawFile.read_frames(_, wanted, _) { retention.are_all_needed(progress, wanted) }
-
-  // Each window depends on the recording and the options alone, and not on where this step falls.
-  claim never uses files except [files.read]
-  claim every contents: List<u8> {
-    if succeeds and io.holds(raw.name(), contents) {
-      every window in result {
-        definition.is_window(raw.recording, progress.recipe, contents, window)
-          and definition.is_searched(raw.recording, progress.recipe, contents, window)
-      }
-    }
-  }
-
-  claim if succeeds {
-    result.size > 0 and every index, window in result {
-      window.averages.size == raw.recording.channels
-        and (window.arrivals is not none) == progress.recipe.has_search()
-        and window.frames.start == progress.averaged + index * progress.recipe.window
-        and window.frames.start % progress.recipe.window == 0
-        and window.frames.end
-          == min(window.frames.start + progress.recipe.window, raw.recording.frames)
-    }
-  }
-
-  Progress { recording, recipe, .. } = progress
-  frames = progress.next_frames(windows)
-  sources = averaging.sources(recording, recipe, frames)
-  inputs = Inputs {
-    nearby: frame_checks.read_past_unused_damage(raw, recipe, sources.nearby),
-    first_calibration: raw.read_frame(sources.first_calibration),
-    last_calibration: raw.read_frame(sources.last_calibration),
-  }
-
-  var found = averaging.average(recording, recipe, frames, inputs)
-  if tracks is some(known) {
-    known.add_arrivals(recording, recipe, edit found, inputs.nearby)
-  }
-
-  found
 }

@@ -3,6 +3,7 @@ import glue
 import random
 import system { Disk, FakeDisk, Fs }
 import unix { FileControl, FileInfo }
+import ./averaging { Window }
 import ./fixtures { Night }
 import ./recording { Recording }
 import ./sparse { Target }
