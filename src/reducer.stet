@@ -4,6 +4,7 @@ import io
 import ./folders
 import ./frame_checks
 import ./medium { Medium }
+import ./pacing { Pace, longest_step }
 import ./problem { Problem }
 import ./progress { Progress }
 import ./pulses
@@ -16,10 +17,6 @@ import ./retention
 import ./span { Span, are_apart, covers }
 import ./sparse { Sparse }
 import ./survivors
-
-// About how much raw data a full step reads. It trades memory for syncs, and never affects the
-// results. But if it's lowered, `longest_step` may refuse what an older build left behind.
-const step_bytes = 32 << 20
 
 // The whole reduction, including what earlier runs did.
 pub data Summary {
@@ -141,7 +138,7 @@ pub fn reduce(
   commit_and_free(raw, reduced, 0)
 
   tracks = tracks_for(reduced.progress)
-  var windows = 0, room = 0
+  var pace = Pace.new()
   while not reduced.progress.is_complete() {
     invariant reduced.name() == reduced_path.display() and reduced.header() == header
     invariant any commit(_, committed) returned _ { committed.is_finished == reduced.is_finished }
@@ -150,17 +147,12 @@ pub fn reduce(
       was_punched(offset) == retention.is_freed(reduced.progress, offset)
     }
 
-    windows = next_step(windows, reduced.progress, reduced.free_space(), room)
+    windows = pace.next_step(reduced)
     first_gap = retention.first_open_gap(reduced.progress)
-    (written, freed) = (reduced.written.size, retention.freed_size(reduced.progress, first_gap))
     spec earlier = reduced.progress
     reduced.add_windows(make_windows(raw, reduced.progress, windows, tracks))
     proof retention.step_is_enough(earlier, reduced.progress)
     commit_and_free(raw, reduced, first_gap)
-
-    // If the step took more than the known room, the disk had it, but may have no more.
-    room = max(room - (reduced.written.size - written), 0)
-    room += retention.freed_size(reduced.progress, first_gap) - freed
   }
 
   map = survivors.between(recording, retention.holes(reduced.progress))
@@ -345,44 +337,4 @@ fn commit_and_free(raw: RawFile, reduced: Writer, first_gap: Size) {
 
   commit(raw, reduced)
   raw.punch(retention.holes(reduced.progress, first_gap))
-}
-
-// Returns how many windows the next step has. Steps start small and double, so that each one's
-// results fit in what the earlier ones freed, even under a quota that `free_space` doesn't show.
-// `room` is what this run has freed and hasn't used again.
-fn next_step(previous: Int, progress: Progress, free_space: Int?, room: Int) -> Int {
-  claim 1 <= result <= longest_step(progress)
-
-  Progress { recording, recipe, .. } = progress
-  var windows = min(2 * previous, longest_step(progress))
-  if free_space is some(bytes) {
-    // Half is left for the file system, which may need room to punch a hole.
-    share = 2 * records.largest_window_size(recording, recipe)
-
-    // A disk that reports no space may still take writes, as it does root's in its reserve. Windows
-    // with no hole between them need the same room together as apart.
-    affordable = if bytes > 0 {
-      bytes / share
-    } else {
-      max(max(room, room_needed_anyway(progress)) / share, retention.windows_until_hole(progress))
-    }
-
-    windows = min(windows, affordable)
-  }
-
-  max(windows, 1)
-}
-
-// The disk has at least this much room, or no size of step could finish the run.
-fn room_needed_anyway(progress: Progress) -> Int {
-  window_size = records.smallest_window_size(progress.recording, progress.recipe)
-  progress.windows_left() * window_size - retention.freeable_size(progress)
-}
-
-// The most windows that any run adds in one step from here. A search reads a sweep past each step,
-// so a full one is at least that long.
-fn longest_step(progress: Progress) -> Int {
-  Progress { recording, recipe, averaged, .. } = progress
-  frames = max(step_bytes.ceil_div(recording.frame_size()), recipe.longest_sweep())
-  min((averaged - recipe.skip) / recipe.window + 1, frames.ceil_div(recipe.window))
 }

@@ -170,23 +170,6 @@ pub fn holes(progress: Progress, first_gap: Size = 0) -> List<Span> {
   found
 }
 
-pub fn freed_size(progress: Progress, first_gap: Size) -> Int {
-  holes(progress, first_gap).sum(hole => hole.size())
-}
-
-// Later windows can't free more bytes than this.
-pub fn freeable_size(progress: Progress) -> Int {
-  index = first_open_gap(progress)
-  frames = max(progress.recording.frames - gap_at(progress, index).start, 0)
-  frames * progress.recording.frame_size() - freed_size(progress, index)
-}
-
-// At least this many more windows have to be saved before anything more can be freed.
-pub fn windows_until_hole(progress: Progress) -> Int {
-  held = gap_at(progress, first_open_gap(progress)).start - frontier(progress)
-  max(held, 0) / progress.recipe.window + 1
-}
-
 fn holes_in_gap(progress: Progress, index: Size) -> List<Span> {
   require index <= progress.events.size
 
@@ -239,6 +222,14 @@ pub fn first_open_gap(progress: Progress) -> Size {
 
   held_from = frontier(progress)
   progress.events.partition_point(event => event.start - progress.recipe.margin <= held_from)
+}
+
+// The frames of the first open gap, as far as they've been let go of. It ends before it starts
+// while the event before it is held past the frontier.
+pub fn open_gap(progress: Progress) -> Span {
+  claim result.end == frontier(progress)
+
+  gap_at(progress, first_open_gap(progress))
 }
 
 // Where the stretch that's held for unfinished work begins. It may be negative.
