@@ -10,7 +10,6 @@ import ./medium
 import ./problem { Problem }
 import ./progress { Progress }
 import ./records { Format, Header, Record, marker_size, prefix_size }
-import ./retention
 import ./survivors { Survivor }
 
 pub fn read_header(file: io.File) -> Header { decode_header(read_stored_header(file)) }
@@ -66,7 +65,7 @@ pub fn read_records<E>(file: io.File, header: Header, visit: fn(Record) fails E)
   }
 
   // The bursts, the pulses and the options fix all the rest.
-  for expected in closing_records(survivors.between(header.recording, retention.holes(progress))) {
+  for expected in closing_records(survivors.map_of(progress)) {
     if offset >= size { fail Problem.unfinished }
 
     (record, stored) = read_record(file, header, offset, size)

@@ -155,7 +155,7 @@ pub fn reduce(
     commit_and_free(raw, reduced, first_gap)
   }
 
-  map = survivors.between(recording, retention.holes(reduced.progress))
+  map = survivors.map_of(reduced.progress)
   if not reduced.is_finished {
     reduced.finish(map)
     commit(raw, reduced)
@@ -284,7 +284,7 @@ fn fits_next_step(raw: RawFile, reduced: Writer, size: Int) -> Bool {
   progress = reduced.progress
   Progress { recording, recipe, .. } = progress
   if progress.is_complete() {
-    map = survivors.between(recording, retention.holes(progress))
+    map = survivors.map_of(progress)
     return size <= reduced_file.closing_records(map).sum(record => record.encode().size)
   }
 

@@ -1,5 +1,7 @@
 // The map of what's left of a raw file.
+import ./progress { Progress }
 import ./recording { Recording, frames_offset }
+import ./retention
 import ./span { Span, are_apart, covers }
 
 // A range of bytes between holes, and the whole frames in it, if there are any.
@@ -19,7 +21,12 @@ pub spec fn names_its_frames(recording: Recording, survivor: Survivor) -> Bool {
   }
 }
 
-pub fn between(recording: Recording, holes: [Span]) -> List<Survivor> {
+// What's left once all that this progress allows has been freed.
+pub fn map_of(progress: Progress) -> List<Survivor> {
+  between(progress.recording, retention.holes(progress))
+}
+
+fn between(recording: Recording, holes: [Span]) -> List<Survivor> {
   proved require are_apart(holes)
   proved require every hole in holes { 0 < hole.start and hole.end <= recording.file_size() }
 
