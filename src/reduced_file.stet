@@ -215,7 +215,7 @@ pub fn Writer.tail_size(self) -> Int { @file.size() - @written.size }
 
 // Whether the tail's intact records go further than a step of this many windows. The map is a step
 // of its own, which waits for the last window's checkpoint.
-pub fn Writer.is_tail_beyond(self, windows: Int) -> Bool {
+pub fn Writer.tail_has_records_beyond(self, windows: Int) -> Bool {
   size = @file.size()
   var offset = @written.size, found = 0
   while offset < size {

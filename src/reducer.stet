@@ -10,13 +10,14 @@ import ./progress { Progress }
 import ./pulses
 import ./raw_file { RawFile, was_punched }
 import ./recipe { Recipe }
-import ./records { Header, Record }
+import ./records { Header }
 import ./reduced_file { Writer }
 import ./results { make_windows, tracks_for }
 import ./retention
 import ./span { Span, are_apart, covers }
 import ./sparse { Sparse }
 import ./survivors
+import ./tail
 
 // The whole reduction, including what earlier runs did.
 pub data Summary {
@@ -212,13 +213,8 @@ fn begin_or_resume(raw: RawFile, path: Path, header: Header, may_start_over: Boo
     any RawFile.read_checkpoint(_) returned saved { saved == checkpoint }
   }
 
-  // What follows the checkpoint is never built on, and only dropped after all three checks.
-  claim before Writer.drop_tail(reduced) {
-    frame_checks.check_next_windows_intact returned _
-      and Writer.is_tail_beyond(windows: longest_step(reduced.progress)) returned false
-      and any Writer.tail_size returned size { fits_next_step(size: size) returned true }
-  }
-
+  // What follows the checkpoint is never built on, and only dropped after its checks.
+  claim never uses Writer.drop_tail except [tail.drop_or_refuse]
   claim if succeeds {
     Writer.create returned _
       or Writer.drop_tail returned _
@@ -257,43 +253,8 @@ fn begin_or_resume(raw: RawFile, path: Path, header: Header, may_start_over: Boo
   }
 
   frame_checks.refuse_unwritten_frames(raw, reduced.progress)
-
-  // The tail may be the results of another copy of this recording, whose frames are gone. So it's
-  // only dropped if this copy can make it again, and could have left it.
-  tail_size = reduced.tail_size()
-  if tail_size > 0 {
-    windows = tail_size / records.smallest_window_size(raw.recording, recipe)
-    frame_checks.check_next_windows_intact(raw, reduced.progress, windows)
-    if reduced.is_tail_beyond(longest_step(reduced.progress)) { fail Problem.results_ahead }
-    if not fits_next_step(raw, reduced, tail_size) {
-      fail Problem.results_too_long(reduced.written.size)
-    }
-
-    reduced.drop_tail()
-  }
-
+  tail.drop_or_refuse(raw, reduced)
   reduced
-}
-
-// Whether the next step could write this many bytes. A power cut may have left any in their place.
-fn fits_next_step(raw: RawFile, reduced: Writer, size: Int) -> Bool {
-  proved require reduced.progress.recording == raw.recording
-
-  if reduced.is_finished { return false }
-
-  progress = reduced.progress
-  Progress { recording, recipe, .. } = progress
-  if progress.is_complete() {
-    map = survivors.map_of(progress)
-    return size <= reduced_file.closing_records(map).sum(record => record.encode().size)
-  }
-
-  windows = min(longest_step(progress), progress.windows_left())
-  if size <= windows * records.smallest_window_size(recording, recipe) { return true }
-
-  // Only making the windows shows how much their bursts and arrivals add.
-  made = make_windows(raw, progress, windows, tracks_for(progress))
-  size <= made.sum(window => Record.window(window).encode().size)
 }
 
 fn commit(raw: RawFile, reduced: Writer) {
