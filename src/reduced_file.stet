@@ -237,6 +237,11 @@ pub fn Writer.drop_tail(self) {
   @file.resize(@written.size)
 }
 
+// This covers the raw file's writes too.
+pub spec fn no_write_failed() -> Bool {
+  io.File.write_at never failed and io.File.sync never failed
+}
+
 pub spec fn is_way_synced(path: Path) -> Bool { folders.sync_way_to(path) returned _ }
 
 fn open_locked(path: Path) -> io.File {

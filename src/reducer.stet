@@ -1,23 +1,21 @@
-// Works through a raw file in steps. Each step averages some windows, syncs them, saves a
+// Works through a raw file in steps. Each step makes some windows, syncs them, saves a
 // checkpoint, and only then frees what they were made from.
 import io
 import ./folders
-import ./frame_checks
 import ./medium { Medium }
 import ./pacing { Pace, longest_step }
 import ./problem { Problem }
-import ./progress { Progress }
 import ./pulses
 import ./raw_file { RawFile, was_punched }
 import ./recipe { Recipe }
 import ./records { Header }
-import ./reduced_file { Writer }
+import ./reduced_file { Writer, no_write_failed }
 import ./results { make_windows, tracks_for }
 import ./retention
 import ./span { Span, are_apart, covers }
 import ./sparse { Sparse }
+import ./startup
 import ./survivors
-import ./tail
 
 // The whole reduction, including what earlier runs did.
 pub data Summary {
@@ -32,8 +30,6 @@ pub data Summary {
 spec fn is_reduced_file(file: io.File, raw_path: Path, reduced_path: Path) -> Bool {
   file.name == reduced_path.display() and io.is_same_file(raw_path, reduced_path) returned false
 }
-
-spec fn no_write_failed() -> Bool { io.File.write_at never failed and io.File.sync never failed }
 
 // Whether each intact checkpoint that the run found is one that it has gone on from.
 spec fn keeps_earlier_reduction() -> Bool {
@@ -132,7 +128,7 @@ pub fn reduce(
   if recipe.skip >= recording.frames { fail Problem.skips_everything(recording.frames) }
 
   header = Header { recording, recipe }
-  var reduced = begin_or_resume(raw, reduced_path, header, may_start_over)
+  var reduced = startup.begin_or_resume(raw, reduced_path, header, may_start_over)
   if reduced.is_in_memory() and not raw.is_in_memory() { fail Problem.results_in_memory }
 
   // An earlier run may have stopped between its checkpoint and its holes.
@@ -172,91 +168,6 @@ pub fn reduce(
   }
 }
 
-fn begin_or_resume(raw: RawFile, path: Path, header: Header, may_start_over: Bool) -> Writer {
-  proved require header.recording == raw.recording
-
-  claim if succeeds {
-    result.name() == path.display() and result.header() == header
-  }
-
-  claim if succeeds { no_write_failed() and reduced_file.is_way_synced(path) }
-
-  // A reduction only begins on a file that shows no trace of another, or that has lost nothing.
-  claim before frame_checks.is_night_intact(_, checked, _) { checked == header.recipe }
-  claim before frame_checks.has_zeroed_frame(_, skip) { skip == header.recipe.skip }
-  claim before Writer.create(_, _) {
-    (RawFile.read_checkpoint returned none and RawFile.has_holes returned false)
-      or (frame_checks.is_night_intact returned true
-        and (frame_checks.has_zeroed_frame returned false
-          or (may_start_over and RawFile.has_holes returned false)))
-  }
-
-  // No run goes ahead without looking for unwritten frames, or else reading every one that it uses.
-  claim before Writer.create(_, _) {
-    frame_checks.is_night_intact returned true
-      or any frame_checks.refuse_unwritten_frames(_, checked) returned _ {
-        checked.recipe == header.recipe and checked.averaged == header.recipe.skip
-      }
-  }
-
-  claim if succeeds {
-    Writer.create returned _
-      or frame_checks.refuse_unwritten_frames(progress: result.progress) returned _
-  }
-
-  // An ordinary night isn't read twice.
-  claim before frame_checks.is_night_intact(_, _, _) {
-    not (RawFile.read_checkpoint returned none) or RawFile.has_holes returned true
-  }
-
-  claim before Writer.resume(_, _, checkpoint) {
-    any RawFile.read_checkpoint(_) returned saved { saved == checkpoint }
-  }
-
-  // What follows the checkpoint is never built on, and only dropped after its checks.
-  claim never uses Writer.drop_tail except [tail.drop_or_refuse]
-  claim if succeeds {
-    Writer.create returned _
-      or Writer.drop_tail returned _
-      or any Writer.tail_size returned size { size <= 0 }
-  }
-
-  recipe = header.recipe
-  found = raw.read_checkpoint() catch Problem.damaged_checkpoint {
-    // A power cut may have torn the very first copy.
-    if not frame_checks.has_lost_nothing(raw, recipe) { fail Problem.damaged_checkpoint }
-    return Writer.create(path, header)
-  }
-
-  checkpoint = found else {
-    // An eaten file's checkpoint may have been wiped. But a sparse copy's holes may just be zeros.
-    if not raw.has_holes() {
-      frame_checks.refuse_unwritten_frames(raw, Progress.new(raw.recording, recipe))
-    } else if not frame_checks.has_lost_nothing(raw, recipe) {
-      fail Problem.frames_missing
-    }
-
-    return Writer.create(path, header)
-  }
-
-  reduced = Writer.resume(path, header, checkpoint) catch Problem(problem) {
-    // Until something is freed, the operator can give up on a bad choice of options. The map is
-    // theirs to void, so here skipped zeros pass for damage if the file has no holes.
-    can_start_over = problem is :results_missing | :results_differ
-      and frame_checks.has_lost_nothing(raw, recipe, believes_disk: true)
-    if not can_start_over { fail problem }
-    if may_start_over { return Writer.create(path, header) }
-
-    // The flag is no use if the name is taken.
-    if problem is :results_differ { reduced_file.check_is_bare(io.open(path), header) }
-    fail Problem.already_begun
-  }
-
-  frame_checks.refuse_unwritten_frames(raw, reduced.progress)
-  tail.drop_or_refuse(raw, reduced)
-  reduced
-}
-
 fn commit(raw: RawFile, reduced: Writer) {
   claim before RawFile.save_checkpoint(_, checkpoint) {
     checkpoint == reduced.written and Writer.sync returned _
@@ -293,6 +204,9 @@ fn commit_and_free(raw: RawFile, reduced: Writer, first_gap: Size) {
       was_punched(offset) == covers(retention.holes(reduced.progress, first_gap), offset)
     }
   }
+
+  // A caller's proof can only use the claims of `holes` once it knows this.
+  claim if succeeds { retention.holes(reduced.progress, first_gap) returns _ }
 
   claim if succeeds { no_write_failed() }
 

@@ -4,6 +4,7 @@ import random
 import system { Disk, FakeDisk, Fs }
 import unix { FileControl, FileInfo }
 import ./fixtures { Night }
+import ./progress { Progress }
 import ./sparse { Target }
 
 with Medium = fixtures.FakeMedium {}
