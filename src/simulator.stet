@@ -3,6 +3,7 @@ import file_changes
 import io
 import random
 import system { Disk }
+import ./drafts
 import ./recording { Recording, encode_frame, frames_offset }
 import ./search { Search }
 
@@ -37,45 +38,12 @@ pub fn save(path: Path, recording: Recording, search: Search?) {
 
   var rng = random.new(recording.id), header = recording.encode()
   header.grow_to(frames_offset, 0)
-  save_new_with(path, out => {
+  drafts.save_new_with(path, out => {
     out.add(header)
     for frame in 0..recording.frames {
       out.add(encode_frame(frame, spectrum(recording, frame, delays, edit rng)))
     }
   })
-}
-
-// Like `io.save_new`, for a file that's too large to hold in memory.
-fn save_new_with(path: Path, fill: fn(edit file_changes.Writer) fails io.Error) {
-  if io.stat_no_follow(path) is not none { fail io.error(path, :exists) }
-  if path.display().ends_with("/") { fail io.error(path, :invalid) }
-
-  name = path.name() else fail io.error(path, :invalid)
-  folder = match Disk.open_to_change(:path(path)) {
-    :ok(handle) => handle
-    :failed(reason) => fail io.error(path, reason)
-  }
-
-  draft = match Disk.draft(folder, name.bytes, :nothing, none) {
-    :ok(handle) => io.File.of(handle, path.display())
-    :failed(reason) => fail io.error(path, reason)
-  }
-
-  {
-    file_changes.write_from(draft, 0, fill)
-    draft.sync()
-    match Disk.publish(draft.handle, false, true) {
-      :done => {}
-      :failed(reason) => fail draft.error(reason)
-      else => fail draft.error(:other)
-    }
-  } catch e {
-    _ = Disk.unlink(draft.handle)
-    _ = Disk.close(draft.handle)
-    fail e
-  }
-
-  io.sync_parent(path)
 }
 
 fn spectrum(recording: Recording, frame: Int, delays: [Int], edit rng: random.Rng) -> List<u16> {
