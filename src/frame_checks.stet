@@ -84,12 +84,12 @@ pub fn refuse_unwritten_frames(raw: RawFile, progress: Progress) {
   // Unless there's no such space from the first frame that they use on, they're all read intact.
   claim if succeeds and not progress.is_complete() {
     were_read_if_used(raw, progress.recipe, Span {
-      start: progress.averaged,
+      start: progress.first_pending,
       end: raw.recording.frames,
     })
       or any RawFile.has_reserved_from(_, first) returned false {
-        first <= raw.recording.calibration_before(progress.averaged)
-          and first <= max(progress.averaged - progress.recipe.neighbors, 0)
+        first <= raw.recording.calibration_before(progress.first_pending)
+          and first <= max(progress.first_pending - progress.recipe.neighbors, 0)
       }
   }
 

@@ -93,7 +93,7 @@ pub spec fn fits(record: Record, channels: Int, is_searched: Bool) -> Bool {
 
 // What a run needs to know of the records that have been written.
 pub spec data Findings {
-  averaged: Int,
+  first_pending: Int,
   bursts: List<Int> = [],
   arrivals: List<Arrival> = [],
   is_finished: Bool = false,
@@ -112,7 +112,7 @@ spec fn after_record(found: Findings, stored: [u8], channels: Int, is_searched: 
   bursts = range_list(0, (body.size - first) / 4).map(index => u32_at(body, first + 4 * index))
   Findings {
     ..found,
-    averaged: u32_at(body, 4),
+    first_pending: u32_at(body, 4),
     bursts: found.bursts + bursts,
     arrivals: found.arrivals + arrivals,
   }
@@ -139,7 +139,7 @@ pub spec fn Findings.and_then(self, record: Record) -> Findings {
   match record {
     :window(window) => Findings {
       ..self,
-      averaged: window.frames.end,
+      first_pending: window.frames.end,
       bursts: @bursts + window.bursts,
       arrivals: @arrivals + window.found_arrivals(),
     }

@@ -150,14 +150,15 @@ pub fn is_computed_from(recording: Recording, recipe: Recipe, frame: Int) -> Boo
   })
 }
 
-// Returns, for each frame, whether anything depends on it once `averaged` frames are done.
+// Returns, for each frame, whether anything depends on it while `first_pending` and the later
+// frames are still to do.
 pub fn needed_frames(
   recording: Recording,
   recipe: Recipe,
-  averaged: Int,
+  first_pending: Int,
   bursts: [Int],
 ) -> List<Bool> {
-  pending = all_frames(recording).filter(frame => frame >= averaged)
+  pending = all_frames(recording).filter(frame => frame >= first_pending)
   var needed = List.filled(recording.frames, false)
   for frame in 0..recording.frames {
     if bursts.any(burst => (frame - burst).abs() <= recipe.margin)

@@ -12,9 +12,9 @@ const step_bytes = 32 << 20
 // The most windows that any run adds in one step from here. A search reads a sweep past each step,
 // so a full one is at least that long.
 pub fn longest_step(progress: Progress) -> Int {
-  Progress { recording, recipe, averaged, .. } = progress
+  Progress { recording, recipe, first_pending, .. } = progress
   frames = max(step_bytes.ceil_div(recording.frame_size()), recipe.longest_sweep())
-  min((averaged - recipe.skip) / recipe.window + 1, frames.ceil_div(recipe.window))
+  min((first_pending - recipe.skip) / recipe.window + 1, frames.ceil_div(recipe.window))
 }
 
 // What a run remembers of its own steps.

@@ -20,7 +20,7 @@ pub type Problem =
   | results_missing
   | results_differ
   | results_ahead
-  | results_too_long(checkpoint: Int)
+  | results_too_long(offset: Int)
   | results_in_memory
   | other_recipe(Recipe)
   | unknown_medium(reason: Text)

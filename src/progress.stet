@@ -8,19 +8,20 @@ import ./span { Span, are_apart, covers }
 pub type Progress {
   pub readonly recording: Recording,
   pub readonly recipe: Recipe,
-  pub readonly averaged: Size,  // Every frame before this one is skipped or in a finished window.
+  // Every frame before this one is skipped or in a finished window.
+  pub readonly first_pending: Size,
   pub readonly bursts: List<Int> = [],
   pub readonly arrivals: List<Arrival> = [],
   pub readonly events: List<Span> = [],  // The runs of frames that are in bursts or pulses.
 }
-  claim @recipe.skip <= @averaged <= @recording.frames
+  claim @recipe.skip <= @first_pending <= @recording.frames
   claim @bursts.is_sorted()
-  claim every burst in @bursts { @recipe.skip <= burst < @averaged }
+  claim every burst in @bursts { @recipe.skip <= burst < @first_pending }
   claim are_in_order(@arrivals)
-    and every arrival in @arrivals { @recipe.skip <= arrival.frame < @averaged }
+    and every arrival in @arrivals { @recipe.skip <= arrival.frame < @first_pending }
   claim are_apart(@events)
   claim every event in @events {
-    0 <= event.start < @averaged and event.end <= @recording.frames
+    0 <= event.start < @first_pending and event.end <= @recording.frames
   }
   claim every frame in 0..@recording.frames {
     covers(@events, frame) == is_eventful(@bursts, @arrivals, frame)
@@ -47,23 +48,26 @@ pub proof fn findings_fix_events(one: Progress, other: Progress) {
 pub fn Progress.new(recording: Recording, recipe: Recipe) -> Progress {
   require recipe.skip < recording.frames
 
-  Progress { recording, recipe, averaged: recipe.skip }
+  Progress { recording, recipe, first_pending: recipe.skip }
 }
 
-pub fn Progress.is_complete(self) -> Bool { @averaged == @recording.frames }
+pub fn Progress.is_complete(self) -> Bool { @first_pending == @recording.frames }
 
 pub fn Progress.windows_left(self) -> Int {
-  (@recording.frames - @averaged).ceil_div(@recipe.window)
+  (@recording.frames - @first_pending).ceil_div(@recipe.window)
 }
 
 // The frames of the next windows, as far as the recording goes.
 pub fn Progress.next_frames(self, windows: Int) -> Span {
-  Span { start: @averaged, end: min(@averaged + windows * @recipe.window, @recording.frames) }
+  Span {
+    start: @first_pending,
+    end: min(@first_pending + windows * @recipe.window, @recording.frames),
+  }
 }
 
 pub fn Progress.is_followed_by(self, window: Window) -> Bool {
   arrivals = window.found_arrivals()
-  @averaged == window.frames.start < window.frames.end <= @recording.frames
+  @first_pending == window.frames.start < window.frames.end <= @recording.frames
     and window.bursts.is_sorted()
     and window.bursts.all(burst => window.frames.has(burst))
     and arrivals.all(arrival => window.frames.has(arrival.frame) and @could_find(arrival))
@@ -79,11 +83,11 @@ fn Progress.could_find(self, arrival: Arrival) -> Bool {
 pub spec fn Progress.leads_to(self, later: Progress) -> Bool {
   later.recording == @recording
     and later.recipe == @recipe
-    and later.averaged >= @averaged
+    and later.first_pending >= @first_pending
     and @bursts.is_prefix_of(later.bursts)
-    and (every index in @bursts.size..later.bursts.size { later.bursts[index] >= @averaged })
+    and (every index in @bursts.size..later.bursts.size { later.bursts[index] >= @first_pending })
     and @arrivals.is_prefix_of(later.arrivals)
-    and grows_from(@events, later.events, @averaged)
+    and grows_from(@events, later.events, @first_pending)
 }
 
 // Whether the events have only grown and been added to, and only from this frame on.
@@ -102,14 +106,14 @@ pub fn Progress.add(edit self, window: Window) {
   require @is_followed_by(window)
 
   // No burst or arrival is forgotten.
-  claim @bursts == old @bursts + window.bursts and @averaged == window.frames.end
+  claim @bursts == old @bursts + window.bursts and @first_pending == window.frames.end
   claim @arrivals == old @arrivals + window.found_arrivals()
   claim (old self).leads_to(self)
 
   add_events(edit @events, spans_found(@recording, window), window.frames, @recording.frames)
   @bursts.extend(window.bursts)
   @arrivals.extend(window.found_arrivals())
-  @averaged = window.frames.end
+  @first_pending = window.frames.end
 }
 
 // The frames of each of the window's bursts and arrivals, in the order that they start.

@@ -95,7 +95,7 @@ pub type Writer {
   claim has_header(@contents, Header { recording: @progress.recording, recipe: @progress.recipe })
   claim findings(@contents, Header { recording: @progress.recording, recipe: @progress.recipe })
     == Findings {
-      averaged: @progress.averaged,
+      first_pending: @progress.first_pending,
       bursts: @progress.bursts,
       arrivals: @progress.arrivals,
       is_finished: @is_finished,
@@ -109,7 +109,7 @@ spec fn findings(contents: [u8], header: Header) -> Findings? {
   if contents.size < header.size() { return none }
 
   stored = contents[header.size()..]
-  first = Findings { averaged: header.recipe.skip }
+  first = Findings { first_pending: header.recipe.skip }
   after_records(first, stored, header.recording.channels, header.recipe.has_search())
 }
 
@@ -343,7 +343,7 @@ fn Writer.note(edit self, record: Record, stored: [u8]) {
   // The digest and the progress can each be worked out a record at a time.
   proof digest_continues(@contents, stored)
   proof layout.one_more_record(
-    Findings { averaged: @progress.recipe.skip },
+    Findings { first_pending: @progress.recipe.skip },
     @contents[@header().size()..],
     stored,
     record,

@@ -47,7 +47,7 @@ pub fn make_windows(
     result.size > 0 and every index, window in result {
       window.averages.size == raw.recording.channels
         and (window.arrivals is not none) == progress.recipe.has_search()
-        and window.frames.start == progress.averaged + index * progress.recipe.window
+        and window.frames.start == progress.first_pending + index * progress.recipe.window
         and window.frames.start % progress.recipe.window == 0
         and window.frames.end
           == min(window.frames.start + progress.recipe.window, raw.recording.frames)

@@ -1,9 +1,9 @@
 // Decides which bytes of the raw file can be freed.
 //
 // An *event* is a run of frames that are in bursts or pulses. The frames around each event are
-// held, and so are those around all that isn't averaged yet. A *gap* is what lies between two held
-// stretches: gap i comes just before event i, and the last one comes after every event. A gap can
-// be freed, apart from the calibrations that its two neighbors use.
+// held, and so are those around the frames that are still pending. A *gap* is what lies between two
+// held stretches: gap i comes just before event i, and the last one comes after every event. A gap
+// can be freed, apart from the calibrations that its two neighbors use.
 import ./progress { Progress, is_eventful }
 import ./recording { Recording, block_size, frames_offset }
 import ./span { Span, are_apart, covers }
@@ -20,21 +20,22 @@ spec fn average_needs(progress: Progress, pending: Int, frame: Int) -> Bool {
     or calibrates(progress.recording, frame, pending, 0)
 }
 
-spec fn burst_needs(progress: Progress, burst: Int, frame: Int) -> Bool {
+spec fn burst_or_pulse_needs(progress: Progress, kept: Int, frame: Int) -> Bool {
   margin = progress.recipe.margin
-  is_near(frame, burst, margin) or calibrates(progress.recording, frame, burst, margin)
+  is_near(frame, kept, margin) or calibrates(progress.recording, frame, kept, margin)
 }
 
-// Each frame of a pulse is kept as a burst is. Any frame that isn't averaged yet may turn out to be
-// a burst, or to be in a pulse.
+// Each frame of a pulse is kept as a burst is. Any pending frame may turn out to be a burst, or to be
+// in a pulse.
 pub spec fn is_spare(progress: Progress, frame: Int) -> Bool {
   every kept in 0..progress.recording.frames {
     if is_eventful(progress.bursts, progress.arrivals, kept) {
-      not burst_needs(progress, kept, frame)
+      not burst_or_pulse_needs(progress, kept, frame)
     }
   }
-    and every pending in progress.averaged..progress.recording.frames {
-      not average_needs(progress, pending, frame) and not burst_needs(progress, pending, frame)
+    and every pending in progress.first_pending..progress.recording.frames {
+      not average_needs(progress, pending, frame)
+        and not burst_or_pulse_needs(progress, pending, frame)
     }
 }
 
@@ -45,10 +46,13 @@ pub spec fn are_all_needed(progress: Progress, frames: Span) -> Bool {
 // A frame that's spare stays so, whatever the later windows find.
 pub proof fn stays_spare(earlier: Progress, later: Progress, frame: Int) {
   require later.recording == earlier.recording, later.recipe == earlier.recipe
-  require later.averaged >= earlier.averaged
-  require every burst in later.bursts { earlier.bursts.has(burst) or burst >= earlier.averaged }
+  require later.first_pending >= earlier.first_pending
+  require every burst in later.bursts {
+    earlier.bursts.has(burst) or burst >= earlier.first_pending
+  }
+
   require every arrival in later.arrivals {
-    earlier.arrivals.has(arrival) or arrival.frame >= earlier.averaged
+    earlier.arrivals.has(arrival) or arrival.frame >= earlier.first_pending
   }
 
   claim if is_spare(earlier, frame) { is_spare(later, frame) }
@@ -237,9 +241,9 @@ fn frontier(progress: Progress) -> Int {
   if progress.is_complete() { return progress.recording.frames }
 
   // Skipped frames wait for the first window, so a run that can't make one can be started over.
-  if progress.averaged == progress.recipe.skip { return 0 }
+  if progress.first_pending == progress.recipe.skip { return 0 }
 
-  progress.averaged - max(progress.recipe.neighbors, progress.recipe.margin)
+  progress.first_pending - max(progress.recipe.neighbors, progress.recipe.margin)
 }
 
 fn gap_at(progress: Progress, index: Size) -> Span {

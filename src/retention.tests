@@ -8,10 +8,10 @@ import ./search { Arrival, Search }
 // With these, a frame is exactly one block.
 const block_channels = 2042
 
-fn freed_frames(averaged: Int, bursts: [Int]) -> List<(Int, Int)> {
+fn freed_frames(first_pending: Int, bursts: [Int]) -> List<(Int, Int)> {
   recording = Recording { id: 1, frames: 100, channels: block_channels, period: 20, calibrator: 1 }
   var progress = Progress.new(recording, Recipe { neighbors: 2, margin: 3 })
-  progress.add(Window { frames: Span { start: 0, end: averaged }, averages: [], bursts })
+  progress.add(Window { frames: Span { start: 0, end: first_pending }, averages: [], bursts })
   holes(progress).map(hole => (hole.start / 4096 - 3, hole.end / 4096 - 3))
 }
 
@@ -26,13 +26,23 @@ test freed_frames {
 }
 
 // Each pulse is an arrival frame and a sweep.
-fn freed_beside_pulses(averaged: Int, bursts: [Int], pulses: [(Int, u16)]) -> List<(Int, Int)> {
+fn freed_beside_pulses(
+  first_pending: Int,
+  bursts: [Int],
+  pulses: [(Int, u16)],
+) -> List<(Int, Int)> {
   recording = Recording { id: 1, frames: 100, channels: block_channels, period: 20, calibrator: 1 }
   search = Search { sweep: 50, first_mhz: 1, last_mhz: 2 }
   var progress = Progress.new(recording, Recipe { neighbors: 2, margin: 3, search })
   arrivals =
     pulses.map(((frame, sweep)) => Arrival { frame, sweep, score: 999, longest_sweep: sweep })
-  progress.add(Window { frames: Span { start: 0, end: averaged }, averages: [], arrivals, bursts })
+  progress.add(Window {
+    frames: Span { start: 0, end: first_pending },
+    averages: [],
+    arrivals,
+    bursts,
+  })
+
   holes(progress).map(hole => (hole.start / 4096 - 3, hole.end / 4096 - 3))
 }
 
@@ -72,7 +82,7 @@ test "after each window, exactly the blocks that nothing needs have been freed" 
     }
 
     first_gap = first_open_gap(progress)
-    needed = model.needed_frames(recording, recipe, progress.averaged, kept)
+    needed = model.needed_frames(recording, recipe, progress.first_pending, kept)
     expect freed == model.freed_blocks(recording, needed)
   }
 }

@@ -34,7 +34,7 @@ pub fn begin_or_resume(raw: RawFile, path: Path, header: Header, may_start_over:
   // No run goes ahead without looking for unwritten frames, or else reading every one that it uses.
   claim before Writer.create(_, _) {
     is_night_intact returned true or any refuse_unwritten_frames(_, checked) returned _ {
-      checked.recipe == header.recipe and checked.averaged == header.recipe.skip
+      checked.recipe == header.recipe and checked.first_pending == header.recipe.skip
     }
   }
 
