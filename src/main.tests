@@ -19,8 +19,22 @@ import ./survivors { Survivor }
 
 with scenarios, Sparse = FakeSparse {}, Medium = FakeMedium {}
 
-fn with_raw(night: Night, scene: fn()) {
-  scenarios.run(main, autostart: false, files: [("raw", night.raw_bytes())], scene)
+fn with_raw(night: Night, scene: fn()) { with_raw_bytes(night.raw_bytes(), scene) }
+
+fn with_raw_bytes(stored: List<u8>, scene: fn()) {
+  scenarios.run(main, autostart: false, files: [("raw", stored)], scene)
+}
+
+// Reduces a copy of raw with nothing in its way, as calm.raw into calm.out.
+fn reduce_calmly(options: Str) -> CommandResult {
+  write_file("calm.raw", contents("raw"))
+  calm = run_command("reduce calm.raw calm.out {options}")
+  expect calm.exit_code == 0
+  calm
+}
+
+fn expect_calm_files() {
+  expect contents("out") == contents("calm.out") and contents("raw") == contents("calm.raw")
 }
 
 fn refusal(message: Str) -> CommandResult {
@@ -294,24 +308,26 @@ test "last night's results never let tonight's frames be freed" {
   })
 }
 
-// More file operations than a reduction of `night_with_burst` makes.
+// More file operations than any of the runs that are interrupted makes.
 const operation_limit = 200
 
-// Reduces raw into out, and calls `change` just before one of the run's file operations. Returns
-// none if the run hadn't made out by then, or had ended.
-fn reduce_beside(operation: Int, change: concurrent fn() -> Int) -> Int? {
-  reduce = "reduce raw out {small_steps}"
-  (_, paused) = sim.pause_at_file_operation(
-    operation,
-    1m,
-    () => run_command(reduce),
-    _ => {
-      if read_file_bytes("out") is none { none } else { change() }
-    },
-  )
+// Runs the command, and calls `interrupt` just before one of its file operations. The test is
+// repeated for each of those, and for the case that it's never interrupted, which returns none.
+fn interrupt_anywhere<T>(command: Str, interrupt: concurrent fn(Int) -> T) -> T? {
+  operation = each(1..=operation_limit)
+  (_, answer) = sim.pause_at_file_operation(operation, 1m, () => run_command(command), interrupt)
+  expect operation < operation_limit or answer is none
+  answer
+}
 
-  expect operation < operation_limit or paused is none
-  try paused
+fn kill_anywhere(command: Str) { _ = interrupt_anywhere(command, run => sim.kill(run)) }
+
+// Reduces raw into out, and calls `change` just before any one of the run's file operations.
+// Returns none if the run hadn't made out by then, or had ended.
+fn reduce_beside(change: concurrent fn() -> Int) -> Int? {
+  try interrupt_anywhere("reduce raw out {small_steps}", _ => {
+    if read_file_bytes("out") is none { none } else { change() }
+  })
 }
 
 fn next_night() -> Night {
@@ -324,10 +340,9 @@ test "whenever tonight's recording is written over last night's, it isn't eaten 
   tonight = next_night().raw_bytes()
   written = tonight[..each(0, 30_000, tonight.size)]
   with_raw(fixtures.night_with_burst(), () => {
-    write_file("calm.raw", contents("raw"))
-    expect run_command("reduce calm.raw calm.out {small_steps}").exit_code == 0
+    _ = reduce_calmly(small_steps)
 
-    earlier_punches = reduce_beside(each(1..=operation_limit), () => {
+    earlier_punches = reduce_beside(() => {
       write_file("raw", written)
       Sparse.punch.calls.size
     }) else return
@@ -355,7 +370,7 @@ test "whenever the reduced file is cut or written over, no later results are cou
     expect run_command("reduce other.raw other.out {small_steps}").exit_code == 0
 
     (name, percent) = each(("out", 0), ("out", 90), ("other.out", 100))
-    earlier_size = reduce_beside(each(1..=operation_limit), () => {
+    earlier_size = reduce_beside(() => {
       size = contents("out").size
       write_file("out", contents(name).first_items(size * percent / 100))
       size
@@ -429,9 +444,7 @@ test "wherever a copy was killed, it can't take an average from a finished file"
     expect run_command("reduce raw out {small_steps}").exit_code == 0
     averages = contents("out")[..window_records_end]
 
-    reduce = "reduce copy copy.out {small_steps}"
-    operation = each(1..=operation_limit)
-    _ = sim.pause_at_file_operation(operation, 1m, () => run_command(reduce), run => sim.kill(run))
+    kill_anywhere("reduce copy copy.out {small_steps}")
 
     // This stops the next run before it can make good any harm.
     Sparse.is_supported = false
@@ -601,14 +614,13 @@ test "nothing begins if the file system can't be asked about holes" {
 
 test "after any kill, power cut or disk failure, a second run gives the same files" {
   with_raw(fixtures.night_with_burst(), () => {
-    write_file("calm.raw", contents("raw"))
-    calm = run_command("reduce calm.raw calm.out {small_steps}")
+    calm = reduce_calmly(small_steps)
 
     simulate(() => { _ = run_command("reduce raw out {small_steps}") })
 
-    expect run_command("reduce raw out {small_steps}") == calm and calm.exit_code == 0
+    expect run_command("reduce raw out {small_steps}") == calm
     power_loss()
-    expect contents("out") == contents("calm.out") and contents("raw") == contents("calm.raw")
+    expect_calm_files()
     expect run_command("frames raw 1 2").stderr.contains("was freed")
   })
 }
@@ -627,14 +639,13 @@ test "a second name doesn't eat what a finished map lists" {
 
 test "a reduction that has freed nothing can be begun again with other options" {
   with_raw(fixtures.night_with_burst(), () => {
-    write_file("calm.raw", contents("raw"))
-    expect run_command("reduce calm.raw calm.out {small_steps}").exit_code == 0
+    _ = reduce_calmly(small_steps)
     expect run_command("reduce raw abandoned --window 1 --margin 1000").exit_code == 0
 
     simulate(() => { _ = run_command("reduce raw out {small_steps} --start-over") })
 
     expect run_command("reduce raw out {small_steps} --start-over").exit_code == 0
-    expect contents("out") == contents("calm.out") and contents("raw") == contents("calm.raw")
+    expect_calm_files()
   })
 }
 
@@ -642,18 +653,16 @@ test "wherever a run was killed, the same command finishes it, with the flag or 
   set_time_limit(120s)
   (is_starting_over, flag) = each((false, ""), (false, "--start-over"), (true, "--start-over"))
   with_raw(fixtures.night_with_burst(), () => {
-    write_file("calm.raw", contents("raw"))
-    calm = run_command("reduce calm.raw calm.out {small_steps}")
+    calm = reduce_calmly(small_steps)
     if is_starting_over {
       expect run_command("reduce raw first --margin 1000").exit_code == 0
     }
 
     reduce = "reduce raw out {small_steps} {flag}"
-    operation = each(1..=operation_limit)
-    _ = sim.pause_at_file_operation(operation, 1m, () => run_command(reduce), run => sim.kill(run))
+    kill_anywhere(reduce)
 
-    expect run_command(reduce) == calm and calm.exit_code == 0
-    expect contents("out") == contents("calm.out") and contents("raw") == contents("calm.raw")
+    expect run_command(reduce) == calm
+    expect_calm_files()
   })
 }
 
@@ -678,8 +687,7 @@ test "starting over never replaces a file, and isn't suggested where it would ha
 
 test "a bare header, as a killed start leaves, doesn't stand in for the flag" {
   with_raw(fixtures.night_with_burst(), () => {
-    write_file("calm.raw", contents("raw"))
-    expect run_command("reduce calm.raw calm.out").exit_code == 0
+    _ = reduce_calmly("")
     expect run_command("reduce raw first --margin 1000").exit_code == 0
     write_file("out", contents("calm.out")[..54])
 
@@ -756,8 +764,7 @@ test "a disk that can't punch holes is reported, and a later run catches up" {
 test "someone else's hole stops the run, which goes on once it's repaired" {
   night = fixtures.night_with_burst()
   with_raw(night, () => {
-    write_file("calm.raw", contents("raw"))
-    expect run_command("reduce calm.raw calm.out {small_steps}").exit_code == 0
+    _ = reduce_calmly(small_steps)
 
     (start, end) = (night.recording.offset_of(20) + 100, night.recording.offset_of(20) + 200)
     var stored = contents("raw")
@@ -923,31 +930,26 @@ test "wherever a search was killed, its pulse is safe and the same command gives
   night = fixtures.night_with_pulse()
   (start, end) = (night.recording.offset_of(9), night.recording.offset_of(20))
   with_raw(night, () => {
-    write_file("calm.raw", contents("raw"))
-    calm = run_command("reduce calm.raw calm.out {searching}")
+    calm = reduce_calmly(searching)
 
     reduce = "reduce raw out {searching}"
-    operation = each(1..=operation_limit)
-    (_, killed) =
-      sim.pause_at_file_operation(operation, 1m, () => run_command(reduce), run => sim.kill(run))
-    expect operation < operation_limit or killed is none
+    kill_anywhere(reduce)
     expect contents("raw")[start..end] == night.raw_bytes()[start..end]
 
-    expect run_command(reduce) == calm and calm.exit_code == 0
-    expect contents("out") == contents("calm.out") and contents("raw") == contents("calm.raw")
+    expect run_command(reduce) == calm
+    expect_calm_files()
   })
 }
 
 test "after any power cut or disk failure, a second search gives the same files" {
   with_raw(fixtures.night_with_pulse(), () => {
-    write_file("calm.raw", contents("raw"))
-    calm = run_command("reduce calm.raw calm.out {searching}")
+    calm = reduce_calmly(searching)
 
     simulate(() => { _ = run_command("reduce raw out {searching}") })
 
-    expect run_command("reduce raw out {searching}") == calm and calm.exit_code == 0
+    expect run_command("reduce raw out {searching}") == calm
     power_loss()
-    expect contents("out") == contents("calm.out") and contents("raw") == contents("calm.raw")
+    expect_calm_files()
   })
 }
 
@@ -1326,15 +1328,14 @@ test "damage in a skipped frame stops the run just if a window is computed from 
   recipe = Recipe { window: 2, neighbors: each(1, 5), threshold: 1, burst: 100, skip, search }
   frame = each(0..skip)
   with_raw(night, () => {
-    write_file("calm.raw", contents("raw"))
-    calm = run_command("reduce calm.raw calm.out {recipe}")
+    calm = reduce_calmly("{recipe}")
 
     flip_bit("raw", night.recording.offset_of(frame) + 9)
     ending = run_command("reduce raw out {recipe}")
     if model.is_computed_from(night.recording, recipe, frame) {
       expect ending == refusal("frame {frame} is not measurements: it was freed or is damaged")
     } else {
-      expect ending == calm and calm.exit_code == 0 and contents("out") == contents("calm.out")
+      expect ending == calm and contents("out") == contents("calm.out")
     }
   })
 }
@@ -1389,31 +1390,26 @@ const skipping = "--window 3 --neighbors 4 --margin 1 --skip 18"
 test "wherever a run that skips damage was killed, the same command gives the same files" {
   set_time_limit(120s)
   options = skipping + each("", " --sweep 6 --first-mhz 1001 --last-mhz 1000")
-  with_raw(three_frames(), () => {
-    for name in ["raw", "calm.raw"] { write_file(name, night_with_damaged_start()) }
-    calm = run_command("reduce calm.raw calm.out {options}")
+  with_raw_bytes(night_with_damaged_start(), () => {
+    calm = reduce_calmly(options)
 
     reduce = "reduce raw out {options}"
-    operation = each(1..=operation_limit)
-    (_, killed) =
-      sim.pause_at_file_operation(operation, 1m, () => run_command(reduce), run => sim.kill(run))
-    expect operation < operation_limit or killed is none
+    kill_anywhere(reduce)
 
-    expect run_command(reduce) == calm and calm.exit_code == 0
-    expect contents("out") == contents("calm.out") and contents("raw") == contents("calm.raw")
+    expect run_command(reduce) == calm
+    expect_calm_files()
   })
 }
 
 test "after any power cut or disk failure, a run that skips damage gives the same files" {
-  with_raw(three_frames(), () => {
-    for name in ["raw", "calm.raw"] { write_file(name, night_with_damaged_start()) }
-    calm = run_command("reduce calm.raw calm.out {skipping}")
+  with_raw_bytes(night_with_damaged_start(), () => {
+    calm = reduce_calmly(skipping)
 
     simulate(() => { _ = run_command("reduce raw out {skipping}") })
 
-    expect run_command("reduce raw out {skipping}") == calm and calm.exit_code == 0
+    expect run_command("reduce raw out {skipping}") == calm
     power_loss()
-    expect contents("out") == contents("calm.out") and contents("raw") == contents("calm.raw")
+    expect_calm_files()
   })
 }
 
@@ -1429,14 +1425,13 @@ test "skipped damage isn't taken for a hole beside a torn checkpoint, or dead ch
 }
 
 test "a run that damage stopped before it freed anything can be started over past it" {
-  with_raw(three_frames(), () => {
-    for name in ["raw", "calm.raw"] { write_file(name, night_with_damaged_start()) }
-    calm = run_command("reduce calm.raw calm.out {skipping}")
+  with_raw_bytes(night_with_damaged_start(), () => {
+    calm = reduce_calmly(skipping)
     expect run_command("reduce raw first {small_steps} --skip {each(0, 12)}").exit_code == 1
 
     expect run_command("reduce raw out {skipping}") == refusal(needs_flag)
-    expect run_command("reduce raw out {skipping} --start-over") == calm and calm.exit_code == 0
-    expect contents("out") == contents("calm.out") and contents("raw") == contents("calm.raw")
+    expect run_command("reduce raw out {skipping} --start-over") == calm
+    expect_calm_files()
   })
 }
 
@@ -1487,16 +1482,14 @@ test "wherever a run that skips unwritten frames was killed, the same command fi
   set_time_limit(120s)
   options = "{small_steps} --skip 15"
   with_raw(fixtures.night_with_burst(), () => {
-    write_file("calm.raw", contents("raw"))
-    calm = run_command("reduce calm.raw calm.out {options}")
+    calm = reduce_calmly(options)
     leave_unwritten(3, 4)
 
     reduce = "reduce raw out {options}"
-    operation = each(1..=operation_limit)
-    _ = sim.pause_at_file_operation(operation, 1m, () => run_command(reduce), run => sim.kill(run))
+    kill_anywhere(reduce)
 
-    expect run_command(reduce) == calm and calm.exit_code == 0
-    expect contents("out") == contents("calm.out") and contents("raw") == contents("calm.raw")
+    expect run_command(reduce) == calm
+    expect_calm_files()
   })
 }
 
