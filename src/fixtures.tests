@@ -11,6 +11,13 @@ import ./span { Span }
 import ./sparse { Sparse, Target }
 import ./spectra { Spectra }
 
+// The sizes of a reduced file's parts, from FORMATS.md and not from the code.
+pub const plain_header_size = 54
+pub const searched_header_size = 60
+pub const skip_size = 4  // What `--skip` adds to either header.
+pub const survivor_size = 36
+pub const done_size = 12
+
 // A whole recording in memory, with a spectrum for each frame.
 pub data Night { recording: Recording, spectra: List<List<u16>> }
 

@@ -8,7 +8,10 @@ import server/scenarios {
 import sim
 import ./averaging { Window }
 import ./checkpoint { Checkpoint }
-import ./fixtures { FakeMedium, FakeSparse, Night }
+import ./fixtures {
+  FakeMedium, FakeSparse, Night, done_size, plain_header_size, searched_header_size, skip_size,
+  survivor_size,
+}
 import ./medium { Medium }
 import ./model
 import ./records { Record }
@@ -130,7 +133,7 @@ test "whatever fails, a simulated night is whole or isn't there" {
   with_raw(three_frames(), () => scenarios.check_all_or_nothing("simulate new --frames 4"))
 }
 
-fn powers(command: Str) -> List<Int> {
+fn last_column(command: Str) -> List<Int> {
   rows(command).map(row => (row.cut_last(',').1 else "").to_int() else panic("it's a number"))
 }
 
@@ -141,7 +144,7 @@ test "a simulated sweep delays each burst, and changes nothing else" {
     expect run_command("simulate swept {night} --sweep 27 --first-mhz 2 --last-mhz 1").exit_code
       == 0
 
-    (flat, swept) = (powers("frames flat 0 2540"), powers("frames swept 0 2540"))
+    (flat, swept) = (last_column("frames flat 0 2540"), last_column("frames swept 0 2540"))
     samples = List.filled_by(2540 * 3, index => (index / 3, index % 3))
     expect samples.filter(
       ((frame, channel)) => swept[3 * frame + channel] > flat[3 * frame + channel]
@@ -204,7 +207,7 @@ test "interference in one calibration spoils no average" {
   night.recording.calibrator = 20_000
   with_raw(night, () => {
     expect run_command("reduce raw out").exit_code == 0
-    expect powers("averages out") == List.filled(47, 30_000)
+    expect last_column("averages out") == List.filled(47, 30_000)
   })
 }
 
@@ -213,15 +216,15 @@ test "a reduced file that is unfinished or damaged is reported" {
     expect run_command("reduce raw out").exit_code == 0
     var stored = contents("out")
 
-    write_file("out", stored[..stored.size - 12])
+    write_file("out", stored[..stored.size - done_size])
     expect run_command("bursts out").stderr.contains("is unfinished")
 
-    write_file("out", stored[..each(55, 70)])
-    expect run_command("bursts out").stderr.contains("damaged at byte 54")
+    write_file("out", stored[..plain_header_size + each(1, 16)])
+    expect run_command("bursts out").stderr.contains("damaged at byte {plain_header_size}")
 
-    stored[70] ^= 1
+    stored[plain_header_size + 16] ^= 1
     write_file("out", stored)
-    expect run_command("bursts out").stderr.contains("damaged at byte 54")
+    expect run_command("bursts out").stderr.contains("damaged at byte {plain_header_size}")
     expect run_command("bursts raw") == refusal("the reduced file has no valid header")
   })
 }
@@ -229,9 +232,13 @@ test "a reduced file that is unfinished or damaged is reported" {
 test "a reduced file that has lost a whole window is reported" {
   with_raw(six_frames(), () => {
     expect run_command("reduce raw out --window 4").exit_code == 0
-    write_file("out", contents("out")[..54] + contents("out")[90..])
+    stored = contents("out")
+    write_file(
+      "out",
+      stored[..plain_header_size] + stored[record_ends(stored, plain_header_size)[0]..],
+    )
     expect run_command("bursts out") == CommandResult {
-      ..refusal("the reduced file is cut short or damaged at byte 54"),
+      ..refusal("the reduced file is cut short or damaged at byte {plain_header_size}"),
       stdout: "frame\n",
     }
   })
@@ -241,16 +248,18 @@ test "printing only succeeds if each window is there once, in order" {
   with_raw(six_frames(), () => {
     expect run_command("reduce raw out --window 2").exit_code == 0
     stored = contents("out")
-    bounds = [54, 86, 122, 154]  // The second window has a burst.
+    bounds = [plain_header_size] + record_ends(stored, plain_header_size)[..3]
 
     order = List.filled_by(each(0..=4), _ => each(0..3))
     windows = order.flat_map(index => copy stored[bounds[index]..bounds[index + 1]])
-    write_file("out", concat([stored[..54], windows, stored[154..]]))
+    write_file("out", concat([stored[..bounds[0]], windows, stored[bounds[3]..]]))
     expect run_command("averages out").exit_code == if order == [0, 1, 2] { 0 } else { 1 }
   })
 }
 
 fn contents(path: Str) -> List<u8> { read_file_bytes(path) else panic("the file should exist") }
+
+fn both_files() -> (List<u8>, List<u8>) { (contents("raw"), contents("out")) }
 
 fn flip_bit(path: Str, offset: Int) {
   var stored = contents(path)
@@ -389,7 +398,8 @@ test "a reduced file whose size changes during a sync stops the run before that 
     run = start_command("reduce raw out {small_steps}")
 
     // These are its sizes while the first window, the last ones and the map are being synced.
-    size = each(54 + 6020, window_records_end, window_records_end + 3 * 36 + 12)
+    map_size = 3 * survivor_size + done_size
+    size = each(plain_header_size + window_size, window_records_end, window_records_end + map_size)
     wait_for(1h, () => read_file_bytes("out")?.size == size)
     stored = contents("raw")
     write_file("out", (contents("out") + [0])[..each(1000, size - 1, size + 1)])
@@ -418,8 +428,12 @@ test "a damaged copy of the recording can't cut the results of a good copy" {
   })
 }
 
-// The header, eight windows and one burst of `night_with_burst`.
-const window_records_end = 54 + 8 * 6020 + 4
+// With `small_steps`, this is the size of a window of `night_with_burst` that has no burst.
+const window_size = 6020
+
+// Its eight windows end here. One of them has the 4 bytes of a burst.
+const window_records_end = plain_header_size + 8 * window_size + 4
+
 const ahead_of_copy = "the reduced file is ahead of this raw file, so it may be another copy's"
 
 test "a copy on a disk that can't punch holes can't cut the results of the original" {
@@ -453,12 +467,12 @@ test "wherever a copy was killed, it can't take an average from a finished file"
   })
 }
 
-// Gives raw the checkpoint that a run saves once it has written this much of out.
-fn set_checkpoint(size: Int) {
-  var saved = Checkpoint {}, stored = contents("raw")
+// Gives a raw file the checkpoint that a run saves once it has written this much of out.
+fn set_checkpoint(raw: Str, size: Int) {
+  var saved = Checkpoint {}, stored = contents(raw)
   saved.extend(contents("out")[..size])
   for offset in [4096, 8192] { stored[offset..][..24].copy_from(saved.encode()) }
-  write_file("raw", stored)
+  write_file(raw, stored)
 }
 
 fn too_long(size: Int) -> CommandResult {
@@ -473,16 +487,16 @@ test "running a reduction again doesn't delete another night that was appended t
     expect run_command("reduce raw out {small_steps}").exit_code == 0
 
     // It had finished, or was killed after three windows.
-    size = each(contents("out").size, 54 + 3 * 6020)
+    size = each(contents("out").size, plain_header_size + 3 * window_size)
     if size < contents("out").size {
       write_file("raw", night.raw_bytes())
-      set_checkpoint(size)
+      set_checkpoint("raw", size)
     }
 
     write_file("out", contents("out")[..size] + contents("other.out"))
-    before = (contents("raw"), contents("out"))
+    before = both_files()
     slip = run_command("reduce raw out {small_steps}" + each("", " --start-over"))
-    expect contents("out").size == before.1.size and (contents("raw"), contents("out")) == before
+    expect contents("out").size == before.1.size and both_files() == before
     expect slip == too_long(size)
   })
 }
@@ -492,12 +506,13 @@ test "a copy can't cut a finished copy's results because one of their bytes has 
   with_raw(night, () => {
     expect run_command("reduce raw out {small_steps}").exit_code == 0
     write_file("raw", night.raw_bytes())
-    set_checkpoint(54 + 3 * 6020)
-    flip_bit("out", 54 + 3 * 6020 + 54)
+    saved = plain_header_size + 3 * window_size
+    set_checkpoint("raw", saved)
+    flip_bit("out", saved + 54)  // This is among the next window's averages.
 
-    before = (contents("raw"), contents("out"))
-    expect run_command("reduce raw out {small_steps}") == too_long(54 + 3 * 6020)
-    expect (contents("raw"), contents("out")) == before
+    before = both_files()
+    expect run_command("reduce raw out {small_steps}") == too_long(saved)
+    expect both_files() == before
   })
 }
 
@@ -525,14 +540,14 @@ test "whatever follows a checkpoint, it's only dropped if the next step is as lo
     extra = each(0, 1, 1 + rng.below(1000))
     junk = List.filled_by(ends[next] - ends[done] + extra, _ => u8(rng.below(256)))
     write_file("out", finished[..ends[done]] + junk)
-    set_checkpoint(ends[done])
+    set_checkpoint("raw", ends[done])
 
-    before = (contents("raw"), contents("out"))
+    before = both_files()
     if extra == 0 {
       expect run_command(reduce) == calm and contents("out") == finished
     } else {
       expect run_command(reduce) == too_long(ends[done])
-      expect (contents("raw"), contents("out")) == before
+      expect both_files() == before
     }
   })
 }
@@ -540,7 +555,12 @@ test "whatever follows a checkpoint, it's only dropped if the next step is as lo
 test "results that were damaged or cut short aren't built on" {
   with_raw(fixtures.night_with_burst(), () => {
     expect run_command("reduce raw out {small_steps}").exit_code == 0
-    if each(true, false) { flip_bit("out", 70) } else { write_file("out", contents("out")[..54]) }
+    if each(true, false) {
+      flip_bit("out", plain_header_size + 16)
+    } else {
+      write_file("out", contents("out")[..plain_header_size])
+    }
+
     expect run_command("reduce raw out {small_steps}")
       == refusal("the reduced file isn't the one that this raw file has, or it's damaged")
   })
@@ -549,11 +569,11 @@ test "results that were damaged or cut short aren't built on" {
 test "one damaged copy of the checkpoint is repaired, and two are refused" {
   with_raw(fixtures.night_with_burst(), () => {
     expect run_command("reduce raw out {small_steps}").exit_code == 0
-    finished = (contents("raw"), contents("out"))
+    finished = both_files()
 
     flip_bit("raw", each(4100, 8196))
     expect run_command("reduce raw out {small_steps}").exit_code == 0
-    expect (contents("raw"), contents("out")) == finished
+    expect both_files() == finished
 
     flip_bit("raw", 4100)
     flip_bit("raw", 8196)
@@ -689,11 +709,11 @@ test "a bare header, as a killed start leaves, doesn't stand in for the flag" {
   with_raw(fixtures.night_with_burst(), () => {
     _ = reduce_calmly("")
     expect run_command("reduce raw first --margin 1000").exit_code == 0
-    write_file("out", contents("calm.out")[..54])
+    write_file("out", contents("calm.out")[..plain_header_size])
 
-    before = (contents("raw"), contents("out"))
+    before = both_files()
     expect run_command("reduce raw out") == refusal(needs_flag)
-    expect (contents("raw"), contents("out")) == before
+    expect both_files() == before
   })
 }
 
@@ -802,8 +822,8 @@ test "the map lists a burst's surroundings and their calibrations" {
 test "a map with a stretch missing isn't printed as whole" {
   with_raw(fixtures.night_with_burst(), () => {
     expect run_command("reduce raw out {small_steps}").exit_code == 0
-    second = window_records_end + 36
-    write_file("out", contents("out")[..second] + contents("out")[second + 36..])
+    second = window_records_end + survivor_size
+    write_file("out", contents("out")[..second] + contents("out")[second + survivor_size..])
     expect run_command("map out") == CommandResult {
       ..refusal("the reduced file is cut short or damaged at byte {second}"),
       stdout: "start_byte,end_byte,start_frame,end_frame\n0,12288,,\n",
@@ -969,10 +989,10 @@ test "a reduction only resumes with the search that it began with, or with none"
     expect run_command("reduce raw out {options}{searches[first]}").exit_code == 1
 
     Sparse.is_supported = true
-    before = (contents("raw"), contents("out"))
+    before = both_files()
     expect run_command("reduce raw out {options}{searches[second]}")
       == refusal("this reduction was begun with {options}{searches[first]}")
-    expect (contents("raw"), contents("out")) == before
+    expect both_files() == before
     expect run_command("reduce raw out {options}{searches[first]}").exit_code == 0
   })
 }
@@ -988,7 +1008,8 @@ test "a search doesn't drop a tail whose tracks it can no longer read" {
     stopped = refusal("frame 10 is not measurements: it was freed or is damaged")
     expect run_command("reduce copy copy.out {searching}") == stopped
 
-    first_window = contents("out")[..60 + 4222]
+    stored = contents("out")
+    first_window = stored[..record_ends(stored, searched_header_size)[0]]
     write_file("out", first_window)
     expect run_command("reduce copy out {searching}") == stopped
     expect contents("out") == first_window
@@ -1009,8 +1030,8 @@ test "a file that wasn't searched doesn't pass for an empty sky" {
   })
 }
 
-// Where each record of a searched file ends.
-fn record_ends(stored: [u8], header_size: Int = 60) -> List<Int> {
+// Where each record of a reduced file ends.
+fn record_ends(stored: [u8], header_size: Int) -> List<Int> {
   var ends = List<Int>(), offset = header_size
   while offset < stored.size {
     offset += 12 + Int(stored.load_le32(offset + 4))
@@ -1036,7 +1057,7 @@ test "a whole search matches the model, and any part of its file prints just the
     expect run_command("pulses out") == CommandResult { stdout: pulses_heading + lines.join("") }
 
     stored = contents("out")
-    header_size = if recipe.skip > 0 { 64 } else { 60 }
+    header_size = searched_header_size + if recipe.skip > 0 { skip_size } else { 0 }
     ends = [header_size] + record_ends(stored, header_size)
     for records, end in ends.filter(end => end < stored.size) {
       // A pulse is whole once a later frame is known to have no hit.
@@ -1084,7 +1105,8 @@ test "a search leaves just the model's holes, and its map says so" (seed: Int) {
 fn forge_arrivals(arrivals: List<Arrival>) -> Int {
   expect run_command("reduce raw out {searching}").exit_code == 0
   stored = contents("out")
-  (start, end) = (record_ends(stored)[2], record_ends(stored)[3])
+  ends = record_ends(stored, searched_header_size)
+  (start, end) = (ends[2], ends[3])
   some(:window(window)) = Record.decode(stored[start..end], 700, true) else panic("it's a window")
   forged = Record.window(Window { ..window, arrivals })
   write_file("out", concat([stored[..start], forged.encode(), stored[end..]]))
@@ -1281,10 +1303,10 @@ test "a reduction only resumes with the skip that it began with" {
     expect run_command("reduce raw out {options}{skips[first]}").exit_code == 1
 
     Sparse.is_supported = true
-    before = (contents("raw"), contents("out"))
+    before = both_files()
     expect run_command("reduce raw out {options}{skips[second]}")
       == refusal("this reduction was begun with {options}{skips[first]}")
-    expect (contents("raw"), contents("out")) == before
+    expect both_files() == before
     expect run_command("reduce raw out {options}{skips[first]}").exit_code == 0
   })
 }
@@ -1292,16 +1314,14 @@ test "a reduction only resumes with the skip that it began with" {
 test "skipped frames don't lengthen the step that a copy may take for its own" {
   options = "{small_steps} --skip 15"
   with_raw(fixtures.night_with_burst(), () => {
-    var stored = contents("raw")
+    write_file("copy", contents("raw"))
     expect run_command("reduce raw out {options}").exit_code == 0
-    three_windows = contents("out")[..58 + 3 * 6020]
+    header_size = plain_header_size + skip_size
+    three_windows = contents("out")[..header_size + 3 * window_size]
     write_file("out", three_windows)
 
     // The copy's run was killed just after its first checkpoint.
-    var bare = Checkpoint {}
-    bare.extend(three_windows[..58])
-    for offset in [4096, 8192] { stored[offset..][..24].copy_from(bare.encode()) }
-    write_file("copy", stored)
+    set_checkpoint("copy", header_size)
 
     expect run_command("reduce copy out {options}") == refusal(ahead_of_copy)
     expect contents("out") == three_windows
@@ -1500,11 +1520,11 @@ test "a reduction that had begun frees no more, if a window needs an unwritten f
     Sparse.is_supported = true
     leave_unwritten(13, 1)
 
-    before = (contents("raw"), contents("out"))
+    before = both_files()
     expect run_command("reduce raw out {small_steps}") == refusal(
       "part of the raw file was reserved but never written, and frame 20 is not measurements"
     )
-    expect (contents("raw"), contents("out")) == before
+    expect both_files() == before
   })
 }
 

@@ -3,7 +3,7 @@ import glue
 import random
 import system { Disk, FakeDisk, Fs }
 import unix { FileControl, FileInfo }
-import ./fixtures { Night }
+import ./fixtures { Night, done_size, plain_header_size, survivor_size }
 import ./progress { Progress }
 import ./sparse { Target }
 
@@ -40,7 +40,9 @@ test "a full disk stops the run, and room for a tenth of the results lets it fin
   expect reduce("raw", "out", recipe) fails io.Error { reason: :full, .. }
 
   Fs.free_bytes = 11_000
-  expect reduce("raw", "out", recipe).reduced_bytes == 54 + 200 * 620 + 2 * 36 + 12
+  (windows, window_size) = (200, 620)
+  expect reduce("raw", "out", recipe).reduced_bytes
+    == plain_header_size + windows * window_size + 2 * survivor_size + done_size
 }
 
 // A steady sky of 100 channels, apart from these bursts.

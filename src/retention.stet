@@ -25,8 +25,8 @@ spec fn burst_or_pulse_needs(progress: Progress, kept: Int, frame: Int) -> Bool 
   is_near(frame, kept, margin) or calibrates(progress.recording, frame, kept, margin)
 }
 
-// Each frame of a pulse is kept as a burst is. Any pending frame may turn out to be a burst, or to be
-// in a pulse.
+// Each frame of a pulse is kept as a burst is. Any pending frame may turn out to be a burst, or to
+// be in a pulse.
 pub spec fn is_spare(progress: Progress, frame: Int) -> Bool {
   every kept in 0..progress.recording.frames {
     if is_eventful(progress.bursts, progress.arrivals, kept) {
