@@ -1,11 +1,11 @@
 // These tests run the real main on a simulated machine.
 import glue
 import random
+import sim
 import server/scenarios {
   CommandResult, check_concurrent, main_host, power_loss, read_file_bytes, run_command,
   set_disk_fault, start_command, wait_for, write_file,
 }
-import sim
 import ./averaging { Window }
 import ./checkpoint { Checkpoint }
 import ./fixtures {
@@ -19,32 +19,14 @@ import ./search { Arrival, Search }
 import ./span { Span }
 import ./sparse { Sparse }
 import ./survivors { Survivor }
+import ./scenes/helpers {
+  both_files, contents, expect_calm_files, flip_bit, interrupt_anywhere, kill_anywhere, last_column,
+  leave_unwritten, needs_flag, next_night, night_with_damaged_start, record_ends, reduce_calmly,
+  refusal, rows, searching, six_frames, skipping, small_steps, stored_windows, three_frames,
+  window_records_end, window_size, with_raw, with_raw_bytes,
+}
 
 with scenarios, Sparse = FakeSparse {}, Medium = FakeMedium {}
-
-fn with_raw(night: Night, scene: fn()) { with_raw_bytes(night.raw_bytes(), scene) }
-
-fn with_raw_bytes(stored: List<u8>, scene: fn()) {
-  scenarios.run(main, autostart: false, files: [("raw", stored)], scene)
-}
-
-// Reduces a copy of raw with nothing in its way, as calm.raw into calm.out.
-fn reduce_calmly(options: Str) -> CommandResult {
-  write_file("calm.raw", contents("raw"))
-  calm = run_command("reduce calm.raw calm.out {options}")
-  expect calm.exit_code == 0
-  calm
-}
-
-fn expect_calm_files() {
-  expect contents("out") == contents("calm.out") and contents("raw") == contents("calm.raw")
-}
-
-fn refusal(message: Str) -> CommandResult {
-  CommandResult { exit_code: 1, stderr: "nibble: {message}\n" }
-}
-
-fn three_frames() -> Night { Night.of(2, [[10, 20], [0, 0], [11, 21]]) }
 
 test "frames prints measurements, even if they are all zeros" {
   with_raw(three_frames(), () => {
@@ -133,10 +115,6 @@ test "whatever fails, a simulated night is whole or isn't there" {
   with_raw(three_frames(), () => scenarios.check_all_or_nothing("simulate new --frames 4"))
 }
 
-fn last_column(command: Str) -> List<Int> {
-  rows(command).map(row => (row.cut_last(',').1 else "").to_int() else panic("it's a number"))
-}
-
 test "a simulated sweep delays each burst, and changes nothing else" {
   with_raw(three_frames(), () => {
     night = "--frames 2540 --channels 3 --period 2508"
@@ -176,11 +154,6 @@ test "a search's options come all together, in range, and with two different fre
     expect run_command("reduce raw new {options}").exit_code == 2
     expect read_file_bytes("new") is none and contents("raw") == three_frames().raw_bytes()
   })
-}
-
-// Channel 0 has a spike in frame 3, and channel 1 is dead.
-fn six_frames() -> Night {
-  Night.of(9, [[100, 0], [200, 5], [210, 5], [900, 5], [220, 5], [200, 5]])
 }
 
 test "reduce writes averages and bursts" {
@@ -257,21 +230,6 @@ test "printing only succeeds if each window is there once, in order" {
   })
 }
 
-fn contents(path: Str) -> List<u8> { read_file_bytes(path) else panic("the file should exist") }
-
-fn both_files() -> (List<u8>, List<u8>) { (contents("raw"), contents("out")) }
-
-fn flip_bit(path: Str, offset: Int) {
-  var stored = contents(path)
-  stored[offset] ^= 1
-  write_file(path, stored)
-}
-
-const small_steps = "--window 3 --neighbors 2 --margin 1"
-
-const needs_flag =
-  "this raw file already has a reduced file, so name that one, or void it with --start-over"
-
 test "a slip of the operator's changes nothing" {
   (command, message) = each(
     ("reduce raw raw", "the raw file and the reduced file are the same file"),
@@ -317,32 +275,12 @@ test "last night's results never let tonight's frames be freed" {
   })
 }
 
-// More file operations than any of the runs that are interrupted makes.
-const operation_limit = 200
-
-// Runs the command, and calls `interrupt` just before one of its file operations. The test is
-// repeated for each of those, and for the case that it's never interrupted, which returns none.
-fn interrupt_anywhere<T>(command: Str, interrupt: concurrent fn(Int) -> T) -> T? {
-  operation = each(1..=operation_limit)
-  (_, answer) = sim.pause_at_file_operation(operation, 1m, () => run_command(command), interrupt)
-  expect operation < operation_limit or answer is none
-  answer
-}
-
-fn kill_anywhere(command: Str) { _ = interrupt_anywhere(command, run => sim.kill(run)) }
-
 // Reduces raw into out, and calls `change` just before any one of the run's file operations.
 // Returns none if the run hadn't made out by then, or had ended.
 fn reduce_beside(change: concurrent fn() -> Int) -> Int? {
   try interrupt_anywhere("reduce raw out {small_steps}", _ => {
     if read_file_bytes("out") is none { none } else { change() }
   })
-}
-
-fn next_night() -> Night {
-  var night = Night.of(9, List.filled(23, List.filled(1000, u16(500))))
-  night.recording.id += 1
-  night
 }
 
 test "whenever tonight's recording is written over last night's, it isn't eaten or averaged" {
@@ -427,12 +365,6 @@ test "a damaged copy of the recording can't cut the results of a good copy" {
     expect contents("out") == results
   })
 }
-
-// With `small_steps`, this is the size of a window of `night_with_burst` that has no burst.
-const window_size = 6020
-
-// Its eight windows end here. One of them has the 4 bytes of a burst.
-const window_records_end = plain_header_size + 8 * window_size + 4
 
 const ahead_of_copy = "the reduced file is ahead of this raw file, so it may be another copy's"
 
@@ -898,12 +830,6 @@ fn eaten(night: Night, freed_blocks: [Bool]) -> List<u8> {
   stored
 }
 
-fn rows(command: Str) -> List<Text> {
-  printed = run_command(command)
-  expect printed.exit_code == 0
-  printed.stdout.lines()[1..].map(line => "{line}")
-}
-
 test "a whole run matches the model" (seed: Int) {
   // The channels are repeated, so that the frames are large enough to leave holes.
   (narrow, recipe) = fixtures.random_case(seed)
@@ -928,8 +854,6 @@ test "a whole run matches the model" (seed: Int) {
     }))
   })
 }
-
-const searching = "{small_steps} --burst 45 --sweep 6 --first-mhz 1001 --last-mhz 1000"
 
 test "a search keeps a pulse that no one frame has enough of, and leaves the averages alone" {
   with_raw(fixtures.night_with_pulse(), () => {
@@ -1028,17 +952,6 @@ test "a file that wasn't searched doesn't pass for an empty sky" {
     expect run_command("pulses out")
       == refusal("the reduced file was made without --sweep, so it wasn't searched for pulses")
   })
-}
-
-// Where each record of a reduced file ends.
-fn record_ends(stored: [u8], header_size: Int) -> List<Int> {
-  var ends = List<Int>(), offset = header_size
-  while offset < stored.size {
-    offset += 12 + Int(stored.load_le32(offset + 4))
-    ends.push(offset)
-  }
-
-  ends
 }
 
 test "a whole search matches the model, and any part of its file prints just the whole pulses" (
@@ -1384,29 +1297,6 @@ test "whatever else is skipped and damaged, each later window is as it is withou
   })
 }
 
-fn stored_windows(path: Str) -> List<List<u8>> {
-  stored = contents(path)
-  format = records.Format.of(stored) else panic("it's a reduced file")
-  var windows = List<List<u8>>(), start: Int = format.header_size
-  for end in record_ends(stored, start) {
-    if stored[start..].starts_with("AVGS") { windows.push(stored[start..end]) }
-    start = end
-  }
-
-  windows
-}
-
-// With `skipping`, no window is computed from frames 2, 14 and 15. The last two are read all the
-// same: frame 18 is a calibration, which has no neighbors, and so is frame 15, which isn't one.
-fn night_with_damaged_start() -> List<u8> {
-  night = Night.of(3, fixtures.night_with_pulse().spectra)
-  var stored = night.raw_bytes()
-  for frame in [2, 14, 15] { stored[night.recording.offset_of(frame) + 100] ^= 1 }
-  stored
-}
-
-const skipping = "--window 3 --neighbors 4 --margin 1 --skip 18"
-
 test "wherever a run that skips damage was killed, the same command gives the same files" {
   set_time_limit(120s)
   options = skipping + each("", " --sweep 6 --first-mhz 1001 --last-mhz 1000")
@@ -1488,14 +1378,6 @@ test "wherever a hole is, no skip lets a file with no checkpoint pass for new" {
     expect run_command("reduce raw out --window 1 --neighbors 1 --skip {each(1..9)}")
       == refusal("the raw file has holes and has lost frames, so it may have been reduced")
   })
-}
-
-// Makes these blocks of raw look as if the recorder had reserved them and never written them.
-fn leave_unwritten(first_block: Int, blocks: Int) {
-  Sparse.reserved = Span { start: 4096 * first_block, end: 4096 * (first_block + blocks) }
-  var stored = contents("raw")
-  stored[4096 * first_block..][..4096 * blocks].fill(0)
-  write_file("raw", stored)
 }
 
 test "wherever a run that skips unwritten frames was killed, the same command finishes it" {
