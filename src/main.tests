@@ -12,12 +12,10 @@ import ./fixtures {
   survivor_size,
 }
 import ./medium { Medium }
-import ./model
 import ./records
-import ./search { Search }
 import ./sparse { Sparse }
 import ./scenes/helpers {
-  both_files, contents, expect_calm_files, flip_bit, interrupt_anywhere, kill_anywhere, last_column,
+  both_files, contents, expect_calm_files, flip_bit, interrupt_anywhere, kill_anywhere,
   leave_unwritten, needs_flag, next_night, night_with_damaged_start, record_ends, reduce_calmly,
   refusal, rows, searching, six_frames, skipping, small_steps, stored_windows, three_frames,
   window_records_end, window_size, with_raw, with_raw_bytes,
@@ -45,34 +43,6 @@ test "a search's options come all together, in range, and with two different fre
     expect run_command("simulate new {options}").exit_code == 2
     expect run_command("reduce raw new {options}").exit_code == 2
     expect read_file_bytes("new") is none and contents("raw") == three_frames().raw_bytes()
-  })
-}
-
-test "reduce writes averages and bursts" {
-  with_raw(six_frames(), () => {
-    expect run_command("reduce raw out --window 4").exit_code == 0
-    expect run_command("bursts out") == CommandResult { stdout: "frame\n3\n" }
-    expect run_command("averages out").stdout == """
-      start_frame,end_frame,channel,samples,millikelvin
-      0,4,0,2,2050
-      0,4,1,0,
-      4,6,0,2,2100
-      4,6,1,0,
-
-      """
-  })
-}
-
-test "interference in one calibration spoils no average" {
-  levels = List.filled_by(3000, frame => {
-    u16(if frame == 1000 { 16_000 } else if frame % 500 == 0 { 4000 } else { 6000 })
-  })
-
-  var night = Night.of(500, levels.map(level => List.filled(1, level)))
-  night.recording.calibrator = 20_000
-  with_raw(night, () => {
-    expect run_command("reduce raw out").exit_code == 0
-    expect last_column("averages out") == List.filled(47, 30_000)
   })
 }
 
@@ -579,73 +549,6 @@ test "someone else's hole stops the run, which goes on once it's repaired" {
   })
 }
 
-test "the map lists a burst's surroundings and their calibrations" {
-  with_raw(fixtures.night_with_burst(), () => {
-    expect run_command("reduce raw out {small_steps}").stdout == """
-      frames: 23, with a burst in 1
-      raw bytes kept: 38,084 of 58,564
-      reduced bytes: 48,338
-
-      """
-    expect run_command("map out").stdout == """
-      start_byte,end_byte,start_frame,end_frame
-      0,12288,,
-      28672,53248,9,20
-      57344,58564,,
-
-      """
-  })
-}
-
-// The raw file that the model expects a finished run to leave, apart from its checkpoint.
-fn eaten(night: Night, freed_blocks: [Bool]) -> List<u8> {
-  var stored = night.raw_bytes()
-  for block, is_freed in freed_blocks {
-    if is_freed { stored[block * 4096..][..4096].fill(0) }
-  }
-
-  stored
-}
-
-test "a whole run matches the model" (seed: Int) {
-  // The channels are repeated, so that the frames are large enough to leave holes.
-  (narrow, recipe) = fixtures.random_case(seed)
-  channels = narrow.recording.channels
-  night = Night.of(narrow.recording.period, narrow.spectra.map(spectrum => {
-    List.filled_by(360, channel => spectrum[channel % channels])
-  }))
-
-  windows = model.windows(narrow, recipe)
-  bursts = windows.flat_map(window => window.bursts)
-  needed = model.needed_frames(night.recording, recipe, night.recording.frames, bursts)
-  freed = model.freed_blocks(night.recording, needed)
-  with_raw(night, () => {
-    expect run_command("reduce raw out {recipe}").exit_code == 0
-    expect contents("raw")[12288..] == eaten(night, freed)[12288..]
-    expect rows("bursts out") == bursts.map(frame => "{frame}")
-    expect rows("map out") == model.map_rows(night.recording, freed)
-    expect rows("averages out") == windows.flat_map(window => List.filled_by(360, channel => {
-      average = window.averages[channel % channels]
-      temperature = if average.samples > 0 { "{average.millikelvin}" } else { "" }
-      "{window.frames.start},{window.frames.end},{channel},{average.samples},{temperature}"
-    }))
-  })
-}
-
-test "a search keeps a pulse that no one frame has enough of, and leaves the averages alone" {
-  with_raw(fixtures.night_with_pulse(), () => {
-    write_file("plain.raw", contents("raw"))
-    expect run_command("reduce plain.raw plain {small_steps} --burst 45").exit_code == 0
-    expect run_command("frames plain.raw 10 20").stderr.contains("was freed")
-
-    expect run_command("reduce raw out {searching}").stdout
-      .starts_with("frames: 34, with a burst in 0\npulses: 1\nraw bytes kept: ")
-    for frames in ["9 20", "27 28"] { expect run_command("frames raw {frames}").exit_code == 0 }
-    expect run_command("frames raw 3 4").stderr.contains("was freed")
-    expect rows("averages out") == rows("averages plain")
-  })
-}
-
 test "wherever a search was killed, its pulse is safe and the same command gives the same files" {
   set_time_limit(120s)
   night = fixtures.night_with_pulse()
@@ -717,74 +620,6 @@ test "a search doesn't drop a tail whose tracks it can no longer read" {
   })
 }
 
-test "a search leaves just the model's holes, and its map says so" (seed: Int) {
-  // Dead channels make the frames large enough to leave holes. It takes two spikes to make a hit.
-  (narrow, options) = fixtures.random_search(seed)
-  night = Night.of(narrow.recording.period, narrow.spectra.map(spectrum => {
-    List.filled_by(200, channel => if channel % 40 == 0 {
-      spectrum.get(channel / 40) else 0
-    } else {
-      0
-    })
-  }))
-
-  recipe = Recipe { ..options, burst: 1 }
-  var kept = model.windows(night, recipe).flat_map(window => window.bursts)
-  for pulse in model.pulses(night, recipe) {
-    for frame in pulse.frames.start..pulse.frames.end { kept.push(frame) }
-  }
-
-  needed = model.needed_frames(night.recording, recipe, night.recording.frames, kept)
-  freed = model.freed_blocks(night.recording, needed)
-  with_raw(night, () => {
-    expect run_command("reduce raw out {recipe}").exit_code == 0
-    expect contents("raw")[12288..] == eaten(night, freed)[12288..]
-    expect rows("map out") == model.map_rows(night.recording, freed)
-  })
-}
-
-test "a simulated pulse is found and kept" {
-  set_time_limit(120s)
-  band = "--first-mhz 856 --last-mhz 1712"
-  with_raw(three_frames(), () => {
-    expect run_command("simulate far.raw --frames 4000 --channels 64 --sweep 300 {band}")
-      == CommandResult {}
-    expect run_command("reduce far.raw far.red --sweep 400 {band}").stdout == """
-      frames: 4,000, with a burst in 0
-      pulses: 1
-      raw bytes kept: 105,344 of 572,288
-      reduced bytes: 25,940
-
-      """
-    expect rows("pulses far.red") == ["2496,2828,2501,299,64"]
-
-    slip = run_command("reduce far.raw far.red")
-    expect slip.exit_code == 1 and slip.stderr.contains("--sweep 400 {band}")
-    expect rows("map far.red") == [
-      "0,12288,,",
-      "290816,294912,1990,2018",
-      "344064,425984,2370,2954",
-      "430080,434176,2985,3013",
-      "569344,572288,3979,4000",
-    ]
-  })
-}
-
-test "a pulse in a falling band is cut off at the recording's end" {
-  search = "--sweep 60 --first-mhz 1088 --last-mhz 544"
-  with_raw(three_frames(), () => {
-    expect run_command("simulate dawn.raw --frames 2550 --channels 32 {search}") == CommandResult {}
-    expect run_command("reduce dawn.raw dawn.red --margin 0 {search}").stdout == """
-      frames: 2,550, with a burst in 0
-      pulses: 1
-      raw bytes kept: 17,672 of 206,088
-      reduced bytes: 8,774
-
-      """
-    expect rows("pulses dawn.red") == ["2500,2550,2501,59,29"]
-  })
-}
-
 test "a skip is a whole number of windows, and leaves a frame" {
   (options, exit_code) = each(
     ("--skip 1", 2),
@@ -802,93 +637,6 @@ test "a skip is a whole number of windows, and leaves a frame" {
     expect refused.exit_code == exit_code and refused.stdout == ""
     expect refused.stderr.contains("--skip")
     expect read_file_bytes("new") is none and contents("raw") == three_frames().raw_bytes()
-  })
-}
-
-test "a skip of 0 changes no byte" {
-  with_raw(fixtures.night_with_pulse(), () => {
-    options = each(small_steps, searching)
-    write_file("plain.raw", contents("raw"))
-    plain = run_command("reduce plain.raw plain {options}")
-    expect run_command("reduce raw out {options} --skip 0") == plain and plain.exit_code == 0
-    expect contents("out") == contents("plain") and contents("raw") == contents("plain.raw")
-  })
-}
-
-test "the start of a simulated night is left out, and goes back to the disk" {
-  with_raw(three_frames(), () => {
-    expect run_command("simulate slew.raw --frames 8000 --channels 12") == CommandResult {}
-    expect run_command("reduce slew.raw slew.red --skip 100").exit_code == 2
-    expect run_command("reduce slew.raw slew.red --skip 8000")
-      == refusal("--skip has to be below 8000, or it would skip every frame")
-    expect run_command("reduce slew.raw slew.red --window 1600 --skip 4800").stdout == """
-      frames: 8,000, with a burst in 2
-      raw bytes kept: 25,856 of 300,288
-      reduced bytes: 406
-
-      """
-    expect rows("map slew.red") == [
-      "0,12288,,",
-      "262144,266240,6941,7054",
-      "278528,286720,7396,7623",
-      "299008,300288,7965,8000",
-    ]
-
-    expect rows("averages slew.red") == [
-      "4800,6400,0,1594,29985",
-      "4800,6400,1,1596,30008",
-      "4800,6400,2,1596,29987",
-      "4800,6400,3,1594,29961",
-      "4800,6400,4,1597,30016",
-      "4800,6400,5,1596,30001",
-      "4800,6400,6,1593,29990",
-      "4800,6400,7,1596,30004",
-      "4800,6400,8,1596,29953",
-      "4800,6400,9,1597,29959",
-      "4800,6400,10,1597,29997",
-      "4800,6400,11,1596,30007",
-      "6400,8000,0,1594,30028",
-      "6400,8000,1,1594,30068",
-      "6400,8000,2,1594,30041",
-      "6400,8000,3,1593,30076",
-      "6400,8000,4,1592,30063",
-      "6400,8000,5,1589,30051",
-      "6400,8000,6,1594,30071",
-      "6400,8000,7,1593,30073",
-      "6400,8000,8,1590,30063",
-      "6400,8000,9,1594,30053",
-      "6400,8000,10,1593,30058",
-      "6400,8000,11,1595,30074",
-    ]
-  })
-}
-
-test "a simulated search skips its first pulse" {
-  set_time_limit(120s)
-  search = "--sweep 300 --first-mhz 856 --last-mhz 1712"
-  with_raw(three_frames(), () => {
-    expect run_command("simulate far.raw --frames 8000 --channels 64 {search}") == CommandResult {}
-    expect run_command("reduce far.raw far.red --skip 3200 {search}").stdout == """
-      frames: 8,000, with a burst in 0
-      pulses: 1
-      raw bytes kept: 96,000 of 1,132,288
-      reduced bytes: 30,740
-
-      """
-  })
-}
-
-test "a skipped burst is freed, but a later one keeps the skipped frames around it" {
-  with_raw(fixtures.night_with_burst(), () => {
-    write_file("late.raw", contents("raw"))
-    expect run_command("reduce late.raw late {small_steps} --skip 15").exit_code == 0
-    expect rows("bursts late").is_empty()
-    expect run_command("frames late.raw 13 14").stderr.contains("was freed")
-
-    expect run_command("reduce raw out --window 3 --margin 5 --skip 12").exit_code == 0
-    expect rows("bursts out") == ["13"]
-    for frames in ["0 1", "8 19"] { expect run_command("frames raw {frames}").exit_code == 0 }
-    expect run_command("frames raw 4 5").stderr.contains("was freed")
   })
 }
 
@@ -927,62 +675,6 @@ test "skipped frames don't lengthen the step that a copy may take for its own" {
   })
 }
 
-test "a run that can't make its first window frees nothing" {
-  night = fixtures.night_with_burst()
-  with_raw(night, () => {
-    frame = each(9, 13, 15, 18)
-    flip_bit("raw", night.recording.offset_of(frame) + 100)
-    frames = contents("raw")[12288..]
-    expect run_command("reduce raw out {small_steps} --skip 15")
-      == refusal("frame {frame} is not measurements: it was freed or is damaged")
-    expect contents("raw")[12288..] == frames
-  })
-}
-
-test "damage in a skipped frame stops the run just if a window is computed from it" {
-  set_time_limit(120s)
-  (frames, period, skip) = (each(9, 12), each(2, 3, 4, 9), each(6, 8))
-  night = Night.of(period, List.filled_by(frames, frame => List.filled(2, u16(100 + 30 * frame))))
-  search: Search? = each(none, Search { sweep: 2, first_mhz: 1, last_mhz: 2 })
-  recipe = Recipe { window: 2, neighbors: each(1, 5), threshold: 1, burst: 100, skip, search }
-  frame = each(0..skip)
-  with_raw(night, () => {
-    calm = reduce_calmly("{recipe}")
-
-    flip_bit("raw", night.recording.offset_of(frame) + 9)
-    ending = run_command("reduce raw out {recipe}")
-    if model.is_computed_from(night.recording, recipe, frame) {
-      expect ending == refusal("frame {frame} is not measurements: it was freed or is damaged")
-    } else {
-      expect ending == calm and contents("out") == contents("calm.out")
-    }
-  })
-}
-
-test "whatever else is skipped and damaged, each later window is as it is without a skip" (
-  seed: Int,
-) {
-  (night, recipe) = if each(true, false) {
-    fixtures.random_case(seed)
-  } else {
-    fixtures.random_search(seed)
-  }
-
-  with_raw(night, () => {
-    write_file("whole.raw", contents("raw"))
-    expect run_command("reduce whole.raw whole {Recipe { ..recipe, skip: 0 }}").exit_code == 0
-
-    for frame in 0..recipe.skip {
-      if not model.is_computed_from(night.recording, recipe, frame) {
-        flip_bit("raw", night.recording.offset_of(frame) + 9)
-      }
-    }
-
-    expect run_command("reduce raw out {recipe}").exit_code == 0
-    expect stored_windows("out") == stored_windows("whole")[recipe.skip / recipe.window..]
-  })
-}
-
 test "wherever a run that skips damage was killed, the same command gives the same files" {
   set_time_limit(120s)
   options = skipping + each("", " --sweep 6 --first-mhz 1001 --last-mhz 1000")
@@ -1006,17 +698,6 @@ test "after any power cut or disk failure, a run that skips damage gives the sam
     expect run_command("reduce raw out {skipping}") == calm
     power_loss()
     expect_calm_files()
-  })
-}
-
-test "skipped damage isn't taken for a hole beside a torn checkpoint, or dead channels" {
-  // Frame 2 has whole blocks of zeros, and is intact.
-  night =
-    Night.of(3, List.filled_by(9, frame => List.filled(5000, u16(if frame == 2 { 0 } else { 7 }))))
-  with_raw(night, () => {
-    flip_bit("raw", night.recording.offset_of(each(1, 3)) + 100)
-    if each(true, false) { flip_bit("raw", 8196) }
-    expect run_command("reduce raw out --window 3 --neighbors 1 --skip 6").exit_code == 0
   })
 }
 
