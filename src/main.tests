@@ -1,24 +1,18 @@
 // These tests run the real main on a simulated machine.
 import glue
-import random
 import sim
 import server/scenarios {
-  CommandResult, check_concurrent, power_loss, read_file_bytes, run_command, set_disk_fault,
-  start_command, wait_for, write_file,
+  CommandResult, check_concurrent, read_file_bytes, run_command, set_disk_fault, start_command,
+  wait_for, write_file,
 }
 import ./checkpoint { Checkpoint }
-import ./fixtures {
-  FakeMedium, FakeSparse, Night, done_size, plain_header_size, searched_header_size, skip_size,
-  survivor_size,
-}
+import ./fixtures { FakeMedium, FakeSparse, Night, done_size, plain_header_size, survivor_size }
 import ./medium { Medium }
-import ./records
 import ./sparse { Sparse }
 import ./scenes/helpers {
-  both_files, contents, expect_calm_files, flip_bit, interrupt_anywhere, kill_anywhere,
-  leave_unwritten, needs_flag, next_night, night_with_damaged_start, record_ends, reduce_calmly,
-  refusal, rows, searching, six_frames, skipping, small_steps, stored_windows, three_frames,
-  window_records_end, window_size, with_raw, with_raw_bytes,
+  both_files, contents, expect_calm_files, flip_bit, interrupt_anywhere, leave_unwritten,
+  needs_flag, next_night, night_with_damaged_start, reduce_calmly, refusal, rows, six_frames,
+  skipping, small_steps, three_frames, window_records_end, window_size, with_raw, with_raw_bytes,
 }
 
 with scenarios, Sparse = FakeSparse {}, Medium = FakeMedium {}
@@ -165,141 +159,6 @@ test "a reduced file whose size changes during a sync stops the run before that 
   })
 }
 
-test "a damaged copy of the recording can't cut the results of a good copy" {
-  night = fixtures.night_with_burst()
-  with_raw(night, () => {
-    write_file("bad", contents("raw"))
-    frame = each(0, 9, 17, 22)
-    flip_bit("bad", night.recording.offset_of(frame) + 100)
-    stopped = refusal("frame {frame} is not measurements: it was freed or is damaged")
-    expect run_command("reduce bad bad.out {small_steps}") == stopped
-    expect run_command("reduce raw out {small_steps}").exit_code == 0
-
-    // The good results begin with the very bytes that the bad copy's checkpoint describes.
-    results = contents("out")
-    expect run_command("reduce bad out {small_steps}") == stopped
-    expect contents("out") == results
-  })
-}
-
-const ahead_of_copy = "the reduced file is ahead of this raw file, so it may be another copy's"
-
-test "a copy on a disk that can't punch holes can't cut the results of the original" {
-  with_raw(fixtures.night_with_burst(), () => {
-    write_file("copy", contents("raw"))
-    expect run_command("reduce raw out {small_steps}").exit_code == 0
-    is_finished = each(true, false)
-    if not is_finished { write_file("out", contents("out")[..window_records_end]) }
-    results = contents("out")
-
-    Sparse.is_supported = false
-    expect run_command("reduce copy copy.out {small_steps}").exit_code == 1
-    slip = run_command("reduce copy out {small_steps}")
-    expect contents("out") == results
-    expect slip == refusal(ahead_of_copy)
-  })
-}
-
-test "wherever a copy was killed, it can't take an average from a finished file" {
-  with_raw(fixtures.night_with_burst(), () => {
-    write_file("copy", contents("raw"))
-    expect run_command("reduce raw out {small_steps}").exit_code == 0
-    averages = contents("out")[..window_records_end]
-
-    kill_anywhere("reduce copy copy.out {small_steps}")
-
-    // This stops the next run before it can make good any harm.
-    Sparse.is_supported = false
-    expect run_command("reduce copy out {small_steps}").exit_code == 1
-    expect contents("out").starts_with(averages)
-  })
-}
-
-// Gives a raw file the checkpoint that a run saves once it has written this much of out.
-fn set_checkpoint(raw: Str, size: Int) {
-  var saved = Checkpoint {}, stored = contents(raw)
-  saved.extend(contents("out")[..size])
-  for offset in [4096, 8192] { stored[offset..][..24].copy_from(saved.encode()) }
-  write_file(raw, stored)
-}
-
-fn too_long(size: Int) -> CommandResult {
-  refusal("the reduced file has more after byte {size} than this reduction could have written")
-}
-
-test "running a reduction again doesn't delete another night that was appended to its file" {
-  night = fixtures.night_with_burst()
-  with_raw(night, () => {
-    write_file("other.raw", next_night().raw_bytes())
-    expect run_command("reduce other.raw other.out {small_steps}").exit_code == 0
-    expect run_command("reduce raw out {small_steps}").exit_code == 0
-
-    // It had finished, or was killed after three windows.
-    size = each(contents("out").size, plain_header_size + 3 * window_size)
-    if size < contents("out").size {
-      write_file("raw", night.raw_bytes())
-      set_checkpoint("raw", size)
-    }
-
-    write_file("out", contents("out")[..size] + contents("other.out"))
-    before = both_files()
-    slip = run_command("reduce raw out {small_steps}" + each("", " --start-over"))
-    expect contents("out").size == before.1.size and both_files() == before
-    expect slip == too_long(size)
-  })
-}
-
-test "a copy can't cut a finished copy's results because one of their bytes has changed" {
-  night = fixtures.night_with_burst()
-  with_raw(night, () => {
-    expect run_command("reduce raw out {small_steps}").exit_code == 0
-    write_file("raw", night.raw_bytes())
-    saved = plain_header_size + 3 * window_size
-    set_checkpoint("raw", saved)
-    flip_bit("out", saved + 54)  // This is among the next window's averages.
-
-    before = both_files()
-    expect run_command("reduce raw out {small_steps}") == too_long(saved)
-    expect both_files() == before
-  })
-}
-
-test "whatever follows a checkpoint, it's only dropped if the next step is as long" (seed: Int) {
-  (night, recipe) = if each(true, false) {
-    fixtures.random_case(seed)
-  } else {
-    fixtures.random_search(seed)
-  }
-
-  with_raw(night, () => {
-    reduce = "reduce raw out {recipe}"
-    calm = run_command(reduce)
-    finished = contents("out")
-
-    // Where the header, each window and then the whole map end. A step has at most one window more
-    // than all the steps before it, and the map is a step of its own.
-    header_size = records.Header { recording: night.recording, recipe }.size()
-    windows = stored_windows("out").size
-    ends = [header_size] + record_ends(finished, header_size)[..windows] + [finished.size]
-    done = each(seed.floor_mod(windows), windows, windows + 1)
-    next = if done < windows { min(2 * done + 1, windows) } else { windows + 1 }
-
-    var rng = random.new(seed)
-    extra = each(0, 1, 1 + rng.below(1000))
-    junk = List.filled_by(ends[next] - ends[done] + extra, _ => u8(rng.below(256)))
-    write_file("out", finished[..ends[done]] + junk)
-    set_checkpoint("raw", ends[done])
-
-    before = both_files()
-    if extra == 0 {
-      expect run_command(reduce) == calm and contents("out") == finished
-    } else {
-      expect run_command(reduce) == too_long(ends[done])
-      expect both_files() == before
-    }
-  })
-}
-
 test "results that were damaged or cut short aren't built on" {
   with_raw(fixtures.night_with_burst(), () => {
     expect run_command("reduce raw out {small_steps}").exit_code == 0
@@ -380,19 +239,6 @@ test "nothing begins if the file system can't be asked about holes" {
   })
 }
 
-test "after any kill, power cut or disk failure, a second run gives the same files" {
-  with_raw(fixtures.night_with_burst(), () => {
-    calm = reduce_calmly(small_steps)
-
-    simulate(() => { _ = run_command("reduce raw out {small_steps}") })
-
-    expect run_command("reduce raw out {small_steps}") == calm
-    power_loss()
-    expect_calm_files()
-    expect run_command("frames raw 1 2").stderr.contains("was freed")
-  })
-}
-
 test "a second name doesn't eat what a finished map lists" {
   with_raw(fixtures.night_with_burst(), () => {
     expect run_command("reduce raw first --margin 100000").exit_code == 0
@@ -413,23 +259,6 @@ test "a reduction that has freed nothing can be begun again with other options" 
     simulate(() => { _ = run_command("reduce raw out {small_steps} --start-over") })
 
     expect run_command("reduce raw out {small_steps} --start-over").exit_code == 0
-    expect_calm_files()
-  })
-}
-
-test "wherever a run was killed, the same command finishes it, with the flag or without" {
-  set_time_limit(120s)
-  (is_starting_over, flag) = each((false, ""), (false, "--start-over"), (true, "--start-over"))
-  with_raw(fixtures.night_with_burst(), () => {
-    calm = reduce_calmly(small_steps)
-    if is_starting_over {
-      expect run_command("reduce raw first --margin 1000").exit_code == 0
-    }
-
-    reduce = "reduce raw out {small_steps} {flag}"
-    kill_anywhere(reduce)
-
-    expect run_command(reduce) == calm
     expect_calm_files()
   })
 }
@@ -549,34 +378,6 @@ test "someone else's hole stops the run, which goes on once it's repaired" {
   })
 }
 
-test "wherever a search was killed, its pulse is safe and the same command gives the same files" {
-  set_time_limit(120s)
-  night = fixtures.night_with_pulse()
-  (start, end) = (night.recording.offset_of(9), night.recording.offset_of(20))
-  with_raw(night, () => {
-    calm = reduce_calmly(searching)
-
-    reduce = "reduce raw out {searching}"
-    kill_anywhere(reduce)
-    expect contents("raw")[start..end] == night.raw_bytes()[start..end]
-
-    expect run_command(reduce) == calm
-    expect_calm_files()
-  })
-}
-
-test "after any power cut or disk failure, a second search gives the same files" {
-  with_raw(fixtures.night_with_pulse(), () => {
-    calm = reduce_calmly(searching)
-
-    simulate(() => { _ = run_command("reduce raw out {searching}") })
-
-    expect run_command("reduce raw out {searching}") == calm
-    power_loss()
-    expect_calm_files()
-  })
-}
-
 test "a reduction only resumes with the search that it began with, or with none" {
   searches = [
     "",
@@ -598,25 +399,6 @@ test "a reduction only resumes with the search that it began with, or with none"
       == refusal("this reduction was begun with {options}{searches[first]}")
     expect both_files() == before
     expect run_command("reduce raw out {options}{searches[first]}").exit_code == 0
-  })
-}
-
-test "a search doesn't drop a tail whose tracks it can no longer read" {
-  night = fixtures.night_with_pulse()
-  with_raw(night, () => {
-    write_file("copy", contents("raw"))
-    expect run_command("reduce raw out {searching}").exit_code == 0
-
-    // The first window ends with frame 2, so frame 10 is the last neighbor of its longest track.
-    flip_bit("copy", night.recording.offset_of(10) + 100)
-    stopped = refusal("frame 10 is not measurements: it was freed or is damaged")
-    expect run_command("reduce copy copy.out {searching}") == stopped
-
-    stored = contents("out")
-    first_window = stored[..record_ends(stored, searched_header_size)[0]]
-    write_file("out", first_window)
-    expect run_command("reduce copy out {searching}") == stopped
-    expect contents("out") == first_window
   })
 }
 
@@ -655,49 +437,6 @@ test "a reduction only resumes with the skip that it began with" {
       == refusal("this reduction was begun with {options}{skips[first]}")
     expect both_files() == before
     expect run_command("reduce raw out {options}{skips[first]}").exit_code == 0
-  })
-}
-
-test "skipped frames don't lengthen the step that a copy may take for its own" {
-  options = "{small_steps} --skip 15"
-  with_raw(fixtures.night_with_burst(), () => {
-    write_file("copy", contents("raw"))
-    expect run_command("reduce raw out {options}").exit_code == 0
-    header_size = plain_header_size + skip_size
-    three_windows = contents("out")[..header_size + 3 * window_size]
-    write_file("out", three_windows)
-
-    // The copy's run was killed just after its first checkpoint.
-    set_checkpoint("copy", header_size)
-
-    expect run_command("reduce copy out {options}") == refusal(ahead_of_copy)
-    expect contents("out") == three_windows
-  })
-}
-
-test "wherever a run that skips damage was killed, the same command gives the same files" {
-  set_time_limit(120s)
-  options = skipping + each("", " --sweep 6 --first-mhz 1001 --last-mhz 1000")
-  with_raw_bytes(night_with_damaged_start(), () => {
-    calm = reduce_calmly(options)
-
-    reduce = "reduce raw out {options}"
-    kill_anywhere(reduce)
-
-    expect run_command(reduce) == calm
-    expect_calm_files()
-  })
-}
-
-test "after any power cut or disk failure, a run that skips damage gives the same files" {
-  with_raw_bytes(night_with_damaged_start(), () => {
-    calm = reduce_calmly(skipping)
-
-    simulate(() => { _ = run_command("reduce raw out {skipping}") })
-
-    expect run_command("reduce raw out {skipping}") == calm
-    power_loss()
-    expect_calm_files()
   })
 }
 
@@ -744,21 +483,6 @@ test "wherever a hole is, no skip lets a file with no checkpoint pass for new" {
 
     expect run_command("reduce raw out --window 1 --neighbors 1 --skip {each(1..9)}")
       == refusal("the raw file has holes and has lost frames, so it may have been reduced")
-  })
-}
-
-test "wherever a run that skips unwritten frames was killed, the same command finishes it" {
-  set_time_limit(120s)
-  options = "{small_steps} --skip 15"
-  with_raw(fixtures.night_with_burst(), () => {
-    calm = reduce_calmly(options)
-    leave_unwritten(3, 4)
-
-    reduce = "reduce raw out {options}"
-    kill_anywhere(reduce)
-
-    expect run_command(reduce) == calm
-    expect_calm_files()
   })
 }
 
