@@ -23,9 +23,6 @@ pub const window_size = 6020
 // Its eight windows end here. One of them has the 4 bytes of a burst.
 pub const window_records_end = plain_header_size + 8 * window_size + 4
 
-pub const needs_flag =
-  "this raw file already has a reduced file, so name that one, or void it with --start-over"
-
 pub fn three_frames() -> Night { Night.of(2, [[10, 20], [0, 0], [11, 21]]) }
 
 // Channel 0 has a spike in frame 3, and channel 1 is dead.
