@@ -6,7 +6,7 @@ import ../model
 import ../recipe { Recipe }
 import ../sparse { Sparse }
 import ./helpers {
-  contents, last_column, rows, searching, six_frames, small_steps, three_frames, with_raw,
+  contents, last_column, refusal, rows, searching, six_frames, small_steps, three_frames, with_raw,
 }
 
 with scenarios, Sparse = FakeSparse {}, Medium = FakeMedium {}
@@ -89,6 +89,53 @@ test "a whole run matches the model" (seed: Int) {
       temperature = if average.samples > 0 { "{average.millikelvin}" } else { "" }
       "{window.frames.start},{window.frames.end},{channel},{average.samples},{temperature}"
     }))
+  })
+}
+
+test "a simulated burst is kept with its margin, and the rest of the night is freed" {
+  with_raw(three_frames(), () => {
+    expect run_command("simulate flash.raw --frames 3100 --channels 4 --period 300 --seed 9")
+      == CommandResult {}
+    expect run_command("reduce flash.raw flash.red --neighbors 4 --burst 75 --margin 7")
+      == CommandResult {
+        stdout: """
+          frames: 3,100, with a burst in 3
+          raw bytes kept: 25,136 of 74,288
+          reduced bytes: 2,342
+
+          """,
+      }
+
+    expect rows("bursts flash.red") == ["2500", "2501", "2502"]
+    expect run_command("pulses flash.red")
+      == refusal("the reduced file was made without --sweep, so it wasn't searched for pulses")
+    expect run_command("frames flash.raw 2866 2868") == CommandResult {
+      ..refusal("frame 2867 is not measurements: it was freed or is damaged"),
+      stdout: """
+        frame,kind,channel,power
+        2866,sky,0,6856
+        2866,sky,1,7112
+        2866,sky,2,7099
+        2866,sky,3,7109
+
+        """,
+    }
+  })
+}
+
+test "a last window that has only a calibration has no average" {
+  with_raw(three_frames(), () => {
+    expect run_command("simulate tiny.raw --frames 4 --channels 2 --period 3") == CommandResult {}
+    expect run_command("reduce tiny.raw tiny.red --window 3") == CommandResult {
+      stdout: """
+        frames: 4, with a burst in 0
+        raw bytes kept: 12,352 of 12,352
+        reduced bytes: 166
+
+        """,
+    }
+
+    expect rows("averages tiny.red") == ["0,3,0,2,30598", "0,3,1,2,29450", "3,4,0,0,", "3,4,1,0,"]
   })
 }
 
