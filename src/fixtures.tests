@@ -132,10 +132,14 @@ pub FakeSparse is Sparse {
       fail glue.LibraryError { message: "Operation not supported" }
     }
 
+    if sim.should_fail("fallocate") { fail glue.LibraryError { message: "the disk failed" } }
+
     write_zeros(target, start, end)
   }
 
   fn next_hole(self, target: Target, start: Int) -> Int fails glue.LibraryError {
+    if sim.should_fail("lseek") { fail glue.LibraryError { message: "the disk failed" } }
+
     found = next_zeros(target, start)
     if @reserved.has(found) { next_zeros(target, @reserved.end) } else { found }
   }
