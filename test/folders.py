@@ -1,13 +1,11 @@
 #!/usr/bin/env python3
 """Watches which folders the built program syncs, and makes those syncs fail."""
-import filecmp
 import os
 import re
 import shutil
-import subprocess
-import sys
 
-PROGRAM = os.environ["PROGRAM"]
+from helpers import are_same, attempt, has_strace, run, skip_script
+
 TOP = os.getcwd()
 RAW = f"{TOP}/raw"
 LOG = f"{TOP}/calls"
@@ -16,8 +14,8 @@ LOG = f"{TOP}/calls"
 def traced_run(reduced, *options, folder=TOP):
     """Reduces a fresh recording, and returns the exit code."""
     shutil.copyfile("original", RAW)
-    command = ["strace", "-f", "-y", "-o", LOG, *options, PROGRAM, "reduce", RAW, reduced]
-    return subprocess.run(command, cwd=folder, capture_output=True).returncode
+    strace = ["strace", "-f", "-y", "-o", LOG, *options]
+    return attempt("reduce", RAW, reduced, under=strace, folder=folder).returncode
 
 
 def synced_before_first_hole(reduced, folder=TOP):
@@ -67,15 +65,13 @@ def test_only_a_folder_further_up_that_can_never_be_synced_is_passed_over():
             code = traced_run(reduced, "-P", f"{TOP}/{folder}", "-e", f"inject=fsync:error={error}")
             is_passed_over = can_never and folder == "up"
             assert code == (0 if is_passed_over else 1), (error, folder)
-            assert filecmp.cmp(RAW, "original", shallow=False) != is_passed_over
+            assert are_same(RAW, "original") != is_passed_over
 
 
-if not shutil.which("strace") or subprocess.run(["strace", "-o", LOG, "true"]).returncode != 0:
-    with open(os.environ["SKIP_FILE"], "w") as file:
-        file.write("this needs strace")
-    sys.exit()
+if not has_strace():
+    skip_script("this needs strace")
 
-subprocess.check_call([PROGRAM, "simulate", "original", "--frames", "300", "--channels", "100"])
+run("simulate", "original", "--frames", "300", "--channels", "100")
 test_the_working_folder_is_on_the_way()
 test_so_is_each_link_in_a_chain()
 test_a_way_through_proc_still_leads_to_the_real_folders()

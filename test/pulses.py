@@ -1,40 +1,18 @@
 #!/usr/bin/env python3
 """Checks the built program's search against the rules in exact fractions, and under real kills."""
-import filecmp
 import os
-import random
 import shutil
-import signal
 import struct
-import subprocess
-import time
 import zlib
 from fractions import Fraction
 
-PROGRAM = os.environ["PROGRAM"]
+from helpers import are_same, read, reduce_with_kills, run, search, size_of, table
+
 FRAMES_OFFSET = 12288
-
-
-def run(*arguments):
-    return subprocess.check_output([PROGRAM, *map(str, arguments)], text=True)
-
-
-def table(*arguments):
-    return [tuple(map(int, line.split(","))) for line in run(*arguments).splitlines()[1:]]
-
-
-def search(sweep, first_mhz, last_mhz):
-    return f"--sweep {sweep} --first-mhz {first_mhz} --last-mhz {last_mhz}".split()
 
 
 def sealed(contents):
     return contents + struct.pack("<I", zlib.crc32(contents))
-
-
-def read(path, start=0, size=-1):
-    with open(path, "rb") as file:
-        file.seek(start)
-        return file.read(size)
 
 
 def delays(channels, sweep, first_mhz, last_mhz):
@@ -91,32 +69,21 @@ def test_many_kills_lose_no_pulse_and_change_nothing():
     assert [round(pulse[2], -2) for pulse in pulses] == list(range(2500, 64000, 5000))
     assert os.stat("calm.raw").st_blocks * 512 < os.path.getsize("original") / 4
 
-    shutil.copyfile("original", "killed.raw")
-    chance, kills = random.Random(1), 0
-    for twentieth in range(20):
-        command = [PROGRAM, "reduce", "killed.raw", "killed.red", *options]
-        process = subprocess.Popen(command, stdout=subprocess.DEVNULL)
-        size = os.path.getsize("calm.red") * twentieth // 20
-        while process.poll() is None and not (
-            os.path.exists("killed.red") and os.path.getsize("killed.red") >= size
-        ):
-            time.sleep(0.0002)
-        time.sleep(chance.uniform(0, 0.002))
-        process.kill()
-        assert process.wait() in (0, -signal.SIGKILL)
-        kills += process.returncode != 0
-
+    def check_pulses_are_kept():
         for start, end, *_ in pulses:
             margins = (start - 100, end + 100)
             calibrations = (margins[0] // 500 * 500, -(-(margins[1] - 1) // 500) * 500)
-            for first, last in [margins] + [(frame, frame + 1) for frame in calibrations]:
-                part = (FRAMES_OFFSET + first * frame_size, (last - first) * frame_size)
-                assert read("killed.raw", *part) == read("original", *part)
+            for frames in [margins] + [(frame, frame + 1) for frame in calibrations]:
+                offsets = [FRAMES_OFFSET + frame * frame_size for frame in frames]
+                assert read("killed.raw", *offsets) == read("original", *offsets)
 
-    assert kills > 0
-    run("reduce", "killed.raw", "killed.red", *options)
-    assert filecmp.cmp("killed.red", "calm.red", shallow=False)
-    assert filecmp.cmp("killed.raw", "calm.raw", shallow=False)
+    shutil.copyfile("original", "killed.raw")
+    reduce_with_kills(
+        "killed.raw", "killed.red", *options,
+        final_size=size_of("calm.red"), parts=20, check=check_pulses_are_kept,
+    )
+    assert are_same("killed.red", "calm.red")
+    assert are_same("killed.raw", "calm.raw")
 
 
 test_a_searched_file_is_as_formats_md_says()

@@ -1,30 +1,17 @@
 #!/usr/bin/env python3
 """Runs the built program on a real file system, with real holes and real kills."""
-import filecmp
 import os
-import random
 import shutil
 import signal
 import subprocess
 import time
 import zlib
 
-PROGRAM = os.environ["PROGRAM"]
+from helpers import (
+    are_same, attempt, command, read, reduce_with_kills, run, size_of, start_reducing, table,
+)
+
 FRAMES_OFFSET = 12288
-
-
-def run(*arguments):
-    return subprocess.check_output([PROGRAM, *arguments], text=True)
-
-
-def table(*arguments):
-    return [line.split(",") for line in run(*arguments).splitlines()[1:]]
-
-
-def read(path, start, end):
-    with open(path, "rb") as file:
-        file.seek(start)
-        return file.read(end - start)
 
 
 def data_ranges(path):
@@ -38,36 +25,23 @@ def data_ranges(path):
     return ranges
 
 
-def size_of(path):
-    return os.path.getsize(path) if os.path.exists(path) else 0
-
-
-def start_reducing(raw, reduced, until_size, *options):
-    """Returns the process once its reduced file is this large, or it has ended."""
-    command = [PROGRAM, "reduce", raw, reduced, *options]
-    process = subprocess.Popen(command, stdout=subprocess.DEVNULL, stderr=subprocess.PIPE)
-    while process.poll() is None and size_of(reduced) < until_size:
-        time.sleep(0.0002)
-    return process
-
-
 def assert_same_as_calm_run(raw, reduced):
-    assert filecmp.cmp(reduced, "calm.red", shallow=False)
-    assert filecmp.cmp(raw, "calm.raw", shallow=False)
+    assert are_same(reduced, "calm.red")
+    assert are_same(raw, "calm.raw")
     assert data_ranges(raw) == data_ranges("calm.raw")
 
 
 def test_the_sky_and_its_bursts_are_recovered():
     # The simulated sky is at 30 K. One spike left in a window would add 1.4 K.
-    assert all(abs(int(row[4]) - 30_000) < 750 for row in table("averages", "calm.red"))
+    assert all(abs(row[4] - 30_000) < 750 for row in table("averages", "calm.red"))
 
     # Each simulated burst lasts three frames, and at this period the first is a calibration.
     expected = [first + offset for first in range(2500, 64_000, 5000) for offset in (1, 2)]
-    assert [int(row[0]) for row in table("bursts", "calm.red")] == expected
+    assert [row[0] for row in table("bursts", "calm.red")] == expected
 
 
 def test_the_map_agrees_with_the_kernel():
-    kept = [(int(row[0]), int(row[1])) for row in table("map", "calm.red")]
+    kept = [row[:2] for row in table("map", "calm.red")]
     assert kept == data_ranges("calm.raw")
     assert os.stat("calm.raw").st_blocks * 512 < os.path.getsize("original") / 10
     for start, end in kept:
@@ -77,16 +51,7 @@ def test_the_map_agrees_with_the_kernel():
 
 def test_many_kills_change_nothing():
     shutil.copyfile("original", "killed.raw")
-    chance, kills = random.Random(1), 0
-    for fortieth in range(40):
-        process = start_reducing("killed.raw", "killed.red", size_of("calm.red") * fortieth // 40)
-        time.sleep(chance.uniform(0, 0.002))
-        process.kill()
-        assert process.wait() in (0, -signal.SIGKILL)
-        kills += process.returncode != 0
-
-    assert kills > 0
-    run("reduce", "killed.raw", "killed.red")
+    reduce_with_kills("killed.raw", "killed.red", final_size=size_of("calm.red"), parts=40)
     assert_same_as_calm_run("killed.raw", "killed.red")
 
 
@@ -94,14 +59,14 @@ def test_a_new_recording_under_the_same_name_is_left_alone():
     moved = b"last night \xff.raw"
     shutil.copyfile("original", "current.raw")
     shutil.copyfile("original", "tonight.raw")
-    process = start_reducing("current.raw", "moved.red", 1)
+    process = start_reducing("current.raw", "moved.red", until_size=1)
 
     # A rename in the instant before a punch stops the run instead, so it's run again below.
     os.rename("current.raw", moved)
     os.rename("tonight.raw", "current.raw")
     assert process.wait() == 0 or b"can't punch a hole" in process.stderr.read()
 
-    assert filecmp.cmp("current.raw", "original", shallow=False)
+    assert are_same("current.raw", "original")
     run("reduce", moved, "moved.red")
     assert_same_as_calm_run(moved, "moved.red")
 
@@ -113,8 +78,7 @@ def test_a_hole_far_into_the_file_rules_out_starting_over():
     kept = data_ranges("long.raw")
     assert 64 << 20 < kept[0][1] < os.path.getsize("long.raw")
 
-    command = [PROGRAM, "reduce", "long.raw", "again.red", "--margin", "0", "--start-over"]
-    refused = subprocess.run(command, capture_output=True)
+    refused = attempt("reduce", "long.raw", "again.red", "--margin", "0", "--start-over")
     assert refused.returncode == 1 and b"already has a reduced file" in refused.stderr
     assert data_ranges("long.raw") == kept and not os.path.exists("again.red")
 
@@ -128,9 +92,9 @@ def test_an_eaten_file_with_no_checkpoint_does_not_pass_for_new():
     kept = data_ranges("wiped.raw")
     shutil.copyfile("wiped.raw", "wiped.copy")
 
-    refused = subprocess.run([PROGRAM, "reduce", "wiped.raw", "anew.red"], capture_output=True)
+    refused = attempt("reduce", "wiped.raw", "anew.red")
     assert data_ranges("wiped.raw") == kept
-    assert filecmp.cmp("wiped.raw", "wiped.copy", shallow=False)
+    assert are_same("wiped.raw", "wiped.copy")
     assert refused.returncode == 1 and not os.path.exists("anew.red")
 
 
@@ -152,7 +116,7 @@ def test_holes_that_are_only_zeros_do_not_stop_a_reduction():
     assert len(data_ranges("dead.copy")) == 3
 
     assert run("reduce", "dead.copy", "dead.copy.red") == run("reduce", "dead.raw", "dead.red")
-    assert filecmp.cmp("dead.copy.red", "dead.red", shallow=False)
+    assert are_same("dead.copy.red", "dead.red")
 
 
 def test_a_night_is_not_read_ahead_for_a_hole_before_its_frames():
@@ -163,7 +127,7 @@ def test_a_night_is_not_read_ahead_for_a_hole_before_its_frames():
     # Reading ahead would find this damage before any results were made.
     with open("sparse.raw", "r+b") as file:
         os.pwrite(file.fileno(), b"junk", size_of("sparse.raw") - 100)
-    stopped = subprocess.run([PROGRAM, "reduce", "sparse.raw", "sparse.red"], capture_output=True)
+    stopped = attempt("reduce", "sparse.raw", "sparse.red")
     assert stopped.returncode == 1 and b"frame 999 " in stopped.stderr and size_of("sparse.red") > 54
 
 
@@ -171,15 +135,15 @@ def test_a_start_of_zeros_can_be_skipped_after_it_has_stopped_a_run():
     shutil.copyfile("original", "slew.raw")
     with open("slew.raw", "r+b") as file:
         os.pwrite(file.fileno(), bytes(1 << 20), FRAMES_OFFSET)
-    stopped = subprocess.run([PROGRAM, "reduce", "slew.raw", "stopped.red"], capture_output=True)
+    stopped = attempt("reduce", "slew.raw", "stopped.red")
     assert stopped.returncode == 1 and b"frame 0 " in stopped.stderr
 
     run("reduce", "slew.raw", "slew.red", "--skip", "6400", "--start-over")
-    for command in ("averages", "bursts"):
-        later = [row for row in table(command, "calm.red") if int(row[0]) >= 6400]
-        assert table(command, "slew.red") == later
+    for name in ("averages", "bursts"):
+        later = [row for row in table(name, "calm.red") if row[0] >= 6400]
+        assert table(name, "slew.red") == later
 
-    kept = [(int(row[0]), int(row[1])) for row in table("map", "slew.red")]
+    kept = [row[:2] for row in table("map", "slew.red")]
     assert kept == data_ranges("slew.raw")
     assert kept[1][0] > FRAMES_OFFSET + 6400 * (12 + 2 * 255)
 
@@ -190,15 +154,12 @@ def test_many_kills_change_nothing_with_a_skip():
         shutil.copyfile("original", name)
     run("reduce", "late.raw", "late.red", *skip)
 
-    for twentieth in range(20):
-        size = max(size_of("late.red") * twentieth // 20, 1)
-        process = start_reducing("late_killed.raw", "late_killed.red", size, *skip)
-        process.kill()
-        assert process.wait() in (0, -signal.SIGKILL)
-
-    run("reduce", "late_killed.raw", "late_killed.red", *skip)
-    assert filecmp.cmp("late_killed.red", "late.red", shallow=False)
-    assert filecmp.cmp("late_killed.raw", "late.raw", shallow=False)
+    reduce_with_kills(
+        "late_killed.raw", "late_killed.red", *skip,
+        final_size=size_of("late.red"), parts=20, longest_delay=0,
+    )
+    assert are_same("late_killed.red", "late.red")
+    assert are_same("late_killed.raw", "late.raw")
     assert data_ranges("late_killed.raw") == data_ranges("late.raw")
 
 
@@ -208,8 +169,8 @@ def test_a_recording_that_takes_the_name_stops_a_simulation():
         folder = put.__name__
         os.mkdir(folder)
         shutil.copyfile("real.raw", "arriving.raw")
-        command = [PROGRAM, "simulate", f"{folder}/n.raw", "--frames", "100000"]
-        process = subprocess.Popen(command, stderr=subprocess.PIPE)
+        simulate = command("simulate", f"{folder}/n.raw", "--frames", "100000")
+        process = subprocess.Popen(simulate, stderr=subprocess.PIPE)
         while not any(size_of(f"{folder}/{name}") for name in os.listdir(folder)):
             assert process.poll() is None
             time.sleep(0.001)
@@ -218,7 +179,7 @@ def test_a_recording_that_takes_the_name_stops_a_simulation():
         put("arriving.raw", f"{folder}/n.raw")
         process.send_signal(signal.SIGCONT)
         assert process.wait() == 1 and b"already exists" in process.stderr.read()
-        assert filecmp.cmp(f"{folder}/n.raw", "real.raw", shallow=False)
+        assert are_same(f"{folder}/n.raw", "real.raw")
         assert os.listdir(folder) == ["n.raw"]
 
 
