@@ -4,6 +4,7 @@ import os
 import re
 import shutil
 
+from encoders import PLAIN_HEADER_SIZE
 from helpers import are_same, attempt, has_strace, run, skip_script
 
 TOP = os.getcwd()
@@ -53,7 +54,7 @@ def test_a_way_through_proc_still_leads_to_the_real_folders():
     # No file can be created that way, so this leaves a bare header to take over.
     os.makedirs("real/d")
     assert traced_run("real/d/out") == 0
-    os.truncate("real/d/out", 54)
+    os.truncate("real/d/out", PLAIN_HEADER_SIZE)
     assert synced_before_first_hole("/proc/self/cwd/out", folder="real/d") >= with_ancestors("real/d")
 
 

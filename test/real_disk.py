@@ -5,13 +5,11 @@ import shutil
 import signal
 import subprocess
 import time
-import zlib
 
+from encoders import FRAMES_OFFSET, PLAIN_HEADER_SIZE, raw_frame
 from helpers import (
     are_same, attempt, command, read, reduce_with_kills, run, size_of, start_reducing, table,
 )
-
-FRAMES_OFFSET = 12288
 
 
 def data_ranges(path):
@@ -108,8 +106,7 @@ def copy_sparsely(original, copy):
 
 def test_holes_that_are_only_zeros_do_not_stop_a_reduction():
     run("simulate", "dead.raw", "--frames", "10", "--channels", "8192")
-    frame = b"FRAM" + (5).to_bytes(4, "little") + bytes(2 * 8192)
-    frame += zlib.crc32(frame).to_bytes(4, "little")
+    frame = raw_frame(5, [0] * 8192)
     with open("dead.raw", "r+b") as file:
         os.pwrite(file.fileno(), frame, FRAMES_OFFSET + 5 * len(frame))
     copy_sparsely("dead.raw", "dead.copy")
@@ -128,7 +125,8 @@ def test_a_night_is_not_read_ahead_for_a_hole_before_its_frames():
     with open("sparse.raw", "r+b") as file:
         os.pwrite(file.fileno(), b"junk", size_of("sparse.raw") - 100)
     stopped = attempt("reduce", "sparse.raw", "sparse.red")
-    assert stopped.returncode == 1 and b"frame 999 " in stopped.stderr and size_of("sparse.red") > 54
+    assert stopped.returncode == 1 and b"frame 999 " in stopped.stderr
+    assert size_of("sparse.red") > PLAIN_HEADER_SIZE
 
 
 def test_a_start_of_zeros_can_be_skipped_after_it_has_stopped_a_run():
